@@ -1,0 +1,88 @@
+"""The Python side of bytecode.stet. It copies out what dis reports, and decides nothing."""
+import bisect
+import dis
+import inspect
+import io
+import platform
+import re
+import sys
+import tokenize
+import types
+import warnings
+
+from stet import Code, ExceptionRange, Instruction, Module, Opcode, Rejection, Span
+
+# These do nothing of their own, and would hide that two instructions are neighbors.
+PADDING = {"EXTENDED_ARG", "NOP"}
+NAMING = {*dis.hasname, *dis.haslocal, *dis.hasfree}
+
+
+def opcode_named(opname):
+    name = re.sub("^POP_JUMP_(FORWARD|BACKWARD)", "POP_JUMP", opname).lower()
+    return Opcode.__members__.get(name, Opcode.other)
+
+
+OPCODES = {opname: opcode_named(opname) for opname in dis.opmap}
+
+# The compiler's warnings are about other things.
+warnings.simplefilter("ignore")
+
+
+def disassemble(source):
+    # Each version of Python has its own instructions, and reading another's would give wrong answers.
+    if sys.version_info[:2] != (3, 11):
+        raise Rejection.wrong_python(platform.python_version())
+
+    try:
+        top_level = compile(source, "<source>", "exec", dont_inherit=True, optimize=0)
+    except SyntaxError as error:
+        raise Rejection.invalid(max(error.lineno or 0, 0) or None, error.msg)
+    except ValueError as error:
+        raise Rejection.invalid(None, str(error))
+    except (RecursionError, MemoryError):
+        raise Rejection.invalid(None, "it's too deeply nested for Python to compile")
+
+    codes = [top_level]
+    for code in codes:
+        codes.extend(constant for constant in code.co_consts if isinstance(constant, types.CodeType))
+    return Module(source_lines(source), [convert_code(code) for code in codes])
+
+
+def source_lines(source):
+    """Decodes and splits as the compiler does. That lets a comment hold bytes that aren't UTF-8."""
+    source = source.replace(b"\r\n", b"\n").replace(b"\r", b"\n")
+    readable = source.decode("utf-8", "replace").encode()
+    encoding, _ = tokenize.detect_encoding(io.BytesIO(readable).readline)
+    return source.decode(encoding, "replace").split("\n")
+
+
+def convert_code(code):
+    listing = dis.Bytecode(code)
+    instructions = [instruction for instruction in listing if instruction.opname not in PADDING]
+    offsets = [instruction.offset for instruction in instructions]
+
+    def index_at(offset):
+        return bisect.bisect_left(offsets, offset)
+
+    parameter_count = code.co_argcount + code.co_kwonlyargcount
+    parameter_count += (code.co_flags & (inspect.CO_VARARGS | inspect.CO_VARKEYWORDS)).bit_count()
+    return Code(
+        name=code.co_qualname,
+        parameters=list(code.co_varnames[:parameter_count]),
+        locals=list(dict.fromkeys(code.co_varnames + code.co_cellvars)),
+        instructions=[convert_instruction(instruction, index_at) for instruction in instructions],
+        exception_ranges=[
+            ExceptionRange(index_at(entry.start), index_at(entry.end), index_at(entry.target))
+            for entry in listing.exception_entries
+        ],
+    )
+
+
+def convert_instruction(instruction, index_at):
+    line, end_line, column, end_column = instruction.positions
+    return Instruction(
+        opcode=OPCODES[instruction.opname],
+        name=instruction.argval if instruction.opcode in NAMING else "",
+        target=index_at(instruction.argval) if instruction.opcode in dis.hasjrel else None,
+        span=Span(line, column, end_line, end_column) if line and column is not None else None,
+    )
