@@ -10,7 +10,7 @@ import tokenize
 import types
 import warnings
 
-from stet import Code, ExceptionRange, Instruction, Module, Opcode, Rejection, Span
+from stet import Code, Constant, ExceptionRange, Instruction, Module, Opcode, Rejection, Span
 
 # These do nothing of their own, and would hide that two instructions are neighbors.
 PADDING = {"EXTENDED_ARG", "NOP"}
@@ -19,7 +19,7 @@ NAMING = {*dis.hasname, *dis.haslocal, *dis.hasfree}
 
 def opcode_named(opname):
     name = re.sub("^POP_JUMP_(FORWARD|BACKWARD)", "POP_JUMP", opname).lower()
-    return Opcode.__members__.get(name, Opcode.other)
+    return Opcode.__members__.get("copy_top" if name == "copy" else name, Opcode.other)
 
 
 OPCODES = {opname: opcode_named(opname) for opname in dis.opmap}
@@ -64,13 +64,27 @@ def convert_code(code):
     def index_at(offset):
         return bisect.bisect_left(offsets, offset)
 
+    targets = {index_at(each.argval) for each in instructions if each.opcode in dis.hasjrel}
+
+    def convert_instruction(index, instruction):
+        line, end_line, column, end_column = instruction.positions
+        return Instruction(
+            opcode=OPCODES[instruction.opname],
+            argument=instruction.arg or 0,
+            name=instruction.argval if instruction.opcode in NAMING else "",
+            target=index_at(instruction.argval) if instruction.opcode in dis.hasjrel else None,
+            is_target=index in targets,
+            constant=convert_constant(instruction.argval) if instruction.opname == "LOAD_CONST" else None,
+            span=Span(line, column, end_line, end_column) if line and column is not None else None,
+        )
+
     parameter_count = code.co_argcount + code.co_kwonlyargcount
     parameter_count += (code.co_flags & (inspect.CO_VARARGS | inspect.CO_VARKEYWORDS)).bit_count()
     return Code(
         name=code.co_qualname,
         parameters=list(code.co_varnames[:parameter_count]),
         locals=list(dict.fromkeys(code.co_varnames + code.co_cellvars)),
-        instructions=[convert_instruction(instruction, index_at) for instruction in instructions],
+        instructions=[convert_instruction(*each) for each in enumerate(instructions)],
         exception_ranges=[
             ExceptionRange(index_at(entry.start), index_at(entry.end), index_at(entry.target))
             for entry in listing.exception_entries
@@ -78,11 +92,7 @@ def convert_code(code):
     )
 
 
-def convert_instruction(instruction, index_at):
-    line, end_line, column, end_column = instruction.positions
-    return Instruction(
-        opcode=OPCODES[instruction.opname],
-        name=instruction.argval if instruction.opcode in NAMING else "",
-        target=index_at(instruction.argval) if instruction.opcode in dis.hasjrel else None,
-        span=Span(line, column, end_line, end_column) if line and column is not None else None,
-    )
+def convert_constant(value):
+    if isinstance(value, tuple):
+        return Constant.tuple([Constant.scalar for _ in value])
+    return Constant.scalar

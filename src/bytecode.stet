@@ -1,40 +1,69 @@
 // Compiles Python source, without running it, and lists what Python's dis module finds in it.
 // bytecode.py answers the port.
 
+// When an instruction can raise an exception. Running out of memory isn't counted.
+pub type Raising = no | if_unset | yes
+
 // The opcodes of Python 3.11 that matter here, under dis's names. A conditional jump's name leaves
-// out its direction, and every opcode that isn't listed is `other`.
-pub type Opcode =
-  | load_fast
-  | store_fast
-  | delete_fast
-  | load_deref
-  | store_deref
-  | delete_deref
-  | jump_forward
-  | jump_backward
-  | jump_backward_no_interrupt
-  | pop_jump_if_true
-  | pop_jump_if_false
-  | pop_jump_if_none
-  | pop_jump_if_not_none
-  | jump_if_true_or_pop
-  | jump_if_false_or_pop
-  | for_iter
-  | send
-  | return_value
-  | raise_varargs
-  | reraise
-  | other
+// out its direction, COPY is `copy_top`, and every opcode that isn't listed is `other`. A backward
+// jump raises because that's where a loop notices Ctrl-C.
+pub table Opcode             | falls_through: Bool | raises: Raising {
+  load_fast                  | true                | :if_unset
+  store_fast                 | true                | :no
+  delete_fast                | true                | :if_unset
+  load_deref                 | true                | :if_unset
+  store_deref                | true                | :no
+  delete_deref               | true                | :if_unset
+  jump_forward               | false               | :no
+  jump_backward              | false               | :yes
+  jump_backward_no_interrupt | false               | :no
+  pop_jump_if_true           | true                | :yes
+  pop_jump_if_false          | true                | :yes
+  pop_jump_if_none           | true                | :no
+  pop_jump_if_not_none       | true                | :no
+  jump_if_true_or_pop        | true                | :yes
+  jump_if_false_or_pop       | true                | :yes
+  for_iter                   | true                | :yes
+  send                       | true                | :yes
+  return_value               | false               | :no
+  raise_varargs              | false               | :yes
+  reraise                    | false               | :yes
+  load_const                 | true                | :no
+  load_closure               | true                | :no
+  load_assertion_error       | true                | :no
+  make_function              | true                | :no
+  build_tuple                | true                | :no
+  build_list                 | true                | :no
+  list_append                | true                | :no
+  is_op                      | true                | :no
+  pop_top                    | true                | :no
+  push_null                  | true                | :no
+  copy_top                   | true                | :no
+  swap                       | true                | :no
+  kw_names                   | true                | :no
+  precall                    | true                | :no
+  push_exc_info              | true                | :no
+  pop_except                 | true                | :no
+  build_map                  | true                | :yes
+  list_extend                | true                | :yes
+  unpack_sequence            | true                | :yes
+  other                      | true                | :yes
+}
 
 // A stretch of source. Lines count from 1, and columns count bytes of UTF-8 from 0.
 pub data Span { line: Size, column: Size, end_line: Size, end_column: Size }
 
+pub type Constant = scalar | tuple(items: List<Constant>)
+
 // Instructions are numbered by their place in Code.instructions, and not by Python's byte offsets.
 pub data Instruction {
   opcode: Opcode,
-  name: Text,     // The variable or attribute that it names. It's empty if there's none.
-  target: Size?,  // Where it may jump to.
-  span: Span?,    // The compiler's own cleanup code has none.
+  argument: Size,       // This is 0 if there's none.
+  name: Text,           // The variable or attribute that it names. It's empty if there's none.
+  target: Size?,        // Where it may jump to.
+  is_target: Bool,      // Whether something jumps here.
+  constant: Constant?,  // What load_const loads.
+  span: Span?,          // The compiler's own cleanup code has none.
 }
 
 // An exception in the instructions from `start` up to, but not including, `end` goes to `handler`.
@@ -47,6 +76,12 @@ pub data Code {
   locals: List<Text>,  // This includes the parameters, and the variables that inner functions use.
   instructions: List<Instruction>,
   exception_ranges: List<ExceptionRange>,
+}
+
+// Returns the instruction that always runs just before this one. Where two routes meet, there's
+// none.
+pub fn Code.before(self, at: Int) -> read Instruction? {
+  if (try @instructions.get(at)).is_target { none } else { @instructions.get(at - 1) }
 }
 
 // The top level is codes[0], and each code comes before those that are inside it.

@@ -1,0 +1,98 @@
+// The flow between a function's instructions: where each one can lead, and what it does to the
+// function's variables.
+import ./bytecode { Code, Instruction }
+
+// A variable's place in Flow.variables.
+pub type VariableId = Size
+
+pub data Variable { name: Text, is_parameter: Bool }
+
+pub type Action = nothing | assign(VariableId) | use(VariableId) | delete(VariableId)
+
+pub type Way = next | jump | exception
+
+// An edge that isn't plausible is one that a run could take, but that we don't warn about. No route
+// in a report takes one, but they all count before a read is called certainly wrong.
+pub data Edge { to: Size, way: Way, is_plausible: Bool = true }
+
+// An exception that nothing in the function handles has no edge, and nor does a return.
+pub data Node { instruction: Instruction, action: Action, edges: List<Edge> }
+
+// The function starts at nodes[0].
+pub data Flow { name: Text, variables: List<Variable>, nodes: List<Node> }
+
+// Returns the variable that has to have a value for this action to succeed.
+pub fn Action.needed(self) -> VariableId? {
+  match self {
+    :use(variable) | :delete(variable) => variable
+    :assign(_) | :nothing => none
+  }
+}
+
+pub fn build(code: Code) -> Flow {
+  variables = code.locals.map(name => Variable { name, is_parameter: code.parameters.has(name) })
+  var ids = Map<Text, VariableId>()
+  for id, variable in variables { ids[variable.name] = id }
+
+  handlers = handlers_of(code)
+  var nodes = List<Node>()
+  for at, instruction in code.instructions {
+    action = if ids.get(instruction.name) is some(id) {
+      action_on(id, instruction)
+    } else {
+      :nothing
+    }
+
+    nodes.push(Node { instruction, action, edges: edges_from(code, at, handlers[at]) })
+  }
+
+  Flow { name: code.name, variables, nodes }
+}
+
+fn action_on(variable: VariableId, instruction: Instruction) -> Action {
+  match instruction.opcode {
+    :store_fast => :assign(variable)
+    :load_fast => :use(variable)
+    :delete_fast => :delete(variable)
+    else => :nothing
+  }
+}
+
+// Returns where an exception in each instruction goes. Python's ranges never overlap.
+fn handlers_of(code: Code) -> List<Size?> {
+  var handlers = List<Size?>.filled(code.instructions.size, none)
+  for range in code.exception_ranges {
+    for at in range.start..range.end { handlers[at] = range.handler }
+  }
+
+  handlers
+}
+
+fn edges_from(code: Code, at: Size, handler: Size?) -> List<Edge> {
+  instruction = code.instructions[at]
+  var edges = List<Edge>()
+  if instruction.opcode.falls_through { edges.push(Edge { to: at + 1, way: :next }) }
+  if instruction.target is some(to) { edges.push(Edge { to, way: :jump }) }
+
+  // A variable that's unset gets a report of its own, so don't blame others for its exception.
+  if handler is some(to) and instruction.opcode.raises != :no {
+    is_plausible = instruction.opcode.raises == :yes and not is_harmless(code, at)
+    edges.push(Edge { to, way: :exception, is_plausible })
+  }
+
+  edges
+}
+
+// Some opcodes that can raise don't when they work on a literal, as in `a, b = 0, 1` or `c = {}`.
+fn is_harmless(code: Code, at: Size) -> Bool {
+  instruction = code.instructions[at]
+  before = code.before(at)
+  match instruction.opcode {
+    :build_map => instruction.argument == 0
+    :list_extend => before?.constant is some(:tuple(_))
+    :unpack_sequence =>
+      before?.constant is some(:tuple(items)) and items.size == instruction.argument
+    :pop_jump_if_true | :pop_jump_if_false => before?.opcode == :is_op
+    else => false
+  }
+}

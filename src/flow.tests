@@ -1,0 +1,38 @@
+import ./bytecode { Python }
+
+fn flow_of(source: Str) -> Flow { build(Python.disassemble(source).codes[1]) }
+
+// Lists the ways out of the first instruction that has this opcode.
+fn Flow.ways_from(self, opcode: bytecode.Opcode) -> List<Way> {
+  node = @nodes.first_where(each => each.instruction.opcode == opcode) else panic("no {opcode}")
+  node.edges.filter(edge => edge.is_plausible).map(edge => edge.way)
+}
+
+test "assignments, reads and deletions are found" {
+  flow = flow_of("def f(a):\n b = a.b\n del a")
+  expect flow.variables
+    == [Variable { name: "a", is_parameter: true }, Variable { name: "b", is_parameter: false }]
+  expect flow.nodes.map(node => node.action).filter(action => action != :nothing)
+    == [:use(0), :assign(1), :delete(0)]
+}
+
+test "a loop can run or end, and a return leads nowhere" {
+  flow = flow_of("def f(rows):\n for row in rows: pass")
+  expect flow.ways_from(:for_iter) == [:next, :jump]
+  expect flow.ways_from(:jump_backward) == [:jump]
+  expect flow.ways_from(:return_value).is_empty()
+}
+
+test "only what can raise leads to the handler" {
+  flow = flow_of("def f(rows):\n try:\n  for row in rows: a = 1\n except: pass")
+  expect flow.ways_from(:for_iter) == [:next, :jump, :exception]
+  expect flow.ways_from(:load_const) == [:next]
+  expect flow.ways_from(:store_fast) == [:next]
+}
+
+test "unpacking a literal raises only if it's the wrong size" {
+  expect flow_of("def f():\n try: a, b = 1, 2\n except: pass").ways_from(:unpack_sequence)
+    == [:next]
+  expect flow_of("def f():\n try: a, b = 1, 2, 3\n except: pass").ways_from(:unpack_sequence)
+    == [:next, :exception]
+}
