@@ -5,6 +5,7 @@ import cli
 import io
 import system
 import ./bytecode { Python }
+import ./report
 
 // Finds variables in Python functions that may be used before they have a value.
 data Options { paths: Paths }
@@ -16,6 +17,7 @@ Options is cli.Cli { paths as "PATH" }
 // What a run has come to. The later cases outrank the earlier ones.
 table Outcome | exit_code: u8 {
   clean       | 0
+  warned      | 1
   incomplete  | 2
 }
 
@@ -26,7 +28,7 @@ fn complain(message: Str) -> Outcome {
 
 fn check_file(path: Path, name: Str) -> Outcome {
   source = io.read(path) catch e { return complain(e.unquoted()) }
-  _ = Python.disassemble(source) catch rejection {
+  module = Python.disassemble(source) catch rejection {
     return complain(match rejection {
       :invalid(some(line), reason) => "{name}:{line}: {reason}"
       :invalid(none, reason) => "{name}: {reason}"
@@ -34,7 +36,10 @@ fn check_file(path: Path, name: Str) -> Outcome {
     })
   }
 
-  :clean
+  warnings = report.check(module)
+  for warning in warnings { Console.print(warning.text(name)) }
+
+  if warnings.is_empty() { :clean } else { :warned }
 }
 
 fn main() -> u8 {

@@ -19,3 +19,12 @@ test "a file that can't be checked never passes" with scenarios {
     expect run_command("").exit_code == 2
   })
 }
+
+test "a doubtful read is reported" with scenarios {
+  with_tool(() => {
+    write_file("bad.py", "def f():\n    return 'é', x\n    x = 1\n")
+    expect run_command("bad.py good.py")
+      == CommandResult { exit_code: 1, stdout: "bad.py:2:17: 'x' is certainly unset in f\n" }
+    expect run_command("gone.py bad.py").exit_code == 2
+  })
+}
