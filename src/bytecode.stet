@@ -47,7 +47,42 @@ pub table Opcode             | falls_through: Bool | raises: Raising {
   build_map                  | true                | :yes
   list_extend                | true                | :yes
   unpack_sequence            | true                | :yes
+  get_iter                   | true                | :yes
+  get_aiter                  | true                | :yes
+  get_anext                  | true                | :yes
+  load_global                | true                | :yes
+  load_attr                  | true                | :yes
+  compare_op                 | true                | :yes
+  match_sequence             | true                | :no
+  match_mapping              | true                | :no
+  check_exc_match            | true                | :yes
+  check_eg_match             | true                | :yes
+  contains_op                | true                | :yes
   other                      | true                | :yes
+}
+
+// What a conditional jump can find out about the value that it tests.
+pub table Outcome | words: Str {
+  is_true         | "is true"
+  is_false        | "is false"
+  is_none         | "is None"
+  is_not_none     | "isn't None"
+}
+
+pub table Outcome.opposite(self) -> Outcome {
+  :is_true     => :is_false
+  :is_false    => :is_true
+  :is_none     => :is_not_none
+  :is_not_none => :is_none
+}
+
+// Returns none unless this is a conditional jump.
+pub table Opcode.jumps_if(self) -> Outcome? {
+  :pop_jump_if_true or :jump_if_true_or_pop   => :is_true
+  :pop_jump_if_false or :jump_if_false_or_pop => :is_false
+  :pop_jump_if_none                           => :is_none
+  :pop_jump_if_not_none                       => :is_not_none
+  else                                        => none
 }
 
 // A stretch of source. Lines count from 1, and columns count bytes of UTF-8 from 0.

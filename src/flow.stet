@@ -29,6 +29,13 @@ pub fn Action.needed(self) -> VariableId? {
   }
 }
 
+// Whether this is the jump that's taken if a `with` statement's __exit__ swallows an exception.
+pub fn Flow.is_with_exit(self, at: Size) -> Bool {
+  if @nodes[at].instruction.opcode != :pop_jump_if_true { return false }
+  next = @nodes[at + 1].instruction
+  next.opcode == :reraise and next.argument == 2
+}
+
 pub fn build(code: Code) -> Flow {
   variables = code.locals.map(name => Variable { name, is_parameter: code.parameters.has(name) })
   var ids = Map<Text, VariableId>()
@@ -92,7 +99,15 @@ fn is_harmless(code: Code, at: Size) -> Bool {
     :list_extend => before?.constant is some(:tuple(_))
     :unpack_sequence =>
       before?.constant is some(:tuple(items)) and items.size == instruction.argument
-    :pop_jump_if_true | :pop_jump_if_false => before?.opcode == :is_op
-    else => false
+    :pop_jump_if_true | :pop_jump_if_false => before?.opcode is some(:is_op | :check_exc_match)
+    else => names_exception_class(code.instructions[at..])
   }
+}
+
+// Whether these instructions begin with the rest of an `except` clause's test. If that raises, it
+// leads where a mismatch does, and a mismatch is the likelier story.
+fn names_exception_class(instructions: [Instruction]) -> Bool {
+  after_names =
+    instructions.first_where(each => each.opcode is not :load_global | :load_attr | :build_tuple)
+  after_names?.opcode is some(:check_exc_match | :check_eg_match)
 }

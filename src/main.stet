@@ -37,7 +37,7 @@ fn check_file(path: Path, name: Str) -> Outcome {
   }
 
   warnings = report.check(module)
-  for warning in warnings { Console.print(warning.text(name)) }
+  for warning in warnings { Console.print(warning.text(name, module.lines)) }
 
   if warnings.is_empty() { :clean } else { :warned }
 }

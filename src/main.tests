@@ -20,11 +20,37 @@ test "a file that can't be checked never passes" with scenarios {
   })
 }
 
-test "a doubtful read is reported" with scenarios {
+test "a doubtful read is shown with its route" with scenarios {
   with_tool(() => {
-    write_file("bad.py", "def f():\n    return 'é', x\n    x = 1\n")
-    expect run_command("bad.py good.py")
-      == CommandResult { exit_code: 1, stdout: "bad.py:2:17: 'x' is certainly unset in f\n" }
-    expect run_command("gone.py bad.py").exit_code == 2
+    write_file(
+      "job.py",
+      """
+        def newest(rows):
+            for row in rows:
+                last = row
+            return 'é', last
+        """,
+    )
+    expect run_command("job.py good.py") == CommandResult {
+      exit_code: 1,
+      stdout: """
+        job.py:4:17: 'last' may be unset in newest
+          2 | for row in rows:  <- the loop runs zero times
+          4 | return 'é', last  <- 'last' is read, but has no value
+
+
+        """,
+    }
+
+    expect run_command("gone.py job.py").exit_code == 2
+  })
+}
+
+test "a long line is cut, and its control characters aren't printed" with scenarios {
+  with_tool(() => {
+    write_file("odd.py", "def f():\n\tdel x\t# \u{1b}[2J" + "-".repeat(99))
+    expect run_command("odd.py").stdout
+      == "odd.py:2:6: 'x' is certainly unset in f\n"
+        + "  2 | del x # \u{fffd}[2J{"-".repeat(48)}…  <- 'x' is deleted, but has no value\n\n"
   })
 }

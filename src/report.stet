@@ -3,9 +3,20 @@ import printf
 import ./bytecode { Module }
 import ./findings
 import ./flow
+import ./story
+import ./wording { Remark }
+
+const widest_source = 60
 
 // A doubtful read. Its line and column count from 1, and the column counts characters.
-pub data Warning { line: Size, column: Size, variable: Text, function: Text, is_certain: Bool }
+pub data Warning {
+  line: Size,
+  column: Size,
+  variable: Text,
+  function: Text,
+  is_certain: Bool,
+  route: List<Remark>,
+}
 
 // Returns the warnings in the order of the source.
 pub fn check(module: Module) -> List<Warning> {
@@ -20,6 +31,7 @@ pub fn check(module: Module) -> List<Warning> {
         variable: function.variables[finding.variable].name,
         function: function.name,
         is_certain: finding.is_certain,
+        route: story.tell(function, module.lines, finding),
       })
     }
   }
@@ -28,8 +40,26 @@ pub fn check(module: Module) -> List<Warning> {
   warnings
 }
 
-pub fn Warning.text(self, file: Str) -> Text {
+// Source may hold control characters, which mustn't reach a terminal.
+fn printable(source: Str) -> Text { printf.replace_control_chars(source.replace("\t", " ")) }
+
+// Returns a heading that editors can jump to, and below it a line for each turn of the route.
+pub fn Warning.text(self, file: Str, lines: [Text]) -> Text {
   verdict = if @is_certain { "is certainly unset" } else { "may be unset" }
-  heading = "{file}:{@line}:{@column}: '{@variable}' {verdict} in {@function}"
-  printf.replace_control_chars(heading)
+  var text = printable("{file}:{@line}:{@column}: '{@variable}' {verdict} in {@function}") + "\n"
+
+  sources =
+    @route.map(remark => printable(wording.shorten(lines[remark.line - 1].trim(), widest_source)))
+  var number_width = 0, source_width = 0
+  for at, remark in @route {
+    number_width = max(number_width, "{remark.line}".size)
+    source_width = max(source_width, sources[at].char_count())
+  }
+
+  for at, remark in @route {
+    number = "{remark.line}".pad_start(number_width)
+    text.add("  {number} | {sources[at].pad_end(source_width)}  <- {printable(remark.text)}\n")
+  }
+
+  text
 }
