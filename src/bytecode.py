@@ -92,7 +92,13 @@ def convert_code(code):
     )
 
 
-def convert_constant(value):
-    if isinstance(value, tuple):
-        return Constant.tuple([Constant.scalar for _ in value])
-    return Constant.scalar
+def convert_constant(value, is_item=False):
+    if value is None:
+        return Constant.null
+    if isinstance(value, bool):
+        return Constant.boolean(value)
+    if isinstance(value, (int, str, bytes)):
+        return Constant.literal(hex(value) if isinstance(value, int) else ascii(value), bool(value))
+    if isinstance(value, (tuple, frozenset)) and not is_item:
+        return Constant.tuple([convert_constant(item, is_item=True) for item in value])
+    return Constant.opaque(bool(value))

@@ -58,6 +58,8 @@ pub table Opcode             | falls_through: Bool | raises: Raising {
   check_exc_match            | true                | :yes
   check_eg_match             | true                | :yes
   contains_op                | true                | :yes
+  store_global               | true                | :no
+  delete_global              | true                | :yes
   other                      | true                | :yes
 }
 
@@ -88,7 +90,12 @@ pub table Opcode.jumps_if(self) -> Outcome? {
 // A stretch of source. Lines count from 1, and columns count bytes of UTF-8 from 0.
 pub data Span { line: Size, column: Size, end_line: Size, end_column: Size }
 
-pub type Constant = scalar | tuple(items: List<Constant>)
+pub type Constant =
+  | null
+  | boolean(Bool)
+  | literal(spelling: Text, is_true: Bool)  // An int, a str or bytes. Equal ones are spelled alike.
+  | tuple(items: List<Constant>)            // A tuple or a frozenset.
+  | opaque(is_true: Bool)                   // Anything else, such as a float.
 
 // Instructions are numbered by their place in Code.instructions, and not by Python's byte offsets.
 pub data Instruction {

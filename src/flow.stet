@@ -29,6 +29,11 @@ pub fn Action.needed(self) -> VariableId? {
   }
 }
 
+// Returns the node that always runs just before this one. Where two routes meet, there's none.
+pub fn Flow.before(self, at: Int) -> read Node? {
+  if (try @nodes.get(at)).instruction.is_target { none } else { @nodes.get(at - 1) }
+}
+
 // Whether this is the jump that's taken if a `with` statement's __exit__ swallows an exception.
 pub fn Flow.is_with_exit(self, at: Size) -> Bool {
   if @nodes[at].instruction.opcode != :pop_jump_if_true { return false }

@@ -1,0 +1,166 @@
+// Finds a function's simple flags, and what each assignment or branch shows about them.
+import ./bytecode { Constant, Module }
+import ./flag_values { Question, Value }
+import ./flow { Flow, Node, Way }
+import ./routes { Step }
+
+// After some step, the flag has one of the values that `allowed` marks.
+pub data Fact { flag: Text, allowed: List<Bool>, is_assignment: Bool }
+
+// Narrows or replaces the values that the flag may have. Returns false if none is left, which means
+// that no run takes this step.
+pub fn Fact.apply(self, edit possible: [Bool]) -> Bool {
+  for at, is_allowed in @allowed {
+    possible[at] = is_allowed and (@is_assignment or possible[at])
+  }
+
+  possible.has(true)
+}
+
+pub type Flags { values: Map<Text, List<Value>>, facts: Map<(Size, Way), Fact> }
+
+// Returns what a route learns by leaving an instruction in this way.
+pub fn Flags.fact(self, node: Size, way: Way) -> read Fact? { @facts.get((node, way)) }
+
+pub fn Flags.value_count(self, flag: Str) -> Size {
+  (@values.get(flag) else panic("a flag's name comes from one of its facts")).size
+}
+
+// Returns the flags that would need two values at once for a run to take these steps.
+pub fn Flags.contradicted_by(self, steps: [Step]) -> List<Text> {
+  var known = Map<Text, List<Bool>>(), contradicted = Set<Text>()
+  for step in steps {
+    fact = @fact(step.node, step.edge.way) else continue
+    edit possible = known.get_or_insert(fact.flag, List.filled(fact.allowed.size, true))
+    if not fact.apply(edit possible) { contradicted.add(fact.flag) }
+  }
+
+  contradicted.keys()
+}
+
+// A branch that asks about a flag, and jumps if it gets the answer `jumps_on`.
+data Test { node: Size, flag: Text, question: Question, jumps_on: Bool }
+
+// Returns the names of the globals that a call could change, since some function assigns them.
+pub fn unsteady_names(module: Module) -> Set<Text> {
+  var names = Set<Text>()
+  for code in module.codes {
+    for instruction in code.instructions {
+      if instruction.opcode is :store_global | :delete_global { names.add(instruction.name) }
+    }
+  }
+
+  names
+}
+
+pub fn find(flow: Flow, unsteady: Set<Text>) -> Flags {
+  var tests = List<Test>()
+  for at in 0..flow.nodes.size {
+    if test_at(flow, at, unsteady) is some(found) and found.question.is_simple() {
+      tests.push(found)
+    }
+  }
+
+  var flags = Flags { values: Map(), facts: Map() }
+  for flag, own_tests in tests.group_by(each => each.flag) {
+    values = flag_values.values_for(own_tests.map(each => each.question))
+    for each in own_tests {
+      for way in [Way.next, :jump] {
+        answer = (way == :jump) == each.jumps_on
+        allowed = values.map(value => value.answer(each.question) == answer)
+        flags.facts[(each.node, way)] = Fact { flag, allowed, is_assignment: false }
+      }
+    }
+
+    flags.values[flag] = values
+  }
+
+  for at, node in flow.nodes {
+    if node.action is not :assign(_) { continue }
+    flag = node.instruction.name
+    values = flags.values.get(flag) else continue
+    allowed = if assigned_constant(flow, at) is some(constant) {
+      flag_values.after_assigning(constant, values)
+    } else {
+      List.filled(values.size, true)
+    }
+
+    flags.facts[(at, :next)] = Fact { flag, allowed, is_assignment: true }
+  }
+
+  flags
+}
+
+// Recognizes a branch on `flag` or `flag is None`, or on a comparison of `flag` with a constant.
+fn test_at(flow: Flow, node: Size, unsteady: Set<Text>) -> Test? {
+  outcome = try flow.nodes[node].instruction.opcode.jumps_if()
+  jumps_on = outcome is :is_true | :is_none
+  is_about_none = outcome is :is_none | :is_not_none
+  if flag_before(flow, node, unsteady) is some(flag) {
+    question: Question = if is_about_none { :same_as(:null) } else { :truth }
+    return Test { node, flag, question, jumps_on }
+  }
+
+  if is_about_none { return none }
+  comparison = (try flow.before(node)).instruction
+  constant = try (try flow.before(node - 1)).instruction.constant
+  flag = try flag_before(flow, node - 2, unsteady)
+
+  // For compare_op, 2 is == and 3 is !=. For the others, 1 adds a `not`.
+  (question, is_negated): (Question, Bool) = match (
+    comparison.opcode,
+    comparison.argument,
+    constant,
+  ) {
+    (:compare_op, 2 | 3, _) => (:one_of([constant]), comparison.argument == 3)
+    (:is_op, _, _) => (:same_as(constant), comparison.argument == 1)
+    (:contains_op, _, :tuple(items)) => (:one_of(items), comparison.argument == 1)
+    else => return none
+  }
+
+  Test { node, flag, question, jumps_on: jumps_on != is_negated }
+}
+
+// Returns the variable whose value is on top of the stack as this instruction starts.
+fn flag_before(flow: Flow, at: Int, unsteady: Set<Text>) -> Text? {
+  node = try flow.before(at)
+  name = node.instruction.name
+  is_flag = match node.action {
+    :use(_) => true
+    :assign(_) => is_duplicate(try flow.before(at - 1))  // This is `(flag := value)`.
+    :delete(_) => false
+    :nothing => node.instruction.opcode == :load_global and not unsteady.has(name)
+  }
+
+  if is_flag { name } else { none }
+}
+
+fn is_duplicate(node: Node) -> Bool {
+  node.instruction.opcode == :copy_top and node.instruction.argument == 1
+}
+
+// Recognizes each assignment in `a = 0`, `a = b = 0` and `a, b = 0, 1`.
+fn assigned_constant(flow: Flow, at: Size) -> Constant? {
+  var first = at, assigned_earlier = 0, is_only_copied = true
+  loop {
+    node = try flow.before(first)
+    if node.instruction.constant is some(constant) {
+      // Each earlier assignment has to have taken a copy, and left the constant on the stack.
+      return if is_only_copied { constant } else { none }
+    }
+
+    if node.instruction.opcode == :unpack_sequence {
+      :tuple(items) = try (try flow.before(first - 1)).instruction.constant else return none
+      return if assigned_earlier == at - first { items.get(assigned_earlier) } else { none }
+    }
+
+    if node.action is :assign(_) {
+      assigned_earlier += 1
+      is_only_copied = is_only_copied and is_duplicate(try flow.before(first - 1))
+    } else if not is_duplicate(node) {
+      return none
+    }
+
+    first -= 1
+  }
+}
