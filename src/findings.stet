@@ -1,8 +1,9 @@
 // Decides which of a function's reads are doubtful, and which are certainly wrong.
 import ./bytecode { Span }
+import ./flags { Flags }
 import ./flow { Flow, VariableId }
 import ./routes
-import ./search { Route }
+import ./search { Goal, Route }
 
 pub data Finding { variable: VariableId, span: Span, is_certain: Bool, route: Route }
 
@@ -21,14 +22,14 @@ fn reads_in(flow: Flow) -> List<Map<Span, List<Size>>> {
   reads
 }
 
-pub fn find(flow: Flow) -> List<Finding> {
+pub fn find(flow: Flow, flags: Flags) -> List<Finding> {
   var findings = List<Finding>()
   for variable, reads in reads_in(flow) {
     if reads.is_empty() { continue }
     arrivals = routes.arrivals(flow, variable)
     for span, copies in reads {
       if not copies.any(at => arrivals[at].without_value) { continue }
-      route = search.unset_route(flow, variable, copies) else continue
+      route = search.unset_route(flow, flags, Goal { variable, ends: copies }) else continue
       is_certain = not copies.any(at => arrivals[at].with_value)
       findings.push(Finding { variable, span, is_certain, route })
     }

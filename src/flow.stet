@@ -16,7 +16,12 @@ pub type Way = next | jump | exception
 pub data Edge { to: Size, way: Way, is_plausible: Bool = true }
 
 // An exception that nothing in the function handles has no edge, and nor does a return.
-pub data Node { instruction: Instruction, action: Action, edges: List<Edge> }
+pub data Node {
+  instruction: Instruction,
+  action: Action,
+  edges: List<Edge>,
+  sources: List<Size> = [],  // The nodes that have an edge to this one.
+}
 
 // The function starts at nodes[0].
 pub data Flow { name: Text, variables: List<Variable>, nodes: List<Node> }
@@ -56,6 +61,10 @@ pub fn build(code: Code) -> Flow {
     }
 
     nodes.push(Node { instruction, action, edges: edges_from(code, at, handlers[at]) })
+  }
+
+  for at in 0..nodes.size {
+    for edge in copy nodes[at].edges { nodes[edge.to].sources.push(at) }
   }
 
   Flow { name: code.name, variables, nodes }

@@ -2,6 +2,7 @@
 import printf
 import ./bytecode { Module }
 import ./findings
+import ./flags
 import ./flow
 import ./story
 import ./wording { Remark }
@@ -16,14 +17,16 @@ pub data Warning {
   function: Text,
   is_certain: Bool,
   route: List<Remark>,
+  is_route_confirmed: Bool,
 }
 
 // Returns the warnings in the order of the source.
 pub fn check(module: Module) -> List<Warning> {
   var warnings = List<Warning>()
+  unsteady = flags.unsteady_names(module)
   for code in module.codes {
     function = flow.build(code)
-    for finding in findings.find(function) {
+    for finding in findings.find(function, flags.find(function, unsteady)) {
       span = finding.span
       warnings.push(Warning {
         line: span.line,
@@ -32,6 +35,7 @@ pub fn check(module: Module) -> List<Warning> {
         function: function.name,
         is_certain: finding.is_certain,
         route: story.tell(function, module.lines, finding),
+        is_route_confirmed: finding.route.is_confirmed,
       })
     }
   }
@@ -59,6 +63,10 @@ pub fn Warning.text(self, file: Str, lines: [Text]) -> Text {
   for at, remark in @route {
     number = "{remark.line}".pad_start(number_width)
     text.add("  {number} | {sources[at].pad_end(source_width)}  <- {printable(remark.text)}\n")
+  }
+
+  if not @is_route_confirmed {
+    text.add("  The flags here are too tangled to follow, so there may be no such route.\n")
   }
 
   text

@@ -1,40 +1,150 @@
-// Looks for a short route on which a variable has no value when it's needed.
-import ./flow { Flow, VariableId }
+// Looks for a short route on which a variable has no value when it's needed, and on which every
+// flag is consistent.
+//
+// Remembering every flag would double the work for each one. So the search starts by remembering
+// none, and adds those that its route turns out to contradict.
+import ./flags { Flags }
+import ./flow { Edge, Flow, VariableId }
 import ./routes { Step }
 
-// A place that the search has got to. `came_by` is the visit before it, and the step from there.
-type Visit { node: Size, has_value: Bool, came_by: (Size, Step)? }
+// `is_confirmed` is false if the search gave up, in which case the route contradicts some flag.
+pub data Route { steps: List<Step>, end: Size, is_confirmed: Bool = true }
 
-// A route, and the instruction where it ends.
-pub data Route { steps: List<Step>, end: Size }
+// What's being looked for: a route to one of `ends`, on which `variable` is left unset.
+pub data Goal { variable: VariableId, ends: List<Size> }
 
-// Returns a plausible route that gets to one of `ends` without a value, in the fewest instructions.
-pub fn unset_route(flow: Flow, variable: VariableId, ends: [Size]) -> Route? {
-  var visits = List<Visit>(), seen = Set<(Size, Bool)>()
-  visits.push(Visit { node: 0, has_value: flow.variables[variable].is_parameter, came_by: none })
-  var next = 0
-  while next < visits.size {
-    visit = visits[next]
-    if not visit.has_value and ends.has(visit.node) { return route_to(visits, next) }
+// Flags can spell out any problem in logic, so some functions would keep a full search busy for
+// years. This is how many visits one search may make, beyond two for each instruction.
+const max_extra_visits = 200_000
 
-    node = flow.nodes[visit.node]
-    for edge in node.edges {
-      if not edge.is_plausible and node.action.needed() != variable { continue }
-      has_value =
-        routes.has_value_after(node.action, edge.way, variable, visit.has_value) else continue
-      if seen.add((edge.to, has_value)) {
-        visits.push(Visit {
-          node: edge.to,
-          has_value,
-          came_by: (next, Step { node: visit.node, edge }),
-        })
-      }
+pub fn unset_route(flow: Flow, flags: Flags, goal: Goal) -> Route? {
+  guide = Guide.new(flow, goal)
+  max_visits = 2 * flow.nodes.size + max_extra_visits
+  var remembered = List<Text>()
+  :found(shortest) = explore(flow, flags, guide, remembered, max_visits) else return none
+  var route = shortest
+  loop {
+    contradicted = flags.contradicted_by(route.steps)
+    if contradicted.is_empty() { return route }
+
+    // Usually one flag rules out every route, which is far quicker to show without the others.
+    for flag in reverse contradicted {
+      if explore(flow, flags, guide, [flag], max_visits) is :no_route { return none }
     }
 
-    next += 1
+    remembered.extend(contradicted)
+    match explore(flow, flags, guide, remembered, max_visits) {
+      :found(better) => route = better
+      :no_route => return none
+      :gave_up => return Route { ..route, is_confirmed: false }
+    }
+  }
+}
+
+// An instruction, and whether the variable has a value as it starts.
+data Place { node: Size, has_value: Bool }
+
+fn Place.index(self) -> Size {
+  2 * @node + if @has_value { 1 } else { 0 }
+}
+
+// Returns where an edge leads, or none if a route in a report can't take it.
+fn Place.follow(self, flow: Flow, variable: VariableId, edge: Edge) -> Place? {
+  action = flow.nodes[@node].action
+  if not edge.is_plausible and action.needed() != variable { return none }
+  Place {
+    node: edge.to,
+    has_value: try routes.has_value_after(action, edge.way, variable, @has_value),
+  }
+}
+
+// For each Place, the fewest steps to the goal if flags are ignored. It's none if there's no route.
+type Guide { variable: VariableId, distances: List<Size?> }
+
+fn Guide.new(flow: Flow, goal: Goal) -> Guide {
+  var distances = List<Size?>.filled(2 * flow.nodes.size, none), waiting = Deque<(Place, Size)>()
+  for node in goal.ends {
+    end = Place { node, has_value: false }
+    distances[end.index()] = 0
+    waiting.push_back((end, 0))
   }
 
-  none
+  while waiting.pop_front() is some((place, distance)) {
+    for node in flow.nodes[place.node].sources {
+      for has_value in [false, true] {
+        earlier = Place { node, has_value }
+        if distances[earlier.index()] is not none { continue }
+        if flow.nodes[node].edges.any(edge => earlier.follow(flow, goal.variable, edge) == place) {
+          distances[earlier.index()] = distance + 1
+          waiting.push_back((earlier, distance + 1))
+        }
+      }
+    }
+  }
+
+  Guide { variable: goal.variable, distances }
+}
+
+// Numbers each combination of the values that the remembered flags may have. In number 0, each may
+// have any value.
+type Memory { offsets: Map<Text, Size>, states: List<List<Bool>>, numbers: Map<List<Bool>, Size> }
+
+fn Memory.new(flags: Flags, remembered: [Text]) -> Memory {
+  var offsets = Map<Text, Size>(), anything = List<Bool>()
+  for flag in remembered {
+    offsets[flag] = anything.size
+    anything.grow_by(flags.value_count(flag), true)
+  }
+
+  Memory { offsets, states: [anything], numbers: Map.of_pairs([(anything, 0)]) }
+}
+
+// Returns the state after a step, or none if the step contradicts what's remembered.
+fn Memory.after(edit self, state: Size, flags: Flags, step: Step) -> Size? {
+  if @offsets.is_empty() { return state }
+  fact = flags.fact(step.node, step.edge.way) else return state
+  offset = @offsets.get(fact.flag) else return state
+  var possible = copy @states[state]
+  if not fact.apply(edit possible[offset..offset + fact.allowed.size]) { return none }
+  if @numbers.get(possible) is some(number) { return number }
+
+  @numbers[possible] = @states.size
+  @states.push(possible)
+  @states.size - 1
+}
+
+// `came_by` is the visit before this one, and the step from there.
+type Visit { place: Place, state: Size, came_by: (Size, Step)? }
+
+type Ending = found(Route) | no_route | gave_up
+
+// Always goes on from the visit that's nearest the goal. So with no flags it walks straight down a
+// shortest route, and with some it makes a detour only where it has to.
+fn explore(flow: Flow, flags: Flags, guide: Guide, remembered: [Text], max_visits: Int) -> Ending {
+  start = Place { node: 0, has_value: flow.variables[guide.variable].is_parameter }
+  start_distance = guide.distances[start.index()] else return :no_route
+  var memory = Memory.new(flags, remembered), seen = Set<(Place, Size)>()
+  var visits: List<Visit> = [Visit { place: start, state: 0, came_by: none }]
+  var waiting = Heap<(Size, Size)>()
+  waiting.push((start_distance, 0), (a, b) => a < b)
+  while waiting.pop((a, b) => a < b) is some((distance, current)) {
+    if distance == 0 { return :found(route_to(visits, current)) }
+    if visits.size > max_visits { return :gave_up }
+
+    visit = visits[current]
+    for edge in flow.nodes[visit.place.node].edges {
+      step = Step { node: visit.place.node, edge }
+      place = visit.place.follow(flow, guide.variable, edge) else continue
+      remaining = guide.distances[place.index()] else continue
+      state = memory.after(visit.state, flags, step) else continue
+      if seen.add((place, state)) {
+        waiting.push((remaining, visits.size), (a, b) => a < b)
+        visits.push(Visit { place, state, came_by: (current, step) })
+      }
+    }
+  }
+
+  :no_route
 }
 
 fn route_to(visits: [Visit], last: Size) -> Route {
@@ -45,5 +155,5 @@ fn route_to(visits: [Visit], last: Size) -> Route {
   }
 
   steps.reverse()
-  Route { steps, end: visits[last].node }
+  Route { steps, end: visits[last].place.node }
 }
