@@ -75,6 +75,8 @@ def convert_code(code):
             target=index_at(instruction.argval) if instruction.opcode in dis.hasjrel else None,
             is_target=index in targets,
             constant=convert_constant(instruction.argval) if instruction.opname == "LOAD_CONST" else None,
+            stack_effect=dis.stack_effect(instruction.opcode, instruction.arg, jump=False),
+            jump_effect=dis.stack_effect(instruction.opcode, instruction.arg, jump=True),
             span=Span(line, column, end_line, end_column) if line and column is not None else None,
         )
 
@@ -86,7 +88,12 @@ def convert_code(code):
         locals=list(dict.fromkeys(code.co_varnames + code.co_cellvars)),
         instructions=[convert_instruction(*each) for each in enumerate(instructions)],
         exception_ranges=[
-            ExceptionRange(index_at(entry.start), index_at(entry.end), index_at(entry.target))
+            ExceptionRange(
+                start=index_at(entry.start),
+                end=index_at(entry.end),
+                handler=index_at(entry.target),
+                depth=entry.depth + entry.lasti + 1,  # Python pushes the exception, and maybe its place.
+            )
             for entry in listing.exception_entries
         ],
     )

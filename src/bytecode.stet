@@ -60,6 +60,10 @@ pub table Opcode             | falls_through: Bool | raises: Raising {
   contains_op                | true                | :yes
   store_global               | true                | :no
   delete_global              | true                | :yes
+  load_method                | true                | :yes
+  call                       | true                | :yes
+  call_function_ex           | true                | :yes
+  return_generator           | true                | :no
   other                      | true                | :yes
 }
 
@@ -105,11 +109,14 @@ pub data Instruction {
   target: Size?,        // Where it may jump to.
   is_target: Bool,      // Whether something jumps here.
   constant: Constant?,  // What load_const loads.
+  stack_effect: Int,    // How much it adds to the stack if it doesn't jump.
+  jump_effect: Int,     // The same if it does.
   span: Span?,          // The compiler's own cleanup code has none.
 }
 
-// An exception in the instructions from `start` up to, but not including, `end` goes to `handler`.
-pub data ExceptionRange { start: Size, end: Size, handler: Size }
+// An exception in the instructions from `start` up to, but not including, `end` goes to `handler`,
+// which starts with `depth` values on the stack.
+pub data ExceptionRange { start: Size, end: Size, handler: Size, depth: Size }
 
 // One code object: a function, a lambda, a comprehension, a class's body or the module's top level.
 pub data Code {

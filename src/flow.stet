@@ -1,6 +1,7 @@
 // The flow between a function's instructions: where each one can lead, and what it does to the
 // function's variables.
 import ./bytecode { Code, Instruction }
+import ./subjects
 
 // A variable's place in Flow.variables.
 pub type VariableId = Size
@@ -18,6 +19,7 @@ pub data Edge { to: Size, way: Way, is_plausible: Bool = true }
 // An exception that nothing in the function handles has no edge, and nor does a return.
 pub data Node {
   instruction: Instruction,
+  subject: Text,  // What the instruction works on, as subjects.of gives it.
   action: Action,
   edges: List<Edge>,
   sources: List<Size> = [],  // The nodes that have an edge to this one.
@@ -31,6 +33,16 @@ pub fn Action.needed(self) -> VariableId? {
   match self {
     :use(variable) | :delete(variable) => variable
     :assign(_) | :nothing => none
+  }
+}
+
+pub fn Flow.has_parameter(self, name: Str) -> Bool {
+  @variables.any(variable => variable.is_parameter and variable.name == name)
+}
+
+pub fn Flow.set_plausible(edit self, at: Size, way: Way, is_plausible: Bool) {
+  for edit edge in @nodes[at].edges {
+    if edge.way == way { edge.is_plausible = is_plausible }
   }
 }
 
@@ -52,6 +64,7 @@ pub fn build(code: Code) -> Flow {
   for id, variable in variables { ids[variable.name] = id }
 
   handlers = handlers_of(code)
+  names = subjects.of(code)
   var nodes = List<Node>()
   for at, instruction in code.instructions {
     action = if ids.get(instruction.name) is some(id) {
@@ -60,7 +73,12 @@ pub fn build(code: Code) -> Flow {
       :nothing
     }
 
-    nodes.push(Node { instruction, action, edges: edges_from(code, at, handlers[at]) })
+    nodes.push(Node {
+      instruction,
+      subject: names[at],
+      action,
+      edges: edges_from(code, at, handlers[at]),
+    })
   }
 
   for at in 0..nodes.size {

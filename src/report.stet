@@ -1,6 +1,7 @@
 // Checks every function in a module, and words what was found.
 import printf
 import ./bytecode { Module }
+import ./conventions
 import ./findings
 import ./flags
 import ./flow
@@ -24,8 +25,9 @@ pub data Warning {
 pub fn check(module: Module) -> List<Warning> {
   var warnings = List<Warning>()
   unsteady = flags.unsteady_names(module)
-  for code in module.codes {
-    function = flow.build(code)
+  var flows = module.codes.map(flow.build)
+  conventions.apply(edit flows)
+  for function in flows {
     for finding in findings.find(function, flags.find(function, unsteady)) {
       span = finding.span
       warnings.push(Warning {

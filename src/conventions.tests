@@ -1,0 +1,33 @@
+import ./samples { in_function, verdicts }
+
+test "a route doesn't go on after a call that exits" {
+  call = each("sys.exit(1 if b else 2)", "exit()", "b.parser.error(*rows)", "self.fail('no')")
+  expect in_function("try: x = a()\nexcept E: {call}\nreturn x") == ""
+}
+
+test "other calls return" {
+  call = each("print(sys.exit)", "log.error('no')", "b.exit()")
+  expect in_function("try: x = a()\nexcept E: {call}\nreturn x") == "x?"
+  expect verdicts("def f(a, quit):\n if a: x = 1\n else: quit()\n return x") == "x?"
+}
+
+test "an exit can still be caught" {
+  expect in_function("try: sys.exit(); x = 1\nexcept SystemExit: return x") == "x!"
+}
+
+fn after_calling_die(definitions: Str) -> Text {
+  verdicts("def f(a):\n if a: x = 1\n else: die()\n return x\n" + definitions)
+}
+
+test "the file's own functions that never return are found" {
+  expect after_calling_die("def die(): raise E") == ""
+  expect after_calling_die("def die(): stop()\ndef stop(): print(); sys.exit()") == ""
+  expect after_calling_die("def die():\n if G: raise E") == "x?"
+  expect after_calling_die("def die(): yield; raise E") == "x?"
+  expect after_calling_die("def die(): raise NotImplementedError") == "x?"
+  expect after_calling_die("def die(): raise E\ndef die(): pass") == "x?"
+}
+
+test "a guess that a call exits doesn't make a read certainly wrong" {
+  expect in_function("if a: x = 1; exit()\nreturn x") == "x?"
+}

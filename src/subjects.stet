@@ -1,0 +1,70 @@
+// Finds what an instruction works on, such as the function that a call calls. Bytecode doesn't name
+// it, so this follows the depth of the stack back to where that expression began.
+import ./bytecode { Code, Instruction }
+
+// Returns, for each instruction, the dotted name with which its subject begins, as "sys.exit" for
+// the call in `sys.exit(1)`. It's empty if there's no subject, or that doesn't begin with a name.
+pub fn of(code: Code) -> List<Text> {
+  var subjects = List<Text>.filled(code.instructions.size, "")
+
+  // The latest instruction that started at each depth began the value that's just above it.
+  var starts = Map<Int, Size>()
+  for at, reached_at in depths(code) {
+    depth = reached_at else continue
+    if slots_down(code.instructions[at]) is some(down) and starts.get(depth - down) is some(start) {
+      subjects[at] = dotted_name(code.instructions[start..])
+    }
+
+    starts[depth] = at
+  }
+
+  subjects
+}
+
+// Returns how far down the stack the subject is. By dis's count, a precall has already taken a
+// call's arguments, and a function takes up two slots.
+fn slots_down(instruction: Instruction) -> Int? {
+  match instruction.opcode {
+    :call => 2
+    :call_function_ex => 3 + instruction.argument % 2
+    else => none
+  }
+}
+
+// Returns the depth of the stack as each instruction starts, or none if nothing leads to it.
+fn depths(code: Code) -> List<Int?> {
+  var found = List<Int?>.filled(code.instructions.size, none)
+  var waiting: List<(Size, Int)> = [(0, 0)]
+  for range in code.exception_ranges { waiting.push((range.handler, range.depth)) }
+  while waiting.pop() is some((at, depth)) {
+    if found[at] is not none { continue }
+    found[at] = depth
+    instruction = code.instructions[at]
+
+    // A generator starts by popping the value that it's first sent, which dis doesn't count.
+    effect = if instruction.opcode == :return_generator { 1 } else { instruction.stack_effect }
+    if instruction.opcode.falls_through { waiting.push((at + 1, depth + effect)) }
+    if instruction.target is some(target) {
+      waiting.push((target, depth + instruction.jump_effect))
+    }
+  }
+
+  found
+}
+
+fn dotted_name(instructions: [Instruction]) -> Text {
+  var name = ""
+  for instruction in instructions {
+    match instruction.opcode {
+      :push_null if name.is_empty() => {}
+      :load_global | :load_fast | :load_deref if name.is_empty() => name = instruction.name
+      :load_attr | :load_method if not name.is_empty() => name.add(".{instruction.name}")
+      else => break
+    }
+  }
+
+  name
+}
+
+// Returns "exit" for "sys.exit".
+pub fn last_part(name: Str) -> Str { name.cut_last('.').1 else name }
