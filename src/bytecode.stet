@@ -64,6 +64,9 @@ pub table Opcode             | falls_through: Bool | raises: Raising {
   call                       | true                | :yes
   call_function_ex           | true                | :yes
   return_generator           | true                | :no
+  before_with                | true                | :yes
+  before_async_with          | true                | :yes
+  yield_value                | true                | :yes
   other                      | true                | :yes
 }
 

@@ -8,8 +8,67 @@ const library_exits: [Str] = [
   "self.fail", "self.skipTest", "pytest.fail", "pytest.skip",
 ]
 
-// `flows` is all the code in one file.
-pub fn apply(edit flows: [Flow]) {
+// The context managers, from the standard library and pytest, that are meant to swallow exceptions.
+const library_swallowers: [Str] = ["suppress", "raises", "assertRaises", "assertRaisesRegex"]
+
+// `flows` is all the code in one file. With `distrusts_with`, any context manager may swallow an
+// exception.
+pub fn apply(edit flows: [Flow], distrusts_with: Bool) {
+  for edit function in flows { mark_swallowing(edit function, Set(), distrusts_with) }
+  rule_out_exits(edit flows)
+
+  own_swallowers = Set<Text>.of(flows.filter_map(swallower_name))
+  for edit function in flows {
+    mark_swallowing(edit function, own_swallowers, distrusts_with)
+  }
+}
+
+fn mark_swallowing(edit function: Flow, own_swallowers: Set<Text>, distrusts_with: Bool) {
+  for at in 0..function.nodes.size {
+    exit = with_exit(function, at) else continue
+    manager = last_part(function.nodes[at].subject)
+    may_swallow = distrusts_with or library_swallowers.has(manager) or own_swallowers.has(manager)
+    function.set_plausible(exit, :jump, may_swallow)
+  }
+}
+
+// If a `with` statement enters its context manager here, returns the branch on what __exit__ says.
+fn with_exit(function: Flow, at: Size) -> Size? {
+  body = match function.nodes[at].instruction.opcode {
+    :before_with => at + 1
+    :before_async_with => try (try function.nodes[at..].first_where(
+      node => node.instruction.opcode == :send
+    )).instruction.target
+    else => return none
+  }
+
+  for exit in (try function.nodes[body].handler)..function.nodes.size {
+    if function.is_with_exit(exit) { return exit }
+  }
+
+  none
+}
+
+// If this function makes a context manager swallow exceptions, returns that manager's name. It's
+// either a class's __exit__ that may return true, or a generator that outlives an exception.
+fn swallower_name(function: Flow) -> Text? {
+  if function.name.cut_last('.') is (class, some("__exit__" | "__aexit__")) {
+    for at, node in function.nodes {
+      if node.instruction.opcode != :return_value { continue }
+      returned = function.before(at)?.instruction.constant
+      if returned is not some(:null | :boolean(false)) { return last_part(class) }
+    }
+  }
+
+  survives = function.nodes.any(
+    node => node.instruction.opcode == :yield_value
+      and node.handler is some(handler)
+      and can_return(function, handler)
+  )
+  if survives { last_part(function.name) } else { none }
+}
+
+fn rule_out_exits(edit flows: [Flow]) {
   // Finding one function that never returns may show that its callers don't either.
   var own_exits = Set<Text>()
   loop {

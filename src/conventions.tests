@@ -1,4 +1,4 @@
-import ./samples { in_function, verdicts }
+import ./samples { in_function, route, verdicts }
 
 test "a route doesn't go on after a call that exits" {
   call = each("sys.exit(1 if b else 2)", "exit()", "b.parser.error(*rows)", "self.fail('no')")
@@ -30,4 +30,32 @@ test "the file's own functions that never return are found" {
 
 test "a guess that a call exits doesn't make a read certainly wrong" {
   expect in_function("if a: x = 1; exit()\nreturn x") == "x?"
+}
+
+test "an ordinary with statement lets an exception through" {
+  statement = each("with", "async with")
+  expect in_function("{statement} open(a) as b: x = b.read()\nreturn x") == ""
+  expect in_function("try:\n {statement} a: x = b()\nexcept E: pass\nreturn x") == "x?"
+}
+
+test "one that's meant to swallow exceptions can skip an assignment" {
+  managers = each("suppress(E)", "a, contextlib.suppress(E if b else F)", "self.assertRaises(E), a")
+  expect route("{each("with", "async with")} {managers}:\n x = a()\nreturn x")
+    .ends_with("1: the with statement swallows it")
+}
+
+fn after_quiet(definitions: Str) -> Text {
+  verdicts("def f(a):\n with quiet(): x = a()\n return x\n" + definitions)
+}
+
+test "the file's own context managers are looked at" {
+  expect after_quiet("class quiet:\n def __exit__(self, *e): return e[0] is E") == "x?"
+  expect after_quiet("class quiet:\n def __exit__(self, *e): self.close()") == ""
+  expect after_quiet("def quiet():\n try: yield\n except E: pass") == "x?"
+  expect after_quiet("def quiet():\n try: yield\n finally: close()") == ""
+  expect after_quiet("def quiet():\n with lock: yield") == ""
+}
+
+test "a guess that nothing is swallowed doesn't make a read certainly wrong" {
+  expect in_function("if a:\n with b: x = 1; raise E\nreturn x") == "x?"
 }

@@ -22,6 +22,7 @@ pub data Node {
   subject: Text,  // What the instruction works on, as subjects.of gives it.
   action: Action,
   edges: List<Edge>,
+  handler: Size?,            // Where an exception would go, even if this instruction raises none.
   sources: List<Size> = [],  // The nodes that have an edge to this one.
 }
 
@@ -76,6 +77,7 @@ pub fn build(code: Code) -> Flow {
     nodes.push(Node {
       instruction,
       subject: names[at],
+      handler: handlers[at],
       action,
       edges: edges_from(code, at, handlers[at]),
     })

@@ -8,7 +8,10 @@ import ./bytecode { Python }
 import ./report
 
 // Finds variables in Python functions that may be used before they have a value.
-data Options { paths: Paths }
+data Options {
+  paths: Paths,
+  distrust_with: Bool,  // assume that any with statement may swallow an exception
+}
 
 type Paths = List<cli.File> where it.size > 0
 
@@ -26,7 +29,7 @@ fn complain(message: Str) -> Outcome {
   :incomplete
 }
 
-fn check_file(path: Path, name: Str) -> Outcome {
+fn check_file(path: Path, name: Str, options: Options) -> Outcome {
   source = io.read(path) catch e { return complain(e.unquoted()) }
   module = Python.disassemble(source) catch rejection {
     return complain(match rejection {
@@ -36,7 +39,7 @@ fn check_file(path: Path, name: Str) -> Outcome {
     })
   }
 
-  warnings = report.check(module)
+  warnings = report.check(module, options.distrust_with)
   for warning in warnings { Console.print(warning.text(name, module.lines)) }
 
   if warnings.is_empty() { :clean } else { :warned }
@@ -46,7 +49,7 @@ fn main() -> u8 {
   options = cli.read<Options>("unset-paths") catch e { return cli.report(e) }
   var exit_code: u8 = 0
   for file in options.paths {
-    exit_code = max(exit_code, check_file(file.path(), file.text()).exit_code)
+    exit_code = max(exit_code, check_file(file.path(), file.text(), options).exit_code)
   }
 
   exit_code

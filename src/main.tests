@@ -54,3 +54,11 @@ test "a long line is cut, and its control characters aren't printed" with scenar
         + "  2 | del x # \u{fffd}[2J{"-".repeat(48)}…  <- 'x' is deleted, but has no value\n\n"
   })
 }
+
+test "--distrust-with doubts every context manager" with scenarios {
+  with_tool(() => {
+    write_file("with.py", "def f(a):\n    with a:\n        x = a.read()\n    return x\n")
+    expect run_command("with.py") == CommandResult {}
+    expect run_command("--distrust-with with.py").stdout.starts_with("with.py:4:12: 'x' may be")
+  })
+}

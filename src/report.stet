@@ -22,11 +22,11 @@ pub data Warning {
 }
 
 // Returns the warnings in the order of the source.
-pub fn check(module: Module) -> List<Warning> {
+pub fn check(module: Module, distrusts_with: Bool = false) -> List<Warning> {
   var warnings = List<Warning>()
   unsteady = flags.unsteady_names(module)
   var flows = module.codes.map(flow.build)
-  conventions.apply(edit flows)
+  conventions.apply(edit flows, distrusts_with)
   for function in flows {
     for finding in findings.find(function, flags.find(function, unsteady)) {
       span = finding.span

@@ -25,6 +25,7 @@ pub fn of(code: Code) -> List<Text> {
 // call's arguments, and a function takes up two slots.
 fn slots_down(instruction: Instruction) -> Int? {
   match instruction.opcode {
+    :before_with | :before_async_with => 1
     :call => 2
     :call_function_ex => 3 + instruction.argument % 2
     else => none
