@@ -67,6 +67,11 @@ pub table Opcode             | falls_through: Bool | raises: Raising {
   before_with                | true                | :yes
   before_async_with          | true                | :yes
   yield_value                | true                | :yes
+  binary_subscr              | true                | :yes
+  store_subscr               | true                | :yes
+  delete_subscr              | true                | :yes
+  store_attr                 | true                | :yes
+  build_set                  | true                | :yes
   other                      | true                | :yes
 }
 

@@ -1,7 +1,8 @@
 // Finds a function's simple flags, and what each assignment or branch shows about them.
-import ./bytecode { Constant, Module }
+import ./bytecode { Constant }
 import ./flag_values { Question, Value }
 import ./flow { Flow, Node, Way }
+import ./mutation
 import ./routes { Step }
 
 // After some step, the flag has one of the values that `allowed` marks.
@@ -41,12 +42,19 @@ pub fn Flags.contradicted_by(self, steps: [Step]) -> List<Text> {
 // A branch that asks about a flag, and jumps if it gets the answer `jumps_on`.
 data Test { node: Size, flag: Text, question: Question, jumps_on: Bool }
 
-// Returns the names of the globals that a call could change, since some function assigns them.
-pub fn unsteady_names(module: Module) -> Set<Text> {
+// Returns the names of the globals that a call could change, since some function in the file
+// assigns or resizes them.
+pub fn unsteady_names(flows: [Flow]) -> Set<Text> {
   var names = Set<Text>()
-  for code in module.codes {
-    for instruction in code.instructions {
-      if instruction.opcode is :store_global | :delete_global { names.add(instruction.name) }
+  for function in flows {
+    for at, node in function.nodes {
+      is_changed = match node.instruction.opcode {
+        :store_global | :delete_global => true
+        :load_global => mutation.is_resized(function, at)
+        else => false
+      }
+
+      if is_changed { names.add(node.instruction.name) }
     }
   }
 
@@ -61,13 +69,17 @@ pub fn find(flow: Flow, unsteady: Set<Text>) -> Flags {
     }
   }
 
+  changing = mutation.changing_names(flow)
   var flags = Flags { values: Map(), facts: Map() }
   for flag, own_tests in tests.group_by(each => each.flag) {
     values = flag_values.values_for(own_tests.map(each => each.question))
     for each in own_tests {
       for way in [Way.next, :jump] {
         answer = (way == :jump) == each.jumps_on
-        allowed = values.map(value => value.answer(each.question) == answer)
+        may_change = each.question == :truth and changing.has(flag)
+        allowed = values.map(
+          value => value.answer(each.question) == answer or (may_change and value is :other(_))
+        )
         flags.facts[(each.node, way)] = Fact { flag, allowed, is_assignment: false }
       }
     }

@@ -24,9 +24,9 @@ pub data Warning {
 // Returns the warnings in the order of the source.
 pub fn check(module: Module, distrusts_with: Bool = false) -> List<Warning> {
   var warnings = List<Warning>()
-  unsteady = flags.unsteady_names(module)
   var flows = module.codes.map(flow.build)
   conventions.apply(edit flows, distrusts_with)
+  unsteady = flags.unsteady_names(flows)
   for function in flows {
     for finding in findings.find(function, flags.find(function, unsteady)) {
       span = finding.span

@@ -1,0 +1,33 @@
+import ./samples { in_function, verdicts }
+
+fn between_two_tests(statement: Str) -> Text {
+  in_function("if a: x = 1\n{statement}\nif a: return x")
+}
+
+test "a collection that may be changed isn't a flag" {
+  statement = each(
+    "a.append(1)",
+    "add = a.append; add(1)",
+    "a[b.key] = 1",
+    "del a[:]",
+    "fill(a, len(a))",
+    "for row in a: b.fill(1, into=a)",
+    "c = a; c.append(a[0])",
+  )
+  expect between_two_tests(statement) == "x?"
+  expect in_function("c = []\nfill(c)\nif c: return x\nx = 1") == "x!"
+  expect in_function("if not a: return\nwhile a: a.step()\nreturn x\nx = 1") == "x!"
+}
+
+test "looking at a collection, or passing a flag on, changes nothing" {
+  statement = each("b(a[0], len(a), sorted(a))", "b(a.upper())", "b[1] = a", "b(a, verbose=a)")
+  expect between_two_tests(statement) == ""
+}
+
+test "whether a collection is None is still remembered" {
+  expect in_function("if a is not None: x = 1; a.pop()\nif a: return x") == ""
+}
+
+test "a global that another function fills isn't a flag" {
+  expect verdicts("def g(): Q.append(1)\ndef f():\n if Q: x = 1\n g()\n if Q: return x") == "x?"
+}
