@@ -45,7 +45,8 @@ def disassemble(source):
     codes = [top_level]
     for code in codes:
         codes.extend(constant for constant in code.co_consts if isinstance(constant, types.CodeType))
-    return Module(source_lines(source), [convert_code(code) for code in codes])
+    code_indexes = {id(code): index for index, code in enumerate(codes)}
+    return Module(source_lines(source), [convert_code(code, code_indexes) for code in codes])
 
 
 def source_lines(source):
@@ -56,7 +57,7 @@ def source_lines(source):
     return source.decode(encoding, "replace").split("\n")
 
 
-def convert_code(code):
+def convert_code(code, code_indexes):
     listing = dis.Bytecode(code)
     instructions = [instruction for instruction in listing if instruction.opname not in PADDING]
     offsets = [instruction.offset for instruction in instructions]
@@ -68,13 +69,14 @@ def convert_code(code):
 
     def convert_instruction(index, instruction):
         line, end_line, column, end_column = instruction.positions
+        is_constant = instruction.opname == "LOAD_CONST"
         return Instruction(
             opcode=OPCODES[instruction.opname],
             argument=instruction.arg or 0,
             name=instruction.argval if instruction.opcode in NAMING else "",
             target=index_at(instruction.argval) if instruction.opcode in dis.hasjrel else None,
             is_target=index in targets,
-            constant=convert_constant(instruction.argval) if instruction.opname == "LOAD_CONST" else None,
+            constant=convert_constant(instruction.argval, code_indexes) if is_constant else None,
             stack_effect=dis.stack_effect(instruction.opcode, instruction.arg, jump=False),
             jump_effect=dis.stack_effect(instruction.opcode, instruction.arg, jump=True),
             span=Span(line, column, end_line, end_column) if line and column is not None else None,
@@ -99,7 +101,7 @@ def convert_code(code):
     )
 
 
-def convert_constant(value, is_item=False):
+def convert_constant(value, code_indexes, is_item=False):
     if value is None:
         return Constant.null
     if isinstance(value, bool):
@@ -107,5 +109,7 @@ def convert_constant(value, is_item=False):
     if isinstance(value, (int, str, bytes)):
         return Constant.literal(hex(value) if isinstance(value, int) else ascii(value), bool(value))
     if isinstance(value, (tuple, frozenset)) and not is_item:
-        return Constant.tuple([convert_constant(item, is_item=True) for item in value])
+        return Constant.tuple([convert_constant(item, code_indexes, is_item=True) for item in value])
+    if isinstance(value, types.CodeType):
+        return Constant.code(code_indexes[id(value)])
     return Constant.opaque(bool(value))

@@ -48,7 +48,6 @@ pub table Opcode             | falls_through: Bool | raises: Raising {
   list_extend                | true                | :yes
   unpack_sequence            | true                | :yes
   get_iter                   | true                | :yes
-  get_aiter                  | true                | :yes
   get_anext                  | true                | :yes
   load_global                | true                | :yes
   load_attr                  | true                | :yes
@@ -107,6 +106,7 @@ pub type Constant =
   | boolean(Bool)
   | literal(spelling: Text, is_true: Bool)  // An int, a str or bytes. Equal ones are spelled alike.
   | tuple(items: List<Constant>)            // A tuple or a frozenset.
+  | code(Size)                              // Its place in Module.codes.
   | opaque(is_true: Bool)                   // Anything else, such as a float.
 
 // Instructions are numbered by their place in Code.instructions, and not by Python's byte offsets.

@@ -23,7 +23,7 @@ fn equals_of(constant: Constant) -> Value? {
     :null => :null
     :boolean(truth) => as_number(truth)
     :literal(spelling, is_true) => :equal_to(spelling, is_true)
-    :tuple(_) | :opaque(_) => none
+    :tuple(_) | :code(_) | :opaque(_) => none
   }
 }
 
@@ -80,6 +80,7 @@ pub fn after_assigning(constant: Constant, values: [Value]) -> List<Bool> {
       :other(is_true)
     }
     :tuple(items) => :other(not items.is_empty())
+    :code(_) => :other(true)
     // A float such as 1.0 may equal a literal.
     :opaque(is_true) => return values.map(value => value != :null and value.is_true() == is_true)
   }

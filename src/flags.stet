@@ -42,15 +42,16 @@ pub fn Flags.contradicted_by(self, steps: [Step]) -> List<Text> {
 // A branch that asks about a flag, and jumps if it gets the answer `jumps_on`.
 data Test { node: Size, flag: Text, question: Question, jumps_on: Bool }
 
-// Returns the names of the globals that a call could change, since some function in the file
-// assigns or resizes them.
+// Returns the names that a call could change, since some function in the file assigns or resizes
+// them from outside their own scope.
 pub fn unsteady_names(flows: [Flow]) -> Set<Text> {
   var names = Set<Text>()
   for function in flows {
     for at, node in function.nodes {
       is_changed = match node.instruction.opcode {
         :store_global | :delete_global => true
-        :load_global => mutation.is_resized(function, at)
+        :store_deref | :delete_deref => node.action == :nothing
+        :load_global | :load_deref => node.action == :nothing and mutation.is_resized(function, at)
         else => false
       }
 
@@ -76,7 +77,9 @@ pub fn find(flow: Flow, unsteady: Set<Text>) -> Flags {
     for each in own_tests {
       for way in [Way.next, :jump] {
         answer = (way == :jump) == each.jumps_on
-        may_change = each.question == :truth and changing.has(flag)
+        is_shared =
+          flow.nodes[each.node - 1].instruction.opcode == :load_deref and unsteady.has(flag)
+        may_change = each.question == :truth and (changing.has(flag) or is_shared)
         allowed = values.map(
           value => value.answer(each.question) == answer or (may_change and value is :other(_))
         )
@@ -141,7 +144,9 @@ fn flag_before(flow: Flow, at: Int, unsteady: Set<Text>) -> Text? {
     :use(_) => true
     :assign(_) => is_duplicate(try flow.before(at - 1))  // This is `(flag := value)`.
     :delete(_) => false
-    :nothing => node.instruction.opcode == :load_global and not unsteady.has(name)
+    :nothing => node.instruction.opcode is :load_global | :load_deref
+      and not name.is_empty()
+      and not unsteady.has(name)
   }
 
   if is_flag { name } else { none }

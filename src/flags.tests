@@ -4,7 +4,7 @@ import ./bytecode { Python }
 // taking or not taking each branch as `jumps` says.
 fn contradicted(body: Str, jumps: [Bool]) -> Text {
   module = Python.disassemble("def f(a, b):\n " + body.replace("\n", "\n "))
-  function = flow.build(module.codes[1])
+  function = flow.build(module, module.codes[1])
   var steps = List<Step>(), branches = 0
   for at, node in function.nodes {
     if node.edges.is_empty() { continue }

@@ -1,6 +1,7 @@
 // The flow between a function's instructions: where each one can lead, and what it does to the
 // function's variables.
-import ./bytecode { Code, Instruction }
+import ./bytecode { Code, Instruction, Module }
+import ./closures
 import ./subjects
 
 // A variable's place in Flow.variables.
@@ -59,31 +60,24 @@ pub fn Flow.is_with_exit(self, at: Size) -> Bool {
   next.opcode == :reraise and next.argument == 2
 }
 
-pub fn build(code: Code) -> Flow {
-  variables = code.locals.map(name => Variable { name, is_parameter: code.parameters.has(name) })
-  var ids = Map<Text, VariableId>()
-  for id, variable in variables { ids[variable.name] = id }
+pub fn build(module: Module, code: Code) -> Flow {
+  var builder = Builder {}
+  builder.add(module, code, Setting {})
+  var nodes = take builder.nodes
 
-  handlers = handlers_of(code)
-  names = subjects.of(code)
-  var nodes = List<Node>()
-  for at, instruction in code.instructions {
-    action = if ids.get(instruction.name) is some(id) {
-      action_on(id, instruction)
-    } else {
-      :nothing
-    }
-
-    nodes.push(Node {
-      instruction,
-      subject: names[at],
-      handler: handlers[at],
-      action,
-      edges: edges_from(code, at, handlers[at]),
-    })
+  // Any call might assign a variable that an inner function writes to, so those are left out.
+  var variables = List<Variable>(), ids = Map<Text, VariableId>()
+  for name in code.locals {
+    if builder.written_elsewhere.has(name) { continue }
+    ids[name] = variables.size
+    variables.push(Variable { name, is_parameter: code.parameters.has(name) })
   }
 
   for at in 0..nodes.size {
+    if ids.get(nodes[at].instruction.name) is some(id) {
+      nodes[at].action = action_on(id, nodes[at].instruction)
+    }
+
     for edge in copy nodes[at].edges { nodes[edge.to].sources.push(at) }
   }
 
@@ -92,11 +86,72 @@ pub fn build(code: Code) -> Flow {
 
 fn action_on(variable: VariableId, instruction: Instruction) -> Action {
   match instruction.opcode {
-    :store_fast => :assign(variable)
-    :load_fast => :use(variable)
-    :delete_fast => :delete(variable)
+    :store_fast | :store_deref => :assign(variable)
+    :load_fast | :load_deref => :use(variable)
+    :delete_fast | :delete_deref => :delete(variable)
     else => :nothing
   }
+}
+
+// Python compiles a comprehension as a function of its own. We add its nodes to those of the
+// function around it, so that routes run through it. A Setting says how it fits in there.
+data Setting {
+  returns_to: Size? = none,
+  handler: Size? = none,
+  hidden: Set<Text> = Set(),  // The comprehension's own variables, and those of any around it.
+}
+
+type Builder { nodes: List<Node> = [], written_elsewhere: Set<Text> = Set() }
+
+fn Builder.add(edit self, module: Module, code: Code, setting: Setting) {
+  base = @nodes.size
+  handlers = handlers_of(code)
+  names = subjects.of(code)
+  for at, original in code.instructions {
+    instruction = setting.adapt(original, base)
+    handler = if handlers[at] is some(own) { base + own } else { setting.handler }
+    var edges = List<Edge>()
+    if instruction.opcode.falls_through { edges.push(Edge { to: base + at + 1, way: :next }) }
+    if instruction.target is some(to) { edges.push(Edge { to, way: :jump }) }
+
+    // A variable that's unset gets a report of its own, so don't blame others for its exception.
+    if handler is some(to) and instruction.opcode.raises != :no {
+      is_plausible = instruction.opcode.raises == :yes and not is_harmless(code, at)
+      edges.push(Edge { to, way: :exception, is_plausible })
+    }
+
+    @nodes.push(Node { instruction, subject: names[at], action: :nothing, edges, handler })
+  }
+
+  for at, instruction in code.instructions {
+    if closures.comprehension_at(module, code, at) is some(inner) {
+      // Python first evaluates what the comprehension loops over, but that can't assign anything.
+      @nodes[base + at].edges = [Edge { to: @nodes.size, way: :next }]
+      hidden = setting.hidden.union(Set.of(inner.locals))
+      @add(module, inner, Setting {
+        returns_to: base + at + 1,
+        handler: @nodes[base + at].handler,
+        hidden,
+      })
+    } else if instruction.constant is some(:code(inner)) {
+      @written_elsewhere.add_all(closures.outer_writes(module, module.codes[inner]))
+    }
+  }
+}
+
+// Returns the instruction as it stands in a Flow, where its code starts at the node `base`.
+fn Setting.adapt(self, take instruction: Instruction, base: Size) -> Instruction {
+  instruction.target = instruction.target.map(target => base + target)
+  returns_to = @returns_to else return instruction
+  match instruction.opcode {
+    :return_value => return Instruction { ..instruction, opcode: :jump_forward, target: returns_to }
+    :return_generator | :yield_value => instruction.opcode = :other
+    :load_fast | :store_fast | :load_deref | :store_deref if @hidden.has(instruction.name) =>
+      instruction.name = ""
+    else => {}
+  }
+
+  instruction
 }
 
 // Returns where an exception in each instruction goes. Python's ranges never overlap.
@@ -107,21 +162,6 @@ fn handlers_of(code: Code) -> List<Size?> {
   }
 
   handlers
-}
-
-fn edges_from(code: Code, at: Size, handler: Size?) -> List<Edge> {
-  instruction = code.instructions[at]
-  var edges = List<Edge>()
-  if instruction.opcode.falls_through { edges.push(Edge { to: at + 1, way: :next }) }
-  if instruction.target is some(to) { edges.push(Edge { to, way: :jump }) }
-
-  // A variable that's unset gets a report of its own, so don't blame others for its exception.
-  if handler is some(to) and instruction.opcode.raises != :no {
-    is_plausible = instruction.opcode.raises == :yes and not is_harmless(code, at)
-    edges.push(Edge { to, way: :exception, is_plausible })
-  }
-
-  edges
 }
 
 // Some opcodes that can raise don't when they work on a literal, as in `a, b = 0, 1` or `c = {}`.

@@ -1,6 +1,9 @@
 import ./bytecode { Python }
 
-fn flow_of(source: Str) -> Flow { build(Python.disassemble(source).codes[1]) }
+fn flow_of(source: Str) -> Flow {
+  module = Python.disassemble(source)
+  build(module, module.codes[1])
+}
 
 // Lists the ways out of the first instruction that has this opcode.
 fn Flow.ways_from(self, opcode: bytecode.Opcode) -> List<Way> {

@@ -64,11 +64,13 @@ pub fn is_resized(flow: Flow, at: Size) -> Bool {
 fn sign_of_load(flow: Flow, at: Size) -> Sign? {
   if is_resized(flow, at) { return :is_changed }
 
-  // Something has to change in `while queue:`, or the loop wouldn't end.
+  // Something has to change in `while queue:`, or the loop wouldn't end. A comprehension's `if`
+  // jumps back too, but to its `for`.
   next = flow.nodes[at + 1].instruction
   if next.opcode is :pop_jump_if_true | :pop_jump_if_false
       and next.target is some(to)
-      and to <= at {
+      and to <= at
+      and flow.nodes[to].instruction.opcode is not :for_iter | :get_anext {
     return :is_changed
   }
 

@@ -24,7 +24,7 @@ pub data Warning {
 // Returns the warnings in the order of the source.
 pub fn check(module: Module, distrusts_with: Bool = false) -> List<Warning> {
   var warnings = List<Warning>()
-  var flows = module.codes.map(flow.build)
+  var flows = module.codes.map(code => flow.build(module, code))
   conventions.apply(edit flows, distrusts_with)
   unsteady = flags.unsteady_names(flows)
   for function in flows {

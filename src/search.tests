@@ -67,7 +67,7 @@ test "a search gives up when it has made too many visits" {
         if a and b and c or not a and b and c or not b and c or not c: x = 1
         return x
     """)
-  function = flow.build(module.codes[1])
+  function = flow.build(module, module.codes[1])
   known = flags.find(function, Set())
   goal = Goal { variable: 3, ends: [function.nodes.size - 2] }
   expect unset_route(function, known, goal) is none

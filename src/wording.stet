@@ -43,11 +43,7 @@ pub fn remark(flow: Flow, lines: [Text], variable: VariableId, steps: [Step]) ->
   match node.instruction.opcode {
     :for_iter => Remark {
       line: (try node.instruction.span).line,
-      text: if step.edge.way == :next {
-        "the loop runs"
-      } else {
-        loop_end(flow, steps[steps.size - 2])
-      },
+      text: if step.edge.way == :next { "the loop runs" } else { loop_end(steps[steps.size - 2]) },
     }
     else => if node.instruction.opcode.jumps_if() is not none {
       branch_remark(flow, lines, steps)
@@ -58,9 +54,8 @@ pub fn remark(flow: Flow, lines: [Text], variable: VariableId, steps: [Step]) ->
 }
 
 // `arrival` is the step that led to the loop's head.
-fn loop_end(flow: Flow, arrival: Step) -> Text {
-  is_first = flow.nodes[arrival.node].instruction.opcode is :get_iter | :get_aiter
-  if is_first { "the loop runs zero times" } else { "the loop ends" }
+fn loop_end(arrival: Step) -> Text {
+  if arrival.edge.way == :next { "the loop runs zero times" } else { "the loop ends" }
 }
 
 fn exception_remark(flow: Flow, variable: VariableId, steps: [Step]) -> Remark? {
@@ -78,7 +73,7 @@ fn exception_remark(flow: Flow, variable: VariableId, steps: [Step]) -> Remark? 
     :reraise => none
     :raise_varargs => Remark { line, text: "an exception is raised" }
     // An `async for` ends by an exception.
-    :get_anext => Remark { line, text: loop_end(flow, steps[steps.size - 2]) }
+    :get_anext => Remark { line, text: loop_end(steps[steps.size - 2]) }
     else => Remark { line, text: "an exception interrupts this line" }
   }
 }

@@ -1,0 +1,50 @@
+import ./samples { in_function, route, verdicts }
+
+test "a variable that an inner function only reads is still checked" {
+  expect in_function("if a: x = 1\nb(lambda: x)\nreturn x") == "x?"
+  expect in_function("b(lambda: a)\nreturn a") == ""
+  expect in_function("if a: x = 1\nb(lambda: a)\nif a: return x") == ""
+}
+
+test "an inner function may be called once the variable is set" {
+  expect in_function("def g(): return x\nx = 1\nreturn g()") == ""
+  expect in_function("g = (x for row in rows)\nx = 1\nreturn list(g)") == ""
+}
+
+test "a variable that an inner function assigns isn't judged" {
+  expect in_function("def g():\n nonlocal x; x = 1\ng()\nreturn x\nx = 2") == ""
+  expect in_function("def g():\n def h():\n  nonlocal x; x = 1\n h()\ng()\nreturn x\nx = 2") == ""
+  expect in_function("if any((x := row) for row in rows): return x") == ""
+
+  // This x is a different one.
+  expect in_function("def g():\n x = 1; return lambda: x\nreturn x\nx = 2") == "x!"
+}
+
+test "a flag that an inner function changes isn't remembered" {
+  change = each("nonlocal a; a = 1", "a.append(1)")
+  expect in_function("def g(): {change}\nif a: x = 1\ng()\nif a: return x") == "x?"
+}
+
+test "an enclosing function's flag is remembered" {
+  expect verdicts("def f(a):\n def g():\n  if a: x = 1\n  if a: return x") == ""
+}
+
+test "a comprehension's reads are its function's" {
+  reader = each("[x for r in rows]", "\{r: [x for s in r] for r in rows}", "sum(x for r in rows)")
+  expect in_function("if a: x = 1\nreturn {reader}") == "x?"
+  expect in_function("if a: x = 1\nif a: return {reader}") == ""
+  expect in_function("if a: x = 1\nreturn [x for r in rows if a]") == ""
+  expect in_function("if a: x = 1\nreturn [x async for r in rows]") == "x?"
+}
+
+test "a comprehension's own variables aren't its function's" {
+  expect in_function("b([x + a for x in rows])\nreturn x\nx = 1") == "x!"
+  expect in_function("return [[x + a for r in rows] for x in rows]\nx = 1") == ""
+  expect in_function("if a: x = 1\nreturn [x for a in rows if a]") == "x?"
+}
+
+test "a comprehension may assign, or be empty" {
+  expect route("b([x := r for r in rows])\nreturn x") == "1: the loop runs zero times"
+  expect in_function("return [x for r in rows if (x := b(r))]") == ""
+  expect in_function("try: [x := b(r) for r in rows]\nexcept E: return x") == "x?"
+}
