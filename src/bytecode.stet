@@ -71,6 +71,7 @@ pub table Opcode             | falls_through: Bool | raises: Raising {
   delete_subscr              | true                | :yes
   store_attr                 | true                | :yes
   build_set                  | true                | :yes
+  prep_reraise_star          | true                | :no
   other                      | true                | :yes
 }
 

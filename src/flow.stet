@@ -48,6 +48,11 @@ pub fn Flow.set_plausible(edit self, at: Size, way: Way, is_plausible: Bool) {
   }
 }
 
+pub fn Flow.add_jump(edit self, from: Size, to: Size) {
+  @nodes[from].edges.push(Edge { to, way: :jump })
+  @nodes[to].sources.push(from)
+}
+
 // Returns the node that always runs just before this one. Where two routes meet, there's none.
 pub fn Flow.before(self, at: Int) -> read Node? {
   if (try @nodes.get(at)).instruction.is_target { none } else { @nodes.get(at - 1) }

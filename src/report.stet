@@ -5,6 +5,7 @@ import ./conventions
 import ./findings
 import ./flags
 import ./flow
+import ./shortcuts
 import ./story
 import ./wording { Remark }
 
@@ -25,6 +26,7 @@ pub data Warning {
 pub fn check(module: Module, distrusts_with: Bool = false) -> List<Warning> {
   var warnings = List<Warning>()
   var flows = module.codes.map(code => flow.build(module, code))
+  for edit function in flows { shortcuts.add(edit function) }
   conventions.apply(edit flows, distrusts_with)
   unsteady = flags.unsteady_names(flows)
   for function in flows {
