@@ -3,13 +3,12 @@
 // Finds the variables in Python functions that may be used before they have a value.
 import cli
 import io
-import system
 import ./bytecode { Python }
 import ./report
 
 // Finds variables in Python functions that may be used before they have a value.
 data Options {
-  paths: Paths,
+  paths: Paths,         // a Python file, or a folder of them
   distrust_with: Bool,  // assume that any with statement may swallow an exception
 }
 
@@ -22,6 +21,10 @@ table Outcome | exit_code: u8 {
   clean       | 0
   warned      | 1
   incomplete  | 2
+}
+
+fn Outcome.worse(self, other: Outcome) -> Outcome {
+  if other.exit_code > @exit_code { other } else { self }
 }
 
 fn complain(message: Str) -> Outcome {
@@ -45,12 +48,38 @@ fn check_file(path: Path, name: Str, options: Options) -> Outcome {
   if warnings.is_empty() { :clean } else { :warned }
 }
 
-fn main() -> u8 {
-  options = cli.read<Options>("unset-paths") catch e { return cli.report(e) }
-  var exit_code: u8 = 0
-  for file in options.paths {
-    exit_code = max(exit_code, check_file(file.path(), file.text(), options).exit_code)
+// Checks each .py file below the folder, apart from those in hidden folders such as .venv.
+fn check_folder(folder: Path, name: Str, options: Options) -> Outcome {
+  var outcome = Outcome.clean
+  entries = io.walk(
+    folder,
+    enter: below => not "/{below}".contains("/."),
+    on_failure: (_, e) => outcome = complain(e.unquoted()),
+  ) catch e {
+    return complain(e.unquoted())
   }
 
-  exit_code
+  files = entries.filter(entry => entry.name.ends_with(".py") and entry.stat.kind != :folder)
+  if files.is_empty() { return complain("{name}: it has no .py files") }
+  for file in files {
+    outcome = outcome.worse(check_file(file.path, "{name.trim_suffix("/")}/{file.name}", options))
+  }
+
+  outcome
+}
+
+fn check_path(named: cli.File, options: Options) -> Outcome {
+  stat = io.stat(named.path()) catch e { return complain(e.unquoted()) }
+  if stat?.kind == :folder {
+    check_folder(named.path(), named.text(), options)
+  } else {
+    check_file(named.path(), named.text(), options)
+  }
+}
+
+fn main() -> u8 {
+  options = cli.read<Options>("unset-paths") catch e { return cli.report(e) }
+  var outcome = Outcome.clean
+  for named in options.paths { outcome = outcome.worse(check_path(named, options)) }
+  outcome.exit_code
 }

@@ -62,3 +62,33 @@ test "--distrust-with doubts every context manager" with scenarios {
     expect run_command("--distrust-with with.py").stdout.starts_with("with.py:4:12: 'x' may be")
   })
 }
+
+test "a folder's Python files are checked, even after a broken one" with scenarios {
+  with_tool(() => {
+    for name in ["z.py", "jobs/b.py", "notes.txt", ".venv/c.py"] {
+      write_file("app/{name}", "def f(): del x")
+    }
+
+    result = run_command("app/")
+    expect result.exit_code == 1
+    expect result.stdout.lines().filter(line => line.starts_with("app")) == [
+      "app/jobs/b.py:1:14: 'x' is certainly unset in f",
+      "app/z.py:1:14: 'x' is certainly unset in f",
+    ]
+
+    write_file("app/a.py", "def")
+    expect run_command("app") == CommandResult {
+      exit_code: 2,
+      stdout: result.stdout,
+      stderr: "unset-paths: app/a.py:1: invalid syntax\n",
+    }
+  })
+}
+
+test "a folder with nothing to check doesn't pass" with scenarios {
+  with_tool(() => {
+    write_file("docs/notes.txt", "")
+    expect run_command("docs")
+      == CommandResult { exit_code: 2, stderr: "unset-paths: docs: it has no .py files\n" }
+  })
+}
