@@ -41,8 +41,8 @@ test "a flag doesn't excuse a read that can fail" {
 }
 
 test "a route makes the detour that its flags need" {
-  expect route("c = False\nfor row in rows:\n c = True\nif c: return x\nx = 1")
-    .ends_with("2: the loop ends; 4: `c` is true")
+  expect route("c = False\nfor row in rows:\n c = True\n if a: x = 1\nif c: return x")
+    == "2: the loop runs; 4: `a` is false; 2: the loop ends; 5: `c` is true"
 }
 
 // Each of these flags is tested twice, so that the shortest route contradicts them all.
