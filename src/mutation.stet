@@ -17,15 +17,39 @@ const readers: [Str] = [
   "sorted", "reversed", "enumerate", "zip", "sum", "min", "max", "any", "all", "join",
 ]
 
+// The names that some function in a file changes from outside their own scope, as any call may do.
+pub data SharedNames { reassigned: Set<Text> = Set(), resized: Set<Text> = Set() }
+
+pub fn shared_names(flows: [Flow]) -> SharedNames {
+  var shared = SharedNames {}
+  for function in flows {
+    for at, node in function.nodes {
+      if node.action != :nothing { continue }
+      name = node.instruction.name
+      match node.instruction.opcode {
+        :store_global | :delete_global | :store_deref | :delete_deref => shared.reassigned.add(name)
+        :load_global | :load_deref if is_resized(function, at) => shared.resized.add(name)
+        else => {}
+      }
+    }
+  }
+
+  shared
+}
+
 // What one instruction shows about the variable that it loads or assigns.
 type Sign = is_changed | is_collection | is_handed_on
 
 // Passing a Boolean to a function can't change it, so being handed on only counts for a variable
 // that's also used as a collection.
-pub fn changing_names(flow: Flow) -> Set<Text> {
+pub fn changing_names(flow: Flow, shared: SharedNames) -> Set<Text> {
   var signs = Set<(Text, Sign)>()
   for at, node in flow.nodes {
-    if sign_at(flow, at) is some(sign) { signs.add((node.instruction.name, sign)) }
+    name = node.instruction.name
+    if sign_at(flow, at) is some(sign) { signs.add((name, sign)) }
+    if node.instruction.opcode is :load_global | :load_deref and shared.resized.has(name) {
+      signs.add((name, :is_changed))
+    }
   }
 
   var names = Set<Text>()
@@ -54,7 +78,7 @@ fn sign_at(flow: Flow, at: Size) -> Sign? {
 
 // Returns whether the value that's loaded here has a method looked up, or an item set or deleted,
 // in a way that can change its size.
-pub fn is_resized(flow: Flow, at: Size) -> Bool {
+fn is_resized(flow: Flow, at: Size) -> Bool {
   next = flow.nodes[at + 1].instruction
   if next.opcode is :load_method | :load_attr { return resizing_methods.has(next.name) }
   consumer(flow, at) is some((user, 1))

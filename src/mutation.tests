@@ -26,6 +26,7 @@ test "looking at a collection, or passing a flag on, changes nothing" {
 
 test "whether a collection is None is still remembered" {
   expect in_function("if a is not None: x = 1; a.pop()\nif a: return x") == ""
+  expect in_function("if Q is not None: x = 1; Q[x] = 1\nif Q is not None: del Q[x]") == ""
 }
 
 test "a global that another function fills isn't a flag" {

@@ -5,6 +5,7 @@ import ./conventions
 import ./findings
 import ./flags
 import ./flow
+import ./mutation
 import ./shortcuts
 import ./story
 import ./wording { Remark }
@@ -28,9 +29,9 @@ pub fn check(module: Module, distrusts_with: Bool = false) -> List<Warning> {
   var flows = module.codes.map(code => flow.build(module, code))
   for edit function in flows { shortcuts.add(edit function) }
   conventions.apply(edit flows, distrusts_with)
-  unsteady = flags.unsteady_names(flows)
+  shared = mutation.shared_names(flows)
   for function in flows {
-    for finding in findings.find(function, flags.find(function, unsteady)) {
+    for finding in findings.find(function, flags.find(function, shared)) {
       span = finding.span
       warnings.push(Warning {
         line: span.line,

@@ -1,4 +1,5 @@
 import ./bytecode { Python }
+import ./mutation { SharedNames }
 import ./samples { in_function, route, verdicts }
 
 test "a flag that's tested twice is remembered" {
@@ -68,7 +69,7 @@ test "a search gives up when it has made too many visits" {
         return x
     """)
   function = flow.build(module, module.codes[1])
-  known = flags.find(function, Set())
+  known = flags.find(function, SharedNames {})
   goal = Goal { variable: 3, ends: [function.nodes.size - 2] }
   expect unset_route(function, known, goal) is none
 
