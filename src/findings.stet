@@ -2,17 +2,65 @@
 import ./bytecode { Span }
 import ./flags { Flags }
 import ./flow { Flow, VariableId }
-import ./routes
+import ./routes { Step, leads_to, supplies }
 import ./search { Goal, Route }
 
 pub data Finding { variable: VariableId, span: Span, is_certain: Bool, route: Route }
+
+// Whether this node is a copy of the read of this variable at this place in the source.
+spec fn is_copy(flow: Flow, at: Int, variable: VariableId, span: Span) -> Bool {
+  node = flow.nodes.get(at) else return false
+  (node.action == :use(variable) or node.action == :delete(variable))
+    and node.instruction.span == span
+}
+
+// Whether the finding's route gets to its read, and doesn't supply a value.
+spec fn is_shown(flow: Flow, finding: Finding) -> Bool {
+  route = finding.route
+  is_copy(flow, route.end, finding.variable, finding.span)
+    and leads_to(flow, finding.variable, route.steps, route.end)
+    and not supplies(flow, finding.variable, route.steps)
+}
+
+// Whether no route at all supplies a value to any copy of the finding's read.
+spec fn is_never_supplied(flow: Flow, finding: Finding) -> Bool {
+  every route: List<Step> {
+    every end in 0..flow.nodes.size {
+      if is_copy(flow, end, finding.variable, finding.span)
+          and leads_to(flow, finding.variable, route, end) {
+        not supplies(flow, finding.variable, route)
+      }
+    }
+  }
+}
 
 // Returns, for each variable, the instructions that need its value, grouped by their place in the
 // source. The compiler makes several copies of a `finally` block or a `while` loop's test, and a
 // read there is certainly wrong only if all its copies are.
 fn reads_in(flow: Flow) -> List<Map<Span, List<Size>>> {
+  claim every variable, by_span in result {
+    every span, copies in by_span {
+      every at: Size { copies.has(at) == is_copy(flow, at, variable, span) }
+    }
+  }
+
   var reads = List.filled(flow.variables.size, Map<Span, List<Size>>())
   for at, node in flow.nodes {
+    invariant every earlier in 0..at {
+      if flow.nodes[earlier].action.needed() is some(variable)
+          and flow.nodes[earlier].instruction.span is some(span) {
+        variable < reads.size and reads[variable].has(span)
+      }
+    }
+
+    invariant every variable, by_span in reads {
+      every span, copies in by_span {
+        every other: Size {
+          copies.has(other) == (other < at and is_copy(flow, other, variable, span))
+        }
+      }
+    }
+
     // A deletion with no span is the compiler's own, which comes straight after an assignment.
     if node.action.needed() is some(variable) and node.instruction.span is some(span) {
       reads[variable].get_or_insert(span, []).push(at)
@@ -23,6 +71,12 @@ fn reads_in(flow: Flow) -> List<Map<Span, List<Size>>> {
 }
 
 pub fn find(flow: Flow, flags: Flags) -> List<Finding> {
+  // So a variable that every route assigns is never reported.
+  claim every finding in result { is_shown(flow, finding) }
+  claim every finding in result {
+    if finding.is_certain { is_never_supplied(flow, finding) }
+  }
+
   var findings = List<Finding>()
   for variable, reads in reads_in(flow) {
     if reads.is_empty() { continue }
@@ -30,6 +84,11 @@ pub fn find(flow: Flow, flags: Flags) -> List<Finding> {
     for span, copies in reads {
       if not copies.any(at => arrivals[at].without_value) { continue }
       route = search.unset_route(flow, flags, Goal { variable, ends: copies }) else continue
+      if not (copies.has(route.end)
+          and routes.leaves_unset(flow, variable, route.steps, route.end)) {
+        panic("the search returned a route that doesn't leave the variable unset")
+      }
+
       is_certain = not copies.any(at => arrivals[at].with_value)
       findings.push(Finding { variable, span, is_certain, route })
     }

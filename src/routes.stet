@@ -55,15 +55,95 @@ fn Arrivals.add(edit self, has_value: Bool) {
   if has_value { @with_value = true } else { @without_value = true }
 }
 
+// Whether taking this edge leads to an arrival that has been found.
+spec fn is_followed(
+  found: [Arrivals],
+  action: Action,
+  edge: Edge,
+  variable: VariableId,
+  had_value: Bool,
+) -> Bool {
+  has_value = has_value_after(action, edge.way, variable, had_value) else return true
+  edge.to < found.size and found[edge.to].has(has_value)
+}
+
+spec fn is_explored(
+  flow: Flow,
+  variable: VariableId,
+  found: [Arrivals],
+  at: Int,
+  had_value: Bool,
+) -> Bool {
+  node = flow.nodes.get(at) else return true
+  every edge in node.edges { is_followed(found, node.action, edge, variable, had_value) }
+}
+
+// Whether the arrivals include the function's start, and every step from one of them.
+spec fn is_complete(flow: Flow, variable: VariableId, found: [Arrivals]) -> Bool {
+  found.size > 0 and found[0].has(supplies(flow, variable, [])) and every at in 0..found.size {
+    every had_value: Bool {
+      if found[at].has(had_value) { is_explored(flow, variable, found, at, had_value) }
+    }
+  }
+}
+
+proof fn complete_covers(
+  flow: Flow,
+  variable: VariableId,
+  found: [Arrivals],
+  route: [Step],
+  end: Int,
+) {
+  require is_complete(flow, variable, found)
+  claim if leads_to(flow, variable, route, end) {
+    0 <= end < found.size and found[end].has(supplies(flow, variable, route))
+  }
+
+  if route.last() is some(last) {
+    complete_covers(flow, variable, found, route[..route.size - 1], last.node)
+  }
+}
+
 // Returns the arrivals at each instruction, by every edge, whether it's plausible or not.
 pub fn arrivals(flow: Flow, variable: VariableId) -> List<Arrivals> {
+  // No route is missed, however long it is.
+  claim every route: List<Step> {
+    every end in 0..flow.nodes.size {
+      if leads_to(flow, variable, route, end) { result[end].has(supplies(flow, variable, route)) }
+    }
+  }
+
+  claim result.size == flow.nodes.size
+
   var found = List.filled(flow.nodes.size, Arrivals {})
   is_parameter = flow.variables[variable].is_parameter
   found[0].add(is_parameter)
   var waiting: List<(Size, Bool)> = [(0, is_parameter)]
   while waiting.pop() is some((at, had_value)) {
+    invariant found.size == flow.nodes.size and found[0].has(is_parameter)
+    invariant every other in 0..found.size {
+      every value: Bool {
+        if found[other].has(value) {
+          waiting.has((other, value)) or is_explored(flow, variable, found, other, value)
+        }
+      }
+    }
+
     node = flow.nodes[at]
-    for edge in node.edges {
+    for done, edge in node.edges {
+      invariant found.size == flow.nodes.size and found[0].has(is_parameter)
+      invariant every earlier in node.edges[..done] {
+        is_followed(found, node.action, earlier, variable, had_value)
+      }
+
+      invariant every other in 0..found.size {
+        every value: Bool {
+          if found[other].has(value) and (other != at or value != had_value) {
+            waiting.has((other, value)) or is_explored(flow, variable, found, other, value)
+          }
+        }
+      }
+
       has_value = has_value_after(node.action, edge.way, variable, had_value) else continue
       if not found[edge.to].has(has_value) {
         found[edge.to].add(has_value)
@@ -72,5 +152,34 @@ pub fn arrivals(flow: Flow, variable: VariableId) -> List<Arrivals> {
     }
   }
 
+  prove is_complete(flow, variable, found)
+  prove every route: List<Step> {
+    every end in 0..flow.nodes.size {
+      if leads_to(flow, variable, route, end) { found[end].has(supplies(flow, variable, route)) }
+    }
+  } by {
+    complete_covers(flow, variable, found, route, end)
+  }
+
   found
+}
+
+// Whether this is a route to `end` that leaves the variable without a value.
+pub fn leaves_unset(flow: Flow, variable: VariableId, route: [Step], end: Size) -> Bool {
+  claim if result {
+    leads_to(flow, variable, route, end) and not supplies(flow, variable, route)
+  }
+
+  var at: Size = 0, has_value = flow.variables[variable].is_parameter
+  for done, step in route {
+    invariant leads_to(flow, variable, route[..done], at)
+    invariant has_value == supplies(flow, variable, route[..done])
+
+    node = flow.nodes[at]
+    if step.node != at or not node.edges.has(step.edge) { return false }
+    has_value = has_value_after(node.action, step.edge.way, variable, has_value) else return false
+    at = step.edge.to
+  }
+
+  at == end and not has_value
 }
