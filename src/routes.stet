@@ -121,6 +121,8 @@ pub fn arrivals(flow: Flow, variable: VariableId) -> List<Arrivals> {
   var waiting: List<(Size, Bool)> = [(0, is_parameter)]
   while waiting.pop() is some((at, had_value)) {
     invariant found.size == flow.nodes.size and found[0].has(is_parameter)
+
+    // Each arrival has had its edges followed, or is waiting for that.
     invariant every other in 0..found.size {
       every value: Bool {
         if found[other].has(value) {
@@ -131,7 +133,6 @@ pub fn arrivals(flow: Flow, variable: VariableId) -> List<Arrivals> {
 
     node = flow.nodes[at]
     for done, edge in node.edges {
-      invariant found.size == flow.nodes.size and found[0].has(is_parameter)
       invariant every earlier in node.edges[..done] {
         is_followed(found, node.action, earlier, variable, had_value)
       }
@@ -152,7 +153,6 @@ pub fn arrivals(flow: Flow, variable: VariableId) -> List<Arrivals> {
     }
   }
 
-  prove is_complete(flow, variable, found)
   prove every route: List<Step> {
     every end in 0..flow.nodes.size {
       if leads_to(flow, variable, route, end) { found[end].has(supplies(flow, variable, route)) }
