@@ -27,7 +27,8 @@ pub fn Flags.value_count(self, flag: Str) -> Size {
   (@values.get(flag) else panic("a flag's name comes from one of its facts")).size
 }
 
-// Returns the flags that would need two values at once for a run to take these steps.
+// Returns the flags that would need two values at once for a run to take these steps, in
+// the order that this shows.
 pub fn Flags.contradicted_by(self, steps: [Step]) -> List<Text> {
   var known = Map<Text, List<Bool>>(), contradicted = Set<Text>()
   for step in steps {

@@ -20,25 +20,32 @@ const max_extra_visits = 200_000
 pub fn unset_route(flow: Flow, flags: Flags, goal: Goal) -> Route? {
   guide = Guide.new(flow, goal)
   max_visits = 2 * flow.nodes.size + max_extra_visits
-  var remembered = List<Text>()
-  :found(shortest) = explore(flow, flags, guide, remembered, max_visits) else return none
-  var route = shortest
+  :found(shortest) = explore(flow, flags, guide, [], max_visits) else return none
+  var route = shortest, remembered = List<Text>(), nearest = List<Text>()
   loop {
     contradicted = flags.contradicted_by(route.steps)
-    if contradicted.is_empty() { return route }
+    nearest.push(contradicted.last() else return route)
+    remembered.extend(contradicted)
 
-    // Usually one flag rules out every route, which is far quicker to show without the others.
-    for flag in reverse contradicted {
-      if explore(flow, flags, guide, [flag], max_visits) is :no_route { return none }
+    // If flags rule out every route, it's usually those that are tested nearest the read. That's
+    // far quicker to show without the others.
+    if nearest.size < remembered.size
+        and explore(flow, flags, guide, nearest, max_visits) is :no_route {
+      return none
     }
 
-    remembered.extend(contradicted)
     match explore(flow, flags, guide, remembered, max_visits) {
       :found(better) => route = better
       :no_route => return none
-      :gave_up => return Route { ..route, is_confirmed: false }
+      :gave_up => break
     }
   }
+
+  if remembered.any(flag => explore(flow, flags, guide, [flag], max_visits) is :no_route) {
+    return none
+  }
+
+  Route { ..route, is_confirmed: false }
 }
 
 // An instruction, and whether the variable has a value as it starts.

@@ -60,6 +60,7 @@ fn around_many_flags(between: Str) -> Text {
 test "many flags don't make the search explode" {
   expect in_function(around_many_flags("if a: x = 1\n") + "if a: return x") == ""
   expect in_function(around_many_flags("if a: x = 1\n") + "if b: return x") == "x?"
+  expect in_function(around_many_flags("if a and b: x = 1\n") + "if a and b: return x") == ""
 }
 
 test "a search gives up when it has made too many visits" {

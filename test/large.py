@@ -1,0 +1,38 @@
+#!/usr/bin/env python3
+"""Runs $PROGRAM on very large functions, and on flags that are meant to defeat its search."""
+import itertools
+import os
+import subprocess
+
+GAVE_UP = "too tangled to follow"
+
+
+def check(body):
+    with open("large.py", "w") as file:
+        file.write("def f(a, b):\n" + "".join(f"    {line}\n" for line in body))
+    result = subprocess.run([os.environ["PROGRAM"], "large.py"], capture_output=True, text=True)
+    assert (result.returncode, result.stderr) == (1 if result.stdout else 0, ""), result.stderr
+    return result.stdout
+
+
+def numbered(line, count):
+    return [line.replace("#", str(number)) for number in range(count)]
+
+
+# Each variable has a flag of its own.
+assert check(numbered("if F#: v# = 1", 500) + numbered("if F#: g(v#)", 500)) == ""
+
+# Each route passes hundreds of branches, and just one of them matters.
+report = check(numbered("if g(): v# = 1", 500) + numbered("g(v#)", 500))
+assert (report.count("may be unset"), report.count("<-")) == (500, 1000)
+
+# The flag that matters is tested long before the read, with many that don't matter in between.
+noise = numbered("if not F#: g()", 40)
+assert check([*numbered("if F#: g()", 40), "if a: x = 1", "if not a: return", *noise, "g(x)"]) == ""
+
+# Ten pigeons don't fit in nine holes, but no search shows that quickly. The read mustn't pass in silence.
+pigeons, holes = range(10), range(9)
+body = [f"if not ({' or '.join(f'P{pigeon}_{hole}' for hole in holes)}): return" for pigeon in pigeons]
+for hole, (first, second) in itertools.product(holes, itertools.combinations(pigeons, 2)):
+    body.append(f"if P{first}_{hole} and P{second}_{hole}: return")
+assert GAVE_UP in check([*body, "if a: x = 1", "return x"])
