@@ -27,6 +27,9 @@ OPCODES = {opname: opcode_named(opname) for opname in dis.opmap}
 # The compiler's warnings are about other things.
 warnings.simplefilter("ignore")
 
+# dis prints every constant in decimal, which Python refuses by default for a very long one.
+sys.set_int_max_str_digits(0)
+
 
 def disassemble(source):
     # Each version of Python has its own instructions, and reading another's would give wrong answers.
@@ -54,7 +57,7 @@ def source_lines(source):
     source = source.replace(b"\r\n", b"\n").replace(b"\r", b"\n")
     readable = source.decode("utf-8", "replace").encode()
     encoding, _ = tokenize.detect_encoding(io.BytesIO(readable).readline)
-    return source.decode(encoding, "replace").split("\n")
+    return source.decode(encoding, "replace" if encoding.startswith("utf-8") else "strict").split("\n")
 
 
 def convert_code(code, code_indexes):

@@ -33,6 +33,11 @@ test "lines are decoded and split as Python does it" {
   expect Python.disassemble(concat(["# ", [0xff], "\na = 1"])).lines[1] == "a = 1"
 }
 
+test "unusual source that Python accepts is listed" {
+  expect Python.disassemble("a = 0x" + "f".repeat(9000)).codes.size == 1
+  expect Python.disassemble("# coding: idna\na = 1").lines[1] == "a = 1"
+}
+
 test "source that Python refuses is rejected" {
   expect Python.disassemble("a = 1\ndef f(:") fails :invalid(2, "invalid syntax")
   expect Python.disassemble(concat(["a", [0]])) fails :invalid(_, _)
