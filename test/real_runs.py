@@ -161,6 +161,10 @@ class World:
                 self.choices[-1] = True
 
 
+def expect_none(lines, complaint):
+    assert not lines, f"the reads on these lines of made.py {complaint}: {sorted(lines)}"
+
+
 def compare(rng, count, is_exact):
     lines, world = [], World()
     for number in range(count):
@@ -178,13 +182,14 @@ def compare(rng, count, is_exact):
 
     result = subprocess.run([os.environ["PROGRAM"], "made.py"], capture_output=True, text=True)
     assert (result.returncode, result.stderr) == (1, ""), result.stderr
-    reported = {int(line) for line in re.findall(r"^made.py:(\d+):", result.stdout, re.M)}
-    certain = {int(line) for line in re.findall(r"^made.py:(\d+):\S+ \S+ is certainly", result.stdout, re.M)}
+    headings = re.findall(r"^made.py:(\d+):\d+: '.' (.*) unset", result.stdout, re.M)
+    reported = {int(line) for line, _ in headings}
+    certain = {int(line) for line, verdict in headings if verdict == "is certainly"}
 
-    assert not world.failed - reported, f"these reads failed, unreported: {sorted(world.failed - reported)}"
-    assert not certain & world.succeeded, f"these certain reads succeeded: {sorted(certain & world.succeeded)}"
+    expect_none(world.failed - reported, "failed, but weren't reported")
+    expect_none(certain & world.succeeded, "succeeded, but were called certainly unset")
     if is_exact:
-        assert reported == world.failed, f"these reported reads never failed: {sorted(reported - world.failed)}"
+        expect_none(reported - world.failed, "were reported, but never failed")
     print(f"{len(world.failed)} reads failed, {len(reported)} were reported, and {len(certain)} were certain")
 
 
