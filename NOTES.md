@@ -3,11 +3,43 @@
 ## Open questions
 - Does "no route supplies a value" count routes that the flags rule out? We count them, so a read
   is never called certain on the strength of a flag. It's still reported, as "may be unset".
+- Should every `with` statement be taken to swallow exceptions, as its bytecode allows? That would
+  report every `with open(…) as f: text = f.read()`, so it's only done under `--distrust-with`.
+- Is an attribute such as `self.verbose` a "simple flag"? We say no. It's a common cause of reports
+  that can't happen, but remembering it would hide a crash whenever a call changes it.
 
 ## Rules that must always hold
 1. A variable that I assign on every route to a read is never reported.
 2. An assignment that an exception interrupts doesn't count as made.
 3. A read is called certainly wrong only if no route supplies a value.
-4. A read that can fail is reported, and the route that I'm shown really leaves the variable unset.
+4. A read that can fail is reported, apart from the cases below, and the route that I'm shown leaves
+   the variable unset.
 5. My code is compiled, and never run.
 6. A file that couldn't be checked never passes as clean.
+
+## Other rules
+- A read that can only follow a successful read of the same variable isn't reported.
+- `del x` needs a value, as a read does. The end of `except E as x` deletes x.
+- A read is reported even if the function catches the NameError.
+- Anything that can raise may be interrupted, by any exception. Assigning a constant or another
+  local variable can't be.
+- A loop over a non-empty literal, or over `range(N)` for a constant N above 0, runs at least once.
+  Any other may run zero times, even after `if rows:`, since an empty generator is true.
+- A route ends at `sys.exit` and its like, at `parser.error`, at a test's `fail` or `skip`, and at a
+  function in the same file that always raises or exits. These are recognized by name.
+- A guess about a flag, a `with` or an exit can remove a report, but never makes a read certain.
+- A variable's truth isn't remembered if it's a `while` loop's test, if it's resized, or if it's used
+  as a collection and also handed on. Whether it's None still is. A change that shows none of those
+  signs, or that another file makes, is missed.
+- Assigning a flag anything but a constant, even another flag, forgets what was known of it.
+- A global or an enclosing function's variable is a flag unless a function in the file assigns it
+  through `global` or `nonlocal`.
+- If the flags are too tangled to search, the read is reported, with a line that says so.
+- A comprehension's reads count as its function's, and so do those of a generator that's passed
+  straight to `sum`, `any`, `join` or their like. Other inner code may run later, so its reads of
+  the function's variables aren't checked.
+- A variable that an inner function or generator assigns or deletes isn't checked.
+- A route leaves out each branch at which either way would have done.
+- In a folder, every .py file is checked, apart from those in hidden folders. It's an error if
+  there's none, or if one is a link that leads out of the folder. Naming that file itself works.
+- Source has to be valid Python 3.11. A build with another version of Python refuses every file.

@@ -1,3 +1,45 @@
 # unset-paths
 
-Finds the variables in Python functions that may be used before they have a value.
+Finds the variables in Python functions that may be used before they have a value, and shows the
+branches that lead there. It compiles your source with Python 3.11, and never runs it.
+
+Build it with `stet build`, with Python 3.11 as `python3`. That writes tmp/main, which needs the
+folder tmp/main.foreign beside it. Then give it files or folders:
+
+    $ tmp/main demo/nightly.py
+    demo/nightly.py:11:12: 'last' may be unset in summarize
+       7 | for order in orders:  <- the loop runs zero times
+      11 | return last           <- 'last' is read, but has no value
+
+    demo/nightly.py:18:32: 'text' is certainly unset in load
+      16 | text = open(path).read()      <- an exception interrupts this line
+      17 | except OSError:               <- the exception matches
+      18 | print("couldn't read", text)  <- 'text' is read, but has no value
+
+It exits with 0 if it found nothing, 1 if it reported a read, and 2 if a file couldn't be checked.
+
+- **"is certainly unset"** means that no route supplies a value, so the read fails whenever it's
+  reached. Any other doubtful read **"may be unset"**.
+- **Simple flags are remembered,** so `if verbose: start = now()` and a later
+  `if verbose: print(start)` is fine. A flag is a plain variable that's tested for truth or None, or
+  by `==`, `!=` or `in` against constants. An attribute such as `args.verbose` isn't one, since any
+  call might change it: copy it to a local variable.
+- **A `with` statement is trusted to let exceptions through,** unless it uses `suppress`, `raises`,
+  `assertRaises` or one of the file's own context managers that swallows them. `--distrust-with`
+  doubts them all.
+- **Only a function's local variables are checked,** and not a script's top-level ones.
+
+## What's proved
+These are proved of the flow that's built for each function, for routes of any length:
+- A read is called certainly wrong only if no route supplies a value to it, or to any copy of it
+  that the compiler made.
+- An assignment that's interrupted by an exception doesn't count as made.
+
+One rule is checked on every call, by a check that's proved: each report has a route to the read
+that leaves the variable unset. So a variable that's assigned on every route is never reported.
+
+## What's only tested
+That the flow matches what Python does, including which instructions can raise; that no doubtful
+read is missed; the flags; and the wording of routes. test/real_runs.py makes up hundreds of
+functions, has Python run them every way that they can go, and compares the reads that failed with
+those that were reported.
