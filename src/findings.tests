@@ -44,6 +44,7 @@ test "a deletion needs a value, and takes it away" {
 
 test "an assignment that's interrupted doesn't count" {
   expect in_function("try: x = a()\nexcept E: pass\nreturn x") == "x?"
+  expect in_function("try: x = rows[a]\nexcept KeyError: pass\nreturn x") == "x?"
   expect in_function("try: x = a()\nexcept E: return x") == "x!"
   expect in_function("try: x, y = a\nexcept E: return x") == "x!"
   expect in_function("try: x = a(); b()\nexcept E: return x") == "x?"

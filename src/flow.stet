@@ -120,8 +120,9 @@ fn Builder.add(edit self, module: Module, code: Code, setting: Setting) {
     if instruction.target is some(to) { edges.push(Edge { to, way: :jump }) }
 
     // A variable that's unset gets a report of its own, so don't blame others for its exception.
-    if handler is some(to) and instruction.opcode.raises != :no {
-      is_plausible = instruction.opcode.raises == :yes and not is_harmless(code, at)
+    if handler is some(to) and (instruction.opcode.raises != :no or jumps_back(code, at)) {
+      is_plausible =
+        jumps_back(code, at) or (instruction.opcode.raises == :yes and not is_harmless(code, at))
       edges.push(Edge { to, way: :exception, is_plausible })
     }
 
@@ -169,6 +170,12 @@ fn handlers_of(code: Code) -> List<Size?> {
   handlers
 }
 
+// Whether this is a `while` loop's last branch, which notices Ctrl-C whatever it tests.
+fn jumps_back(code: Code, at: Size) -> Bool {
+  instruction = code.instructions[at]
+  instruction.opcode.jumps_if() is not none and instruction.target is some(to) and to <= at
+}
+
 // Some opcodes that can raise don't when they work on a literal, as in `a, b = 0, 1` or `c = {}`.
 fn is_harmless(code: Code, at: Size) -> Bool {
   instruction = code.instructions[at]
@@ -178,15 +185,25 @@ fn is_harmless(code: Code, at: Size) -> Bool {
     :list_extend => before?.constant is some(:tuple(_))
     :unpack_sequence =>
       before?.constant is some(:tuple(items)) and items.size == instruction.argument
-    :pop_jump_if_true | :pop_jump_if_false => before?.opcode is some(:is_op | :check_exc_match)
-    else => names_exception_class(code.instructions[at..])
+    :pop_jump_if_true | :pop_jump_if_false =>
+      before?.opcode is some(:is_op | :check_exc_match | :match_sequence | :match_mapping)
+    else => is_like_mismatch(code, at)
   }
 }
 
-// Whether these instructions begin with the rest of an `except` clause's test. If that raises, it
-// leads where a mismatch does, and a mismatch is the likelier story.
-fn names_exception_class(instructions: [Instruction]) -> Bool {
-  after_names =
-    instructions.first_where(each => each.opcode is not :load_global | :load_attr | :build_tuple)
-  after_names?.opcode is some(:check_exc_match | :check_eg_match)
+// Whether this is part of an `except` clause's test, and an exception in it leads where mismatches
+// would, which is the likelier story. That isn't so if a bare `except:` follows.
+fn is_like_mismatch(code: Code, at: Size) -> Bool {
+  var next = at
+  loop {
+    match code.instructions[next].opcode {
+      :load_global | :load_attr | :build_tuple => next += 1
+      :check_eg_match => return true
+      :check_exc_match => {
+        next = code.instructions[next + 1].target else panic("a branch follows check_exc_match")
+        if code.instructions[next].opcode == :reraise { return true }
+      }
+      else => return false
+    }
+  }
 }

@@ -39,3 +39,26 @@ test "unpacking a literal raises only if it's the wrong size" {
   expect flow_of("def f():\n try: a, b = 1, 2, 3\n except: pass").ways_from(:unpack_sequence)
     == [:next, :exception]
 }
+
+// In these statements, some other instruction raises too, so a verdict wouldn't show that this one
+// had lost its edge. test/interruptions.py tries the rest.
+test "an instruction can raise even if its neighbors can too" {
+  (opcode, statement): (bytecode.Opcode, Str) = each(
+    (:get_iter, "for b in a: pass"),
+    (:for_iter, "for b in a: pass"),
+    (:get_anext, "async for b in a: pass"),
+    (:send, "await a"),
+    (:yield_value, "await a"),
+    (:before_async_with, "async with a: pass"),
+    (:reraise, "with a: pass"),
+    (:check_exc_match, "try: a()\n  except a: pass\n  except: pass"),
+  )
+  flow = flow_of("async def f(a):\n try:\n  {statement}\n except: pass")
+  expect flow.ways_from(opcode).has(:exception)
+}
+
+test "a mismatch stands for an exception in an except clause's test, if it leads the same way" {
+  clauses = "def f(a):\n try: a()\n except E: pass\n except (m.F, G): pass"
+  expect flow_of(clauses).ways_from(:load_global) == [:next]
+  expect flow_of(clauses + "\n except: pass").ways_from(:load_global) == [:next, :exception]
+}
