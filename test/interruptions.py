@@ -6,11 +6,11 @@ the statement has no other instruction that raises while x is unset, since that 
 """
 import dis
 import inspect
-import os
 import re
 import signal
-import subprocess
 import traceback
+
+from tool import reports_on
 
 # The instruction at which Python raises, and the statement. `bomb` refuses whatever it's asked.
 INTERRUPTED = [
@@ -117,11 +117,7 @@ def interrupted_at(function):
 def main():
     cases = INTERRUPTED + SIGNALED + [(None, statement) for statement in UNINTERRUPTED]
     source = "".join(function_around(f"f{number}", statement) for number, (_, statement) in enumerate(cases))
-    with open("interrupted.py", "w") as file:
-        file.write(source)
-    result = subprocess.run([os.environ["PROGRAM"], "interrupted.py"], capture_output=True, text=True)
-    assert (result.returncode, result.stderr) == (1, ""), result.stderr
-    reported = re.findall(r"^interrupted.py:\d+:\d+: 'x' may be unset in (\w+)$", result.stdout, re.M)
+    reported = {report.function for report in reports_on(source, "interrupted.py")}
 
     names, wrong = {}, []
     exec(source, names)

@@ -1,0 +1,27 @@
+"""What the scripts share: running $PROGRAM on some source, and reading what it prints."""
+import collections
+import os
+import re
+import subprocess
+
+# `route` has a (line, text) pair for each line that's shown, apart from the read itself.
+Report = collections.namedtuple("Report", "line variable is_certain function route")
+
+
+def reports_on(source, file_name):
+    with open(file_name, "w") as file:
+        file.write(source)
+    result = subprocess.run([os.environ["PROGRAM"], file_name], capture_output=True, text=True)
+    assert (result.returncode, result.stderr) == (1 if result.stdout else 0, ""), result.stderr
+    return [parse(text) for text in result.stdout.split("\n\n") if text]
+
+
+def parse(text):
+    heading, *rows = text.split("\n")
+    line, variable, verdict, function = re.fullmatch(
+        r".*:(\d+):\d+: '(\w+)' (may be|is certainly) unset in (.*)", heading
+    ).groups()
+    remarks = [re.fullmatch(r" +(\d+) \| .*  <- (.*)", row).groups() for row in rows]
+    *route, read = [(int(number), words) for number, words in remarks]
+    assert read[0] == int(line) and re.fullmatch(f"'{variable}' is (read|deleted), but has no value", read[1]), text
+    return Report(int(line), variable, verdict == "is certainly", function, route)
