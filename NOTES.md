@@ -28,9 +28,10 @@
 - A route ends at `sys.exit` and its like, at `parser.error`, at a test's `fail` or `skip`, and at a
   function in the same file that always raises or exits. These are recognized by name.
 - A guess about a flag, a `with` or an exit can remove a report, but never makes a read certain.
-- A variable's truth isn't remembered if it's a `while` loop's test, if it's resized, or if it's used
-  as a collection and also handed on. Whether it's None still is. A change that shows none of those
-  signs, or that another file makes, is missed.
+- A variable's truth isn't remembered if it's a `while` loop's test or that test's last operand, if
+  it's resized or assigned a `defaultdict`, or if it's used as a collection and also handed on. Nor is
+  whether it equals some bytes. Whether it's None still is. A change that shows none of those signs,
+  or that another file makes, is missed.
 - Assigning a flag anything but a constant, even another flag, forgets what was known of it.
 - A global or an enclosing function's variable is a flag unless a function in the file assigns it
   through `global` or `nonlocal`.

@@ -36,6 +36,16 @@ pub fn Question.is_simple(self) -> Bool {
   }
 }
 
+// Whether resizing a collection can change the answer. Only a bytearray can equal a literal.
+pub fn Question.is_about_contents(self) -> Bool {
+  match self {
+    :truth => true
+    :same_as(_) => false
+    :one_of(constants) =>
+      constants.any(constant => constant is :literal(spelling, _) and spelling.starts_with("b"))
+  }
+}
+
 // Returns the values of a flag that is asked these questions.
 pub fn values_for(questions: [Question]) -> List<Value> {
   var values = Set<Value>.of([:null, :boolean(false), :boolean(true), :other(false), :other(true)])

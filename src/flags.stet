@@ -56,7 +56,7 @@ pub fn find(flow: Flow, shared: SharedNames) -> Flags {
     for each in own_tests {
       for way in [Way.next, :jump] {
         answer = (way == :jump) == each.jumps_on
-        may_change = each.question == :truth and changing.has(flag)
+        may_change = each.question.is_about_contents() and changing.has(flag)
         allowed = values.map(
           value => value.answer(each.question) == answer or (may_change and value is :other(_))
         )

@@ -1,15 +1,16 @@
 // Finds the variables whose truth may change with no assignment, as a list's does when it's filled
 // or emptied. They aren't simple flags.
-import ./flow { Flow }
+import ./flow { Flow, Node }
 import ./subjects
 
 const resizing_methods: [Str] = [
   "append", "appendleft", "extend", "extendleft", "insert", "add", "update", "setdefault",
   "pop", "popleft", "popitem", "remove", "discard", "clear",
-  "difference_update", "intersection_update", "symmetric_difference_update",
+  "difference_update", "intersection_update", "symmetric_difference_update", "subtract",
+  "fromlist", "frombytes", "fromunicode", "fromfile",
 ]
 
-const constructors: [Str] = ["list", "dict", "set", "bytearray", "deque", "defaultdict"]
+const constructors: [Str] = ["list", "dict", "set", "bytearray", "deque", "Counter", "OrderedDict"]
 
 // Functions that leave their arguments alone.
 const readers: [Str] = [
@@ -65,13 +66,19 @@ pub fn changing_names(flow: Flow, shared: SharedNames) -> Set<Text> {
 fn sign_at(flow: Flow, at: Size) -> Sign? {
   match flow.nodes[at].instruction.opcode {
     :load_fast | :load_deref | :load_global => sign_of_load(flow, at)
-    :store_fast | :store_deref => {
-      source = try flow.before(at)
-      is_built = source.instruction.opcode is :build_list | :list_extend | :build_map | :build_set
-        or (source.instruction.opcode == :call
-          and constructors.has(subjects.last_part(source.subject)))
-      if is_built { :is_collection } else { none }
-    }
+    :store_fast | :store_deref => sign_of_value(try flow.before(at))
+    else => none
+  }
+}
+
+// `source` is the instruction that made the value that's assigned.
+fn sign_of_value(source: Node) -> Sign? {
+  match source.instruction.opcode {
+    :build_list | :list_extend | :build_set | :set_update => :is_collection
+    :build_map | :build_const_key_map | :dict_update => :is_collection
+    // Just looking up a key can add it.
+    :call if subjects.last_part(source.subject) == "defaultdict" => :is_changed
+    :call if constructors.has(subjects.last_part(source.subject)) => :is_collection
     else => none
   }
 }
@@ -81,8 +88,11 @@ fn sign_at(flow: Flow, at: Size) -> Sign? {
 fn is_resized(flow: Flow, at: Size) -> Bool {
   next = flow.nodes[at + 1].instruction
   if next.opcode is :load_method | :load_attr { return resizing_methods.has(next.name) }
-  consumer(flow, at) is some((user, 1))
-    and flow.nodes[user].instruction.opcode is :store_subscr | :delete_subscr
+  (user, above) = consumer(flow, at) else return false
+
+  // In `counts[key] += 1`, the new item is on top until it's swapped into place.
+  is_container = above == 1 or (above == 2 and flow.nodes[user - 1].instruction.opcode == :swap)
+  is_container and flow.nodes[user].instruction.opcode is :store_subscr | :delete_subscr
 }
 
 fn sign_of_load(flow: Flow, at: Size) -> Sign? {
@@ -102,9 +112,21 @@ fn sign_of_load(flow: Flow, at: Size) -> Sign? {
   (user, above) = try consumer(flow, at)
   match (flow.nodes[user].instruction.opcode, above) {
     (:binary_subscr, 1) | (:get_iter | :contains_op, 0) => :is_collection
-    (:store_fast | :store_deref | :store_attr, _) => :is_handed_on
-    (:kw_names | :precall, _) => {
-      call = try flow.nodes[user..].first_where(node => node.instruction.opcode == :call)
+    (:build_tuple | :build_list | :list_append | :build_map | :build_const_key_map, _) =>
+      sign_of_use(flow, try container_consumer(flow, user))
+    (:call_function_ex, _) => none  // In `f(*rows)`, only the items are handed on.
+    else => sign_of_use(flow, user)
+  }
+}
+
+// Returns what's shown by assigning a value, or by passing it to a function.
+fn sign_of_use(flow: Flow, user: Size) -> Sign? {
+  match flow.nodes[user].instruction.opcode {
+    :store_fast | :store_deref | :store_attr => :is_handed_on
+    :kw_names | :precall | :call_function_ex => {
+      call = try flow.nodes[user..].first_where(
+        node => node.instruction.opcode is :call | :call_function_ex
+      )
       callee = subjects.last_part(call.subject)
       if callee == "len" {
         :is_collection
@@ -118,14 +140,37 @@ fn sign_of_load(flow: Flow, at: Size) -> Sign? {
   }
 }
 
+// Returns the instruction that takes the container that's being built here, once it's complete. The
+// arguments of a call with * or ** are gathered in one.
+fn container_consumer(flow: Flow, builder: Size) -> Size? {
+  var at = builder
+  loop {
+    at = (try consumer(flow, at)).0
+    if flow.nodes[at].instruction.opcode is not :list_append | :list_extend | :list_to_tuple
+        | :dict_merge | :dict_update {
+      return at
+    }
+  }
+}
+
 // Returns the instruction that takes the value loaded here off the stack, and how many values are
-// above it by then.
+// above it by then. It follows just one side of each branch on the way, as in `rows[a or b]`.
 fn consumer(flow: Flow, load: Size) -> (Size, Int)? {
-  var above = 0
-  for at in load + 1..flow.nodes.size {
-    effect = flow.nodes[at].instruction.stack_effect
-    if above + effect <= 0 { return (at, above) }
-    above += effect
+  var above = 0, at = load + 1
+  while at < flow.nodes.size {
+    instruction = flow.nodes[at].instruction
+    if instruction.opcode is :jump_forward | :send and instruction.target is some(to) and to > at {
+      above += instruction.jump_effect
+      at = to
+      continue
+    }
+
+    // A branch takes just the value that it tests, and leaves nothing in its place.
+    is_branch = instruction.opcode.jumps_if() is not none
+    if above == 0 and is_branch { return (at, above) }
+    if above + instruction.stack_effect <= 0 and not is_branch { return (at, above) }
+    above += instruction.stack_effect
+    at += 1
   }
 
   none

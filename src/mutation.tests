@@ -24,6 +24,17 @@ test "looking at a collection, or passing a flag on, changes nothing" {
   expect between_two_tests(statement) == ""
 }
 
+test "a collection isn't handed on by unpacking it, or by formatting or returning it with others" {
+  statement = each("b(*a)", "b([*a])", "b('%s %s' % (a, b))", "print(a, *b)", "if b: return a, b")
+  expect between_two_tests("len(a)\n{statement}") == ""
+}
+
+test "an item's key may be awaited" { expect between_two_tests("a[await b] = 1") == "x?" }
+
+test "a string that's used as a collection is still compared with constants" {
+  expect in_function("if a == 'rb': x = 1\nb(a, a[0])\nif a == 'rb': return x") == ""
+}
+
 test "whether a collection is None is still remembered" {
   expect in_function("if a is not None: x = 1; a.pop()\nif a: return x") == ""
   expect in_function("if Q is not None: x = 1; Q[x] = 1\nif Q is not None: del Q[x]") == ""
