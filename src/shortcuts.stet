@@ -29,6 +29,7 @@ fn follows_full_sequence(function: Flow, at: Size) -> Bool {
     (_, some(:literal(_, is_true))) => is_true
     (:build_tuple, _) => source.instruction.argument > 0
     (:call, _) => source.subject == "range"
+      and source.instruction.argument == 1
       and function.before(at - 3)?.instruction.opcode == :load_global
       and function.before(at - 2)?.instruction.constant is some(:literal(spelling, true))
       and spelling.starts_with("0x")

@@ -14,6 +14,7 @@ test "any other loop may not" {
     "range(-1)",
     "range(a)",
     "range(5, 3)",
+    "range(START, 3)",
     "a or (1, 2)",
     "range(a and 3)",
   )
