@@ -45,6 +45,7 @@ pub fn remark(flow: Flow, lines: [Text], variable: VariableId, steps: [Step]) ->
       line: (try node.instruction.span).line,
       text: if step.edge.way == :next { "the loop runs" } else { loop_end(steps[steps.size - 2]) },
     }
+    :get_anext => Remark { line: (try node.instruction.span).line, text: "the loop runs" }
     else => if node.instruction.opcode.jumps_if() is not none {
       branch_remark(flow, lines, steps)
     } else {

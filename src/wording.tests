@@ -6,6 +6,8 @@ test "loops" {
   expect route("for row in rows:\n del a\nreturn a")
     .ends_with("2: 'a' is deleted; 1: the loop ends")
   expect route("async for row in rows:\n x = row\nreturn x") == "1: the loop runs zero times"
+  expect route("async for row in rows:\n del a")
+    == "1: the loop runs; 2: 'a' is deleted; 1: the loop runs"
 }
 
 test "a test is quoted without its `not`, and with the value that it had" {

@@ -74,8 +74,9 @@ class Maker:
 
     def match(self, indent, depth, exits):
         self.add(indent, "match subject():")
-        for pattern in self.rng.sample(PATTERNS, 2) + self.rng.choice([[], ["_"], ["#"]]):
-            guard = self.rng.choice(["", "", f" if {self.condition()}"])
+        for position, pattern in enumerate(self.rng.sample(PATTERNS, 2) + self.rng.choice([[], ["_"], ["#"]])):
+            # No subject matches two of the patterns, so no run could go from the first's guard to the second.
+            guard = "" if self.is_exact and position == 0 else self.rng.choice(["", f" if {self.condition()}"])
             self.add(indent + 1, f"case {pattern.replace('#', self.rng.choice(self.variables))}{guard}:")
             self.block(indent + 2, depth, exits)
 
