@@ -1,5 +1,6 @@
 // Says in words what a route does at each of its turns.
 import ./bytecode { Instruction, Span }
+import ./comparisons
 import ./flow { Flow, VariableId }
 import ./routes { Step }
 
@@ -20,8 +21,8 @@ pub fn shorten(text: Str, limit: Int) -> Text {
   kept
 }
 
-// Returns the source of an expression, on one line.
-fn source_of(lines: [Text], span: Span) -> Text {
+// Returns the part of each line that an expression takes up.
+fn pieces_of(lines: [Text], span: Span) -> List<Text> {
   var pieces = List<Text>()
   for number in span.line..=span.end_line {
     line = lines[number - 1]
@@ -30,8 +31,11 @@ fn source_of(lines: [Text], span: Span) -> Text {
     pieces.push(line[start..end].trim())
   }
 
-  pieces.join(" ")
+  pieces
 }
+
+// Returns the source of an expression, on one line.
+fn source_of(lines: [Text], span: Span) -> Text { pieces_of(lines, span).join(" ") }
 
 // Describes the last step of a route. Returns none if it's not a turn that the source shows.
 pub fn remark(flow: Flow, lines: [Text], variable: VariableId, steps: [Step]) -> Remark? {
@@ -132,17 +136,21 @@ fn branch_remark(flow: Flow, lines: [Text], steps: [Step]) -> Remark? {
     return Remark { line: span.line, text: "the pattern {matches}" }
   }
 
-  expression = source_of(lines, tested_span)
-  outcome = if is_taken != is_flipped(tested, expression) { jumps_if } else { jumps_if.opposite() }
-
   // The first half of `a < b < c` has the span of the whole, which it can only show to be false.
-  if before.opcode == :copy_top and before.argument == 2 and outcome == :is_true { return none }
+  is_first_half = before.opcode == :copy_top and before.argument == 2
+  is_reversed = not is_first_half and is_flipped(tested, lines)
+  outcome = if is_taken != is_reversed { jumps_if } else { jumps_if.opposite() }
+  if is_first_half and outcome == :is_true { return none }
+
+  expression = source_of(lines, tested_span)
   Remark { line: tested_span.line, text: "`{shorten(expression, longest_quote)}` {outcome.words}" }
 }
 
 // The compiler turns `not a in b` into `a not in b`, but leaves it with the span of `a in b`.
-fn is_flipped(tested: Instruction, expression: Str) -> Bool {
-  tested.opcode is :contains_op | :is_op and (tested.argument == 1) != expression.words().has("not")
+fn is_flipped(tested: Instruction, lines: [Text]) -> Bool {
+  if tested.opcode is not :contains_op | :is_op { return false }
+  span = tested.span else return false
+  (tested.argument == 1) != comparisons.is_negated(pieces_of(lines, span).join("\n"))
 }
 
 // Whether the tested value comes from a `case`. There, a comparison has the span of its operand.

@@ -22,6 +22,25 @@ test "a test is quoted without its `not`, and with the value that it had" {
   expect route("if 'é' == a(1,\n 2):\n x = 1\nreturn x") == "1: `'é' == a(1, 2)` is false"
 }
 
+test "only a comparison's own `not` decides whether it's true" {
+  comparison = each(
+    "a is b",
+    "a is not b",
+    "a is not(b)",
+    "(a)not in b",
+    "a in 'do not run'",
+    "a not in b(not a)",
+  )
+  expect route("if {comparison}:\n x = 1\nreturn x") == "1: `{comparison}` is false"
+  expect route("if not {comparison}:\n x = 1\nreturn x") == "1: `{comparison}` is true"
+}
+
+test "either half of a chain of comparisons can make it false, but only both make it true" {
+  chain = each("a not in b in rows", "a in b not in rows", "a is not b is rows")
+  expect route("if {chain}:\n x = 1\nreturn x") == "1: `{chain}` is false"
+  expect route("if {chain}:\n return x\nx = 1") == "1: `{chain}` is true"
+}
+
 test "patterns" {
   expect route("match a:\n case [1, x]: pass\n case None: x = 1\n case C(): x = 1\nreturn x")
     == "2: the pattern doesn't match; 3: the pattern doesn't match; 4: the pattern doesn't match"
