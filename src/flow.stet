@@ -28,7 +28,19 @@ pub data Node {
 }
 
 // The function starts at nodes[0].
-pub data Flow { name: Text, variables: List<Variable>, nodes: List<Node> }
+pub type Flow {
+  pub readonly name: Text,
+  pub readonly variables: List<Variable>,
+  pub readonly nodes: List<Node>,
+}
+  // The search works backward from a read, and would miss a route whose edge had no source.
+  claim every at in 0..@nodes.size { has_sources(@nodes, at) }
+
+// Whether each edge from this node is listed in the node that it leads to.
+pub spec fn has_sources(nodes: [Node], at: Size) -> Bool {
+  node = nodes.get(at) else return true
+  every edge in node.edges { edge.to < nodes.size and nodes[edge.to].sources.has(at) }
+}
 
 // Returns the variable that has to have a value for this action to succeed.
 pub fn Action.needed(self) -> VariableId? {
@@ -82,11 +94,29 @@ pub fn build(module: Module, code: Code) -> Flow {
     if ids.get(nodes[at].instruction.name) is some(id) {
       nodes[at].action = action_on(id, nodes[at].instruction)
     }
-
-    for edge in copy nodes[at].edges { nodes[edge.to].sources.push(at) }
   }
 
+  list_sources(edit nodes)
   Flow { name: code.name, variables, nodes }
+}
+
+fn list_sources(edit nodes: [Node]) {
+  claim every at in 0..nodes.size { has_sources(nodes, at) }
+
+  for at in 0..nodes.size {
+    invariant every earlier in 0..at { has_sources(nodes, earlier) }
+
+    edges = copy nodes[at].edges
+    for done, edge in edges {
+      invariant nodes[at].edges == edges
+      invariant every earlier in 0..at { has_sources(nodes, earlier) }
+      invariant every listed in edges[..done] {
+        listed.to < nodes.size and nodes[listed.to].sources.has(at)
+      }
+
+      nodes[edge.to].sources.push(at)
+    }
+  }
 }
 
 fn action_on(variable: VariableId, instruction: Instruction) -> Action {
