@@ -68,16 +68,85 @@ fn Place.follow(self, flow: Flow, variable: VariableId, edge: Edge) -> Place? {
 // For each Place, the fewest steps to the goal if flags are ignored. It's none if there's no route.
 type Guide { variable: VariableId, distances: List<Size?> }
 
+spec fn distance_of(distances: [Size?], place: Place) -> Size? {
+  try distances.get(2 * place.node + if place.has_value { 1 } else { 0 })
+}
+
+// Whether a place has a distance whenever one of its edges leads to `next`.
+spec fn is_traced(
+  flow: Flow,
+  variable: VariableId,
+  distances: [Size?],
+  place: Place,
+  next: Place,
+) -> Bool {
+  node = flow.nodes.get(place.node) else return true
+  distance_of(distances, place) is not none
+    or every edge in node.edges { place.follow(flow, variable, edge) != next }
+}
+
+// Whether every place that leads to one with a distance has a distance too.
+spec fn Guide.is_complete(self, flow: Flow) -> Bool {
+  every place: Place {
+    every next: Place {
+      if distance_of(@distances, next) is not none {
+        is_traced(flow, @variable, @distances, place, next)
+      }
+    }
+  }
+}
+
 fn Guide.new(flow: Flow, goal: Goal) -> Guide {
+  claim result.variable == goal.variable and result.is_complete(flow)
+  claim every node in goal.ends {
+    distance_of(result.distances, Place { node, has_value: false }) == 0
+  }
+
   var distances = List<Size?>.filled(2 * flow.nodes.size, none), waiting = Deque<(Place, Size)>()
-  for node in goal.ends {
+  for done, node in goal.ends {
+    invariant every earlier in goal.ends[..done] {
+      distance_of(distances, Place { node: earlier, has_value: false }) == 0
+    }
+
+    invariant every next: Place {
+      if distance_of(distances, next) is some(far) { waiting.items().has((next, far)) }
+    }
+
     end = Place { node, has_value: false }
     distances[end.index()] = 0
     waiting.push_back((end, 0))
   }
 
   while waiting.pop_front() is some((place, distance)) {
-    for node in flow.nodes[place.node].sources {
+    invariant every node in goal.ends {
+      distance_of(distances, Place { node, has_value: false }) == 0
+    }
+
+    invariant every next: Place {
+      if distance_of(distances, next) is some(far) and not waiting.items().has((next, far)) {
+        every other: Place { is_traced(flow, goal.variable, distances, other, next) }
+      }
+    }
+
+    for done, node in flow.nodes[place.node].sources {
+      invariant every end in goal.ends {
+        distance_of(distances, Place { node: end, has_value: false }) == 0
+      }
+
+      invariant every next: Place {
+        if next != place
+            and distance_of(distances, next) is some(far)
+            and not waiting.items().has((next, far)) {
+          every other: Place { is_traced(flow, goal.variable, distances, other, next) }
+        }
+      }
+
+      invariant every other: Place {
+        if flow.nodes[place.node].sources[..done].has(other.node) {
+          is_traced(flow, goal.variable, distances, other, place)
+        }
+      }
+
       for has_value in [false, true] {
         earlier = Place { node, has_value }
         if distances[earlier.index()] is not none { continue }
