@@ -11,6 +11,13 @@ pub data Fact { flag: Text, allowed: List<Bool>, is_assignment: Bool }
 // Narrows or replaces the values that the flag may have. Returns false if none is left, which means
 // that no run takes this step.
 pub fn Fact.apply(self, edit possible: [Bool]) -> Bool {
+  require possible.size == @allowed.size
+  claim every at in 0..possible.size {
+    possible[at] == (@allowed[at] and (@is_assignment or (old possible)[at]))
+  }
+
+  claim result == possible.has(true)
+
   for at, is_allowed in @allowed {
     possible[at] = is_allowed and (@is_assignment or possible[at])
   }
@@ -22,6 +29,28 @@ pub type Flags { values: Map<Text, List<Value>>, facts: Map<(Size, Way), Fact> }
 
 // Returns what a route learns by leaving an instruction in this way.
 pub fn Flags.fact(self, node: Size, way: Way) -> read Fact? { @facts.get((node, way)) }
+
+// Whether the flag may have its value with this number after the step, given whether it might
+// before.
+pub spec fn Flags.keeps(self, step: Step, flag: Text, value: Int, was_possible: Bool) -> Bool {
+  fact = @fact(step.node, step.edge.way) else return was_possible
+  if fact.flag != flag { return was_possible }
+  fact.allowed.get(value) == true and (fact.is_assignment or was_possible)
+}
+
+// Whether the flag may have that value once a run has taken these steps.
+pub spec fn Flags.may_have(self, steps: [Step], flag: Text, value: Int) -> Bool {
+  last = steps.last() else return true
+  @keeps(last, flag, value, @may_have(steps[..steps.size - 1], flag, value))
+}
+
+// Whether each of these steps that shows something of a flag leaves it some value that it may have.
+pub spec fn Flags.agree_with(self, steps: [Step]) -> Bool {
+  last = steps.last() else return true
+  if not @agree_with(steps[..steps.size - 1]) { return false }
+  fact = @fact(last.node, last.edge.way) else return true
+  any value in 0..fact.allowed.size { @may_have(steps, fact.flag, value) }
+}
 
 pub fn Flags.value_count(self, flag: Str) -> Size {
   (@values.get(flag) else panic("a flag's name comes from one of its facts")).size

@@ -5,6 +5,7 @@
 // none, and adds those that its route turns out to contradict.
 import ./flags { Flags }
 import ./flow { Edge, Flow, VariableId }
+import ./memory { Memory }
 import ./routes { Step }
 
 // `is_confirmed` is false if the search gave up, in which case the route contradicts some flag.
@@ -159,34 +160,6 @@ fn Guide.new(flow: Flow, goal: Goal) -> Guide {
   }
 
   Guide { variable: goal.variable, distances }
-}
-
-// Numbers each combination of the values that the remembered flags may have. In number 0, each may
-// have any value.
-type Memory { offsets: Map<Text, Size>, states: List<List<Bool>>, numbers: Map<List<Bool>, Size> }
-
-fn Memory.new(flags: Flags, remembered: [Text]) -> Memory {
-  var offsets = Map<Text, Size>(), anything = List<Bool>()
-  for flag in remembered {
-    offsets[flag] = anything.size
-    anything.grow_by(flags.value_count(flag), true)
-  }
-
-  Memory { offsets, states: [anything], numbers: Map.of_pairs([(anything, 0)]) }
-}
-
-// Returns the state after a step, or none if the step contradicts what's remembered.
-fn Memory.after(edit self, state: Size, flags: Flags, step: Step) -> Size? {
-  if @offsets.is_empty() { return state }
-  fact = flags.fact(step.node, step.edge.way) else return state
-  offset = @offsets.get(fact.flag) else return state
-  var possible = copy @states[state]
-  if not fact.apply(edit possible[offset..offset + fact.allowed.size]) { return none }
-  if @numbers.get(possible) is some(number) { return number }
-
-  @numbers[possible] = @states.size
-  @states.push(possible)
-  @states.size - 1
 }
 
 // `came_by` is the visit before this one, and the step from there.
