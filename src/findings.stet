@@ -3,7 +3,7 @@ import ./bytecode { Span }
 import ./flags { Flags }
 import ./flow { Flow, VariableId }
 import ./routes { Step, leads_to, supplies }
-import ./search { Goal, Route }
+import ./search { Goal, Route, arrives_unset }
 
 pub data Finding { variable: VariableId, span: Span, is_certain: Bool, route: Route }
 
@@ -34,6 +34,19 @@ spec fn is_never_supplied(flow: Flow, finding: Finding) -> Bool {
   }
 }
 
+// Whether each read of the variable at this place is safe from every route that we warn about.
+spec fn is_safe(flow: Flow, flags: Flags, variable: VariableId, span: Span) -> Bool {
+  every route: List<Step> {
+    every end in 0..flow.nodes.size {
+      if is_copy(flow, end, variable, span) { not arrives_unset(flow, flags, variable, route, end) }
+    }
+  }
+}
+
+spec fn is_among(findings: [Finding], variable: VariableId, span: Span) -> Bool {
+  any finding in findings { finding.variable == variable and finding.span == span }
+}
+
 // Returns, for each variable, the instructions that need its value, grouped by their place in the
 // source. The compiler makes several copies of a `finally` block or a `while` loop's test, and a
 // read there is certainly wrong only if all its copies are.
@@ -41,6 +54,12 @@ fn reads_in(flow: Flow) -> List<Map<Span, List<Size>>> {
   claim every variable, by_span in result {
     every span, copies in by_span {
       every at: Size { copies.has(at) == is_copy(flow, at, variable, span) }
+    }
+  }
+
+  claim every node in flow.nodes {
+    if node.action.needed() is some(variable) and node.instruction.span is some(span) {
+      variable < result.size and result[variable].has(span)
     }
   }
 
@@ -77,11 +96,37 @@ pub fn find(flow: Flow, flags: Flags) -> List<Finding> {
     if finding.is_certain { is_never_supplied(flow, finding) }
   }
 
+  // No read is left out, unless flags or conventions rule out each route on which it's unset.
+  claim every variable: VariableId {
+    every span: Span {
+      is_among(result, variable, span) or is_safe(flow, flags, variable, span)
+    }
+  }
+
   var findings = List<Finding>()
-  for variable, reads in reads_in(flow) {
+  all_reads = reads_in(flow)
+  for variable, reads in all_reads {
+    invariant every earlier in 0..variable {
+      every span, _ in all_reads[earlier] {
+        is_among(findings, earlier, span) or is_safe(flow, flags, earlier, span)
+      }
+    }
+
     if reads.is_empty() { continue }
     arrivals = routes.arrivals(flow, variable)
     for span, copies in reads {
+      invariant every earlier in 0..variable {
+        every other, _ in all_reads[earlier] {
+          is_among(findings, earlier, other) or is_safe(flow, flags, earlier, other)
+        }
+      }
+
+      invariant every other, _ in reads {
+        _rest.has(other)
+          or is_among(findings, variable, other)
+          or is_safe(flow, flags, variable, other)
+      }
+
       if not copies.any(at => arrivals[at].without_value) { continue }
       route = search.unset_route(flow, flags, Goal { variable, ends: copies }) else continue
       if not (copies.has(route.end)

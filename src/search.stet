@@ -6,7 +6,9 @@
 import ./flags { Flags }
 import ./flow { Edge, Flow, VariableId }
 import ./memory { Memory }
-import ./routes { Step }
+import ./routes { Step, leads_to, supplies }
+
+part proofs/search
 
 // `is_confirmed` is false if the search gave up, in which case the route contradicts some flag.
 pub data Route { steps: List<Step>, end: Size, is_confirmed: Bool = true }
@@ -18,11 +20,48 @@ pub data Goal { variable: VariableId, ends: List<Size> }
 // years. This is how many visits one search may make, beyond two for each instruction.
 const max_extra_visits = 200_000
 
+// Whether each step is one that we warn about. The exception from the variable's own read always
+// is.
+pub spec fn is_plausible(flow: Flow, variable: VariableId, steps: [Step]) -> Bool {
+  every step in steps {
+    step.edge.is_plausible
+      or (flow.nodes.get(step.node) is some(node)
+        and (node.action == :use(variable) or node.action == :delete(variable)))
+  }
+}
+
+// Whether a run that takes these steps gets to `end` with the variable unset, and neither a flag
+// nor a convention rules it out.
+pub spec fn arrives_unset(
+  flow: Flow,
+  flags: Flags,
+  variable: VariableId,
+  steps: [Step],
+  end: Int,
+) -> Bool {
+  leads_to(flow, variable, steps, end)
+    and not supplies(flow, variable, steps)
+    and is_plausible(flow, variable, steps)
+    and flags.agree_with(steps)
+}
+
 pub fn unset_route(flow: Flow, flags: Flags, goal: Goal) -> Route? {
+  // No route is missed, however long it is, and even if the search gives up.
+  claim if result is none {
+    every steps: List<Step> {
+      every end in goal.ends { not arrives_unset(flow, flags, goal.variable, steps, end) }
+    }
+  }
+
   guide = Guide.new(flow, goal)
   max_visits = 2 * flow.nodes.size + max_extra_visits
-  :found(shortest) = explore(flow, flags, guide, [], max_visits) else return none
-  var route = shortest, remembered = List<Text>(), nearest = List<Text>()
+  var route = match explore(flow, flags, guide, [], max_visits) {
+    :found(shortest) => shortest
+    :no_route => return none
+    :gave_up => panic("with no flags to remember, each place is visited at most once")
+  }
+
+  var remembered = List<Text>(), nearest = List<Text>()
   loop {
     contradicted = flags.contradicted_by(route.steps)
     nearest.push(contradicted.last() else return route)
@@ -167,32 +206,76 @@ type Visit { place: Place, state: Size, came_by: (Size, Step)? }
 
 type Ending = found(Route) | no_route | gave_up
 
+// Whether no route arrives with the variable unset at a place that the guide leads to.
+spec fn is_out_of_reach(flow: Flow, flags: Flags, guide: Guide) -> Bool {
+  every steps: List<Step> {
+    every node: Size {
+      if distance_of(guide.distances, Place { node, has_value: false }) == 0 {
+        not arrives_unset(flow, flags, guide.variable, steps, node)
+      }
+    }
+  }
+}
+
 // Always goes on from the visit that's nearest the goal. So with no flags it walks straight down a
 // shortest route, and with some it makes a detour only where it has to.
 fn explore(flow: Flow, flags: Flags, guide: Guide, remembered: [Text], max_visits: Int) -> Ending {
+  proved require guide.is_complete(flow)
+  claim if result is :no_route { is_out_of_reach(flow, flags, guide) }
+
   start = Place { node: 0, has_value: flow.variables[guide.variable].is_parameter }
-  start_distance = guide.distances[start.index()] else return :no_route
-  var memory = Memory.new(flags, remembered), seen = Set<(Place, Size)>()
+  start_distance = guide.distances[start.index()] else {
+    proof start_is_cut_off(flow, flags, guide)
+    return :no_route
+  }
+
+  var memory = Memory.new(flags, remembered), seen = Set<(Place, Size)>.of([(start, 0)])
   var visits: List<Visit> = [Visit { place: start, state: 0, came_by: none }]
   var waiting = Heap<(Size, Size)>()
   waiting.push((start_distance, 0), (a, b) => a < b)
   while waiting.pop((a, b) => a < b) is some((distance, current)) {
+    invariant seen.has((start, 0)) and covers(memory, 0, flags, [])
+    invariant are_in_step(guide, memory, seen, visits, waiting.items())
+    invariant every at, visit in visits {
+      is_waiting(guide, waiting.items(), at, visit)
+        or is_explored(flow, flags, guide, memory, seen, visit.place, visit.state)
+    }
+
     if distance == 0 { return :found(route_to(visits, current)) }
     if visits.size > max_visits { return :gave_up }
 
     visit = visits[current]
-    for edge in flow.nodes[visit.place.node].edges {
+    for done, edge in flow.nodes[visit.place.node].edges {
+      invariant seen.has((start, 0)) and covers(memory, 0, flags, [])
+      invariant are_in_step(guide, memory, seen, visits, waiting.items())
+      invariant current < visits.size and visits[current] == visit
+      invariant every at, other in visits {
+        at == current
+          or is_waiting(guide, waiting.items(), at, other)
+          or is_explored(flow, flags, guide, memory, seen, other.place, other.state)
+      }
+
+      invariant every earlier in flow.nodes[visit.place.node].edges[..done] {
+        is_followed(flow, flags, guide, memory, seen, visit.place, visit.state, earlier)
+      }
+
       step = Step { node: visit.place.node, edge }
       place = visit.place.follow(flow, guide.variable, edge) else continue
       remaining = guide.distances[place.index()] else continue
-      state = memory.after(visit.state, flags, step) else continue
-      if seen.add((place, state)) {
+      spec known = memory
+      spec seen_before = seen
+      after = memory.after(visit.state, flags, step)
+      if after is some(state) and seen.add((place, state)) {
         waiting.push((remaining, visits.size), (a, b) => a < b)
         visits.push(Visit { place, state, came_by: (current, step) })
       }
+
+      // This makes the proof much quicker.
+      proof stays_followed(flow, flags, guide, known, seen_before, memory, seen)
     }
   }
 
+  proof all_is_explored(flow, flags, guide, memory, seen)
   :no_route
 }
 
