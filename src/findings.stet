@@ -93,6 +93,10 @@ pub fn find(flow: Flow, flags: Flags) -> List<Finding> {
   // So a variable that every route assigns is never reported.
   claim every finding in result { is_shown(flow, finding) }
   claim every finding in result {
+    if finding.route.is_confirmed { flags.agree_with(finding.route.steps) }
+  }
+
+  claim every finding in result {
     if finding.is_certain { is_never_supplied(flow, finding) }
   }
 

@@ -59,8 +59,21 @@ pub fn Flags.value_count(self, flag: Str) -> Size {
 // Returns the flags that would need two values at once for a run to take these steps, in
 // the order that this shows.
 pub fn Flags.contradicted_by(self, steps: [Step]) -> List<Text> {
+  claim if result.is_empty() { @agree_with(steps) }
+
   var known = Map<Text, List<Bool>>(), contradicted = Set<Text>()
-  for step in steps {
+  for done, step in steps {
+    invariant if contradicted.is_empty() { @agree_with(steps[..done]) }
+    invariant every flag: Text {
+      every value: Size {
+        if known.get(flag) is some(values) {
+          values.get(value) != true or @may_have(steps[..done], flag, value)
+        } else {
+          @may_have(steps[..done], flag, value)
+        }
+      }
+    }
+
     fact = @fact(step.node, step.edge.way) else continue
     edit possible = known.get_or_insert(fact.flag, List.filled(fact.allowed.size, true))
     if not fact.apply(edit possible) { contradicted.add(fact.flag) }

@@ -53,6 +53,8 @@ pub fn unset_route(flow: Flow, flags: Flags, goal: Goal) -> Route? {
     }
   }
 
+  claim if result is some(route) and route.is_confirmed { flags.agree_with(route.steps) }
+
   guide = Guide.new(flow, goal)
   max_visits = 2 * flow.nodes.size + max_extra_visits
   var route = match explore(flow, flags, guide, [], max_visits) {
