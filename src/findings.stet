@@ -15,7 +15,7 @@ spec fn is_copy(flow: Flow, at: Int, variable: VariableId, span: Span) -> Bool {
 }
 
 // Whether the finding's route gets to its read, and doesn't supply a value.
-spec fn is_shown(flow: Flow, finding: Finding) -> Bool {
+pub spec fn is_shown(flow: Flow, finding: Finding) -> Bool {
   route = finding.route
   is_copy(flow, route.end, finding.variable, finding.span)
     and leads_to(flow, finding.variable, route.steps, route.end)
@@ -23,7 +23,7 @@ spec fn is_shown(flow: Flow, finding: Finding) -> Bool {
 }
 
 // Whether no route at all supplies a value to any copy of the finding's read.
-spec fn is_never_supplied(flow: Flow, finding: Finding) -> Bool {
+pub spec fn is_never_supplied(flow: Flow, finding: Finding) -> Bool {
   every route: List<Step> {
     every end in 0..flow.nodes.size {
       if is_copy(flow, end, finding.variable, finding.span)
@@ -35,7 +35,7 @@ spec fn is_never_supplied(flow: Flow, finding: Finding) -> Bool {
 }
 
 // Whether each read of the variable at this place is safe from every route that we warn about.
-spec fn is_safe(flow: Flow, flags: Flags, variable: VariableId, span: Span) -> Bool {
+pub spec fn is_safe(flow: Flow, flags: Flags, variable: VariableId, span: Span) -> Bool {
   every route: List<Step> {
     every end in 0..flow.nodes.size {
       if is_copy(flow, end, variable, span) { not arrives_unset(flow, flags, variable, route, end) }

@@ -50,6 +50,10 @@ fn check_file(path: Path, name: Str, options: Options) -> Outcome {
 
 // Checks each .py file below the folder, apart from those in hidden folders such as .venv.
 fn check_folder(folder: Path, name: Str, options: Options) -> Outcome {
+  claim if io.walk failed _ or io.read failed _ or Python.disassemble failed _ or complain called {
+    result == :incomplete
+  }
+
   var outcome = Outcome.clean
   entries = io.walk(
     folder,
@@ -78,6 +82,11 @@ fn check_path(named: cli.File, options: Options) -> Outcome {
 }
 
 fn main() -> u8 {
+  // A file that couldn't be checked never passes, and nor does one with a doubtful read.
+  claim if io.stat failed _ or io.walk failed _ or io.read failed _ { result == 2 }
+  claim if Python.disassemble failed _ or complain called { result == 2 }
+  claim every report.check() returned warnings { warnings.is_empty() or result != 0 }
+
   options = cli.read<Options>("unset-paths") catch e { return cli.report(e) }
   var outcome = Outcome.clean
   for named in options.paths { outcome = outcome.worse(check_path(named, options)) }

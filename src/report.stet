@@ -1,10 +1,10 @@
 // Checks every function in a module, and words what was found.
 import printf
-import ./bytecode { Module }
+import ./bytecode { Module, Span }
 import ./conventions
-import ./findings
-import ./flags
-import ./flow
+import ./findings { Finding }
+import ./flags { Flags }
+import ./flow { Flow, VariableId }
 import ./mutation
 import ./shortcuts
 import ./story
@@ -25,28 +25,57 @@ pub data Warning {
 
 // Returns the warnings in the order of the source.
 pub fn check(module: Module, distrusts_with: Bool = false) -> List<Warning> {
+  // No function's warning is lost.
+  claim every warnings_in() returned own {
+    every warning in own { result.has(warning) }
+  }
+
+  claim warnings_in.calls.size == module.codes.size
+
   var warnings = List<Warning>()
   var flows = module.codes.map(code => flow.build(module, code))
   for edit function in flows { shortcuts.add(edit function) }
   conventions.apply(edit flows, distrusts_with)
   shared = mutation.shared_names(flows)
   for function in flows {
-    for finding in findings.find(function, flags.find(function, shared)) {
-      span = finding.span
-      warnings.push(Warning {
-        line: span.line,
-        column: module.lines[span.line - 1].first_bytes(span.column).char_count() + 1,
-        variable: function.variables[finding.variable].name,
-        function: function.name,
-        is_certain: finding.is_certain,
-        route: story.tell(function, module.lines, finding),
-        is_route_confirmed: finding.route.is_confirmed,
-      })
-    }
+    warnings.append(warnings_in(function, flags.find(function, shared), module.lines))
   }
 
   warnings.sort_by(warning => (warning.line, warning.column))
   warnings
+}
+
+// Whether the warning names this variable, and the line of this read.
+spec fn Warning.is_about(self, function: Flow, variable: VariableId, span: Span) -> Bool {
+  @line == span.line and function.variables.get(variable) is some(own) and own.name == @variable
+}
+
+fn warnings_in(function: Flow, known: Flags, lines: [Text]) -> List<Warning> {
+  claim every variable: VariableId {
+    every span: Span {
+      findings.is_safe(function, known, variable, span)
+        or any warning in result { warning.is_about(function, variable, span) }
+    }
+  }
+
+  claim every warning in result {
+    any finding: Finding {
+      warning.is_about(function, finding.variable, finding.span)
+        and findings.is_shown(function, finding)
+        and (not warning.is_certain or findings.is_never_supplied(function, finding))
+        and (not warning.is_route_confirmed or known.agree_with(finding.route.steps))
+    }
+  }
+
+  findings.find(function, known).map(finding => Warning {
+    line: finding.span.line,
+    column: lines[finding.span.line - 1].first_bytes(finding.span.column).char_count() + 1,
+    variable: function.variables[finding.variable].name,
+    function: function.name,
+    is_certain: finding.is_certain,
+    route: story.tell(function, lines, finding),
+    is_route_confirmed: finding.route.is_confirmed,
+  })
 }
 
 // Source may hold control characters, which mustn't reach a terminal.
