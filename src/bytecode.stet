@@ -71,11 +71,11 @@ pub table Opcode             | falls_through: Bool | raises: Raising {
   delete_subscr              | true                | :yes
   store_attr                 | true                | :yes
   build_set                  | true                | :yes
-  build_const_key_map        | true                | :yes
+  build_const_key_map        | true                | :no
   set_update                 | true                | :yes
   dict_update                | true                | :yes
   dict_merge                 | true                | :yes
-  list_to_tuple              | true                | :yes
+  list_to_tuple              | true                | :no
   prep_reraise_star          | true                | :no
   other                      | true                | :yes
 }

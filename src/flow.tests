@@ -50,6 +50,8 @@ test "an instruction can raise even if its neighbors can too" {
     (:send, "await a"),
     (:yield_value, "await a"),
     (:before_async_with, "async with a: pass"),
+    (:set_update, "\{*a}"),
+    (:dict_merge, "a(**a)"),
     (:reraise, "with a: pass"),
     (:check_exc_match, "try: a()\n  except a: pass\n  except: pass"),
   )

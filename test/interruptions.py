@@ -74,7 +74,8 @@ UNINTERRUPTED = [
     "x = bomb, [bomb, bomb]",
     "x = y = bomb is rows",
     "x, y = 1, 2",
-    "x = [1, 2, 3], {}",
+    "x = [1, 2, 3], {}, {'a': bomb, 'b': 2}",
+    "x = *(1, 2), bomb",
     "x = 1 if bomb is None else 2",
     "x = 1 if bomb is not None else 2",
     "x = 1 if bomb is rows else 2",
