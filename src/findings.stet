@@ -110,12 +110,6 @@ pub fn find(flow: Flow, flags: Flags) -> List<Finding> {
   var findings = List<Finding>()
   all_reads = reads_in(flow)
   for variable, reads in all_reads {
-    invariant every earlier in 0..variable {
-      every span, _ in all_reads[earlier] {
-        is_among(findings, earlier, span) or is_safe(flow, flags, earlier, span)
-      }
-    }
-
     if reads.is_empty() { continue }
     arrivals = routes.arrivals(flow, variable)
     for span, copies in reads {

@@ -104,12 +104,8 @@ fn list_sources(edit nodes: [Node]) {
   claim every at in 0..nodes.size { has_sources(nodes, at) }
 
   for at in 0..nodes.size {
-    invariant every earlier in 0..at { has_sources(nodes, earlier) }
-
     edges = copy nodes[at].edges
     for done, edge in edges {
-      invariant nodes[at].edges == edges
-      invariant every earlier in 0..at { has_sources(nodes, earlier) }
       invariant every listed in edges[..done] {
         listed.to < nodes.size and nodes[listed.to].sources.has(at)
       }

@@ -57,12 +57,6 @@ pub fn Memory.new(flags: Flags, remembered: [Text]) -> Memory {
   var slots = Map<Text, Slot>(), anything = List<Bool>()
   for flag in remembered {
     invariant every _, slot in slots { slot.end <= anything.size }
-    invariant every is_possible in anything { is_possible }
-    invariant every one, slot in slots {
-      every other, its_slot in slots {
-        one == other or slot.end <= its_slot.start or its_slot.end <= slot.start
-      }
-    }
 
     start = anything.size
     anything.grow_by(flags.value_count(flag), true)

@@ -145,25 +145,14 @@ fn Guide.new(flow: Flow, goal: Goal) -> Guide {
   }
 
   var distances = List<Size?>.filled(2 * flow.nodes.size, none), waiting = Deque<(Place, Size)>()
-  for done, node in goal.ends {
-    invariant every earlier in goal.ends[..done] {
-      distance_of(distances, Place { node: earlier, has_value: false }) == 0
-    }
-
-    invariant every next: Place {
-      if distance_of(distances, next) is some(far) { waiting.items().has((next, far)) }
-    }
-
+  for node in goal.ends {
     end = Place { node, has_value: false }
     distances[end.index()] = 0
     waiting.push_back((end, 0))
   }
 
   while waiting.pop_front() is some((place, distance)) {
-    invariant every node in goal.ends {
-      distance_of(distances, Place { node, has_value: false }) == 0
-    }
-
+    // Each place with a distance has passed one on to those that lead to it, or is waiting to.
     invariant every next: Place {
       if distance_of(distances, next) is some(far) and not waiting.items().has((next, far)) {
         every other: Place { is_traced(flow, goal.variable, distances, other, next) }
@@ -171,10 +160,6 @@ fn Guide.new(flow: Flow, goal: Goal) -> Guide {
     }
 
     for done, node in flow.nodes[place.node].sources {
-      invariant every end in goal.ends {
-        distance_of(distances, Place { node: end, has_value: false }) == 0
-      }
-
       invariant every next: Place {
         if next != place
             and distance_of(distances, next) is some(far)
@@ -238,6 +223,8 @@ fn explore(flow: Flow, flags: Flags, guide: Guide, remembered: [Text], max_visit
   while waiting.pop((a, b) => a < b) is some((distance, current)) {
     invariant seen.has((start, 0)) and covers(memory, 0, flags, [])
     invariant are_in_step(guide, memory, seen, visits, waiting.items())
+
+    // Each visit has had its edges followed, or is waiting for that.
     invariant every at, visit in visits {
       is_waiting(guide, waiting.items(), at, visit)
         or is_explored(flow, flags, guide, memory, seen, visit.place, visit.state)
