@@ -25,9 +25,13 @@ pub data Warning {
 
 // Returns the warnings in the order of the source.
 pub fn check(module: Module, distrusts_with: Bool = false) -> List<Warning> {
-  // No function's warning is lost.
+  // No function's warning is lost, and none is added.
   claim every warnings_in() returned own {
     every warning in own { result.has(warning) }
+  }
+
+  claim every warning in result {
+    any warnings_in() returned own { own.has(warning) }
   }
 
   claim warnings_in.calls.size == module.codes.size
