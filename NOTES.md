@@ -7,6 +7,8 @@
   report every `with open(…) as f: text = f.read()`, so it's only done under `--distrust-with`.
 - Is an attribute such as `self.verbose` a "simple flag"? We say no. It's a common cause of reports
   that can't happen, but remembering it would hide a crash whenever a call changes it.
+- Should a link to a folder, inside a folder that's checked, be followed? It's passed over in silence,
+  as `find` does, so the files behind it are only checked if the link is named.
 
 ## Rules that must always hold
 1. A variable that I assign on every route to a read is never reported.
@@ -21,8 +23,10 @@
 - A read that can only follow a successful read of the same variable isn't reported.
 - `del x` needs a value, as a read does. The end of `except E as x` deletes x.
 - A read is reported even if the function catches the NameError.
-- Anything that can raise may be interrupted, by any exception. Assigning a constant or another
-  local variable can't be.
+- Anything that can raise may be interrupted, by any exception, and so may a loop as it goes round.
+  Assigning a constant or another local variable can't be.
+- An exception in an `except` clause's own test is shown as a mismatch, unless a bare `except:`
+  follows.
 - A loop over a non-empty literal, or over `range(N)` for a constant N above 0, runs at least once.
   Any other may run zero times, even after `if rows:`, since an empty generator is true.
 - A route ends at `sys.exit` and its like, at `parser.error`, at a test's `fail` or `skip`, and at a
@@ -39,8 +43,12 @@
 - A comprehension's reads count as its function's, and so do those of a generator that's passed
   straight to `sum`, `any`, `join` or their like. Other inner code may run later, so its reads of
   the function's variables aren't checked.
+- A comprehension is taken to run before what it loops over is read. So in `[x for r in x]`, both
+  reads are reported, though only the second can fail.
 - A variable that an inner function or generator assigns or deletes isn't checked.
 - A route leaves out each branch at which either way would have done.
+- Only flags are remembered along a route. So it may need a value to match two patterns that no
+  value does, or a call to raise that never would.
 - In a folder, every .py file is checked, apart from those in hidden folders. It's an error if
   there's none, or if one is a link that leads out of the folder. Naming that file itself works.
 - Source has to be valid Python 3.11. A build with another version of Python refuses every file.

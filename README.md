@@ -30,16 +30,35 @@ It exits with 0 if it found nothing, 1 if it reported a read, and 2 if a file co
 - **Only a function's local variables are checked,** and not a script's top-level ones.
 
 ## What's proved
-These are proved of the flow that's built for each function, for routes of any length:
+These are proved of the flow that's built for a function, for routes of any length, and as far as the
+list of warnings that's about to be printed:
+- A read is reported if any route reaches it with no value, unless that route contradicts a flag or
+  does something that's assumed not to happen, such as returning from `sys.exit`. This holds even
+  when the flags are too tangled to search.
 - A read is called certainly wrong only if no route supplies a value to it, or to any copy of it
   that the compiler made.
 - An assignment that's interrupted by an exception doesn't count as made.
+- The route behind a report contradicts no flag, unless the search gave up and marked it so.
+
+Of the whole command, it's proved that the exit code is 2 if listing a folder, reading a file or
+compiling one fails, and that it isn't 0 if a file that was checked has a warning.
 
 One rule is checked on every call, by a check that's proved: each report has a route to the read
 that leaves the variable unset. So a variable that's assigned on every route is never reported.
 
+The proofs don't rule out a crash, which exits with none of 0, 1 and 2.
+
 ## What's only tested
-That the flow matches what Python does, including which instructions can raise; that no doubtful
-read is missed; the flags; and the wording of routes. test/real_runs.py makes up hundreds of
-functions, has Python run them every way that they can go, and compares the reads that failed with
-those that were reported.
+The proofs take the flow as given, along with what each branch shows about a flag, and they stop
+before a route is put into words. Those parts are compared with what Python really does:
+
+| Script in test/ | What it checks |
+|-|-|
+| real_runs.py | That the flow matches Python. It makes up hundreds of functions, runs them every way that they can go, and compares the reads that failed with those that were reported. |
+| real_routes.py | The lines that you're shown. Some run has to follow them and fail, and none that follows them may find a value. |
+| interruptions.py | Which instructions can raise, by having Python raise at each kind. |
+| flag_runs.py | What a test or an assignment shows about a flag, for each pair from a list of them. |
+| resizing.py | Which collections aren't flags, by trying every named method of Python's own. |
+
+Only examples test which calls never return, which context managers swallow exceptions, which files
+in a folder are checked, how a report is laid out, and that your source is never run.
