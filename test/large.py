@@ -7,10 +7,10 @@ import subprocess
 GAVE_UP = "too tangled to follow"
 
 
-def check(body):
+def check(body, timeout=None):
     with open("large.py", "w") as file:
         file.write("def f(a, b):\n" + "".join(f"    {line}\n" for line in body))
-    result = subprocess.run([os.environ["PROGRAM"], "large.py"], capture_output=True, text=True)
+    result = subprocess.run([os.environ["PROGRAM"], "large.py"], capture_output=True, text=True, timeout=timeout)
     assert (result.returncode, result.stderr) == (1 if result.stdout else 0, ""), result.stderr
     return result.stdout
 
@@ -36,3 +36,6 @@ body = [f"if not ({' or '.join(f'P{pigeon}_{hole}' for hole in holes)}): return"
 for hole, (first, second) in itertools.product(holes, itertools.combinations(pigeons, 2)):
     body.append(f"if P{first}_{hole} and P{second}_{hole}: return")
 assert GAVE_UP in check([*body, "if a: x = 1", "return x"])
+
+# A generated table, whose rows name things. This takes seconds.
+assert check(["return [", *numbered("(A, B, C, D, E, F, G, H, #),", 20_000), "]"], timeout=90) == ""
