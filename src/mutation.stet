@@ -1,5 +1,6 @@
 // Finds the variables whose truth may change with no assignment, as a list's does when it's filled
 // or emptied. They aren't simple flags.
+import ./bytecode { Opcode }
 import ./flow { Flow, Node }
 import ./subjects
 
@@ -45,9 +46,10 @@ type Sign = is_changed | is_collection | is_handed_on
 // that's also used as a collection.
 pub fn changing_names(flow: Flow, shared: SharedNames) -> Set<Text> {
   var signs = Set<(Text, Sign)>()
+  takers = container_takers(flow)
   for at, node in flow.nodes {
     name = node.instruction.name
-    if sign_at(flow, at) is some(sign) { signs.add((name, sign)) }
+    if sign_at(flow, at, takers) is some(sign) { signs.add((name, sign)) }
     if node.instruction.opcode is :load_global | :load_deref and shared.resized.has(name) {
       signs.add((name, :is_changed))
     }
@@ -63,9 +65,9 @@ pub fn changing_names(flow: Flow, shared: SharedNames) -> Set<Text> {
   names
 }
 
-fn sign_at(flow: Flow, at: Size) -> Sign? {
+fn sign_at(flow: Flow, at: Size, takers: Map<Size, Size>) -> Sign? {
   match flow.nodes[at].instruction.opcode {
-    :load_fast | :load_deref | :load_global => sign_of_load(flow, at)
+    :load_fast | :load_deref | :load_global => sign_of_load(flow, at, takers)
     :store_fast | :store_deref => sign_of_value(try flow.before(at))
     else => none
   }
@@ -95,7 +97,7 @@ fn is_resized(flow: Flow, at: Size) -> Bool {
   is_container and flow.nodes[user].instruction.opcode is :store_subscr | :delete_subscr
 }
 
-fn sign_of_load(flow: Flow, at: Size) -> Sign? {
+fn sign_of_load(flow: Flow, at: Size, takers: Map<Size, Size>) -> Sign? {
   if is_resized(flow, at) { return :is_changed }
 
   // Something has to change in `while queue:`, or the loop wouldn't end. A comprehension's `if`
@@ -113,7 +115,7 @@ fn sign_of_load(flow: Flow, at: Size) -> Sign? {
   match (flow.nodes[user].instruction.opcode, above) {
     (:binary_subscr, 1) | (:get_iter | :contains_op, 0) => :is_collection
     (:build_tuple | :build_list | :list_append | :build_map | :build_const_key_map, _) =>
-      sign_of_use(flow, try container_consumer(flow, user))
+      sign_of_use(flow, try takers.get(user))
     (:call_function_ex, _) => none  // In `f(*rows)`, only the items are handed on.
     else => sign_of_use(flow, user)
   }
@@ -140,17 +142,25 @@ fn sign_of_use(flow: Flow, user: Size) -> Sign? {
   }
 }
 
-// Returns the instruction that takes the container that's being built here, once it's complete. The
-// arguments of a call with * or ** are gathered in one.
-fn container_consumer(flow: Flow, builder: Size) -> Size? {
-  var at = builder
-  loop {
-    at = (try consumer(flow, at)).0
-    if flow.nodes[at].instruction.opcode is not :list_append | :list_extend | :list_to_tuple
-        | :dict_merge | :dict_update {
-      return at
-    }
+// Maps each instruction that builds or fills a container to the one that takes it once it's
+// complete. The arguments of a call with * or ** are gathered in one. A long literal is filled an
+// item at a time, so this works backward, and looks at each item once.
+fn container_takers(flow: Flow) -> Map<Size, Size> {
+  var takers = Map<Size, Size>()
+  for at, node in reverse flow.nodes {
+    opcode = node.instruction.opcode
+    is_builder = opcode is :build_tuple | :build_list | :build_map | :build_const_key_map
+    if not is_builder and not is_filler(opcode) { continue }
+    (user, _) = consumer(flow, at) else continue
+    taker = if is_filler(flow.nodes[user].instruction.opcode) { takers.get(user) } else { user }
+    if taker is some(found) { takers[at] = found }
   }
+
+  takers
+}
+
+fn is_filler(opcode: Opcode) -> Bool {
+  opcode is :list_append | :list_extend | :list_to_tuple | :dict_merge | :dict_update
 }
 
 // Returns the instruction that takes the value loaded here off the stack, and how many values are
