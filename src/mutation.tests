@@ -43,3 +43,13 @@ test "whether a collection is None is still remembered" {
 test "a global that another function fills isn't a flag" {
   expect verdicts("def g(): Q.append(1)\ndef f():\n if Q: x = 1\n g()\n if Q: return x") == "x?"
 }
+
+test "a collection isn't a flag if another function hands it on" {
+  expect in_function("c = []\ndef g(): heappush(c, 1)\nif c: x = 1\ng()\nif c: return x") == "x?"
+  expect verdicts("Q = []\ndef g(): fill(Q)\ndef f():\n if Q: x = 1\n g()\n if Q: return x") == "x?"
+}
+
+test "nor is one that a comprehension made, or that's kept in another" {
+  expect in_function("c = [r for r in rows]\nif c: x = 1\nfill(c)\nif c: return x") == "x?"
+  expect in_function("c = []\nb['c'] = c\nif c: x = 1\nfill(b)\nif c: return x") == "x?"
+}
