@@ -52,13 +52,38 @@ STATEMENTS = [
     "len(a); c = a; fill(c)",
     "len(a); c = b, a; fill(c[1])",
     "len(a); fill.last = a; fill(fill.last)",
+    "len(a); c = {}; c[0] = a; fill(c[0])",
+    "len(a); c = {d: a for d in 'k'}; fill(c['k'])",
+    "len(a); global kept; kept = a; fill(kept)",
+    "len(a); fill(a or b)",
+    "len(a); fill(next(a for c in 'k'))",
+    "len(a); fill((lambda: a)())",
+    "len(a); (lambda c=a: fill(c))()",
 ]
 
 # Here it's the assignment that shows a to be a collection.
 BUILT = [
     *["[]", "[b]", "[1, 2, 3]", "{}", "{b: 1}", "{'k': 1, 'l': 2}", "{b}", "{1, 2, 3}", "[*range(b)]", "{**{}}"],
     *["list()", "dict()", "set()", "bytearray()", "deque()", "defaultdict(list)", "Counter()", "OrderedDict()"],
-    "collections.deque()",
+    *["collections.deque()", "sorted(())", "[c for c in ()]", "{c for c in ()}", "{c: b for c in ()}"],
+    *(str(dict.fromkeys(range(size))) for size in [17, 40]),
+    *(f"{opening}{'b, ' * 40}{closing}" for opening, closing in ["[]", "{}"]),
+]
+
+# Where a collection can live, and who can change it. It's set to VALUE, the function g runs CHANGE,
+# and TESTS calls g between two tests.
+HOMES = [
+    "def f():\n a = VALUE\n def g(): CHANGE\n TESTS",
+    "def f():\n a = VALUE\n def g():\n  def h(): CHANGE\n  h()\n TESTS",
+    "def h():\n a = VALUE\n def g(): CHANGE\n return lambda: TESTS\nf = h()",
+    "a = VALUE\ndef g(): CHANGE\ndef f(): TESTS",
+    "a = VALUE\nclass C:\n def g(self): CHANGE\ng = C().g\ndef f(): TESTS",
+]
+VALUES_AND_CHANGES = [
+    ("[]", "a.append(1)"),
+    ("[]", "fill(a)"),
+    ("eval('[]')", "len(a); fill(a)"),
+    ("defaultdict(list)", "a[0]"),
 ]
 
 
@@ -102,6 +127,19 @@ def compare(bodies):
     return failing
 
 
+def compare_across_functions():
+    for home, (value, change) in itertools.product(HOMES, VALUES_AND_CHANGES):
+        # Another variable of the same name changes nothing.
+        for statement, is_changed in [(change, True), (f"a = {value}; {change}", False)]:
+            source = home.replace("VALUE", value).replace("CHANGE", statement)
+            source = source.replace("TESTS", "((x := 1) if a else 0, g(), x if a else 0)")
+            names = dict(vars(collections), fill=fill)
+            exec(source, names)
+            assert fails(lambda *_: names["f"]()) == is_changed, source
+            complaint = "missed" if is_changed else "wrongly reported"
+            assert bool(reports_on(source, "shared.py")) == is_changed, f"{complaint}: {source!r}"
+
+
 def main():
     methods = sorted({name for kind in KINDS for name in dir(kind([])) if not name.startswith("_")})
     assert len(compare([around(f"a.{method}(*b)") for method in methods])) > 20
@@ -114,6 +152,7 @@ def main():
         around("a.clear()", test="a not in (b'\\0', None)"),
     ]
     assert compare(changes) == set(changes)
+    compare_across_functions()
 
 
 main()
