@@ -34,8 +34,8 @@
 - A guess about a flag, a `with` or an exit can remove a report, but never makes a read certain.
 - A variable's truth isn't remembered if it's a `while` loop's test or that test's last operand, if
   it's resized or assigned a `defaultdict`, or if it's used as a collection and also handed on. Nor is
-  whether it equals some bytes. Whether it's None still is. A change that shows none of those signs,
-  or that another file makes, is missed.
+  whether it equals some bytes. Whether it's None still is. Those signs count anywhere in the file. A
+  change that shows none of them, or that another file makes, is missed.
 - Assigning a flag anything but a constant, even another flag, forgets what was known of it.
 - A global or an enclosing function's variable is a flag unless a function in the file assigns it
   through `global` or `nonlocal`.

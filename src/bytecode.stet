@@ -50,6 +50,8 @@ pub table Opcode             | falls_through: Bool | raises: Raising {
   get_iter                   | true                | :yes
   get_anext                  | true                | :yes
   load_global                | true                | :yes
+  load_name                  | true                | :yes
+  store_name                 | true                | :yes
   load_attr                  | true                | :yes
   compare_op                 | true                | :yes
   match_sequence             | true                | :no
@@ -72,6 +74,8 @@ pub table Opcode             | falls_through: Bool | raises: Raising {
   store_attr                 | true                | :yes
   build_set                  | true                | :yes
   build_const_key_map        | true                | :no
+  set_add                    | true                | :yes
+  map_add                    | true                | :yes
   set_update                 | true                | :yes
   dict_update                | true                | :yes
   dict_merge                 | true                | :yes

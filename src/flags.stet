@@ -2,7 +2,7 @@
 import ./bytecode { Constant }
 import ./flag_values { Question, Value }
 import ./flow { Flow, Node, Way }
-import ./mutation { SharedNames }
+import ./mutation { Changes }
 import ./routes { Step }
 
 // After some step, the flag has one of the values that `allowed` marks.
@@ -85,20 +85,21 @@ pub fn Flags.contradicted_by(self, steps: [Step]) -> List<Text> {
 // A branch that asks about a flag, and jumps if it gets the answer `jumps_on`.
 data Test { node: Size, flag: Text, question: Question, jumps_on: Bool }
 
-pub fn find(flow: Flow, shared: SharedNames) -> Flags {
+pub fn find(flow: Flow, changes: Changes) -> Flags {
   var tests = List<Test>()
   for at in 0..flow.nodes.size {
-    if test_at(flow, at, shared) is some(found) and found.question.is_simple() { tests.push(found) }
+    if test_at(flow, at, changes) is some(found) and found.question.is_simple() {
+      tests.push(found)
+    }
   }
 
-  changing = mutation.changing_names(flow, shared)
   var flags = Flags { values: Map(), facts: Map() }
   for flag, own_tests in tests.group_by(each => each.flag) {
     values = flag_values.values_for(own_tests.map(each => each.question))
     for each in own_tests {
       for way in [Way.next, :jump] {
         answer = (way == :jump) == each.jumps_on
-        may_change = each.question.is_about_contents() and changing.has(flag)
+        may_change = each.question.is_about_contents() and changes.resized.has(flag)
         allowed = values.map(
           value => value.answer(each.question) == answer or (may_change and value is :other(_))
         )
@@ -126,11 +127,11 @@ pub fn find(flow: Flow, shared: SharedNames) -> Flags {
 }
 
 // Recognizes a branch on `flag` or `flag is None`, or on a comparison of `flag` with a constant.
-fn test_at(flow: Flow, node: Size, shared: SharedNames) -> Test? {
+fn test_at(flow: Flow, node: Size, changes: Changes) -> Test? {
   outcome = try flow.nodes[node].instruction.opcode.jumps_if()
   jumps_on = outcome is :is_true | :is_none
   is_about_none = outcome is :is_none | :is_not_none
-  if flag_before(flow, node, shared) is some(flag) {
+  if flag_before(flow, node, changes) is some(flag) {
     question: Question = if is_about_none { :same_as(:null) } else { :truth }
     return Test { node, flag, question, jumps_on }
   }
@@ -138,7 +139,7 @@ fn test_at(flow: Flow, node: Size, shared: SharedNames) -> Test? {
   if is_about_none { return none }
   comparison = (try flow.before(node)).instruction
   constant = try (try flow.before(node - 1)).instruction.constant
-  flag = try flag_before(flow, node - 2, shared)
+  flag = try flag_before(flow, node - 2, changes)
 
   // For compare_op, 2 is == and 3 is !=. For the others, 1 adds a `not`.
   (question, is_negated): (Question, Bool) = match (
@@ -156,7 +157,7 @@ fn test_at(flow: Flow, node: Size, shared: SharedNames) -> Test? {
 }
 
 // Returns the variable whose value is on top of the stack as this instruction starts.
-fn flag_before(flow: Flow, at: Int, shared: SharedNames) -> Text? {
+fn flag_before(flow: Flow, at: Int, changes: Changes) -> Text? {
   node = try flow.before(at)
   name = node.instruction.name
   is_flag = match node.action {
@@ -165,7 +166,7 @@ fn flag_before(flow: Flow, at: Int, shared: SharedNames) -> Text? {
     :delete(_) => false
     :nothing => node.instruction.opcode is :load_global | :load_deref
       and not name.is_empty()
-      and not shared.reassigned.has(name)
+      and not changes.reassigned.has(name)
   }
 
   if is_flag { name } else { none }

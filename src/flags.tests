@@ -17,7 +17,7 @@ fn contradicted(body: Str, jumps: [Bool]) -> Text {
     if is_branch { branches += 1 }
   }
 
-  find(function, SharedNames {}).contradicted_by(steps).join(" ")
+  find(function, Changes {}).contradicted_by(steps).join(" ")
 }
 
 test "two tests of a flag have to agree" {

@@ -1,8 +1,9 @@
 // Finds the variables whose truth may change with no assignment, as a list's does when it's filled
 // or emptied. They aren't simple flags.
-import ./bytecode { Opcode }
-import ./flow { Flow, Node }
-import ./subjects
+import ./bytecode { Code, Module, Opcode }
+import ./flow { Flow }
+import ./scopes { Name, Scopes }
+import ./subjects { consumer }
 
 const resizing_methods: [Str] = [
   "append", "appendleft", "extend", "extendleft", "insert", "add", "update", "setdefault",
@@ -11,7 +12,9 @@ const resizing_methods: [Str] = [
   "fromlist", "frombytes", "fromunicode", "fromfile",
 ]
 
-const constructors: [Str] = ["list", "dict", "set", "bytearray", "deque", "Counter", "OrderedDict"]
+const constructors: [Str] = [
+  "list", "dict", "set", "bytearray", "deque", "Counter", "OrderedDict", "sorted",
+]
 
 // Functions that leave their arguments alone.
 const readers: [Str] = [
@@ -19,117 +22,109 @@ const readers: [Str] = [
   "sorted", "reversed", "enumerate", "zip", "sum", "min", "max", "any", "all", "join",
 ]
 
-// The names that some function in a file changes from outside their own scope, as any call may do.
-pub data SharedNames { reassigned: Set<Text> = Set(), resized: Set<Text> = Set() }
+// What one instruction shows about the variable that it loads or assigns.
+type Sign = is_reassigned | is_resized | is_collection | is_handed_on
 
-pub fn shared_names(flows: [Flow]) -> SharedNames {
-  var shared = SharedNames {}
-  for function in flows {
-    for at, node in function.nodes {
-      if node.action != :nothing { continue }
-      name = node.instruction.name
-      match node.instruction.opcode {
-        :store_global | :delete_global | :store_deref | :delete_deref => shared.reassigned.add(name)
-        :load_global | :load_deref if is_resized(function, at) => shared.resized.add(name)
-        else => {}
+// What a whole file shows about its variables, since any call may run any of its code.
+pub type Signs { seen: Set<(Name, Sign)> }
+
+// Of the names that one function uses, those that a call may assign, and those whose truth may
+// change with no assignment.
+pub data Changes { reassigned: Set<Text> = Set(), resized: Set<Text> = Set() }
+
+pub fn Signs.new(module: Module, scopes: Scopes) -> Signs {
+  var seen = Set<(Name, Sign)>()
+  for scope, code in module.codes {
+    reader = Reader { code, callees: subjects.of(code), takers: container_takers(code) }
+    for at, instruction in code.instructions {
+      name = scopes.name_in(scope, instruction) else continue
+      is_own = name.scope == scope
+      if reader.sign_at(at, is_own) is some(sign) { seen.add((name, sign)) }
+      if instruction.opcode is :store_global | :delete_global
+          or (instruction.opcode is :store_deref | :delete_deref and not is_own) {
+        seen.add((name, :is_reassigned))
       }
     }
   }
 
-  shared
+  Signs { seen }
 }
 
-// What one instruction shows about the variable that it loads or assigns.
-type Sign = is_changed | is_collection | is_handed_on
+// `scope` is the function's place in Module.codes.
+pub fn Signs.changes_in(self, function: Flow, scope: Size, scopes: Scopes) -> Changes {
+  var changes = Changes {}
+  for node in function.nodes {
+    name = scopes.name_in(scope, node.instruction) else continue
+    if @seen.has((name, :is_reassigned)) { changes.reassigned.add(name.text) }
 
-// Passing a Boolean to a function can't change it, so being handed on only counts for a variable
-// that's also used as a collection.
-pub fn changing_names(flow: Flow, shared: SharedNames) -> Set<Text> {
-  var signs = Set<(Text, Sign)>()
-  takers = container_takers(flow)
-  for at, node in flow.nodes {
-    name = node.instruction.name
-    if sign_at(flow, at, takers) is some(sign) { signs.add((name, sign)) }
-    if node.instruction.opcode is :load_global | :load_deref and shared.resized.has(name) {
-      signs.add((name, :is_changed))
+    // Passing a Boolean to a function can't change it, so being handed on only counts for a
+    // variable that's also used as a collection.
+    if @seen.has((name, :is_resized))
+        or (@seen.has((name, :is_handed_on)) and @seen.has((name, :is_collection))) {
+      changes.resized.add(name.text)
     }
   }
 
-  var names = Set<Text>()
-  for (name, sign) in signs {
-    if sign == :is_changed or (sign == :is_handed_on and signs.has((name, :is_collection))) {
-      names.add(name)
-    }
-  }
-
-  names
+  changes
 }
 
-fn sign_at(flow: Flow, at: Size, takers: Map<Size, Size>) -> Sign? {
-  match flow.nodes[at].instruction.opcode {
-    :load_fast | :load_deref | :load_global => sign_of_load(flow, at, takers)
-    :store_fast | :store_deref => sign_of_value(try flow.before(at))
+// Reads the signs in one code.
+type Reader { code: read Code, callees: List<Text>, takers: Map<Size, Size> }
+
+// `is_own` says whether the variable belongs to this code.
+fn Reader.sign_at(self, at: Size, is_own: Bool) -> Sign? {
+  match @code.instructions[at].opcode {
+    :load_fast | :load_deref | :load_global | :load_name => @sign_of_load(at, is_own)
+    :store_fast | :store_deref | :store_global | :store_name => @sign_of_store(at)
     else => none
   }
 }
 
-// `source` is the instruction that made the value that's assigned.
-fn sign_of_value(source: Node) -> Sign? {
-  match source.instruction.opcode {
-    :build_list | :list_extend | :build_set | :set_update => :is_collection
-    :build_map | :build_const_key_map | :dict_update => :is_collection
-    // Just looking up a key can add it.
-    :call if subjects.last_part(source.subject) == "defaultdict" => :is_changed
-    :call if constructors.has(subjects.last_part(source.subject)) => :is_collection
-    else => none
-  }
-}
-
-// Returns whether the value that's loaded here has a method looked up, or an item set or deleted,
-// in a way that can change its size.
-fn is_resized(flow: Flow, at: Size) -> Bool {
-  next = flow.nodes[at + 1].instruction
-  if next.opcode is :load_method | :load_attr { return resizing_methods.has(next.name) }
-  (user, above) = consumer(flow, at) else return false
-
-  // In `counts[key] += 1`, the new item is on top until it's swapped into place.
-  is_container = above == 1 or (above == 2 and flow.nodes[user - 1].instruction.opcode == :swap)
-  is_container and flow.nodes[user].instruction.opcode is :store_subscr | :delete_subscr
-}
-
-fn sign_of_load(flow: Flow, at: Size, takers: Map<Size, Size>) -> Sign? {
-  if is_resized(flow, at) { return :is_changed }
-
-  // Something has to change in `while queue:`, or the loop wouldn't end. A comprehension's `if`
-  // jumps back too, but to its `for`.
-  next = flow.nodes[at + 1].instruction
-  if next.opcode is :pop_jump_if_true | :pop_jump_if_false
-      and next.target is some(to)
-      and to <= at
-      and flow.nodes[to].instruction.opcode is not :for_iter | :get_anext {
-    return :is_changed
+fn Reader.sign_of_store(self, at: Size) -> Sign? {
+  source = try @code.before(at)
+  if is_builder(source.opcode) or is_filler(source.opcode) {
+    return if source.opcode is :build_tuple | :list_to_tuple { none } else { :is_collection }
   }
 
-  if next.opcode == :load_method { return none }
-  (user, above) = try consumer(flow, at)
-  match (flow.nodes[user].instruction.opcode, above) {
+  if source.opcode != :call { return none }
+  callee = subjects.last_part(@callees[at - 1])
+  if callee == "defaultdict" { return :is_resized }  // Just looking up a key can add it.
+
+  // A comprehension is called with an iterator.
+  is_comprehension = @code.instructions[at - 3].opcode == :get_iter
+  if is_comprehension or constructors.has(callee) { :is_collection } else { none }
+}
+
+fn Reader.sign_of_load(self, at: Size, is_own: Bool) -> Sign? {
+  if is_resized(@code, at) or is_loop_test(@code, at) { return :is_resized }
+  if @code.instructions[at + 1].opcode == :load_method { return none }
+
+  (user, above) = try consumer(@code, at)
+  opcode = @code.instructions[user].opcode
+  match (opcode, above) {
     (:binary_subscr, 1) | (:get_iter | :contains_op, 0) => :is_collection
-    (:build_tuple | :build_list | :list_append | :build_map | :build_const_key_map, _) =>
-      sign_of_use(flow, try takers.get(user))
+    (:store_subscr, 0) => none      // It's just the key.
     (:call_function_ex, _) => none  // In `f(*rows)`, only the items are handed on.
-    else => sign_of_use(flow, user)
+    // A comprehension goes round again once it has added an item to its result.
+    (:list_append | :map_add, _) if @code.instructions[user + 1].opcode == :jump_backward =>
+      :is_handed_on
+    (:list_append | :map_add, _) => @sign_of_use(try @takers.get(user), is_own)
+    else => @sign_of_use(if is_builder(opcode) { try @takers.get(user) } else { user }, is_own)
   }
 }
 
-// Returns what's shown by assigning a value, or by passing it to a function.
-fn sign_of_use(flow: Flow, user: Size) -> Sign? {
-  match flow.nodes[user].instruction.opcode {
-    :store_fast | :store_deref | :store_attr => :is_handed_on
+// Returns what's shown by storing a value, or by passing it to other code.
+fn Reader.sign_of_use(self, user: Size, is_own: Bool) -> Sign? {
+  match @code.instructions[user].opcode {
+    :store_fast | :store_deref | :store_global | :store_name | :store_attr | :store_subscr
+      | :yield_value | :make_function => :is_handed_on
+    // Once a function returns, it can't test its own variables again.
+    :return_value => if is_own { none } else { :is_handed_on }
     :kw_names | :precall | :call_function_ex => {
-      call = try flow.nodes[user..].first_where(
-        node => node.instruction.opcode is :call | :call_function_ex
+      distance = try @code.instructions[user..].find_where(
+        instruction => instruction.opcode is :call | :call_function_ex
       )
-      callee = subjects.last_part(call.subject)
+      callee = subjects.last_part(@callees[user + distance])
       if callee == "len" {
         :is_collection
       } else if readers.has(callee) {
@@ -142,46 +137,48 @@ fn sign_of_use(flow: Flow, user: Size) -> Sign? {
   }
 }
 
+// Returns whether the value that's loaded here has a method looked up, or an item set or deleted,
+// in a way that can change its size.
+fn is_resized(code: Code, at: Size) -> Bool {
+  next = code.instructions[at + 1]
+  if next.opcode is :load_method | :load_attr { return resizing_methods.has(next.name) }
+  (user, above) = consumer(code, at) else return false
+
+  // In `counts[key] += 1`, the new item is on top until it's swapped into place.
+  is_container = above == 1 or (above == 2 and code.instructions[user - 1].opcode == :swap)
+  is_container and code.instructions[user].opcode is :store_subscr | :delete_subscr
+}
+
+// Something has to change in `while queue:`, or the loop wouldn't end. A comprehension's `if` jumps
+// back too, but to its `for`.
+fn is_loop_test(code: Code, at: Size) -> Bool {
+  next = code.instructions[at + 1]
+  next.opcode is :pop_jump_if_true | :pop_jump_if_false
+    and next.target is some(to)
+    and to <= at
+    and code.instructions[to].opcode is not :for_iter | :get_anext
+}
+
 // Maps each instruction that builds or fills a container to the one that takes it once it's
 // complete. The arguments of a call with * or ** are gathered in one. A long literal is filled an
 // item at a time, so this works backward, and looks at each item once.
-fn container_takers(flow: Flow) -> Map<Size, Size> {
+fn container_takers(code: Code) -> Map<Size, Size> {
   var takers = Map<Size, Size>()
-  for at, node in reverse flow.nodes {
-    opcode = node.instruction.opcode
-    is_builder = opcode is :build_tuple | :build_list | :build_map | :build_const_key_map
-    if not is_builder and not is_filler(opcode) { continue }
-    (user, _) = consumer(flow, at) else continue
-    taker = if is_filler(flow.nodes[user].instruction.opcode) { takers.get(user) } else { user }
+  for at, instruction in reverse code.instructions {
+    if not is_builder(instruction.opcode) and not is_filler(instruction.opcode) { continue }
+    (user, _) = consumer(code, at) else continue
+    taker = if is_filler(code.instructions[user].opcode) { takers.get(user) } else { user }
     if taker is some(found) { takers[at] = found }
   }
 
   takers
 }
 
-fn is_filler(opcode: Opcode) -> Bool {
-  opcode is :list_append | :list_extend | :list_to_tuple | :dict_merge | :dict_update
+fn is_builder(opcode: Opcode) -> Bool {
+  opcode is :build_tuple | :build_list | :build_set | :build_map | :build_const_key_map
 }
 
-// Returns the instruction that takes the value loaded here off the stack, and how many values are
-// above it by then. It follows just one side of each branch on the way, as in `rows[a or b]`.
-fn consumer(flow: Flow, load: Size) -> (Size, Int)? {
-  var above = 0, at = load + 1
-  while at < flow.nodes.size {
-    instruction = flow.nodes[at].instruction
-    if instruction.opcode is :jump_forward | :send and instruction.target is some(to) and to > at {
-      above += instruction.jump_effect
-      at = to
-      continue
-    }
-
-    // A branch takes just the value that it tests, and leaves nothing in its place.
-    is_branch = instruction.opcode.jumps_if() is not none
-    if above == 0 and is_branch { return (at, above) }
-    if above + instruction.stack_effect <= 0 and not is_branch { return (at, above) }
-    above += instruction.stack_effect
-    at += 1
-  }
-
-  none
+fn is_filler(opcode: Opcode) -> Bool {
+  opcode is :list_append | :list_extend | :list_to_tuple | :set_add | :set_update | :map_add
+    | :dict_merge | :dict_update
 }

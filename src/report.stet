@@ -5,7 +5,8 @@ import ./conventions
 import ./findings { Finding }
 import ./flags { Flags }
 import ./flow { Flow, VariableId }
-import ./mutation
+import ./mutation { Signs }
+import ./scopes { Scopes }
 import ./shortcuts
 import ./story
 import ./wording { Remark }
@@ -37,12 +38,14 @@ pub fn check(module: Module, distrusts_with: Bool = false) -> List<Warning> {
   claim warnings_in.calls.size == module.codes.size
 
   var warnings = List<Warning>()
+  all_scopes = Scopes.new(module)
   var flows = module.codes.map(code => flow.build(module, code))
   for edit function in flows { shortcuts.add(edit function) }
   conventions.apply(edit flows, distrusts_with)
-  shared = mutation.shared_names(flows)
-  for function in flows {
-    warnings.append(warnings_in(function, flags.find(function, shared), module.lines))
+  signs = Signs.new(module, all_scopes)
+  for scope, function in flows {
+    known = flags.find(function, signs.changes_in(function, scope, all_scopes))
+    warnings.append(warnings_in(function, known, module.lines))
   }
 
   warnings.sort_by(warning => (warning.line, warning.column))

@@ -1,5 +1,5 @@
 import ./bytecode { Python }
-import ./mutation { SharedNames }
+import ./mutation { Changes }
 import ./samples { in_function, route, verdicts }
 
 test "a flag that's tested twice is remembered" {
@@ -70,7 +70,7 @@ test "a search gives up when it has made too many visits" {
         return x
     """)
   function = flow.build(module, module.codes[1])
-  known = flags.find(function, SharedNames {})
+  known = flags.find(function, Changes {})
   goal = Goal { variable: 3, ends: [function.nodes.size - 2] }
   expect unset_route(function, known, goal) is none
 

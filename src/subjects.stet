@@ -58,13 +58,40 @@ fn dotted_name(instructions: [Instruction]) -> Text {
   for instruction in instructions {
     match instruction.opcode {
       :push_null if name.is_empty() => {}
-      :load_global | :load_fast | :load_deref if name.is_empty() => name = instruction.name
+      :load_global | :load_name | :load_fast | :load_deref if name.is_empty() =>
+        name = instruction.name
       :load_attr | :load_method if not name.is_empty() => name.add(".{instruction.name}")
       else => break
     }
   }
 
   name
+}
+
+// Returns the instruction that takes the value made here off the stack, and how many values are
+// above it by then. It follows just one side of each branch on the way, as in `rows[a or b]`.
+pub fn consumer(code: Code, maker: Size) -> (Size, Int)? {
+  var above = 0, at = maker + 1
+  while code.instructions.get(at) is some(instruction) {
+    // In `rows or []`, the value is only kept if the branch jumps.
+    is_kept = above == 0 and instruction.opcode is :jump_if_true_or_pop | :jump_if_false_or_pop
+    if (is_kept or instruction.opcode is :jump_forward | :send)
+        and instruction.target is some(to)
+        and to > at {
+      above += instruction.jump_effect
+      at = to
+      continue
+    }
+
+    // A branch takes just the value that it tests, and leaves nothing in its place.
+    is_branch = instruction.opcode.jumps_if() is not none
+    if above == 0 and is_branch { return (at, above) }
+    if above + instruction.stack_effect <= 0 and not is_branch { return (at, above) }
+    above += instruction.stack_effect
+    at += 1
+  }
+
+  none
 }
 
 // Returns "exit" for "sys.exit".

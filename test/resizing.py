@@ -130,8 +130,8 @@ def compare(bodies):
 def compare_across_functions():
     for home, (value, change) in itertools.product(HOMES, VALUES_AND_CHANGES):
         # Another variable of the same name changes nothing.
-        for statement, is_changed in [(change, True), (f"a = {value}; {change}", False)]:
-            source = home.replace("VALUE", value).replace("CHANGE", statement)
+        for start, statement, is_changed in [(value, change, True), ("[]", f"a = {value}; {change}", False)]:
+            source = home.replace("VALUE", start).replace("CHANGE", statement)
             source = source.replace("TESTS", "((x := 1) if a else 0, g(), x if a else 0)")
             names = dict(vars(collections), fill=fill)
             exec(source, names)

@@ -1,0 +1,39 @@
+// Which variable a name refers to, where several functions of a file use that name.
+import ./bytecode { Instruction, Module }
+
+// A variable. Its scope is the place in Module.codes of the code that owns it, so a global's is 0.
+pub data Name { scope: Size, text: Text }
+
+data Scope { parent: Size, locals: Set<Text> }
+
+pub type Scopes { all: List<Scope> }
+
+pub fn Scopes.new(module: Module) -> Scopes {
+  var all = module.codes.map(code => Scope { parent: 0, locals: Set.of(code.locals) })
+  for parent, code in module.codes {
+    for instruction in code.instructions {
+      if instruction.constant is some(:code(inner)) { all[inner].parent = parent }
+    }
+  }
+
+  Scopes { all }
+}
+
+// Returns the variable that a plain name refers to in this scope. A class's body has no locals, so
+// its methods don't see its names.
+pub fn Scopes.look_up(self, scope: Size, text: Str) -> Name {
+  var owner = scope
+  while owner != 0 and not @all[owner].locals.has(text) { owner = @all[owner].parent }
+  Name { scope: owner, text }
+}
+
+// Returns the variable that an instruction in this scope loads, assigns or deletes.
+pub fn Scopes.name_in(self, scope: Size, instruction: Instruction) -> Name? {
+  text = instruction.name
+  match instruction.opcode {
+    :load_global | :store_global | :delete_global => Name { scope: 0, text }
+    :load_deref | :store_deref | :delete_deref => @look_up(scope, text)
+    :load_fast | :store_fast | :delete_fast | :load_name | :store_name => Name { scope, text }
+    else => none
+  }
+}
