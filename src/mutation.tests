@@ -53,3 +53,7 @@ test "nor is one that a comprehension made, or that's kept in another" {
   expect in_function("c = [r for r in rows]\nif c: x = 1\nfill(c)\nif c: return x") == "x?"
   expect in_function("c = []\nb['c'] = c\nif c: x = 1\nfill(b)\nif c: return x") == "x?"
 }
+
+test "a global is still a flag if a function only declares it" {
+  expect verdicts("G = g()\ndef f():\n global G\n if G: x = 1\n if G: return x") == ""
+}
