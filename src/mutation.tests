@@ -57,3 +57,19 @@ test "nor is one that a comprehension made, or that's kept in another" {
 test "a global is still a flag if a function only declares it" {
   expect verdicts("G = g()\ndef f():\n global G\n if G: x = 1\n if G: return x") == ""
 }
+
+test "an outer variable is a flag just if no other function assigns that very variable" {
+  (keyword, indent) = each(("global", ""), ("nonlocal", " "))
+  (body, is_assigned) = each(
+    ("{keyword} G; G = 1", true),
+    ("{keyword} G; del G", true),
+    ("{keyword} G; [G := r for r in rows]", true),
+    ("{keyword} G; print(G)", false),
+    ("G = 1", false),
+    ("[G := r for r in rows]", false),
+  )
+  lines = "G = h()\ndef g(): {body}\ndef f():\n if G: x = 1\n g()\n if G: return x"
+  source =
+    (if indent.is_empty() { "" } else { "def outer():" }) + "\n{lines}".replace("\n", "\n{indent}")
+  expect verdicts(source) == if is_assigned { "x?" } else { "" }
+}
