@@ -40,10 +40,8 @@ pub fn Signs.new(module: Module, scopes: Scopes) -> Signs {
       name = scopes.name_in(scope, instruction) else continue
       is_own = name.scope == scope
       if reader.sign_at(at, is_own) is some(sign) { seen.add((name, sign)) }
-      if instruction.opcode is :store_global | :delete_global
-          or (instruction.opcode is :store_deref | :delete_deref and not is_own) {
-        seen.add((name, :is_reassigned))
-      }
+      is_write = instruction.opcode is :store_global | :delete_global | :store_deref | :delete_deref
+      if is_write and not is_own { seen.add((name, :is_reassigned)) }
     }
   }
 
