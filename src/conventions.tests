@@ -59,3 +59,32 @@ test "the file's own context managers are looked at" {
 test "a guess that nothing is swallowed doesn't make a read certainly wrong" {
   expect in_function("if a:\n with b: x = 1; raise E\nreturn x") == "x?"
 }
+
+test "a method that always raises says nothing of a function with its name" {
+  expect verdicts("""
+    class Frozen:
+        def set(self, value): raise TypeError
+    def newest(rows):
+        seen = set()
+        for row in rows: last = row
+        return last
+    """)
+    == "last?"
+}
+
+test "a function that always raises may be just a stand-in" {
+  expect after_calling_die("try: from m import die\nexcept E:\n def die(): raise E") == "x?"
+  expect after_calling_die("@singledispatch\ndef die(): raise E") == "x?"
+}
+
+test "a class's own fail isn't a test's" {
+  expect verdicts("""
+    class Job:
+        def fail(self, why): self.why = why
+        def run(self, text):
+            try: count = int(text)
+            except ValueError: self.fail('not a number')
+            return count
+    """)
+    == "count?"
+}
