@@ -16,6 +16,23 @@ def reports_on(source, file_name):
     return [parse(text) for text in result.stdout.split("\n\n") if text]
 
 
+def expect_reports_just_if(fails, sources, folder):
+    """Checks each source as a file of its own, and expects a report for just those that fail."""
+    os.mkdir(folder)
+    for number, source in enumerate(sources):
+        with open(f"{folder}/{number}.py", "w") as file:
+            file.write(source)
+    result = subprocess.run([os.environ["PROGRAM"], folder], capture_output=True, text=True)
+    assert (result.returncode, result.stderr) == (1, ""), result.stderr
+
+    wrong = []
+    for number, source in enumerate(sources):
+        has_failed = fails(source)
+        if has_failed != (f"{folder}/{number}.py:" in result.stdout):
+            wrong.append(f"{'missed' if has_failed else 'wrongly reported'}: {source!r}")
+    assert not wrong, f"{len(wrong)} of {len(sources)} were wrong:\n" + "\n".join(wrong)
+
+
 def parse(text):
     heading, *rows = text.split("\n")
     line, variable, verdict, function = re.fullmatch(
