@@ -30,7 +30,9 @@
 - A loop over a non-empty literal, or over `range(N)` for a constant N above 0, runs at least once.
   Any other may run zero times, even after `if rows:`, since an empty generator is true.
 - A route ends at `sys.exit` and its like, at `parser.error`, at a test's `fail` or `skip`, and at a
-  function in the same file that always raises or exits. These are recognized by name.
+  function or an inherited method in the same file that always raises or exits. That isn't so if
+  it's decorated, or if the file gives the same variable or method a meaning that may return.
+  Another file's override or replacement isn't seen.
 - A guess about a flag, a `with` or an exit can remove a report, but never makes a read certain.
 - A variable's truth isn't remembered if it's a `while` loop's test or that test's last operand, if
   it's resized or assigned a `defaultdict`, or if it's used as a collection and also handed on. Nor is

@@ -1,21 +1,24 @@
 // What bytecode allows, but Python programmers know not to happen. Such an edge is only marked as
 // implausible, so a wrong guess here can lose a warning, but can't make a read certainly wrong.
+import ./definitions { Definitions }
 import ./flow { Flow, Node }
 import ./subjects { last_part }
 
 const library_exits: [Str] = [
-  "exit", "quit", "sys.exit", "os._exit", "os.abort", "assert_never", "typing.assert_never",
-  "self.fail", "self.skipTest", "pytest.fail", "pytest.skip",
+  "exit", "quit", "sys.exit", "os._exit", "os.abort", "pytest.fail", "pytest.skip",
 ]
+
+// The methods by which a unittest.TestCase stops.
+const test_exits: [Str] = ["fail", "skipTest"]
 
 // The context managers, from the standard library and pytest, that are meant to swallow exceptions.
 const library_swallowers: [Str] = ["suppress", "raises", "assertRaises", "assertRaisesRegex"]
 
-// `flows` is all the code in one file. With `distrusts_with`, any context manager may swallow an
-// exception.
-pub fn apply(edit flows: [Flow], distrusts_with: Bool) {
+// `flows` has one for each of Module.codes. With `distrusts_with`, any context manager may swallow
+// an exception.
+pub fn apply(edit flows: [Flow], definitions: Definitions, distrusts_with: Bool) {
   for edit function in flows { mark_swallowing(edit function, Set(), distrusts_with) }
-  rule_out_exits(edit flows)
+  rule_out_exits(edit flows, definitions)
 
   own_swallowers = Set<Text>.of(flows.filter_map(swallower_name))
   for edit function in flows {
@@ -68,47 +71,67 @@ fn swallower_name(function: Flow) -> Text? {
   if survives { last_part(function.name) } else { none }
 }
 
-fn rule_out_exits(edit flows: [Flow]) {
+fn rule_out_exits(edit flows: [Flow], definitions: Definitions) {
   // Finding one function that never returns may show that its callers don't either.
-  var own_exits = Set<Text>()
+  var own_exits = Set<Size>()
   loop {
-    for edit function in flows { rule_out_returns(edit function, own_exits) }
-    found = never_returning(flows)
-    if found.size == own_exits.size { return }
-    own_exits = found
+    known_count = own_exits.size
+    for scope in 0..flows.size {
+      rule_out_returns(edit flows[scope], scope, definitions, own_exits)
+      if not flows[scope].nodes.any(excuses_not_returning) and not can_return(flows[scope], 0) {
+        own_exits.add(scope)
+      }
+    }
+
+    if own_exits.size == known_count { return }
   }
 }
 
-fn rule_out_returns(edit function: Flow, own_exits: Set<Text>) {
+fn rule_out_returns(
+  edit function: Flow,
+  scope: Size,
+  definitions: Definitions,
+  own_exits: Set<Size>,
+) {
   for at in 0..function.nodes.size {
     node = function.nodes[at]
     if node.instruction.opcode is not :call | :call_function_ex { continue }
-    if never_returns(node.subject, own_exits) and not function.has_parameter(node.subject) {
-      function.set_plausible(at, :next, false)
-    }
+    is_exit = never_returns(node.subject, scope, definitions, own_exits)
+    function.set_plausible(at, :next, not is_exit)
   }
 }
 
-fn never_returns(callee: Str, own_exits: Set<Text>) -> Bool {
-  library_exits.has(callee)
-    or callee.ends_with("parser.error")
-    or callee.ends_with("parser.exit")
-    or own_exits.has(callee.trim_prefix("self.").trim_prefix("cls."))
-}
-
-// Returns the names that only belong to functions that always raise or exit.
-fn never_returning(flows: [Flow]) -> Set<Text> {
-  var exiting = Set<Text>(), returning = Set<Text>()
-  for function in flows {
-    name = last_part(function.name)
-    if function.nodes.any(excuses_not_returning) or can_return(function, 0) {
-      returning.add(name)
-    } else {
-      exiting.add(name)
-    }
+// Whether everything that the callee's name may stand for, in this scope, always raises or exits.
+fn never_returns(callee: Str, scope: Size, definitions: Definitions, own_exits: Set<Size>) -> Bool {
+  (first, rest) = callee.cut('.')
+  name = definitions.scopes.look_up(scope, first)
+  if callee.ends_with("parser.error") or callee.ends_with("parser.exit") {
+    return no_member_returns(last_part(callee), definitions, own_exits)
   }
 
-  exiting.difference(returning)
+  if first is "self" | "cls" and rest is some(method) {
+    class = definitions.scopes.parent(name.scope)
+    return (test_exits.has(method) or definitions.has_member(class, method))
+      and not definitions.assigned_attributes.has(method)
+      and no_member_returns(method, definitions, own_exits)
+  }
+
+  candidates = definitions.variables.get(name) else return is_library_exit(callee)
+  candidates.all(candidate => match candidate {
+    :function(index) => rest is none and own_exits.has(index)
+    :imported(path) => is_library_exit(path + callee[first.size..])
+    :other => false
+  })
+}
+
+// Any of the file's classes may be the one that a method is called on.
+fn no_member_returns(method: Str, definitions: Definitions, own_exits: Set<Size>) -> Bool {
+  candidates = definitions.members.get(method) else return true
+  candidates.all(candidate => candidate is :function(index) and own_exits.has(index))
+}
+
+fn is_library_exit(path: Str) -> Bool {
+  library_exits.has(path) or last_part(path) == "assert_never"
 }
 
 // Calling a generator or a coroutine returns at once, and an abstract method is overridden.

@@ -50,10 +50,6 @@ pub fn Action.needed(self) -> VariableId? {
   }
 }
 
-pub fn Flow.has_parameter(self, name: Str) -> Bool {
-  @variables.any(variable => variable.is_parameter and variable.name == name)
-}
-
 pub fn Flow.set_plausible(edit self, at: Size, way: Way, is_plausible: Bool) {
   for edit edge in @nodes[at].edges {
     if edge.way == way { edge.is_plausible = is_plausible }
@@ -152,7 +148,8 @@ fn Builder.add(edit self, module: Module, code: Code, setting: Setting) {
       edges.push(Edge { to, way: :exception, is_plausible })
     }
 
-    @nodes.push(Node { instruction, subject: names[at], action: :nothing, edges, handler })
+    subject = if setting.hidden.has(names[at].cut('.').0) { "" } else { names[at] }
+    @nodes.push(Node { instruction, subject, action: :nothing, edges, handler })
   }
 
   for at, instruction in code.instructions {

@@ -2,11 +2,11 @@
 import printf
 import ./bytecode { Module, Span }
 import ./conventions
+import ./definitions { Definitions }
 import ./findings { Finding }
 import ./flags { Flags }
 import ./flow { Flow, VariableId }
 import ./mutation { Signs }
-import ./scopes { Scopes }
 import ./shortcuts
 import ./story
 import ./wording { Remark }
@@ -38,13 +38,13 @@ pub fn check(module: Module, distrusts_with: Bool = false) -> List<Warning> {
   claim warnings_in.calls.size == module.codes.size
 
   var warnings = List<Warning>()
-  all_scopes = Scopes.new(module)
+  defined = Definitions.new(module)
   var flows = module.codes.map(code => flow.build(module, code))
   for edit function in flows { shortcuts.add(edit function) }
-  conventions.apply(edit flows, distrusts_with)
-  signs = Signs.new(module, all_scopes)
+  conventions.apply(edit flows, defined, distrusts_with)
+  signs = Signs.new(module, defined.scopes)
   for scope, function in flows {
-    known = flags.find(function, signs.changes_in(function, scope, all_scopes))
+    known = flags.find(function, signs.changes_in(function, scope, defined.scopes))
     warnings.append(warnings_in(function, known, module.lines))
   }
 

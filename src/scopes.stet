@@ -19,6 +19,9 @@ pub fn Scopes.new(module: Module) -> Scopes {
   Scopes { all }
 }
 
+// Returns the code that this one is written in.
+pub fn Scopes.parent(self, scope: Size) -> Size { @all[scope].parent }
+
 // Returns the variable that a plain name refers to in this scope. A class's body has no locals, so
 // its methods don't see its names.
 pub fn Scopes.look_up(self, scope: Size, text: Str) -> Name {

@@ -21,6 +21,24 @@ pub fn of(code: Code) -> List<Text> {
   subjects
 }
 
+// Returns, for each precall, the dotted names with which the call's arguments begin.
+pub fn inputs_of(code: Code) -> Map<Size, List<Text>> {
+  var inputs = Map<Size, List<Text>>(), starts = Map<Int, Size>()
+  for at, reached_at in depths(code) {
+    depth = reached_at else continue
+    instruction = code.instructions[at]
+    if instruction.opcode == :precall {
+      inputs[at] = List
+        .filled_by(instruction.argument, down => starts.get(depth - 1 - down))
+        .filter_map(start => dotted_name(code.instructions[(try start)..]))
+    }
+
+    starts[depth] = at
+  }
+
+  inputs
+}
+
 // Returns how far down the stack the subject is. By dis's count, a precall has already taken a
 // call's arguments, and a function takes up two slots.
 fn slots_down(instruction: Instruction) -> Int? {

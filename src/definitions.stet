@@ -1,0 +1,92 @@
+// Everything that a file binds to each of its names, so that we can tell what a call may run.
+import ./bytecode { Code, Module }
+import ./scopes { Name, Scopes }
+import ./subjects { last_part }
+
+pub type Definition =
+  // Its place in Module.codes. A decorator may replace it, which makes it `other`.
+  | function(Size)
+  | imported(Text)  // Such as "sys.exit".
+  | other
+
+pub type Definitions {
+  pub readonly scopes: Scopes,
+  pub readonly variables: Map<Name, List<Definition>> = Map(),
+  pub readonly members: Map<Text, List<Definition>> = Map(),  // What any class's body defines.
+  pub readonly assigned_attributes: Set<Text> = Set(),
+  pub readonly bases: Map<Size, List<Text>> = Map(),  // For each class, as they're written.
+  classes: Map<Name, List<Size>> = Map(),
+}
+
+pub fn Definitions.new(module: Module) -> Definitions {
+  var found = Definitions { scopes: Scopes.new(module) }
+  for scope, code in module.codes {
+    for text in code.parameters { found.define(Name { scope, text }, :other) }
+    callees = subjects.of(code)
+    inputs = subjects.inputs_of(code)
+    for at, instruction in code.instructions {
+      if instruction.opcode == :store_attr { found.assigned_attributes.add(instruction.name) }
+      if instruction.opcode is :store_fast | :store_deref | :store_global | :store_name {
+        name = found.scopes.name_in(scope, instruction) else panic("a store names a variable")
+        definition = stored_at(code, at, callees)
+        found.define(name, definition)
+        if instruction.opcode == :store_name and scope != 0 {
+          found.members.get_or_insert(name.text, []).push(definition)
+        }
+      }
+
+      // A class's body is made into a function, which is passed to a call along with the bases.
+      if instruction.constant is some(:code(inner)) and is_class(module.codes[inner]) {
+        name = found.scopes.look_up(scope, last_part(module.codes[inner].name))
+        found.classes.get_or_insert(name, []).push(inner)
+        (call, _) = subjects.consumer(code, at + 1) else panic("a class's body is used")
+        found.bases[inner] = inputs.get(call) else []
+      }
+    }
+  }
+
+  found
+}
+
+fn Definitions.define(edit self, name: Name, definition: Definition) {
+  @variables.get_or_insert(name, []).push(definition)
+}
+
+// Whether this class defines the member, or one of its bases in this file does.
+pub fn Definitions.has_member(self, class: Size, text: Str) -> Bool {
+  var seen = Set<Size>(), waiting: List<Size> = [class]
+  while waiting.pop() is some(scope) {
+    bases = @bases.get(scope) else continue
+    if not seen.add(scope) { continue }
+    if @variables.has(Name { scope, text }) { return true }
+    for base in bases {
+      if @classes.get(@scopes.look_up(scope, base)) is some(found) { waiting.extend(found) }
+    }
+  }
+
+  false
+}
+
+// Only a class's body and the top level keep their variables by name.
+fn is_class(inner: Code) -> Bool { inner.instructions.any(each => each.opcode == :store_name) }
+
+fn stored_at(code: Code, at: Size, callees: [Text]) -> Definition {
+  source = code.before(at) else return :other
+  match source.opcode {
+    :import_name => :imported(source.name.cut('.').0)
+    :import_from => {
+      statement = code.instructions[..at].last_where(each => each.opcode == :import_name)
+        else panic("import_name comes before import_from")
+      :imported("{statement.name}.{source.name}")
+    }
+    :call if callees[at - 1] is "staticmethod" | "classmethod" =>
+      function_before(code, at - 2) else :other
+    else => function_before(code, at) else :other
+  }
+}
+
+fn function_before(code: Code, at: Int) -> Definition? {
+  if (try code.before(at)).opcode != :make_function { return none }
+  :code(index) = try code.instructions[at - 2].constant else return none
+  :function(index)
+}
