@@ -88,3 +88,18 @@ test "a class's own fail isn't a test's" {
     """)
     == "count?"
 }
+
+test "suppress is recognized on one side of a choice, or in a variable" {
+  expect in_function("with suppress(E) if a else nullcontext(): x = b()\nreturn x") == "x?"
+  expect in_function("c = suppress(E)\nwith c: x = b()\nreturn x") == "x?"
+}
+
+test "a function can return by swallowing its own exception" {
+  expect after_calling_die(
+    "class quiet:\n def __exit__(*e): return 1\ndef die():\n with quiet(): raise E"
+  ) == "x?"
+}
+
+test "a context manager that survives an await's exception needn't swallow its body's" {
+  expect after_quiet("async def quiet():\n try: await g()\n except E: pass\n yield") == ""
+}
