@@ -33,6 +33,8 @@
   function or an inherited method in the same file that always raises or exits. That isn't so if
   it's decorated, or if the file gives the same variable or method a meaning that may return.
   Another file's override or replacement isn't seen.
+- A manager that swallows exceptions is followed through imports, variables, attributes, results,
+  subclasses and an `ExitStack`, but not into a parameter or a container.
 - A guess about a flag, a `with` or an exit can remove a report, but never makes a read certain.
 - A variable's truth isn't remembered if it's a `while` loop's test or that test's last operand, if
   it's resized or assigned a `defaultdict`, or if it's used as a collection and also handed on. Nor is

@@ -3,6 +3,7 @@
 import ./definitions { Definitions }
 import ./flow { Flow, Node }
 import ./subjects { last_part }
+import ./swallowers { Swallowers }
 
 const library_exits: [Str] = [
   "exit", "quit", "sys.exit", "os._exit", "os.abort", "pytest.fail", "pytest.skip",
@@ -11,26 +12,25 @@ const library_exits: [Str] = [
 // The methods by which a unittest.TestCase stops.
 const test_exits: [Str] = ["fail", "skipTest"]
 
-// The context managers, from the standard library and pytest, that are meant to swallow exceptions.
-const library_swallowers: [Str] = ["suppress", "raises", "assertRaises", "assertRaisesRegex"]
-
 // `flows` has one for each of Module.codes. With `distrusts_with`, any context manager may swallow
 // an exception.
 pub fn apply(edit flows: [Flow], definitions: Definitions, distrusts_with: Bool) {
-  for edit function in flows { mark_swallowing(edit function, Set(), distrusts_with) }
-  rule_out_exits(edit flows, definitions)
+  // A new swallower may let a function return, and so let a generator that calls it be another.
+  var swallowers = Swallowers.new(definitions)
+  loop {
+    for scope in 0..flows.size {
+      mark_swallowing(edit flows[scope], scope, swallowers, distrusts_with)
+    }
 
-  own_swallowers = Set<Text>.of(flows.filter_map(swallower_name))
-  for edit function in flows {
-    mark_swallowing(edit function, own_swallowers, distrusts_with)
+    rule_out_exits(edit flows, definitions)
+    if not swallowers.grow(flows) { return }
   }
 }
 
-fn mark_swallowing(edit function: Flow, own_swallowers: Set<Text>, distrusts_with: Bool) {
+fn mark_swallowing(edit function: Flow, scope: Size, swallowers: Swallowers, distrusts_with: Bool) {
   for at in 0..function.nodes.size {
     exit = with_exit(function, at) else continue
-    manager = last_part(function.nodes[at].subject)
-    may_swallow = distrusts_with or library_swallowers.has(manager) or own_swallowers.has(manager)
+    may_swallow = distrusts_with or swallowers.has_any(function.nodes[at].inputs, scope)
     function.set_plausible(exit, :jump, may_swallow)
   }
 }
@@ -52,25 +52,6 @@ fn with_exit(function: Flow, at: Size) -> Size? {
   none
 }
 
-// If this function makes a context manager swallow exceptions, returns that manager's name. It's
-// either a class's __exit__ that may return true, or a generator that outlives an exception.
-fn swallower_name(function: Flow) -> Text? {
-  if function.name.cut_last('.') is (class, some("__exit__" | "__aexit__")) {
-    for at, node in function.nodes {
-      if node.instruction.opcode != :return_value { continue }
-      returned = function.before(at)?.instruction.constant
-      if returned is not some(:null | :boolean(false)) { return last_part(class) }
-    }
-  }
-
-  survives = function.nodes.any(
-    node => node.instruction.opcode == :yield_value
-      and node.handler is some(handler)
-      and can_return(function, handler)
-  )
-  if survives { last_part(function.name) } else { none }
-}
-
 fn rule_out_exits(edit flows: [Flow], definitions: Definitions) {
   // Finding one function that never returns may show that its callers don't either.
   var own_exits = Set<Size>()
@@ -78,7 +59,7 @@ fn rule_out_exits(edit flows: [Flow], definitions: Definitions) {
     known_count = own_exits.size
     for scope in 0..flows.size {
       rule_out_returns(edit flows[scope], scope, definitions, own_exits)
-      if not flows[scope].nodes.any(excuses_not_returning) and not can_return(flows[scope], 0) {
+      if not flows[scope].nodes.any(excuses_not_returning) and not flows[scope].can_return(0) {
         own_exits.add(scope)
       }
     }
@@ -137,19 +118,4 @@ fn is_library_exit(path: Str) -> Bool {
 // Calling a generator or a coroutine returns at once, and an abstract method is overridden.
 fn excuses_not_returning(node: Node) -> Bool {
   node.instruction.opcode == :return_generator or node.instruction.name == "NotImplementedError"
-}
-
-fn can_return(function: Flow, start: Size) -> Bool {
-  var seen = List.filled(function.nodes.size, false), waiting: List<Size> = [start]
-  while waiting.pop() is some(at) {
-    if seen[at] { continue }
-    seen[at] = true
-    node = function.nodes[at]
-    if node.instruction.opcode == :return_value { return true }
-    for edge in node.edges {
-      if edge.is_plausible { waiting.push(edge.to) }
-    }
-  }
-
-  false
 }

@@ -20,7 +20,8 @@ pub data Edge { to: Size, way: Way, is_plausible: Bool = true }
 // An exception that nothing in the function handles has no edge, and nor does a return.
 pub data Node {
   instruction: Instruction,
-  subject: Text,  // What the instruction works on, as subjects.of gives it.
+  subject: Text,       // What it calls, as subjects.of gives it.
+  inputs: List<Text>,  // The values that it takes, as subjects.inputs_of gives them.
   action: Action,
   edges: List<Edge>,
   handler: Size?,            // Where an exception would go, even if this instruction raises none.
@@ -71,6 +72,22 @@ pub fn Flow.is_with_exit(self, at: Size) -> Bool {
   if @nodes[at].instruction.opcode != :pop_jump_if_true { return false }
   next = @nodes[at + 1].instruction
   next.opcode == :reraise and next.argument == 2
+}
+
+// Whether plausible edges lead from this node to a return.
+pub fn Flow.can_return(self, start: Size) -> Bool {
+  var seen = List.filled(@nodes.size, false), waiting: List<Size> = [start]
+  while waiting.pop() is some(at) {
+    if seen[at] { continue }
+    seen[at] = true
+    node = @nodes[at]
+    if node.instruction.opcode == :return_value { return true }
+    for edge in node.edges {
+      if edge.is_plausible { waiting.push(edge.to) }
+    }
+  }
+
+  false
 }
 
 pub fn build(module: Module, code: Code) -> Flow {
@@ -134,6 +151,7 @@ fn Builder.add(edit self, module: Module, code: Code, setting: Setting) {
   base = @nodes.size
   handlers = handlers_of(code)
   names = subjects.of(code)
+  all_inputs = subjects.inputs_of(code)
   for at, original in code.instructions {
     instruction = setting.adapt(original, base)
     handler = if handlers[at] is some(own) { base + own } else { setting.handler }
@@ -149,7 +167,8 @@ fn Builder.add(edit self, module: Module, code: Code, setting: Setting) {
     }
 
     subject = if setting.hidden.has(names[at].cut('.').0) { "" } else { names[at] }
-    @nodes.push(Node { instruction, subject, action: :nothing, edges, handler })
+    inputs = all_inputs.get(at) else []
+    @nodes.push(Node { instruction, subject, inputs, action: :nothing, edges, handler })
   }
 
   for at, instruction in code.instructions {

@@ -21,29 +21,59 @@ pub fn of(code: Code) -> List<Text> {
   subjects
 }
 
-// Returns, for each precall, the dotted names with which the call's arguments begin.
+// Returns the dotted names with which a value may begin, for each instruction that stores, returns
+// or enters it, or passes it to a call. A choice such as `a if b else c` has several.
 pub fn inputs_of(code: Code) -> Map<Size, List<Text>> {
-  var inputs = Map<Size, List<Text>>(), starts = Map<Int, Size>()
+  var inputs = Map<Size, List<Text>>()
+
+  // Where the value at each depth may have begun, and the same for those that jumps take along.
+  var starts = Map<Int, Set<Size>>(), carried = Map<Size, Set<Size>>()
   for at, reached_at in depths(code) {
     depth = reached_at else continue
     instruction = code.instructions[at]
-    if instruction.opcode == :precall {
-      inputs[at] = List
-        .filled_by(instruction.argument, down => starts.get(depth - 1 - down))
-        .filter_map(start => dotted_name(code.instructions[(try start)..]))
+    edit top = starts.get_or_insert(depth - 1, Set())
+    if carried.get(at) is some(others) { top.add_all(others) }
+    if instruction.opcode is :jump_forward | :jump_if_true_or_pop | :jump_if_false_or_pop
+        and instruction.target is some(to) {
+      carried.get_or_insert(to, Set()).add_all(top)
     }
 
-    starts[depth] = at
+    for slot in input_slots(instruction) {
+      for start in starts.get_or_insert(depth - slot, Set()) {
+        inputs.get_or_insert(at, []).push(dotted_name(code.instructions[start..]))
+      }
+    }
+
+    other = depth - instruction.argument
+    match instruction.opcode {
+      :copy_top => starts[depth] = starts.get(other) else Set()
+      :swap => {
+        (upper, lower) = (starts.get(depth - 1) else Set(), starts.get(other) else Set())
+        starts[other] = upper
+        starts[depth - 1] = lower
+      }
+      else => starts[depth] = Set.of([at])
+    }
   }
 
   inputs
+}
+
+// Returns how far down the stack each input is.
+fn input_slots(instruction: Instruction) -> List<Int> {
+  match instruction.opcode {
+    :store_fast | :store_deref | :store_global | :store_name => [1]
+    :return_value | :before_with | :before_async_with => [1]
+    :store_attr => [2]
+    :precall => List.filled_by(instruction.argument, position => position + 1)
+    else => []
+  }
 }
 
 // Returns how far down the stack the subject is. By dis's count, a precall has already taken a
 // call's arguments, and a function takes up two slots.
 fn slots_down(instruction: Instruction) -> Int? {
   match instruction.opcode {
-    :before_with | :before_async_with => 1
     :call => 2
     :call_function_ex => 3 + instruction.argument % 2
     else => none
@@ -76,7 +106,7 @@ fn dotted_name(instructions: [Instruction]) -> Text {
   for instruction in instructions {
     match instruction.opcode {
       :push_null if name.is_empty() => {}
-      :load_global | :load_name | :load_fast | :load_deref if name.is_empty() =>
+      :load_global | :load_name | :import_from | :load_fast | :load_deref if name.is_empty() =>
         name = instruction.name
       :load_attr | :load_method if not name.is_empty() => name.add(".{instruction.name}")
       else => break
