@@ -48,3 +48,12 @@ test "a comprehension may assign, or be empty" {
   expect in_function("return [x for r in rows if (x := b(r))]") == ""
   expect in_function("try: [x := b(r) for r in rows]\nexcept E: return x") == "x?"
 }
+
+test "a generator that map keeps for later isn't certainly wrong" {
+  expect in_function("g = map(list, (x for row in rows))\nx = 'ab'\nreturn list(g)") == ""
+}
+
+test "a comprehension runs after what it loops over is read" {
+  expect in_function("x = [x for r in x]") == "x!"
+  expect in_function("[x := r for r in x]") == "x!"
+}
