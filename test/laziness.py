@@ -1,0 +1,54 @@
+#!/usr/bin/env python3
+"""Puts a comprehension or a generator that reads x in each kind of place, and assigns x just after.
+
+Python shows whether it ran before that. If it didn't, the read mustn't be reported.
+"""
+import itertools
+
+from tool import expect_reports_just_if, reports_on
+
+GENERATOR = "(x for _ in rows)"
+EAGER = ["[x for _ in rows]", "{x for _ in rows}", "{x: 1 for _ in rows}", "[x for _ in [y for y in rows]]"]
+CONSUMERS = ["min", "max", "any", "all", "next", "list", "tuple", "set", "frozenset", "dict", "sorted", "''.join"]
+
+# Each # is a generator, which these go through at once.
+CONSUMED = [*(f"{name}(#)" for name in CONSUMERS), "sum(#, ())", "next(#, None)", "sorted(#, key=len)", "[].extend(#)"]
+
+# And these only keep it.
+KEPT = [
+    "#",
+    *(f"{wrapper}({name}, #)" for wrapper in ["map", "filter", "keep"] for name in CONSUMERS),
+    *["list([#])", "list((#, 1))", "next(iter([#]))", "next(iter(()), #)", "tuple([#] * 2)", "list(#.__name__)"],
+    *["dict(key=#)", "dict(key=#, other=1)", "dict({}, key=#)", "{}.update(key=#)", "dict([(1, #)])"],
+    *["[list, #]", "list and #", "list(keep(#))"],
+]
+
+# These have the name of a consumer, but the file's own keep the generator.
+NAMESAKES = [
+    "def list(items): return items\ndef f(rows):\n list(#)\n x = 1",
+    "class Stream:\n def extend(self, items): self.items = items\ndef f(rows):\n Stream().extend(#)\n x = 1",
+]
+
+
+def fails(source):
+    names = dict(keep=lambda *items: items)
+    exec(source, names)
+    try:
+        names["f"]([0])
+    except NameError:
+        return True
+    return False
+
+
+def main():
+    expressions = [place.replace("#", GENERATOR) for place in CONSUMED + KEPT]
+    expressions += [place.replace("#", eager) for place, eager in itertools.product(CONSUMED + KEPT, EAGER)]
+    expect_reports_just_if(fails, [f"def f(rows):\n {each}\n x = 1" for each in expressions], "laziness")
+
+    # A name is only a guess, which may be enough for a report, but not for a certain one.
+    for source in (each.replace("#", GENERATOR) for each in NAMESAKES):
+        assert not fails(source)
+        assert not any(report.is_certain for report in reports_on(source, "namesake.py")), source
+
+
+main()
