@@ -45,10 +45,8 @@
   through `global` or `nonlocal`.
 - If the flags are too tangled to search, the read is reported, with a line that says so.
 - A comprehension's reads count as its function's, and so do those of a generator that's passed
-  straight to `sum`, `any`, `join` or their like. Other inner code may run later, so its reads of
-  the function's variables aren't checked.
-- A comprehension is taken to run before what it loops over is read. So in `[x for r in x]`, both
-  reads are reported, though only the second can fail.
+  straight to `sum`, `any`, `join` or their like. That goes by name, so a generator's read is never
+  called certain. Other inner code's reads of the function's variables aren't checked.
 - A variable that an inner function or generator assigns or deletes isn't checked.
 - A route leaves out each branch at which either way would have done.
 - Only flags are remembered along a route. So it may need a value to match two patterns that no

@@ -48,6 +48,7 @@ pub table Opcode             | falls_through: Bool | raises: Raising {
   list_extend                | true                | :yes
   unpack_sequence            | true                | :yes
   get_iter                   | true                | :yes
+  get_aiter                  | true                | :yes
   get_anext                  | true                | :yes
   load_global                | true                | :yes
   load_name                  | true                | :yes

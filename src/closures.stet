@@ -23,24 +23,55 @@ const consumers: [Str] = [
   "join", "extend", "update",
 ]
 
-// If this instruction loads a comprehension that shares variables and runs at once, returns its
-// code.
-pub fn comprehension_at(module: Module, code: Code, at: Size) -> read Code? {
-  :code(index) = try code.instructions[at].constant else return none
-  inner = module.codes[index]
+// A comprehension or a generator, by its place in Module.codes. That a generator runs at once is
+// only a guess, from the name of the function that it's passed to.
+pub data Comprehension { index: Size, may_run_later: Bool }
 
-  // The shared variables come just before it, as a tuple.
-  shared = try code.before(at)
-  if shared.opcode != :build_tuple { return none }
-  match subjects.last_part(inner.name) {
-    "<listcomp>" | "<setcomp>" | "<dictcomp>" => inner
-    "<genexpr>" => {
-      callee = try code.before(at - 1 - shared.argument)
-      is_consumed = callee.opcode is :load_global | :load_method and consumers.has(callee.name)
+// Maps each call that runs a comprehension at once to that comprehension, if it shares variables.
+pub fn comprehensions_in(module: Module, code: Code) -> Map<Size, Comprehension> {
+  var found = Map<Size, Comprehension>()
+  for call, start in subjects.call_starts(code) {
+    // Its argument is an iterator. A call of a method of its result begins at the same place.
+    if code.instructions[call - 2].opcode is not :get_iter | :get_aiter { continue }
 
+    // The shared variables come just before its code, as a tuple.
+    if code.instructions[start].opcode != :load_closure { continue }
+    var tuple = start
+    while code.instructions[tuple].opcode == :load_closure { tuple += 1 }
+    some(:code(index)) = code.instructions[tuple + 1].constant else panic("a closure has code")
+
+    inner = module.codes[index]
+    match subjects.last_part(inner.name) {
+      "<listcomp>" | "<setcomp>" | "<dictcomp>" => found[call] = Comprehension {
+        index,
+        may_run_later: false,
+      }
       // After `if any((hit := x) for …)`, only knowing what `any` does would show that hit is set.
-      if is_consumed and outer_writes(module, inner).is_empty() { inner } else { none }
+      "<genexpr>"
+        if is_consumed(code, start, call)
+          and outer_writes(module, inner).is_empty() => found[call] = Comprehension {
+            index,
+            may_run_later: true,
+          }
+      else => {}
     }
-    else => none
   }
+
+  found
+}
+
+// Whether the generator that's made from `start` to `call` is a consumer's first argument.
+fn is_consumed(code: Code, start: Size, call: Size) -> Bool {
+  callee = code.before(start) else return false
+  if callee.opcode is not :load_global | :load_method or not consumers.has(callee.name) {
+    return false
+  }
+
+  (user, above) = subjects.consumer(code, call) else return false
+  taker = code.instructions[user]
+
+  // `dict(rows=…, size=1)` only keeps its arguments.
+  may_be_keyword =
+    code.instructions[user - 1].opcode == :kw_names and callee.name is "dict" | "update"
+  taker.opcode == :precall and above == taker.argument - 1 and not may_be_keyword
 }

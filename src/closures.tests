@@ -57,3 +57,18 @@ test "a comprehension runs after what it loops over is read" {
   expect in_function("x = [x for r in x]") == "x!"
   expect in_function("[x := r for r in x]") == "x!"
 }
+
+test "a comprehension runs on both sides of a choice, where the compiler copies its call" {
+  expect in_function("if {each("a", "not a")}: x = 1\nreturn [x for r in (b if a else rows)]")
+    == "x?"
+}
+
+test "a later call on a comprehension's result doesn't run it again" {
+  expect in_function("with [a for r in rows][0]: del a") == ""
+  expect route("[x for r in rows].pop()\nx = 1") == "1: the loop runs"
+}
+
+test "a test of a comprehension quotes all of it" {
+  expect route("if [r for r in rows if b(a)]: return x\nx = 1")
+    == "1: `[r for r in rows if b(a)]` is true"
+}

@@ -132,7 +132,7 @@ pub fn find(flow: Flow, flags: Flags) -> List<Finding> {
         panic("the search returned a route that doesn't leave the variable unset")
       }
 
-      is_certain = not copies.any(at => arrivals[at].with_value)
+      is_certain = not copies.any(at => arrivals[at].with_value or flow.nodes[at].may_run_later)
       findings.push(Finding { variable, span, is_certain, route })
     }
   }

@@ -25,6 +25,7 @@ pub data Node {
   action: Action,
   edges: List<Edge>,
   handler: Size?,            // Where an exception would go, even if this instruction raises none.
+  may_run_later: Bool,       // It's in a generator, which we only guess to run at once.
   sources: List<Size> = [],  // The nodes that have an edge to this one.
 }
 
@@ -143,6 +144,7 @@ data Setting {
   returns_to: Size? = none,
   handler: Size? = none,
   hidden: Set<Text> = Set(),  // The comprehension's own variables, and those of any around it.
+  may_run_later: Bool = false,
 }
 
 type Builder { nodes: List<Node> = [], written_elsewhere: Set<Text> = Set() }
@@ -168,20 +170,34 @@ fn Builder.add(edit self, module: Module, code: Code, setting: Setting) {
 
     subject = if setting.hidden.has(names[at].cut('.').0) { "" } else { names[at] }
     inputs = all_inputs.get(at) else []
-    @nodes.push(Node { instruction, subject, inputs, action: :nothing, edges, handler })
+    @nodes.push(Node {
+      instruction,
+      subject,
+      inputs,
+      action: :nothing,
+      edges,
+      handler,
+      may_run_later: setting.may_run_later,
+    })
   }
 
-  for at, instruction in code.instructions {
-    if closures.comprehension_at(module, code, at) is some(inner) {
-      // Python first evaluates what the comprehension loops over, but that can't assign anything.
-      @nodes[base + at].edges = [Edge { to: @nodes.size, way: :next }]
-      hidden = setting.hidden.union(Set.of(inner.locals))
-      @add(module, inner, Setting {
-        returns_to: base + at + 1,
-        handler: @nodes[base + at].handler,
-        hidden,
-      })
-    } else if instruction.constant is some(:code(inner)) {
+  var inlined = Set<Size>()
+  for call, comprehension in closures.comprehensions_in(module, code) {
+    inlined.add(comprehension.index)
+    inner = module.codes[comprehension.index]
+
+    // It goes between the precall and the call, so that the call still gives the result.
+    @nodes[base + call - 1].edges = [Edge { to: @nodes.size, way: :next }]
+    @add(module, inner, Setting {
+      returns_to: base + call,
+      handler: @nodes[base + call].handler,
+      hidden: Set.of(inner.locals).union(setting.hidden),
+      may_run_later: setting.may_run_later or comprehension.may_run_later,
+    })
+  }
+
+  for instruction in code.instructions {
+    if instruction.constant is some(:code(inner)) and not inlined.has(inner) {
       @written_elsewhere.add_all(closures.outer_writes(module, module.codes[inner]))
     }
   }

@@ -2,23 +2,30 @@
 // it, so this follows the depth of the stack back to where that expression began.
 import ./bytecode { Code, Instruction }
 
-// Returns, for each instruction, the dotted name with which its subject begins, as "sys.exit" for
-// the call in `sys.exit(1)`. It's empty if there's no subject, or that doesn't begin with a name.
+// Returns, for each call, the dotted name with which its function begins, as "sys.exit" for
+// `sys.exit(1)`. It's empty for other instructions, or if that doesn't begin with a name.
 pub fn of(code: Code) -> List<Text> {
   var subjects = List<Text>.filled(code.instructions.size, "")
+  for call, start in call_starts(code) { subjects[call] = dotted_name(code.instructions[start..]) }
+  subjects
+}
+
+// Maps each call to the instruction at which its function begins.
+pub fn call_starts(code: Code) -> Map<Size, Size> {
+  var found = Map<Size, Size>()
 
   // The latest instruction that started at each depth began the value that's just above it.
   var starts = Map<Int, Size>()
   for at, reached_at in depths(code) {
     depth = reached_at else continue
     if slots_down(code.instructions[at]) is some(down) and starts.get(depth - down) is some(start) {
-      subjects[at] = dotted_name(code.instructions[start..])
+      found[at] = start
     }
 
     starts[depth] = at
   }
 
-  subjects
+  found
 }
 
 // Returns the dotted names with which a value may begin, for each instruction that stores, returns
