@@ -76,3 +76,8 @@ test "methods, lambdas, generators and coroutines are checked" {
   expect verdicts("def f():\n try: x = yield\n finally: print(x)") == "x?"
   expect verdicts("async def f(a):\n async for x in a: await x\n return x") == "x?"
 }
+
+test "nothing can interrupt a dict with one constant key, or a set of constants" {
+  literal = each("\{'ok': False}", "\{1, 2, 3}")
+  expect in_function("try: x = {literal}; b()\nexcept E: return x") == ""
+}

@@ -28,3 +28,7 @@ test "a run only gets past except* clauses by finishing one" {
   expect in_function("try: x = a()\nexcept* E: x = 0\nexcept* F:\n if b: x = 1\nreturn x") == "x?"
   expect in_function("try: x = a()\nexcept* E: x = 0\nfinally: print(x)") == "x?"
 }
+
+test "a loop over a dict or a set that's written out runs" {
+  expect in_function("for x in {each("\{'k': a, 'l': b}", "\{a, b}")}: pass\nreturn x") == ""
+}
