@@ -24,11 +24,11 @@
 - `del x` needs a value, as a read does. The end of `except E as x` deletes x.
 - A read is reported even if the function catches the NameError.
 - Anything that can raise may be interrupted, by any exception, and so may a loop as it goes round.
-  Assigning a constant or another local variable can't be.
+  Assigning a constant, another local variable, or a literal of those with constant keys can't be.
 - An exception in an `except` clause's own test is shown as a mismatch, unless a bare `except:`
   follows.
-- A loop over a non-empty literal, or over `range(N)` for a constant N above 0, runs at least once.
-  Any other may run zero times, even after `if rows:`, since an empty generator is true.
+- A `for` statement over a non-empty literal, or over `range(N)` for a constant N above 0, runs at
+  least once. Any other loop may run zero times, even after `if rows:`, since an empty generator is true.
 - A route ends at `sys.exit` and its like, at `parser.error`, at a test's `fail` or `skip`, and at a
   function or an inherited method in the same file that always raises or exits. That isn't so if
   it's decorated, or if the file gives the same variable or method a meaning that may return.

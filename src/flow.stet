@@ -2,6 +2,7 @@
 // function's variables.
 import ./bytecode { Code, Instruction, Module }
 import ./closures
+import ./literals
 import ./subjects
 
 // A variable's place in Flow.variables.
@@ -26,6 +27,7 @@ pub data Node {
   edges: List<Edge>,
   handler: Size?,            // Where an exception would go, even if this instruction raises none.
   may_run_later: Bool,       // It's in a generator, which we only guess to run at once.
+  has_full_literal: Bool,    // It's a get_iter, for a literal that isn't empty.
   sources: List<Size> = [],  // The nodes that have an edge to this one.
 }
 
@@ -153,6 +155,7 @@ fn Builder.add(edit self, module: Module, code: Code, setting: Setting) {
   base = @nodes.size
   handlers = handlers_of(code)
   names = subjects.of(code)
+  known = literals.find(code)
   all_inputs = subjects.inputs_of(code)
   for at, original in code.instructions {
     instruction = setting.adapt(original, base)
@@ -163,8 +166,8 @@ fn Builder.add(edit self, module: Module, code: Code, setting: Setting) {
 
     // A variable that's unset gets a report of its own, so don't blame others for its exception.
     if handler is some(to) and (instruction.opcode.raises != :no or jumps_back(code, at)) {
-      is_plausible =
-        jumps_back(code, at) or (instruction.opcode.raises == :yes and not is_harmless(code, at))
+      is_harmless = known.harmless.has(at) or tests_boolean(code, at) or is_like_mismatch(code, at)
+      is_plausible = jumps_back(code, at) or (instruction.opcode.raises == :yes and not is_harmless)
       edges.push(Edge { to, way: :exception, is_plausible })
     }
 
@@ -178,6 +181,7 @@ fn Builder.add(edit self, module: Module, code: Code, setting: Setting) {
       edges,
       handler,
       may_run_later: setting.may_run_later,
+      has_full_literal: known.full_loops.has(at),
     })
   }
 
@@ -234,19 +238,11 @@ fn jumps_back(code: Code, at: Size) -> Bool {
   instruction.opcode.jumps_if() is not none and instruction.target is some(to) and to <= at
 }
 
-// Some opcodes that can raise don't when they work on a literal, as in `a, b = 0, 1` or `c = {}`.
-fn is_harmless(code: Code, at: Size) -> Bool {
-  instruction = code.instructions[at]
-  before = code.before(at)
-  match instruction.opcode {
-    :build_map => instruction.argument == 0
-    :list_extend => before?.constant is some(:tuple(_))
-    :unpack_sequence =>
-      before?.constant is some(:tuple(items)) and items.size == instruction.argument
-    :pop_jump_if_true | :pop_jump_if_false =>
-      before?.opcode is some(:is_op | :check_exc_match | :match_sequence | :match_mapping)
-    else => is_like_mismatch(code, at)
-  }
+// Whether this is a branch on a Boolean, whose truth can be taken with no exception.
+fn tests_boolean(code: Code, at: Size) -> Bool {
+  code.instructions[at].opcode is :pop_jump_if_true | :pop_jump_if_false
+    and code.before(at)?.opcode
+      is some(:is_op | :check_exc_match | :match_sequence | :match_mapping)
 }
 
 // Whether this is part of an `except` clause's test, and an exception in it leads where mismatches

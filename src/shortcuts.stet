@@ -16,25 +16,23 @@ pub fn add(edit function: Flow) {
 // A loop over `(1, 2)`, `[a, b]` or `range(3)` runs at least once.
 fn enter_full_loop(edit function: Flow, get_iter: Size) {
   if function.nodes[get_iter + 1].instruction.opcode != :for_iter { return }
-  if not follows_full_sequence(function, get_iter) { return }
+  if not function.nodes[get_iter].has_full_literal and not follows_full_range(function, get_iter) {
+    return
+  }
+
   function.set_plausible(get_iter, :next, false)
   function.set_plausible(get_iter, :exception, false)
   function.add_jump(get_iter, get_iter + 2)
 }
 
-fn follows_full_sequence(function: Flow, at: Size) -> Bool {
+fn follows_full_range(function: Flow, at: Size) -> Bool {
   source = function.before(at) else return false
-  match (source.instruction.opcode, source.instruction.constant) {
-    (_, some(:tuple(items))) => not items.is_empty()
-    (_, some(:literal(_, is_true))) => is_true
-    (:build_tuple, _) => source.instruction.argument > 0
-    (:call, _) => source.subject == "range"
-      and source.instruction.argument == 1
-      and function.before(at - 3)?.instruction.opcode == :load_global
-      and function.before(at - 2)?.instruction.constant is some(:literal(spelling, true))
-      and spelling.starts_with("0x")
-    else => false
-  }
+  source.subject == "range"
+    and source.instruction.opcode == :call
+    and source.instruction.argument == 1
+    and function.before(at - 3)?.instruction.opcode == :load_global
+    and function.before(at - 2)?.instruction.constant is some(:literal(spelling, true))
+    and spelling.starts_with("0x")
 }
 
 // All of a `try`'s `except*` clauses lead to one branch, which raises whatever is left over. A run

@@ -140,7 +140,7 @@ pub fn consumer(code: Code, maker: Size) -> (Size, Int)? {
 
     // A branch takes just the value that it tests, and leaves nothing in its place.
     is_branch = instruction.opcode.jumps_if() is not none
-    if above == 0 and is_branch { return (at, above) }
+    if above == 0 and (is_branch or instruction.opcode == :unpack_sequence) { return (at, above) }
     if above + instruction.stack_effect <= 0 and not is_branch { return (at, above) }
     above += instruction.stack_effect
     at += 1
