@@ -25,8 +25,8 @@
 - A read is reported even if the function catches the NameError.
 - Anything that can raise may be interrupted, by any exception, and so may a loop as it goes round.
   Assigning a constant, another local variable, or a literal of those with constant keys can't be.
-- An exception in an `except` clause's own test is shown as a mismatch, unless a bare `except:`
-  follows.
+- An exception in an `except` clause's own test is shown as a mismatch, unless a bare `except:` or
+  an `except BaseException` follows.
 - A `for` statement over a non-empty literal, or over `range(N)` for a constant N above 0, runs at
   least once. Any other loop may run zero times, even after `if rows:`, since an empty generator is true.
 - A route ends at `sys.exit` and its like, at `parser.error`, at a test's `fail` or `skip`, and at a

@@ -162,7 +162,9 @@ fn Builder.add(edit self, module: Module, code: Code, setting: Setting) {
     handler = if handlers[at] is some(own) { base + own } else { setting.handler }
     var edges = List<Edge>()
     if instruction.opcode.falls_through { edges.push(Edge { to: base + at + 1, way: :next }) }
-    if instruction.target is some(to) { edges.push(Edge { to, way: :jump }) }
+    if instruction.target is some(to) {
+      edges.push(Edge { to, way: :jump, is_plausible: not matches_all(code, at - 1) })
+    }
 
     // A variable that's unset gets a report of its own, so don't blame others for its exception.
     if handler is some(to) and (instruction.opcode.raises != :no or jumps_back(code, at)) {
@@ -245,14 +247,23 @@ fn tests_boolean(code: Code, at: Size) -> Bool {
       is some(:is_op | :check_exc_match | :match_sequence | :match_mapping)
 }
 
+// Whether this is the test of an `except BaseException` clause.
+fn matches_all(code: Code, at: Int) -> Bool {
+  code.instructions.get(at)?.opcode == :check_exc_match
+    and code.before(at) is some(class)
+    and class.opcode == :load_global
+    and class.name == "BaseException"
+}
+
 // Whether this is part of an `except` clause's test, and an exception in it leads where mismatches
-// would, which is the likelier story. That isn't so if a bare `except:` follows.
+// would, which is the likelier story. That isn't so if a later clause matches every exception.
 fn is_like_mismatch(code: Code, at: Size) -> Bool {
   var next = at
   loop {
     match code.instructions[next].opcode {
       :load_global | :load_attr | :build_tuple => next += 1
       :check_eg_match => return true
+      :check_exc_match if matches_all(code, next) => return at >= next - 1
       :check_exc_match => {
         next = code.instructions[next + 1].target else panic("a branch follows check_exc_match")
         if code.instructions[next].opcode == :reraise { return true }
