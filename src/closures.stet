@@ -41,19 +41,15 @@ pub fn comprehensions_in(module: Module, code: Code) -> Map<Size, Comprehension>
     some(:code(index)) = code.instructions[tuple + 1].constant else panic("a closure has code")
 
     inner = module.codes[index]
-    match subjects.last_part(inner.name) {
-      "<listcomp>" | "<setcomp>" | "<dictcomp>" => found[call] = Comprehension {
-        index,
-        may_run_later: false,
-      }
-      // After `if any((hit := x) for …)`, only knowing what `any` does would show that hit is set.
-      "<genexpr>"
-        if is_consumed(code, start, call)
-          and outer_writes(module, inner).is_empty() => found[call] = Comprehension {
-            index,
-            may_run_later: true,
-          }
-      else => {}
+    kind = subjects.last_part(inner.name)
+
+    // After `if any((hit := x) for …)`, only knowing what `any` does would show that hit is set.
+    may_run_later = kind == "<genexpr>"
+    if kind is "<listcomp>" | "<setcomp>" | "<dictcomp>"
+        or (may_run_later
+          and is_consumed(code, start, call)
+          and outer_writes(module, inner).is_empty()) {
+      found[call] = Comprehension { index, may_run_later }
     }
   }
 

@@ -1,5 +1,5 @@
-// Finds what an instruction works on, such as the function that a call calls. Bytecode doesn't name
-// it, so this follows the depth of the stack back to where that expression began.
+// Finds what an instruction works on, such as the function that a call calls, and which instruction
+// takes a value. Bytecode names neither, so this follows the depth of the stack.
 import ./bytecode { Code, Instruction }
 
 // Returns, for each call, the dotted name with which its function begins, as "sys.exit" for
