@@ -9,6 +9,17 @@
   that can't happen, but remembering it would hide a crash whenever a call changes it.
 - Should a link to a folder, inside a folder that's checked, be followed? It's passed over in silence,
   as `find` does, so the files behind it are only checked if the link is named.
+- Should a variable be checked if an inner function assigns it? It isn't, since any call might set it.
+  So `for row in rows: n = 0` and then `return n` passes, if a helper has `nonlocal n; n += 1`.
+- Should the reads in a class's body or a `key=lambda` count as its function's? They don't, so a
+  crash there is missed. A class's body always runs at once, but for a lambda we'd have to guess.
+- Should any method call make us forget a flag's truth? Only those that resize Python's own
+  collections do, so we miss a crash after `stack.push(x)`, or after `while q and f(): q.step()`.
+  Forgetting would report every `if log: start = now()` that's followed by `log.info(…)`.
+- Should a generator or a coroutine forget an outer flag when it pauses? It doesn't, so we miss a
+  crash if the enclosing function or the top level assigns that flag meanwhile.
+- Is `self.fail(…)` an exit if it's inherited from another file? We take it for unittest's, so what
+  follows is missed if it's really a job's method that returns.
 
 ## Rules that must always hold
 1. A variable that I assign on every route to a read is never reported.
@@ -28,7 +39,8 @@
 - An exception in an `except` clause's own test is shown as a mismatch, unless a bare `except:` or
   an `except BaseException` follows.
 - A `for` statement over a non-empty literal, or over `range(N)` for a constant N above 0, runs at
-  least once. Any other loop may run zero times, even after `if rows:`, since an empty generator is true.
+  least once. Any other loop may run zero times, even after `if rows:`, since an empty generator is
+  true.
 - A route ends at `sys.exit` and its like, at `parser.error`, at a test's `fail` or `skip`, and at a
   function or an inherited method in the same file that always raises or exits. That isn't so if
   it's decorated, or if the file gives the same variable or method a meaning that may return.
@@ -49,8 +61,8 @@
   called certain. Other inner code's reads of the function's variables aren't checked.
 - A variable that an inner function or generator assigns or deletes isn't checked.
 - A route leaves out each branch at which either way would have done.
-- Only flags are remembered along a route. So it may need a value to match two patterns that no
-  value does, or a call to raise that never would.
+- Only flags are remembered along a route, and a `match` statement's subject isn't one. So a route
+  may need a value to match two patterns that no value does, or a call to raise that never would.
 - In a folder, every .py file is checked, apart from those in hidden folders. It's an error if
   there's none, or if one is a link that leads out of the folder. Naming that file itself works.
 - Source has to be valid Python 3.11. A build with another version of Python refuses every file.

@@ -26,8 +26,9 @@ It exits with 0 if it found nothing, 1 if it reported a read, and 2 if a file co
   call might change it: copy it to a local variable.
 - **A `with` statement is trusted to let exceptions through,** unless it uses `suppress`, `raises`,
   `assertRaises` or one of the file's own context managers that swallows them. `--distrust-with`
-  doubts them all.
-- **Only a function's local variables are checked,** and not a script's top-level ones.
+  doubts them all, which you need for one that comes from another file or as an argument.
+- **Only a function's local variables are checked,** and not a script's top-level ones. One that an
+  inner function assigns isn't checked, and nor is a read from an inner function, lambda or class.
 
 ## What's proved
 These are proved of the flow that's built for a function, for routes of any length, and as far as the
@@ -50,15 +51,20 @@ The proofs don't rule out a crash, which exits with none of 0, 1 and 2.
 
 ## What's only tested
 The proofs take the flow as given, along with what each branch shows about a flag, and they stop
-before a route is put into words. Those parts are compared with what Python really does:
+before a route is put into words. So a wrong guess about a flag, an exit or a `with` can hide a read
+with every proof intact. Those parts are compared with what Python really does:
 
 | Script in test/ | What it checks |
 |-|-|
 | real_runs.py | That the flow matches Python. It makes up hundreds of functions, runs them every way that they can go, and compares the reads that failed with those that were reported. |
 | real_routes.py | The lines that you're shown. Some run has to follow them and fail, and none that follows them may find a value. |
-| interruptions.py | Which instructions can raise, by having Python raise at each kind. |
+| interruptions.py | Which instructions can raise, by having Python raise at each kind, and which `except` clauses an exception can get past. |
+| literals.py | Which lists, sets and dicts can raise as they're built, or be empty, at each size. |
+| laziness.py | Which comprehensions and generators run at once. |
+| exits.py | Which calls never return, for each kind of meaning that a name can have. |
+| swallowing.py | Which context managers swallow exceptions, for each way that one gets to a `with`. |
 | flag_runs.py | What a test or an assignment shows about a flag, for each pair from a list of them. |
-| resizing.py | Which collections aren't flags, by trying every named method of Python's own. |
+| resizing.py | Which collections aren't flags, by trying every named method of Python's own, and changing them from other functions. |
 
-Only examples test which calls never return, which context managers swallow exceptions, which files
-in a folder are checked, how a report is laid out, and that your source is never run.
+Only examples test which files in a folder are checked, that each of their functions gets to the
+proved search, how a report is laid out, and that your source is never run.

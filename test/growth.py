@@ -1,7 +1,8 @@
 #!/usr/bin/env python3
 """Expects $PROGRAM's work to grow in step with a function's length, whatever makes it long.
 
-It compares processor time, which depends little on how busy the machine is.
+It compares processor time, which depends little on how busy the machine is. That leaves out the
+sandboxed Python, whose dis module is itself slow on a function with thousands of branches.
 """
 import resource
 
