@@ -28,7 +28,8 @@ It exits with 0 if it found nothing, 1 if it reported a read, and 2 if a file co
   `assertRaises` or one of the file's own context managers that swallows them. `--distrust-with`
   doubts them all, which you need for one that comes from another file or as an argument.
 - **Only a function's local variables are checked,** and not a script's top-level ones. One that an
-  inner function assigns isn't checked, and nor is a read from an inner function, lambda or class.
+  inner function assigns isn't checked. Nor is a read of an outer variable by an inner function,
+  lambda or class.
 
 ## What's proved
 These are proved of the flow that's built for a function, for routes of any length, and as far as the
