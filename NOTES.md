@@ -1,23 +1,12 @@
 # Notes
 
 ## Open questions
-- Does "no route supplies a value" count routes that the flags rule out? We count them, so a read
-  is never called certain on the strength of a flag. It's still reported, as "may be unset".
-- Should every `with` statement be taken to swallow exceptions, as its bytecode allows? That would
-  report every `with open(…) as f: text = f.read()`, so it's only done under `--distrust-with`.
-- Is an attribute such as `self.verbose` a "simple flag"? We say no. It's a common cause of reports
-  that can't happen, but remembering it would hide a crash whenever a call changes it.
 - Should a link to a folder, inside a folder that's checked, be followed? It's passed over in silence,
   as `find` does, so the files behind it are only checked if the link is named.
 - Should a variable be checked if an inner function assigns it? It isn't, since any call might set it.
   So `for row in rows: n = 0` and then `return n` passes, if a helper has `nonlocal n; n += 1`.
 - Should the reads in a class's body or a `key=lambda` count as its function's? They don't, so a
   crash there is missed. A class's body always runs at once, but for a lambda we'd have to guess.
-- Should any method call make us forget a flag's truth? Only those that resize Python's own
-  collections do, so we miss a crash after `stack.push(x)`, or after `while q and f(): q.step()`.
-  Forgetting would report every `if log: start = now()` that's followed by `log.info(…)`.
-- Should a generator or a coroutine forget an outer flag when it pauses? It doesn't, so we miss a
-  crash if the enclosing function or the top level assigns that flag meanwhile.
 - Is `self.fail(…)` an exit if it's inherited from another file? We take it for unittest's, so what
   follows is missed if it's really a job's method that returns.
 
@@ -45,13 +34,18 @@
   function or an inherited method in the same file that always raises or exits. That isn't so if
   it's decorated, or if the file gives the same variable or method a meaning that may return.
   Another file's override or replacement isn't seen.
+- A `with` is trusted, unless it's known to swallow exceptions or `--distrust-with` is given.
 - A manager that swallows exceptions is followed through imports, variables, attributes, results,
   subclasses and an `ExitStack`, but not into a parameter or a container.
-- A guess about a flag, a `with` or an exit can remove a report, but never makes a read certain.
+- A guess about a flag, a `with` or an exit can remove a report, but never makes a read certain. The
+  routes that it rules out still count as supplying a value.
+- An attribute such as `self.verbose` isn't a flag.
 - A variable's truth isn't remembered if it's a `while` loop's test or that test's last operand, if
   it's resized or assigned a `defaultdict`, or if it's used as a collection and also handed on. Nor is
   whether it equals some bytes. Whether it's None still is. Those signs count anywhere in the file. A
   change that shows none of them, or that another file makes, is missed.
+- Only a method that resizes one of Python's own collections counts as resizing. Another, such as
+  `stack.push(x)`, doesn't make a flag forgotten, and nor does a generator's or a coroutine's pause.
 - Assigning a flag anything but a constant, even another flag, forgets what was known of it.
 - A global or an enclosing function's variable is a flag unless a function in the file assigns it
   through `global` or `nonlocal`.

@@ -24,6 +24,9 @@ It exits with 0 if it found nothing, 1 if it reported a read, and 2 if a file co
   `if verbose: print(start)` is fine. A flag is a plain variable that's tested for truth or None, or
   by `==`, `!=` or `in` against constants. An attribute such as `args.verbose` isn't one, since any
   call might change it: copy it to a local variable.
+- **A flag that changes unseen can hide a crash.** A method such as `stack.push(x)` doesn't make the
+  flag `stack` forgotten. Nor does a generator's or a coroutine's pause, though other code may assign
+  a global or an outer flag meanwhile. Either can hide a crash.
 - **A `with` statement is trusted to let exceptions through,** unless it uses `suppress`, `raises`,
   `assertRaises` or one of the file's own context managers that swallows them. `--distrust-with`
   doubts them all, which you need for one that comes from another file or as an argument.
