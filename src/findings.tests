@@ -81,3 +81,21 @@ test "nothing can interrupt a dict with one constant key, or a set of constants"
   literal = each("\{'ok': False}", "\{1, 2, 3}")
   expect in_function("try: x = {literal}; b()\nexcept E: return x") == ""
 }
+
+// Python lists the parameters first, so counting too few loses one, and too many takes in `row`.
+test "every kind of parameter starts with a value, and no other variable does" {
+  parameters = [
+    each("", "p, /", "p, q=0, /"),
+    each("", "a=0", "a=0, b=0"),
+    each("", "*rest", "*, k", "*, k, m=0", "*rest, k", "*rest, k, m=0"),
+    each("", "**options"),
+  ]
+    .filter(group => not group.is_empty())
+    .join(", ")
+  names = parameters.split(',').map(part => part.trim_chars(ascii_set(" */=0")))
+  reads = "g(" + names.filter(name => not name.is_empty()).join(", ") + ")"
+
+  // A parameter that inner code uses is kept in another way.
+  sharing = each("pass", "lambda: {reads}")
+  expect verdicts("def f({parameters}):\n for row in {reads}: {sharing}\n return row") == "row?"
+}

@@ -92,3 +92,29 @@ test "a folder with nothing to check doesn't pass" with scenarios {
       == CommandResult { exit_code: 2, stderr: "unset-paths: docs: it has no .py files\n" }
   })
 }
+
+// Returns what's printed for a file job.py, having checked the exit code and standard error.
+fn printed_for(source: Str) -> Text {
+  write_file("job.py", source)
+  result = run_command("job.py")
+  expect result.stderr == "" and result.exit_code == if result.stdout.is_empty() { 0 } else { 1 }
+  result.stdout
+}
+
+test "a variable after a positional-only parameter isn't a parameter" with scenarios {
+  with_tool(() => {
+    source = """
+      def last(rows, /):
+          for row in rows:
+              pass
+          return row
+      """
+    expect printed_for(source) == """
+      job.py:4:12: 'row' may be unset in last
+        2 | for row in rows:  <- the loop runs zero times
+        4 | return row        <- 'row' is read, but has no value
+
+
+      """
+  })
+}
