@@ -48,3 +48,9 @@ done
 mkdir outer inner && touch outer/good.py && cp asserts.py inner && ln -s ../inner outer/link
 expect_exit 0 outer
 expect_exit 1 outer/link
+
+# A report that's lost to a full disk is an error.
+code=0
+"$PROGRAM" asserts.py > /dev/full 2> err || code=$?
+test "$code" = 2
+grep -q "couldn't write" err
