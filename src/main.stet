@@ -87,6 +87,11 @@ fn main() -> u8 {
   claim if Python.disassemble failed _ or complain called { result == 2 }
   claim every report.check() returned warnings { warnings.is_empty() or result != 0 }
 
+  // Reports are only written by a call that says if it failed, and a lost one never gives 0 or 1.
+  claim never uses Console except [cli.read, cli.report, io.write_stdout]
+  claim never uses Stdout except [cli.read, cli.report, io.write_stdout]
+  claim if io.write_stdout failed _ { result > 1 }
+
   options = cli.read<Options>("unset-paths") catch e { return cli.report(e) }
   var outcome = Outcome.clean
   for named in options.paths { outcome = outcome.worse(check_path(named, options)) }
