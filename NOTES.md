@@ -18,6 +18,7 @@
    the variable unset.
 5. My code is compiled, and never run.
 6. A file that couldn't be checked never passes as clean.
+7. If the reports couldn't be written, the exit code is neither 0 nor 1.
 
 ## Other rules
 - A read that can only follow a successful read of the same variable isn't reported.

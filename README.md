@@ -17,6 +17,8 @@ folder tmp/main.foreign beside it. Then give it files or folders:
       18 | print("couldn't read", text)  <- 'text' is read, but has no value
 
 It exits with 0 if it found nothing, 1 if it reported a read, and 2 if a file couldn't be checked.
+If the reports can't be written, it says so and stops with 2. A closed pipe, as with `| head`, stops
+it quietly with 141.
 
 - **"is certainly unset"** means that no route supplies a value, so the read fails whenever it's
   reached. Any other doubtful read **"may be unset"**.
@@ -45,8 +47,9 @@ list of warnings that's about to be printed:
 - An assignment that's interrupted by an exception doesn't count as made.
 - The route behind a report contradicts no flag, unless the search gave up and marked it so.
 
-Of the whole command, it's proved that the exit code is 2 if listing a folder, reading a file or
-compiling one fails, and that it isn't 0 if a file that was checked has a warning.
+Of the whole command, it's proved that the exit code is 2 if listing a folder, reading a file,
+compiling one or writing a report fails, unless a closed pipe makes it 141. It's also proved that it
+isn't 0 if a file that was checked has a warning.
 
 One rule is checked on every call, by a check that's proved: each report has a route to the read
 that leaves the variable unset. So a variable that's assigned on every route is never reported.
@@ -69,6 +72,8 @@ with every proof intact. Those parts are compared with what Python really does:
 | swallowing.py | Which context managers swallow exceptions, for each way that one gets to a `with`. |
 | flag_runs.py | What a test or an assignment shows about a flag, for each pair from a list of them. |
 | resizing.py | Which collections aren't flags, by trying every named method of Python's own, and changing them from other functions. |
+
+lost_output.py tests what's said when the reports can't be written.
 
 Only examples test which files in a folder are checked, that each of their functions gets to the
 proved search, how a report is laid out, and that your source is never run.

@@ -6,6 +6,8 @@ import io
 import ./bytecode { Python }
 import ./report
 
+const closed_pipe_code: u8 = 141  // As a shell shows for any program that a closed pipe ends.
+
 // Finds variables in Python functions that may be used before they have a value.
 data Options {
   paths: Paths,         // a Python file, or a folder of them
@@ -32,6 +34,7 @@ fn complain(message: Str) -> Outcome {
   :incomplete
 }
 
+// Fails only if a report can't be written, which ends the run.
 fn check_file(path: Path, name: Str, options: Options) -> Outcome {
   source = io.read(path) catch e { return complain(e.unquoted()) }
   module = Python.disassemble(source) catch rejection {
@@ -43,16 +46,19 @@ fn check_file(path: Path, name: Str, options: Options) -> Outcome {
   }
 
   warnings = report.check(module, options.distrust_with)
-  for warning in warnings { Console.print(warning.text(name, module.lines)) }
+  if warnings.is_empty() { return :clean }
 
-  if warnings.is_empty() { :clean } else { :warned }
+  io.write_stdout(warnings.map(warning => warning.text(name, module.lines) + "\n").join(""))
+  :warned
 }
 
 // Checks each .py file below the folder, apart from those in hidden folders such as .venv.
 fn check_folder(folder: Path, name: Str, options: Options) -> Outcome {
   claim if io.walk failed _ or io.read failed _ or Python.disassemble failed _ or complain called {
-    result == :incomplete
+    fails or result == :incomplete
   }
+
+  claim every report.check() returned warnings { warnings.is_empty() or fails or result != :clean }
 
   var outcome = Outcome.clean
   entries = io.walk(
@@ -81,19 +87,33 @@ fn check_path(named: cli.File, options: Options) -> Outcome {
   }
 }
 
+// Whether the exit code says that the job wasn't finished.
+spec fn is_unfinished(exit_code: u8) -> Bool { exit_code is 2 | 141 }
+
 fn main() -> u8 {
   // A file that couldn't be checked never passes, and nor does one with a doubtful read.
-  claim if io.stat failed _ or io.walk failed _ or io.read failed _ { result == 2 }
-  claim if Python.disassemble failed _ or complain called { result == 2 }
+  claim if io.stat failed _ or io.walk failed _ or io.read failed _ { is_unfinished(result) }
+  claim if Python.disassemble failed _ or complain called { is_unfinished(result) }
   claim every report.check() returned warnings { warnings.is_empty() or result != 0 }
 
   // Reports are only written by a call that says if it failed, and a lost one never gives 0 or 1.
   claim never uses Console except [cli.read, cli.report, io.write_stdout]
   claim never uses Stdout except [cli.read, cli.report, io.write_stdout]
-  claim if io.write_stdout failed _ { result > 1 }
+  claim if io.write_stdout failed _ { is_unfinished(result) }
+  claim if result == 141 {
+    any io.write_stdout() failed e { e.reason is :closed }
+  }
 
   options = cli.read<Options>("unset-paths") catch e { return cli.report(e) }
   var outcome = Outcome.clean
-  for named in options.paths { outcome = outcome.worse(check_path(named, options)) }
+  for named in options.paths {
+    found = check_path(named, options) catch e {
+      if e.reason is :closed { return closed_pipe_code }
+      return complain("couldn't write the reports: {e.unquoted()}").exit_code
+    }
+
+    outcome = outcome.worse(found)
+  }
+
   outcome.exit_code
 }

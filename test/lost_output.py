@@ -7,7 +7,7 @@ import itertools
 import os
 import subprocess
 
-BAD = "def f(): del x\n"
+BAD = f"def f(): del {'x' * 1000}\n"  # 3,000 of its reports are more than a pipe can hold.
 LOST = "unset-paths: couldn't write"
 
 
