@@ -47,6 +47,7 @@ done
 # A link to a folder is only followed if it's named.
 mkdir outer inner && touch outer/good.py && cp asserts.py inner && ln -s ../inner outer/link
 expect_exit 0 outer
+grep -q "outer/link: .*only checked if it's named" err
 expect_exit 1 outer/link
 
 # A report that's lost to a full disk is an error.
