@@ -1,8 +1,6 @@
 # Notes
 
 ## Open questions
-- Should a link to a folder, inside a folder that's checked, be followed? It's passed over in silence,
-  as `find` does, so the files behind it are only checked if the link is named.
 - Should a variable be checked if an inner function assigns it? It isn't, since any call might set it.
   So `for row in rows: n = 0` and then `return n` passes, if a helper has `nonlocal n; n += 1`.
 - Should the reads in a class's body or a `key=lambda` count as its function's? They don't, so a
@@ -60,4 +58,7 @@
   may need a value to match two patterns that no value does, or a call to raise that never would.
 - In a folder, every .py file is checked, apart from those in hidden folders. It's an error if
   there's none, or if one is a link that leads out of the folder. Naming that file itself works.
+- A link is mentioned as a folder's would be if we can't tell what it leads to, as when it leads out
+  of the folder, into a hidden one or to another link. One with a hidden name isn't, nor one that's
+  known to lead to a file or to nothing.
 - Source has to be valid Python 3.11. A build with another version of Python refuses every file.

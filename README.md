@@ -35,6 +35,8 @@ it quietly with 141.
 - **Only a function's local variables are checked,** and not a script's top-level ones. One that an
   inner function assigns isn't checked. Nor is a read of an outer variable by an inner function,
   lambda or class.
+- **A link to a folder is only checked if it's named.** One that's found inside a folder gets a line
+  on standard error, which doesn't change the exit code.
 
 ## What's proved
 These are proved of the flow that's built for a function, for routes of any length, and as far as the
@@ -73,7 +75,8 @@ with every proof intact. Those parts are compared with what Python really does:
 | flag_runs.py | What a test or an assignment shows about a flag, for each pair from a list of them. |
 | resizing.py | Which collections aren't flags, by trying every named method of Python's own, and changing them from other functions. |
 
-lost_output.py tests what's said when the reports can't be written.
+lost_output.py tests what's said when the reports can't be written, and links.py what's said of each
+kind of link.
 
 Only examples test which files in a folder are checked, that each of their functions gets to the
 proved search, how a report is laid out, and that your source is never run.

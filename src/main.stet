@@ -3,7 +3,9 @@
 // Finds the variables in Python functions that may be used before they have a value.
 import cli
 import io
+import printf
 import ./bytecode { Python }
+import ./links { is_hidden }
 import ./report
 
 const closed_pipe_code: u8 = 141  // As a shell shows for any program that a closed pipe ends.
@@ -52,6 +54,17 @@ fn check_file(path: Path, name: Str, options: Options) -> Outcome {
   :warned
 }
 
+// Names each link to a folder, so that nobody takes the files behind it to have been checked.
+fn mention_links(entries: [io.WalkEntry], folder_name: Str) {
+  for link in links.to_folders(entries) {
+    if is_hidden(link) or link.ends_with(".py") { continue }
+    name = printf.replace_control_chars("{folder_name}/{link}")
+    io.print_error(
+      "unset-paths: {name}: this may be a link to a folder, which is only checked if it's named"
+    )
+  }
+}
+
 // Checks each .py file below the folder, apart from those in hidden folders such as .venv.
 fn check_folder(folder: Path, name: Str, options: Options) -> Outcome {
   claim if io.walk failed _ or io.read failed _ or Python.disassemble failed _ or complain called {
@@ -63,12 +76,13 @@ fn check_folder(folder: Path, name: Str, options: Options) -> Outcome {
   var outcome = Outcome.clean
   entries = io.walk(
     folder,
-    enter: below => not "/{below}".contains("/."),
+    enter: below => not is_hidden(below),
     on_failure: (_, e) => outcome = complain(e.unquoted()),
   ) catch e {
     return complain(e.unquoted())
   }
 
+  mention_links(entries, name.trim_suffix("/"))
   files = entries.filter(entry => entry.name.ends_with(".py") and entry.stat.kind != :folder)
   if files.is_empty() { return complain("{name}: it has no .py files") }
   for file in files {

@@ -59,6 +59,9 @@ def main():
     assert code == 2 and mentions(errors[0], "bare/shared"), errors
     assert errors[1:] == ["unset-paths: bare: it has no .py files"], errors
 
+    # Naming it has it checked, even along with the folder that it's in.
+    assert "bare/shared/bad.py:" in run("bare", "bare/shared")[1]
+
     # One that's named like a Python file is just a file that can't be read.
     os.symlink("sub", "jobs/shared.py")
     code, _, [error] = run("jobs")
