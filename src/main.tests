@@ -118,3 +118,47 @@ test "a variable after a positional-only parameter isn't a parameter" with scena
       """
   })
 }
+
+test "a job's fail that comes from another file may return" with scenarios {
+  with_tool(() => {
+    source = """
+      from jobs import Job
+
+      class Nightly(Job):
+          def run(self, path):
+              try:
+                  rows = open(path).readlines()
+              except OSError:
+                  self.fail("no rows")
+              return rows
+      """
+    expect printed_for(source) == """
+      job.py:9:16: 'rows' may be unset in Nightly.run
+        6 | rows = open(path).readlines()  <- an exception interrupts this line
+        7 | except OSError:                <- the exception matches
+        9 | return rows                    <- 'rows' is read, but has no value
+
+
+      """
+  })
+}
+
+test "a test's fail doesn't return" with scenarios {
+  with_tool(() => {
+    source = """
+      import unittest
+
+      class Base(unittest.TestCase):
+          pass
+
+      class Loading(Base):
+          def check(self, path):
+              try:
+                  rows = open(path).readlines()
+              except OSError:
+                  self.fail("no rows")
+              return rows
+      """
+    expect printed_for(source) == ""
+  })
+}
