@@ -76,7 +76,32 @@ INHERITED = [
     f"{RAISES}\nclass B(other.Base):{METHOD}",
 ]
 
+# Each way for the class B to come by a fail method. Here # is a class that another file defines.
+FOREIGN_BASES = ["other.Base", "unittest.TestCase", "other.Tests.Job"]
+LINEAGES = [
+    "class B(#):",
+    "class A(#): pass\nclass B(A):",
+    "class A(#): pass\nclass M(A): pass\nclass N: pass\nclass B(N, M):",
+    "class Outer:\n class A(#): pass\nclass B(Outer.A):",
+    "class Tests:\n class A(#): pass\n class M(A): pass\nclass B(Tests.M):",
+    "class A(#): pass\nclass Outer:\n class A(unittest.TestCase): pass\nclass B(A):",
+    "class A(#): pass\ndef g():\n class A(unittest.TestCase): pass\nclass B(A):",
+    "class B(#): pass\nclass B(B):",
+    "class TestOther(unittest.TestCase): pass\nclass B(#):",
+    "class Latest(#): pass\nclass B(Latest):",
+    "class TestMeta(type): pass\nclass B(#, metaclass=TestMeta):",
+    "class TestMeta(type): pass\nclass B(#, metaclass=TestMeta or type):",
+]
+
 OTHERS = [
+    *(
+        (f"import unittest\n{lineage.replace('#', base)}{METHOD}", "self.fail()")
+        for lineage, base in itertools.product(LINEAGES, FOREIGN_BASES)
+    ),
+    (f"from unittest import TestCase as A\nclass B(A):{METHOD}", "self.fail()"),
+    (f"from other import Base as A\nclass B(A):{METHOD}", "self.fail()"),
+    ("def f(self=other.Base()):\n CALL", "self.fail()"),
+    ("class B(other.Base):\n @classmethod\n def run(cls):\n  CALL\nf = B.run", "cls.fail()"),
     (PLAIN, "sys.exit()"),
     (f"import sys as system\n{PLAIN}", "system.exit()"),
     (f"import other as sys\n{PLAIN}", "sys.exit()"),
@@ -100,7 +125,8 @@ def returns(*_):
 def fails(source):
     other = sys.modules["other"] = types.ModuleType("other")
     vars(other).update(dict.fromkeys(FUNCTION_NAMES, returns), forgiving=lambda _: returns)
-    other.Base = type("Base", (), {"die": returns})
+    other.Base = type("Base", (), {"die": returns, "fail": returns})
+    other.Tests = types.SimpleNamespace(Job=other.Base)
     names = dict(Oops=Oops, __builtins__=dict(vars(builtins), die=returns))
     exec(source, names)
     try:
