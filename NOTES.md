@@ -5,8 +5,6 @@
   So `for row in rows: n = 0` and then `return n` passes, if a helper has `nonlocal n; n += 1`.
 - Should the reads in a class's body or a `key=lambda` count as its function's? They don't, so a
   crash there is missed. A class's body always runs at once, but for a lambda we'd have to guess.
-- Is `self.fail(…)` an exit if it's inherited from another file? We take it for unittest's, so what
-  follows is missed if it's really a job's method that returns.
 
 ## Rules that must always hold
 1. A variable that I assign on every route to a read is never reported.
@@ -33,6 +31,9 @@
   function or an inherited method in the same file that always raises or exits. That isn't so if
   it's decorated, or if the file gives the same variable or method a meaning that may return.
   Another file's override or replacement isn't seen.
+- A `self.fail` or `cls.fail` from another file is a test's only if "Test" is in the name of the class
+  or of a base, following the bases in this file. The name that a base was imported from counts, but
+  its module's, an enclosing class's and a metaclass's don't.
 - A `with` is trusted, unless it's known to swallow exceptions or `--distrust-with` is given.
 - A manager that swallows exceptions is followed through imports, variables, attributes, results,
   subclasses and an `ExitStack`, but not into a parameter or a container.

@@ -32,6 +32,9 @@ it quietly with 141.
 - **A `with` statement is trusted to let exceptions through,** unless it uses `suppress`, `raises`,
   `assertRaises` or one of the file's own context managers that swallows them. `--distrust-with`
   doubts them all, which you need for one that comes from another file or as an argument.
+- **A `self.fail` that comes from another file ends a route** only if "Test" is in the name of the
+  class or of one of its bases, following the bases that are in this file. So it can still hide a
+  crash in a `TestDataJob` whose `fail` returns, and a test with no such name may get a needless report.
 - **Only a function's local variables are checked,** and not a script's top-level ones. One that an
   inner function assigns isn't checked. Nor is a read of an outer variable by an inner function,
   lambda or class.

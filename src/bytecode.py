@@ -72,14 +72,14 @@ def convert_code(code, code_indexes):
 
     def convert_instruction(index, instruction):
         line, end_line, column, end_column = instruction.positions
-        is_constant = instruction.opname == "LOAD_CONST"
+        is_constant = instruction.opname in ("LOAD_CONST", "KW_NAMES")
         return Instruction(
             opcode=OPCODES[instruction.opname],
             argument=instruction.arg or 0,
             name=instruction.argval if instruction.opcode in NAMING else "",
             target=index_at(instruction.argval) if instruction.opcode in dis.hasjrel else None,
             is_target=index in targets,
-            constant=convert_constant(instruction.argval, code_indexes) if is_constant else None,
+            constant=convert_constant(code.co_consts[instruction.arg], code_indexes) if is_constant else None,
             stack_effect=dis.stack_effect(instruction.opcode, instruction.arg, jump=False),
             jump_effect=dis.stack_effect(instruction.opcode, instruction.arg, jump=True),
             span=Span(line, column, end_line, end_column) if line and column is not None else None,

@@ -129,10 +129,15 @@ pub data Instruction {
   name: Text,           // The variable or attribute that it names. It's empty if there's none.
   target: Size?,        // Where it may jump to.
   is_target: Bool,      // Whether something jumps here.
-  constant: Constant?,  // What load_const loads.
+  constant: Constant?,  // What load_const loads, or the names that kw_names gives.
   stack_effect: Int,    // How much it adds to the stack if it doesn't jump.
   jump_effect: Int,     // The same if it does.
   span: Span?,          // The compiler's own cleanup code has none.
+}
+
+// Returns the names that a kw_names gives to the last of a call's arguments.
+pub fn Instruction.keywords(self) -> List<Constant> {
+  if @opcode == :kw_names and @constant is some(:tuple(names)) { names } else { [] }
 }
 
 // An exception in the instructions from `start` up to, but not including, `end` goes to `handler`,

@@ -9,9 +9,6 @@ const library_exits: [Str] = [
   "exit", "quit", "sys.exit", "os._exit", "os.abort", "pytest.fail", "pytest.skip",
 ]
 
-// The methods by which a unittest.TestCase stops.
-const test_exits: [Str] = ["fail", "skipTest"]
-
 // `flows` has one for each of Module.codes. With `distrusts_with`, any context manager may swallow
 // an exception.
 pub fn apply(edit flows: [Flow], definitions: Definitions, distrusts_with: Bool) {
@@ -92,7 +89,10 @@ fn never_returns(callee: Str, scope: Size, definitions: Definitions, own_exits: 
 
   if first is "self" | "cls" and rest is some(method) {
     class = definitions.scopes.parent(name.scope)
-    return (test_exits.has(method) or definitions.has_member(class, method))
+
+    // A unittest.TestCase stops by these, but a job may well have a `fail` that returns.
+    stops_test = method == "skipTest" or (method == "fail" and definitions.is_test(class))
+    return (stops_test or definitions.has_member(class, method))
       and not definitions.assigned_attributes.has(method)
       and no_member_returns(method, definitions, own_exits)
   }

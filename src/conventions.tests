@@ -1,12 +1,12 @@
 import ./samples { in_function, route, verdicts }
 
 test "a route doesn't go on after a call that exits" {
-  call = each("sys.exit(1 if b else 2)", "exit()", "b.parser.error(*rows)", "self.fail('no')")
+  call = each("sys.exit(1 if b else 2)", "exit()", "b.parser.error(*rows)", "self.skipTest()")
   expect in_function("try: x = a()\nexcept E: {call}\nreturn x") == ""
 }
 
 test "other calls return" {
-  call = each("print(sys.exit)", "log.error('no')", "b.exit()")
+  call = each("print(sys.exit)", "log.error('no')", "b.exit()", "self.fail('no')")
   expect in_function("try: x = a()\nexcept E: {call}\nreturn x") == "x?"
   expect verdicts("def f(a, quit):\n if a: x = 1\n else: quit()\n return x") == "x?"
 }
@@ -87,6 +87,20 @@ test "a class's own fail isn't a test's" {
             return count
     """)
     == "count?"
+}
+
+test "another file's fail is an exit just if the class or a base is named as a test" {
+  (heading, is_test) = each(
+    ("LoadTests(Job)", true),
+    ("TestMixin", true),
+    ("Loading(Job, m.BaseTestCase)", true),
+    ("Loading(TestBase[int], metaclass=M)", true),
+    ("Mixin", false),
+    ("Latest(Job)", false),
+    ("Nightly(Job[TestRow], runner=TestRunner)", false),
+  )
+  body = "def run(self, a):\n  if a: x = 1\n  else: self.fail('no')\n  return x"
+  expect verdicts("class {heading}:\n {body}") == if is_test { "" } else { "x?" }
 }
 
 test "suppress is recognized on one side of a choice, or in a variable" {

@@ -9,6 +9,9 @@ pub type Definition =
   | imported(Text)  // Such as "sys.exit".
   | other
 
+// A class statement's name and bases, without any keyword such as `metaclass=`.
+data Heading { name: Text, bases: List<Text> }
+
 pub type Definitions {
   pub readonly scopes: Scopes,
   pub readonly variables: Map<Name, List<Definition>> = Map(),
@@ -16,6 +19,8 @@ pub type Definitions {
   pub readonly assigned_attributes: Set<Text> = Set(),
   pub readonly bases: Map<Size, List<Text>> = Map(),  // For each class, as they're written.
   classes: Map<Name, List<Size>> = Map(),
+  headings: Map<Size, Heading> = Map(),
+  statements: Map<Name, List<Size>> = Map(),  // Classes, by the code that they're written in.
 }
 
 pub fn Definitions.new(module: Module) -> Definitions {
@@ -40,7 +45,13 @@ pub fn Definitions.new(module: Module) -> Definitions {
         name = found.scopes.look_up(scope, last_part(module.codes[inner].name))
         found.classes.get_or_insert(name, []).push(inner)
         (call, _) = subjects.consumer(code, at + 1) else panic("a class's body is used")
-        found.bases[inner] = inputs.get(call) else []
+        arguments = inputs.get(call) else []
+        found.bases[inner] = arguments
+
+        has_keywords = code.instructions[call - 1].opcode == :kw_names
+        keyword_count = if has_keywords { inputs.get(call - 1)?.size else 0 } else { 0 }
+        found.headings[inner] = Heading { name: name.text, bases: arguments[keyword_count..] }
+        found.statements.get_or_insert(Name { scope, text: name.text }, []).push(inner)
       }
     }
   }
@@ -65,6 +76,46 @@ pub fn Definitions.has_member(self, class: Size, text: Str) -> Bool {
   }
 
   false
+}
+
+// Whether "Test" is in the name of this class or of a base, following the bases in this file.
+pub fn Definitions.is_test(self, class: Size) -> Bool {
+  var seen = Set<Size>(), waiting: List<Size> = [class]
+  while waiting.pop() is some(scope) {
+    heading = @headings.get(scope) else continue
+    if not seen.add(scope) { continue }
+    if names_test(heading.name) { return true }
+    for base in heading.bases {
+      if names_test(base) { return true }
+      for name in @resolve(@scopes.parent(scope), base) {
+        if @statements.get(name) is some(found) { waiting.extend(found) }
+
+        // An import may have renamed it.
+        meanings = @variables.get(name) else continue
+        if meanings.any(each => each is :imported(path) and names_test(path)) { return true }
+      }
+    }
+  }
+
+  false
+}
+
+fn names_test(path: Str) -> Bool { last_part(path).contains("Test") }
+
+// Returns the variables or members of classes that a path such as `Outer.Base` may mean here.
+fn Definitions.resolve(self, scope: Size, path: Str) -> List<Name> {
+  (outer, some(text)) = path.cut_last('.') else {
+    own = Name { scope, text: path }
+    return [if @variables.has(own) { own } else { @scopes.look_up(scope, path) }]
+  }
+
+  var members = List<Name>()
+  for name in @resolve(scope, outer) {
+    classes = @statements.get(name) else continue
+    for class in classes { members.push(Name { scope: class, text }) }
+  }
+
+  members
 }
 
 // Only a class's body and the top level keep their variables by name.

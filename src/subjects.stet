@@ -29,7 +29,8 @@ pub fn call_starts(code: Code) -> Map<Size, Size> {
 }
 
 // Returns the dotted names with which a value may begin, for each instruction that stores, returns
-// or enters it, or passes it to a call. A choice such as `a if b else c` has several.
+// or enters it, or passes it to a call. A choice such as `a if b else c` has several. A call's come
+// last first, and its kw_names has those that are passed by keyword.
 pub fn inputs_of(code: Code) -> Map<Size, List<Text>> {
   var inputs = Map<Size, List<Text>>()
 
@@ -73,6 +74,7 @@ fn input_slots(instruction: Instruction) -> List<Int> {
     :return_value | :before_with | :before_async_with => [1]
     :store_attr => [2]
     :precall => List.filled_by(instruction.argument, position => position + 1)
+    :kw_names => List.filled_by(instruction.keywords().size, position => position + 1)
     else => []
   }
 }
