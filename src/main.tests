@@ -162,3 +162,34 @@ test "a test's fail doesn't return" with scenarios {
     expect printed_for(source) == ""
   })
 }
+
+test "a variable that a helper only counts with is checked" with scenarios {
+  with_tool(() => {
+    source = """
+      def count(rows):
+          def bump():
+              nonlocal n
+              n += 1
+          for row in rows:
+              n = 0
+              bump()
+          return n
+
+      def latest(rows):
+          def keep(value):
+              nonlocal n
+              n = value
+          for row in rows:
+              n = 0
+          keep(1)
+          return n
+      """
+    expect printed_for(source) == """
+      job.py:8:12: 'n' may be unset in count
+        5 | for row in rows:  <- the loop runs zero times
+        8 | return n          <- 'n' is read, but has no value
+
+
+      """
+  })
+}
