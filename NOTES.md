@@ -1,8 +1,6 @@
 # Notes
 
 ## Open questions
-- Should a variable be checked if an inner function assigns it? It isn't, since any call might set it.
-  So `for row in rows: n = 0` and then `return n` passes, if a helper has `nonlocal n; n += 1`.
 - Should the reads in a class's body or a `key=lambda` count as its function's? They don't, so a
   crash there is missed. A class's body always runs at once, but for a lambda we'd have to guess.
 
@@ -53,7 +51,8 @@
 - A comprehension's reads count as its function's, and so do those of a generator that's passed
   straight to `sum`, `any`, `join` or their like. That goes by name, so a generator's read is never
   called certain. Other inner code's reads of the function's variables aren't checked.
-- A variable that an inner function or generator assigns or deletes isn't checked.
+- A variable that an inner function, class or generator assigns or deletes isn't checked. One that
+  they change only by `+=` and its like is checked, but isn't a flag. `n = n + 1` is an assignment.
 - A route leaves out each branch at which either way would have done.
 - Only flags are remembered along a route, and a `match` statement's subject isn't one. So a route
   may need a value to match two patterns that no value does, or a call to raise that never would.

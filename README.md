@@ -36,8 +36,8 @@ it quietly with 141.
   class or of one of its bases, following the bases that are in this file. So it can still hide a
   crash in a `TestDataJob` whose `fail` returns, and a test with no such name may get a needless report.
 - **Only a function's local variables are checked,** and not a script's top-level ones. One that an
-  inner function assigns isn't checked. Nor is a read of an outer variable by an inner function,
-  lambda or class.
+  inner function assigns isn't checked, unless that's only by `+=` and its like. Nor is a read of an
+  outer variable by an inner function, lambda or class.
 - **A link to a folder is only checked if it's named.** One that's found inside a folder gets a line
   on standard error, which doesn't change the exit code.
 
@@ -73,6 +73,7 @@ with every proof intact. Those parts are compared with what Python really does:
 | interruptions.py | Which instructions can raise, by having Python raise at each kind, and which `except` clauses an exception can get past. |
 | literals.py | Which lists, sets and dicts can raise as they're built, or be empty, at each size. |
 | laziness.py | Which comprehensions and generators run at once. |
+| updates.py | Which changes by inner code can supply a first value, and that an updated variable isn't a flag. |
 | exits.py | Which calls never return, for each kind of meaning that a name can have. |
 | swallowing.py | Which context managers swallow exceptions, for each way that one gets to a `with`. |
 | flag_runs.py | What a test or an assignment shows about a flag, for each pair from a list of them. |

@@ -71,6 +71,7 @@ pub table Opcode             | falls_through: Bool | raises: Raising {
   before_with                | true                | :yes
   before_async_with          | true                | :yes
   yield_value                | true                | :yes
+  binary_op                  | true                | :yes
   binary_subscr              | true                | :yes
   store_subscr               | true                | :yes
   delete_subscr              | true                | :yes

@@ -2,19 +2,32 @@
 import ./bytecode { Code, Module }
 import ./subjects
 
-// Returns the variables of enclosing functions that this code, or code inside it, assigns or
-// deletes.
-pub fn outer_writes(module: Module, code: Code) -> Set<Text> {
-  var names = Set<Text>()
-  for instruction in code.instructions {
-    if instruction.opcode is :store_deref | :delete_deref { names.add(instruction.name) }
+// An update is `+=` or its like, which needs a value, and so can't supply the first.
+pub data Write { name: Text, is_update: Bool }
+
+// Returns how this code, or code inside it, assigns or deletes variables of enclosing functions.
+pub fn outer_writes(module: Module, code: Code) -> Set<Write> {
+  var writes = Set<Write>()
+  for at, instruction in code.instructions {
+    if instruction.opcode is :store_deref | :delete_deref {
+      writes.add(Write { name: instruction.name, is_update: is_update(code, at) })
+    }
+
     if instruction.constant is some(:code(inner)) {
-      names.add_all(outer_writes(module, module.codes[inner]))
+      writes.add_all(outer_writes(module, module.codes[inner]))
     }
   }
 
-  names.retain(name => not code.locals.has(name))
-  names
+  writes.retain(write => not code.locals.has(write.name))
+  writes
+}
+
+// A binary_op's argument says which operator it is, and those that work in place come last.
+const first_in_place_operator = 13
+
+fn is_update(code: Code, store: Size) -> Bool {
+  source = code.before(store) else return false
+  source.opcode == :binary_op and source.argument >= first_in_place_operator
 }
 
 // Functions and methods that go through a generator before they return.

@@ -20,8 +20,14 @@ test "a variable that an inner function assigns isn't judged" {
   expect in_function("def g():\n x = 1; return lambda: x\nreturn x\nx = 2") == "x!"
 }
 
+test "a variable that inner code only updates is judged, unless it's also deleted there" {
+  expect in_function("def g():\n nonlocal x; x += 1\ng()\nreturn x\nx = 2") == "x!"
+  expect in_function("def g():\n nonlocal x; x += 1; del x\nreturn x\nx = 2") == ""
+  expect in_function("def g():\n nonlocal x; x = x + 1\nreturn x\nx = 2") == ""
+}
+
 test "a flag that an inner function changes isn't remembered" {
-  change = each("nonlocal a; a = 1", "a.append(1)")
+  change = each("nonlocal a; a = 1", "nonlocal a; a += 1", "a.append(1)")
   expect in_function("def g(): {change}\nif a: x = 1\ng()\nif a: return x") == "x?"
 }
 

@@ -1,7 +1,7 @@
 // Finds a function's simple flags, and what each assignment or branch shows about them.
 import ./bytecode { Constant }
 import ./flag_values { Question, Value }
-import ./flow { Flow, Node, Way }
+import ./flow { Action, Flow, Node, Way }
 import ./mutation { Changes }
 import ./routes { Step }
 
@@ -160,7 +160,7 @@ fn test_at(flow: Flow, node: Size, changes: Changes) -> Test? {
 fn flag_before(flow: Flow, at: Int, changes: Changes) -> Text? {
   node = try flow.before(at)
   name = node.instruction.name
-  is_flag = match node.action {
+  is_flag = match flag_action(flow, node) {
     :use(_) => true
     :assign(_) => is_duplicate(try flow.before(at - 1))  // This is `(flag := value)`.
     :delete(_) => false
@@ -170,6 +170,14 @@ fn flag_before(flow: Flow, at: Int, changes: Changes) -> Text? {
   }
 
   if is_flag { name } else { none }
+}
+
+// The flow doesn't show each change of a variable that inner code updates, so it isn't a flag.
+fn flag_action(flow: Flow, node: Node) -> Action {
+  match node.action {
+    :use(variable) | :assign(variable) if flow.variables[variable].is_updated_elsewhere => :nothing
+    else => node.action
+  }
 }
 
 fn is_duplicate(node: Node) -> Bool {
@@ -191,7 +199,7 @@ fn assigned_constant(flow: Flow, at: Size) -> Constant? {
       return if assigned_earlier == at - first { items.get(assigned_earlier) } else { none }
     }
 
-    if node.action is :assign(_) {
+    if flag_action(flow, node) is :assign(_) {
       assigned_earlier += 1
       is_only_copied = is_only_copied and is_duplicate(try flow.before(first - 1))
     } else if not is_duplicate(node) {

@@ -1,14 +1,18 @@
 // The flow between a function's instructions: where each one can lead, and what it does to the
 // function's variables.
 import ./bytecode { Code, Instruction, Module }
-import ./closures
+import ./closures { Write }
 import ./literals
 import ./subjects
 
 // A variable's place in Flow.variables.
 pub type VariableId = Size
 
-pub data Variable { name: Text, is_parameter: Bool }
+pub data Variable {
+  name: Text,
+  is_parameter: Bool,
+  is_updated_elsewhere: Bool = false,  // Inner code may change its value, if it has one.
+}
 
 pub type Action = nothing | assign(VariableId) | use(VariableId) | delete(VariableId)
 
@@ -98,12 +102,16 @@ pub fn build(module: Module, code: Code) -> Flow {
   builder.add(module, code, Setting {})
   var nodes = take builder.nodes
 
-  // Any call might assign a variable that an inner function writes to, so those are left out.
+  // Any call might assign a variable that an inner function assigns, so those are left out.
   var variables = List<Variable>(), ids = Map<Text, VariableId>()
   for name in code.locals {
-    if builder.written_elsewhere.has(name) { continue }
+    if builder.written_elsewhere.has(Write { name, is_update: false }) { continue }
     ids[name] = variables.size
-    variables.push(Variable { name, is_parameter: code.parameters.has(name) })
+    variables.push(Variable {
+      name,
+      is_parameter: code.parameters.has(name),
+      is_updated_elsewhere: builder.written_elsewhere.has(Write { name, is_update: true }),
+    })
   }
 
   for at in 0..nodes.size {
@@ -149,7 +157,7 @@ data Setting {
   may_run_later: Bool = false,
 }
 
-type Builder { nodes: List<Node> = [], written_elsewhere: Set<Text> = Set() }
+type Builder { nodes: List<Node> = [], written_elsewhere: Set<Write> = Set() }
 
 fn Builder.add(edit self, module: Module, code: Code, setting: Setting) {
   base = @nodes.size
