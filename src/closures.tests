@@ -78,3 +78,9 @@ test "a test of a comprehension quotes all of it" {
   expect route("if [r for r in rows if b(a)]: return x\nx = 1")
     == "1: `[r for r in rows if b(a)]` is true"
 }
+
+test "a class's reads are its function's, and never certain" {
+  expect in_function("if a: x = 1\nclass C: y = x") == "x?"
+  expect in_function("class C: y = x\nx = 1") == "x?"
+  expect route("if a: x = 1\nclass C:\n y = x") == "1: `a` is false"
+}
