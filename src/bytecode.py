@@ -18,7 +18,7 @@ NAMING = {*dis.hasname, *dis.haslocal, *dis.hasfree}
 
 
 def opcode_named(opname):
-    name = re.sub("^POP_JUMP_(FORWARD|BACKWARD)", "POP_JUMP", opname).lower()
+    name = re.sub("^POP_JUMP_(FORWARD|BACKWARD)", "POP_JUMP", opname).replace("CLASSDEREF", "DEREF").lower()
     return Opcode.__members__.get("copy_top" if name == "copy" else name, Opcode.other)
 
 

@@ -5,8 +5,8 @@
 pub type Raising = no | if_unset | yes
 
 // The opcodes of Python 3.11 that matter here, under dis's names. A conditional jump's name leaves
-// out its direction, COPY is `copy_top`, and every opcode that isn't listed is `other`. A backward
-// jump raises because that's where a loop notices Ctrl-C.
+// out its direction, COPY is `copy_top`, LOAD_CLASSDEREF is `load_deref`, and every opcode that
+// isn't listed is `other`. A backward jump raises because that's where a loop notices Ctrl-C.
 pub table Opcode             | falls_through: Bool | raises: Raising {
   load_fast                  | true                | :if_unset
   store_fast                 | true                | :no
@@ -158,6 +158,23 @@ pub data Code {
 // none.
 pub fn Code.before(self, at: Int) -> read Instruction? {
   if (try @instructions.get(at)).is_target { none } else { @instructions.get(at - 1) }
+}
+
+// If this instruction makes a function that shares variables, returns its place in Module.codes.
+pub fn Code.closure_made_at(self, at: Size) -> Size? {
+  maker = @instructions[at]
+  if maker.opcode != :make_function or (maker.argument & has_closure) == 0 { return none }
+  some(:code(index)) = @instructions[at - 1].constant else panic("a function has code")
+  index
+}
+
+const has_closure = 8  // A bit of make_function's argument.
+
+// Only a class's body and the top level keep their variables by name.
+pub fn Code.is_class(self) -> Bool { @instructions.any(each => each.opcode == :store_name) }
+
+pub fn Code.members(self) -> Set<Text> {
+  Set.of(@instructions.filter(each => each.opcode == :store_name).map(each => each.name))
 }
 
 // The top level is codes[0], and each code comes before those that are inside it.

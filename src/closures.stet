@@ -1,5 +1,6 @@
 // What the code inside a function does with that function's variables.
 import ./bytecode { Code, Module }
+import ./class_bodies
 import ./subjects
 
 // An update is `+=` or its like, which needs a value, and so can't supply the first.
@@ -36,13 +37,30 @@ const consumers: [Str] = [
   "join", "extend", "update",
 ]
 
-// A comprehension or a generator, by its place in Module.codes. That a generator runs at once is
-// only a guess, from the name of the function that it's passed to.
-pub data Comprehension { index: Size, may_run_later: Bool }
+// The inner code whose reads count as its function's. That a generator runs at once is only a guess
+// from a function's name, and a metaclass may supply what a class's body reads.
+pub table Kind  | can_be_certain: Bool {
+  comprehension | true
+  generator     | false
+  class_body    | false
+}
 
-// Maps each call that runs a comprehension at once to that comprehension, if it shares variables.
-pub fn comprehensions_in(module: Module, code: Code) -> Map<Size, Comprehension> {
-  var found = Map<Size, Comprehension>()
+pub data Inner { index: Size, kind: Kind }  // `index` is its place in Module.codes.
+
+// Maps each call that runs inner code at once to that code, if it shares variables.
+pub fn run_by_calls(module: Module, code: Code) -> Map<Size, Inner> {
+  if not code.instructions.any(each => each.opcode == :load_closure) { return Map() }
+
+  var found = comprehensions_in(module, code)
+  for call, index in class_bodies.calls_in(module, code) {
+    found[call] = Inner { index, kind: :class_body }
+  }
+
+  found
+}
+
+fn comprehensions_in(module: Module, code: Code) -> Map<Size, Inner> {
+  var found = Map<Size, Inner>()
   for call, start in subjects.call_starts(code) {
     // Its argument is an iterator. A call of a method of its result begins at the same place.
     if code.instructions[call - 2].opcode is not :get_iter | :get_aiter { continue }
@@ -55,14 +73,15 @@ pub fn comprehensions_in(module: Module, code: Code) -> Map<Size, Comprehension>
 
     inner = module.codes[index]
     kind = subjects.last_part(inner.name)
+    if kind is "<listcomp>" | "<setcomp>" | "<dictcomp>" {
+      found[call] = Inner { index, kind: :comprehension }
+    }
 
     // After `if any((hit := x) for …)`, only knowing what `any` does would show that hit is set.
-    may_run_later = kind == "<genexpr>"
-    if kind is "<listcomp>" | "<setcomp>" | "<dictcomp>"
-        or (may_run_later
-          and is_consumed(code, start, call)
-          and outer_writes(module, inner).is_empty()) {
-      found[call] = Comprehension { index, may_run_later }
+    if kind == "<genexpr>"
+        and is_consumed(code, start, call)
+        and outer_writes(module, inner).is_empty() {
+      found[call] = Inner { index, kind: :generator }
     }
   }
 

@@ -84,3 +84,23 @@ test "a class's reads are its function's, and never certain" {
   expect in_function("class C: y = x\nx = 1") == "x?"
   expect route("if a: x = 1\nclass C:\n y = x") == "1: `a` is false"
 }
+
+test "a class's body always runs, so only a read that it may skip is reported again" {
+  expect in_function("if a: x = 1\nclass C: y = [b(x), [a for r in rows]]\nreturn x") == "x?"
+  expect in_function("if a: x = 1\nclass C:\n if b: y = x\nreturn x") == "x? x?"
+  expect route("if a: x = 1\nclass C:\n if b: y = rows\nreturn x") == "1: `a` is false"
+}
+
+test "a class's body never hides a read that follows it" {
+  ending = each("raise E(a)", "assert a", "sys.exit(a)", "if not a: exit()", "while a != 1: pass")
+  expect in_function("if a: x = 1\nclass C:\n {ending}\nreturn x") == "x?"
+}
+
+test "a route can still end inside a class's body" {
+  expect in_function("if a: x = 1\nclass C:\n if not a: sys.exit()\n y = x") == ""
+}
+
+test "a variable that a class assigns or deletes isn't judged" {
+  expect in_function("class C:\n nonlocal x\n if a: {each("x = 1", "del x")}\nreturn x\nx = 2")
+    == ""
+}

@@ -41,7 +41,7 @@ pub fn Definitions.new(module: Module) -> Definitions {
       }
 
       // A class's body is made into a function, which is passed to a call along with the bases.
-      if instruction.constant is some(:code(inner)) and is_class(module.codes[inner]) {
+      if instruction.constant is some(:code(inner)) and module.codes[inner].is_class() {
         name = found.scopes.look_up(scope, last_part(module.codes[inner].name))
         found.classes.get_or_insert(name, []).push(inner)
         (call, _) = subjects.consumer(code, at + 1) else panic("a class's body is used")
@@ -117,9 +117,6 @@ fn Definitions.resolve(self, scope: Size, path: Str) -> List<Name> {
 
   members
 }
-
-// Only a class's body and the top level keep their variables by name.
-fn is_class(inner: Code) -> Bool { inner.instructions.any(each => each.opcode == :store_name) }
 
 fn stored_at(code: Code, at: Size, callees: [Text]) -> Definition {
   source = code.before(at) else return :other

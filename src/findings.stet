@@ -132,7 +132,8 @@ pub fn find(flow: Flow, flags: Flags) -> List<Finding> {
         panic("the search returned a route that doesn't leave the variable unset")
       }
 
-      is_certain = not copies.any(at => arrivals[at].with_value or flow.nodes[at].may_run_later)
+      is_certain =
+        not copies.any(at => arrivals[at].with_value or not flow.nodes[at].can_be_certain)
       findings.push(Finding { variable, span, is_certain, route })
     }
   }

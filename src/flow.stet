@@ -1,7 +1,8 @@
 // The flow between a function's instructions: where each one can lead, and what it does to the
 // function's variables.
 import ./bytecode { Code, Instruction, Module }
-import ./closures { Write }
+import ./class_bodies
+import ./closures { Inner, Write }
 import ./literals
 import ./subjects
 
@@ -30,16 +31,20 @@ pub data Node {
   action: Action,
   edges: List<Edge>,
   handler: Size?,            // Where an exception would go, even if this instruction raises none.
-  may_run_later: Bool,       // It's in a generator, which we only guess to run at once.
+  can_be_certain: Bool,      // This is false in some inner code, as closures.Kind says.
   has_full_literal: Bool,    // It's a get_iter, for a literal that isn't empty.
   sources: List<Size> = [],  // The nodes that have an edge to this one.
 }
+
+// Its nodes go from `start` up to `end`. The node `entry` jumps to them, or goes on and skips them.
+pub data ClassBody { entry: Size, start: Size, end: Size }
 
 // The function starts at nodes[0].
 pub type Flow {
   pub readonly name: Text,
   pub readonly variables: List<Variable>,
   pub readonly nodes: List<Node>,
+  pub readonly class_bodies: List<ClassBody>,
 }
   // The search works backward from a read, and would miss a route whose edge had no source.
   claim every at in 0..@nodes.size { has_sources(@nodes, at) }
@@ -101,6 +106,7 @@ pub fn build(module: Module, code: Code) -> Flow {
   var builder = Builder {}
   builder.add(module, code, Setting {})
   var nodes = take builder.nodes
+  if not builder.class_bodies.is_empty() { hide_shadowed_globals(edit nodes) }
 
   // Any call might assign a variable that an inner function assigns, so those are left out.
   var variables = List<Variable>(), ids = Map<Text, VariableId>()
@@ -121,7 +127,7 @@ pub fn build(module: Module, code: Code) -> Flow {
   }
 
   list_sources(edit nodes)
-  Flow { name: code.name, variables, nodes }
+  Flow { name: code.name, variables, nodes, class_bodies: builder.class_bodies }
 }
 
 fn list_sources(edit nodes: [Node]) {
@@ -148,16 +154,20 @@ fn action_on(variable: VariableId, instruction: Instruction) -> Action {
   }
 }
 
-// Python compiles a comprehension as a function of its own. We add its nodes to those of the
+// Python compiles inner code, such as a comprehension, on its own. We add its nodes to those of the
 // function around it, so that routes run through it. A Setting says how it fits in there.
 data Setting {
   returns_to: Size? = none,
   handler: Size? = none,
-  hidden: Set<Text> = Set(),  // The comprehension's own variables, and those of any around it.
-  may_run_later: Bool = false,
+  hidden: Set<Text> = Set(),  // The inner code's own variables, and those of any around it.
+  can_be_certain: Bool = true,
 }
 
-type Builder { nodes: List<Node> = [], written_elsewhere: Set<Write> = Set() }
+type Builder {
+  nodes: List<Node> = [],
+  written_elsewhere: Set<Write> = Set(),
+  class_bodies: List<ClassBody> = [],
+}
 
 fn Builder.add(edit self, module: Module, code: Code, setting: Setting) {
   base = @nodes.size
@@ -190,29 +200,65 @@ fn Builder.add(edit self, module: Module, code: Code, setting: Setting) {
       action: :nothing,
       edges,
       handler,
-      may_run_later: setting.may_run_later,
+      can_be_certain: setting.can_be_certain,
       has_full_literal: known.full_loops.has(at),
     })
   }
 
-  var inlined = Set<Size>()
-  for call, comprehension in closures.comprehensions_in(module, code) {
-    inlined.add(comprehension.index)
-    inner = module.codes[comprehension.index]
-
-    // It goes between the precall and the call, so that the call still gives the result.
-    @nodes[base + call - 1].edges = [Edge { to: @nodes.size, way: :next }]
-    @add(module, inner, Setting {
-      returns_to: base + call,
-      handler: @nodes[base + call].handler,
-      hidden: Set.of(inner.locals).union(setting.hidden),
-      may_run_later: setting.may_run_later or comprehension.may_run_later,
-    })
+  // Only a comprehension's assignments count as its function's.
+  var comprehensions = Set<Size>()
+  for call, inner in closures.run_by_calls(module, code) {
+    if inner.kind == :comprehension { comprehensions.add(inner.index) }
+    @add_inner(module, inner, base + call, setting)
   }
 
   for instruction in code.instructions {
-    if instruction.constant is some(:code(inner)) and not inlined.has(inner) {
-      @written_elsewhere.add_all(closures.outer_writes(module, module.codes[inner]))
+    if instruction.constant is some(:code(inner)) and not comprehensions.has(inner) {
+      for write in closures.outer_writes(module, module.codes[inner]) {
+        if not setting.hidden.has(write.name) { @written_elsewhere.add(write) }
+      }
+    }
+  }
+}
+
+// Inner code goes just before the node that calls it, so that the call still gives the result.
+fn Builder.add_inner(edit self, module: Module, inner: Inner, call: Size, outer: Setting) {
+  code = module.codes[inner.index]
+  setting = Setting {
+    returns_to: call,
+    handler: @nodes[call].handler,
+    hidden: Set.of(code.locals).union(outer.hidden),
+    can_be_certain: outer.can_be_certain and inner.kind.can_be_certain,
+  }
+
+  entry = call - 1
+  start = @nodes.size
+  match inner.kind {
+    :comprehension | :generator => {
+      @nodes[entry].edges = [Edge { to: start, way: :next }]
+      @add(module, code, setting)
+    }
+    :class_body => {
+      @nodes[entry].edges.push(Edge { to: start, way: :jump })
+      @add(module, class_bodies.as_function(code), setting)
+      @class_bodies.push(ClassBody { entry, start, end: @nodes.size })
+    }
+  }
+}
+
+// Flags go by name, and a class may read a global that's named like one of the function's
+// variables.
+fn hide_shadowed_globals(edit nodes: [Node]) {
+  var variables = Set<Text>()
+  for node in nodes {
+    if node.instruction.opcode is :load_fast | :store_fast | :load_deref | :store_deref {
+      variables.add(node.instruction.name)
+    }
+  }
+
+  for edit node in nodes {
+    if node.instruction.opcode == :load_global and variables.has(node.instruction.name) {
+      node.instruction.name = ""
     }
   }
 }

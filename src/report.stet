@@ -1,6 +1,7 @@
 // Checks every function in a module, and words what was found.
 import printf
 import ./bytecode { Module, Span }
+import ./class_bodies
 import ./conventions
 import ./definitions { Definitions }
 import ./findings { Finding }
@@ -42,6 +43,7 @@ pub fn check(module: Module, distrusts_with: Bool = false) -> List<Warning> {
   var flows = module.codes.map(code => flow.build(module, code))
   for edit function in flows { shortcuts.add(edit function) }
   conventions.apply(edit flows, defined, distrusts_with)
+  for edit function in flows { class_bodies.rule_out_skipping(edit function) }
   signs = Signs.new(module, defined.scopes)
   for scope, function in flows {
     known = flags.find(function, signs.changes_in(function, scope, defined.scopes))

@@ -4,12 +4,17 @@ import ./bytecode { Instruction, Module }
 // A variable. Its scope is the place in Module.codes of the code that owns it, so a global's is 0.
 pub data Name { scope: Size, text: Text }
 
-data Scope { parent: Size, locals: Set<Text> }
+data Scope { parent: Size, locals: Set<Text>, members: Set<Text> }
 
 pub type Scopes { all: List<Scope> }
 
 pub fn Scopes.new(module: Module) -> Scopes {
-  var all = module.codes.map(code => Scope { parent: 0, locals: Set.of(code.locals) })
+  var all = module.codes.map(code => Scope {
+    parent: 0,
+    locals: Set.of(code.locals),
+    members: code.members(),
+  })
+
   for parent, code in module.codes {
     for instruction in code.instructions {
       if instruction.constant is some(:code(inner)) { all[inner].parent = parent }
@@ -35,6 +40,7 @@ pub fn Scopes.name_in(self, scope: Size, instruction: Instruction) -> Name? {
   text = instruction.name
   match instruction.opcode {
     :load_global | :store_global | :delete_global => Name { scope: 0, text }
+    :load_name if not @all[scope].members.has(text) => Name { scope: 0, text }
     :load_deref | :store_deref | :delete_deref => @look_up(scope, text)
     :load_fast | :store_fast | :delete_fast | :load_name | :store_name => Name { scope, text }
     else => none

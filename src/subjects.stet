@@ -1,6 +1,6 @@
 // Finds what an instruction works on, such as the function that a call calls, and which instruction
 // takes a value. Bytecode names neither, so this follows the depth of the stack.
-import ./bytecode { Code, Instruction }
+import ./bytecode { Code, Instruction, Span }
 
 // Returns, for each call, the dotted name with which its function begins, as "sys.exit" for
 // `sys.exit(1)`. It's empty for other instructions, or if that doesn't begin with a name.
@@ -26,6 +26,18 @@ pub fn call_starts(code: Code) -> Map<Size, Size> {
   }
 
   found
+}
+
+// Groups the calls by their place in the source, since the compiler may make copies of one.
+pub fn calls_by_span(code: Code) -> Map<Span?, List<Size>> {
+  var calls = Map<Span?, List<Size>>()
+  for at, instruction in code.instructions {
+    if instruction.opcode is :call | :call_function_ex {
+      calls.get_or_insert(instruction.span, []).push(at)
+    }
+  }
+
+  calls
 }
 
 // Returns the dotted names with which a value may begin, for each instruction that stores, returns

@@ -74,7 +74,10 @@ def main():
     ]
     sources = ["def f(a, b, rows):\n " + body.replace("\n", "\n ") for body in bodies + NAMESAKES]
     expect_reports_just_if(fails, sources, "inner")
-    assert not any(report.is_certain or report.function != "f" for report in reports_on("\n".join(sources), "all.py"))
+
+    # Where the read is the inner code's, it's never certain, and the report names the variable's owner.
+    for report in reports_on("\n".join(sources[: len(bodies)]), "all.py"):
+        assert not report.is_certain and report.function == "f", report
 
 
 main()
