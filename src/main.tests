@@ -193,3 +193,74 @@ test "a variable that a helper only counts with is checked" with scenarios {
       """
   })
 }
+
+test "a sort key's read is reported, and so is a later one" with scenarios {
+  with_tool(() => {
+    source = """
+      def ranked(rows, by_size):
+          if by_size:
+              column = 1
+          best = sorted(rows, key=lambda row: row[column])
+          return best, column
+      """
+    expect printed_for(source) == """
+      job.py:4:45: 'column' may be unset in ranked
+        2 | if by_size:                                       <- `by_size` is false
+        4 | best = sorted(rows, key=lambda row: row[column])  <- 'column' is read, but has no value
+
+      job.py:5:18: 'column' may be unset in ranked
+        2 | if by_size:          <- `by_size` is false
+        5 | return best, column  <- 'column' is read, but has no value
+
+
+      """
+  })
+}
+
+test "a guarded sort key is fine, and other lambdas and methods aren't checked" with scenarios {
+  with_tool(() => {
+    source = """
+      def guarded(rows, by_size):
+          if by_size:
+              column = 1
+          if by_size:
+              rows.sort(key=lambda row: row[column])
+
+      def later(rows):
+          options = dict(key=lambda row: row[column])
+          class Picker:
+              def pick(self, row):
+                  return row[column]
+          column = 1
+          return Picker().pick(max(rows, **options))
+      """
+    expect printed_for(source) == ""
+  })
+}
+
+test "a class's or a sort key's read is shown at its own place, and isn't certain" with scenarios {
+  with_tool(() => {
+    source = """
+      def settings(big):
+          if big:
+              size = 100
+          class Settings:
+              limit = size
+          return Settings
+
+      def early(rows):
+          rows.sort(key=lambda row: row[column])
+          column = 1
+      """
+    expect printed_for(source) == """
+      job.py:5:17: 'size' may be unset in settings
+        2 | if big:       <- `big` is false
+        5 | limit = size  <- 'size' is read, but has no value
+
+      job.py:9:35: 'column' may be unset in early
+        9 | rows.sort(key=lambda row: row[column])  <- 'column' is read, but has no value
+
+
+      """
+  })
+}
