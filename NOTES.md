@@ -1,8 +1,7 @@
 # Notes
 
 ## Open questions
-- Should the reads in a class's body or a `key=lambda` count as its function's? They don't, so a
-  crash there is missed. A class's body always runs at once, but for a lambda we'd have to guess.
+None.
 
 ## Rules that must always hold
 1. A variable that I assign on every route to a read is never reported.
@@ -50,7 +49,16 @@
 - If the flags are too tangled to search, the read is reported, with a line that says so.
 - A comprehension's reads count as its function's, and so do those of a generator that's passed
   straight to `sum`, `any`, `join` or their like. That goes by name, so a generator's read is never
-  called certain. Other inner code's reads of the function's variables aren't checked.
+  called certain.
+- The reads in a lambda that's written as the `key=` of `sorted`, `min`, `max` or a `.sort` method
+  count as its function's, at that call. That goes by name. It may be called zero times, so a later
+  read is still reported. It has to be the whole argument, and not one side of a choice.
+- The reads in a class's body count as its function's, at the `class` statement. The body always
+  runs, so a later read that can only follow one of them isn't reported. But a body with a `raise`, an
+  `assert`, an exit or a `while` may be skipped, so that it never hides a read that follows it.
+- A sort key's or a class's read is never called certain. Its report names the function that owns
+  the variable, and the route has no line for entering or skipping the lambda or the body.
+- Other lambdas', inner functions' and methods' reads of the function's variables aren't checked.
 - A variable that an inner function, class or generator assigns or deletes isn't checked. One that
   they change only by `+=` and its like is checked, but isn't a flag. `n = n + 1` is an assignment.
 - A route leaves out each branch at which either way would have done.

@@ -36,8 +36,10 @@ it quietly with 141.
   class or of one of its bases, following the bases that are in this file. So it can still hide a
   crash in a `TestDataJob` whose `fail` returns, and a test with no such name may get a needless report.
 - **Only a function's local variables are checked,** and not a script's top-level ones. One that an
-  inner function assigns isn't checked, unless that's only by `+=` and its like. Nor is a read of an
-  outer variable by an inner function, lambda or class.
+  inner function assigns isn't checked, unless that's only by `+=` and its like.
+- **A class's body and a sort key count as part of their function,** though their reads are never
+  called certain. A sort key is a lambda that's written as the `key=` of `sorted`, `min`, `max` or a
+  `.sort` method. Other lambdas', inner functions' and methods' reads of outer variables aren't checked.
 - **A link to a folder is only checked if it's named.** One that's found inside a folder gets a line
   on standard error, which doesn't change the exit code.
 
@@ -73,6 +75,7 @@ with every proof intact. Those parts are compared with what Python really does:
 | interruptions.py | Which instructions can raise, by having Python raise at each kind, and which `except` clauses an exception can get past. |
 | literals.py | Which lists, sets and dicts can raise as they're built, or be empty, at each size. |
 | laziness.py | Which comprehensions and generators run at once. |
+| inner_reads.py | Which reads in a class's body or a lambda count as the function's, and that none is called certain. |
 | updates.py | Which changes by inner code can supply a first value, and that an updated variable isn't a flag. |
 | exits.py | Which calls never return, for each kind of meaning that a name can have. |
 | swallowing.py | Which context managers swallow exceptions, for each way that one gets to a `with`. |
@@ -80,7 +83,8 @@ with every proof intact. Those parts are compared with what Python really does:
 | resizing.py | Which collections aren't flags, by trying every named method of Python's own, and changing them from other functions. |
 
 lost_output.py tests what's said when the reports can't be written, and links.py what's said of each
-kind of link.
+kind of link. A test in src/findings.tests tries each mix of kinds of parameter, to see that just
+those start with a value.
 
 Only examples test which files in a folder are checked, that each of their functions gets to the
 proved search, how a report is laid out, and that your source is never run.

@@ -1,6 +1,7 @@
 // What the code inside a function does with that function's variables.
 import ./bytecode { Code, Module }
 import ./class_bodies
+import ./sort_keys
 import ./subjects
 
 // An update is `+=` or its like, which needs a value, and so can't supply the first.
@@ -37,12 +38,13 @@ const consumers: [Str] = [
   "join", "extend", "update",
 ]
 
-// The inner code whose reads count as its function's. That a generator runs at once is only a guess
-// from a function's name, and a metaclass may supply what a class's body reads.
+// The inner code whose reads count as its function's. That a generator or a sort key runs at once
+// is only a guess from a function's name, and a metaclass may supply what a class's body reads.
 pub table Kind  | can_be_certain: Bool {
   comprehension | true
   generator     | false
   class_body    | false
+  sort_key      | false
 }
 
 pub data Inner { index: Size, kind: Kind }  // `index` is its place in Module.codes.
@@ -54,6 +56,10 @@ pub fn run_by_calls(module: Module, code: Code) -> Map<Size, Inner> {
   var found = comprehensions_in(module, code)
   for call, index in class_bodies.calls_in(module, code) {
     found[call] = Inner { index, kind: :class_body }
+  }
+
+  for call, index in sort_keys.calls_in(module, code) {
+    found[call] = Inner { index, kind: :sort_key }
   }
 
   found

@@ -104,3 +104,18 @@ test "a variable that a class assigns or deletes isn't judged" {
   expect in_function("class C:\n nonlocal x\n if a: {each("x = 1", "del x")}\nreturn x\nx = 2")
     == ""
 }
+
+test "a route only shows a sort key's branches if the read is in it" {
+  expect route("if a: x = 1\nrows.sort(key=lambda r: x if r else 0)")
+    == "1: `a` is false; 2: `r` is true"
+  expect route("if a: x = 1\nrows.sort(key=lambda r: r if b else 0)\nreturn x") == "1: `a` is false"
+}
+
+test "a sort key's own variable is reported once" {
+  expect in_function("rows.sort(key=lambda r: (a and (x := 1), x))") == "x?"
+}
+
+test "a lambda that isn't the whole of a key isn't checked" {
+  key = each("(lambda r: x) if a else None", "None if a else lambda r: x", "a or (lambda r: x)")
+  expect in_function("if b: x = 1\n{each("", "return ")}sorted(rows, key={key})") == ""
+}

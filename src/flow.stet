@@ -238,6 +238,11 @@ fn Builder.add_inner(edit self, module: Module, inner: Inner, call: Size, outer:
       @nodes[entry].edges = [Edge { to: start, way: :next }]
       @add(module, code, setting)
     }
+    // It may never be called. It can't assign our variables, so a second call would add nothing.
+    :sort_key => {
+      @nodes[entry].edges.push(Edge { to: start, way: :jump })
+      @add(module, code, setting)
+    }
     :class_body => {
       @nodes[entry].edges.push(Edge { to: start, way: :jump })
       @add(module, class_bodies.as_function(code), setting)

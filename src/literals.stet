@@ -28,11 +28,7 @@ pub fn find(code: Code) -> Known {
     }
 
     literal = made_by(instruction, operands) else continue
-
-    // In `a or (1, 2)`, it's just one of the values that may be used.
-    next = code.instructions[at + 1]
-    if next.is_target or next.target is not none { continue }
-    (user, above) = subjects.consumer(code, at) else continue
+    (user, above) = subjects.sure_consumer(code, at) else continue
     waiting.get_or_insert(user, Map())[above] = literal
   }
 

@@ -163,5 +163,11 @@ pub fn consumer(code: Code, maker: Size) -> (Size, Int)? {
   none
 }
 
+// The same, but none if it's just one of the values that may be used, as in `a or (1, 2)`.
+pub fn sure_consumer(code: Code, maker: Size) -> (Size, Int)? {
+  next = code.instructions[maker + 1]
+  if next.is_target or next.target is not none { none } else { consumer(code, maker) }
+}
+
 // Returns "exit" for "sys.exit".
 pub fn last_part(name: Str) -> Str { name.cut_last('.').1 else name }
