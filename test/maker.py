@@ -64,6 +64,8 @@ class Maker:
             *[f"{variable} = 1", self.risky_assignment(variable), f"{variable}, {saw}", f"{variable}, {saw}"] * 2,
             f"del {variable}; {saw}",
             f"[({variable}, {saw}) {self.maybe_async()}for _ in rows()]",
+            f"sorted(rows(), key=lambda _: ({variable}, {saw}))",
+            f"class _: {variable}, {saw}",
             f"[{variable} := risky() for _ in rows()]",
             f"{flag} = {self.rng.choice(['True', 'False', 'None', '1', '2', 'any_value()'])}",
             f"if {self.condition()}: {self.rng.choice(exits)}",
