@@ -100,6 +100,11 @@ pub fn find(flow: Flow, flags: Flags) -> List<Finding> {
     if finding.is_certain { is_never_supplied(flow, finding) }
   }
 
+  // Nor is a read certain if it's in a generator, a sort key or a class's body.
+  claim every finding in result {
+    if finding.is_certain { flow.nodes.get(finding.route.end)?.can_be_certain == true }
+  }
+
   // No read is left out, unless flags or conventions rule out each route on which it's unset.
   claim every variable: VariableId {
     every span: Span {
