@@ -119,3 +119,8 @@ test "a lambda that isn't the whole of a key isn't checked" {
   key = each("(lambda r: x) if a else None", "None if a else lambda r: x", "a or (lambda r: x)")
   expect in_function("if b: x = 1\n{each("", "return ")}sorted(rows, key={key})") == ""
 }
+
+test "a class in a method reads the outer class's __class__, and not its own" {
+  expect verdicts("class A:\n def m(self):\n  class B:\n   y = __class__\n   def n(self): super()")
+    == ""
+}
