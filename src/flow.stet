@@ -111,6 +111,8 @@ pub fn build(module: Module, code: Code) -> Flow {
   // Any call might assign a variable that an inner function assigns, so those are left out.
   var variables = List<Variable>(), ids = Map<Text, VariableId>()
   for name in code.locals {
+    // A class keeps `__class__` for its methods. Where its body uses that name, it's an outer one.
+    if name == "__class__" and code.is_class() { continue }
     if builder.written_elsewhere.has(Write { name, is_update: false }) { continue }
     ids[name] = variables.size
     variables.push(Variable {
