@@ -19,6 +19,8 @@ SHAPES = [
     ("g(", "a, ", ")"),
     ("g(", "*a, a, ", ")"),
     ("", "g(a); ", "pass"),
+    ("", "a.sort(key=lambda _: a + #)\n ", "pass"),
+    ("", "class C#: b = a\n ", "pass"),
     ("", "if a: a.g(#)\n ", "pass"),
 ]
 
