@@ -50,7 +50,8 @@ list of warnings that's about to be printed:
   does something that's assumed not to happen, such as returning from `sys.exit`. This holds even
   when the flags are too tangled to search.
 - A read is called certainly wrong only if no route supplies a value to it, or to any copy of it
-  that the compiler made.
+  that the compiler made. One that was found to be in a generator, a sort key or a class's body is
+  never called certain. Finding those is only tested.
 - An assignment that's interrupted by an exception doesn't count as made.
 - The route behind a report contradicts no flag, unless the search gave up and marked it so.
 
