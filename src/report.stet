@@ -72,6 +72,8 @@ fn warnings_in(function: Flow, known: Flags, lines: [Text]) -> List<Warning> {
       warning.is_about(function, finding.variable, finding.span)
         and findings.is_shown(function, finding)
         and (not warning.is_certain or findings.is_never_supplied(function, finding))
+        and (not warning.is_certain
+          or function.nodes.get(finding.route.end)?.can_be_certain == true)
         and (not warning.is_route_confirmed or known.agree_with(finding.route.steps))
     }
   }
