@@ -12,11 +12,14 @@ None.
 5. My code is compiled, and never run.
 6. A file that couldn't be checked never passes as clean.
 7. If the reports couldn't be written, the exit code is neither 0 nor 1.
+8. A top-level variable that has a value on every route to a read, from my file or as a built-in, is
+   never reported.
+9. Checking the top level never adds, removes or changes a report on a function's own variable.
 
 ## Other rules
 - A read that can only follow a successful read of the same variable isn't reported.
 - `del x` needs a value, as a read does. The end of `except E as x` deletes x.
-- A read is reported even if the function catches the NameError.
+- A read of a function's own variable is reported even if the function catches the NameError.
 - Anything that can raise may be interrupted, by any exception, and so may a loop as it goes round.
   Assigning a constant, another local variable, or a literal of those with constant keys can't be.
 - An exception in an `except` clause's own test is shown as a mismatch, unless a bare `except:` or
@@ -70,3 +73,29 @@ None.
   of the folder, into a hidden one or to another link. One with a hidden name isn't, nor one that's
   known to lead to a file or to nothing.
 - Source has to be valid Python 3.11. A build with another version of Python refuses every file.
+
+## Rules for the top level
+- It's checked as a function is, by all the rules above, unless `--functions-only` is given. Its
+  reports say `in <module>`, wherever the read is.
+- Its variables are the names that it assigns, even in code that can't be reached. A name that it
+  only deletes or annotates isn't checked, and nor are a class's own variables.
+- A built-in name can always be read, but `del` needs the file's own value. The built-ins are those
+  of Python 3.11 on Linux, with `exit`, `help` and the others that `site` adds.
+- The names that a module is given start with a value. `__path__` does in any file, since we don't
+  ask which are packages. `__name__` is a flag, and may be anything.
+- A variable that a function or class assigns or deletes through `global` isn't checked. If that's
+  only by `+=` and its like, it's checked, but isn't a flag.
+- `from m import *` assigns every variable, and makes every flag forgotten but an unassigned
+  `__name__` and its like. An interrupted one assigns nothing.
+- No variable is called certainly unset in a file that uses the name `exec`, `globals`, `locals` or
+  `vars`, even for an attribute or a variable of its own.
+- A read or a `del` in the body of a `try` that has a clause naming `NameError` isn't reported, and
+  nor is one in a function that's called from there. It may still interrupt that body.
+- A function's reads count at each call of it by its plain name, to any depth. Using it as a
+  decorator is such a call. It has to be defined by one undecorated `def` at the top level, have no
+  other meaning, and not be a generator or a coroutine. An `import *` isn't another meaning.
+- A call is only followed on a route that has run the `def`.
+- What's known of top-level flags holds inside a call, and nothing is known of its parameters.
+  Nothing that's learned inside is kept once it returns, so it never hides a later read.
+- A read in a called function is never called certain, and is reported once. Its route has a line for
+  each call that it's still inside, and none from a call that has returned.
