@@ -53,6 +53,7 @@ pub table Opcode             | falls_through: Bool | raises: Raising {
   load_global                | true                | :yes
   load_name                  | true                | :yes
   store_name                 | true                | :yes
+  delete_name                | true                | :yes
   import_name                | true                | :yes
   import_from                | true                | :yes
   load_attr                  | true                | :yes

@@ -27,7 +27,7 @@ pub fn outer_writes(module: Module, code: Code) -> Set<Write> {
 // A binary_op's argument says which operator it is, and those that work in place come last.
 const first_in_place_operator = 13
 
-fn is_update(code: Code, store: Size) -> Bool {
+pub fn is_update(code: Code, store: Size) -> Bool {
   source = code.before(store) else return false
   source.opcode == :binary_op and source.argument >= first_in_place_operator
 }

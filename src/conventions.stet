@@ -9,9 +9,17 @@ const library_exits: [Str] = [
   "exit", "quit", "sys.exit", "os._exit", "os.abort", "pytest.fail", "pytest.skip",
 ]
 
+// What was found out about a whole file.
+pub type Conventions {
+  definitions: read Definitions,
+  swallowers: Swallowers,
+  own_exits: Set<Size>,
+  distrusts_with: Bool,
+}
+
 // `flows` has one for each of Module.codes. With `distrusts_with`, any context manager may swallow
 // an exception.
-pub fn apply(edit flows: [Flow], definitions: Definitions, distrusts_with: Bool) {
+pub fn apply(edit flows: [Flow], definitions: Definitions, distrusts_with: Bool) -> Conventions {
   // A new swallower may let a function return, and so let a generator that calls it be another.
   var swallowers = Swallowers.new(definitions)
   loop {
@@ -19,9 +27,17 @@ pub fn apply(edit flows: [Flow], definitions: Definitions, distrusts_with: Bool)
       mark_swallowing(edit flows[scope], scope, swallowers, distrusts_with)
     }
 
-    rule_out_exits(edit flows, definitions)
-    if not swallowers.grow(flows) { return }
+    own_exits = rule_out_exits(edit flows, definitions)
+    if not swallowers.grow(flows) {
+      return Conventions { definitions, swallowers, own_exits, distrusts_with }
+    }
   }
+}
+
+// Does the same for another flow of the code at `scope`, and learns nothing from it.
+pub fn Conventions.apply_to(self, edit function: Flow, scope: Size) {
+  mark_swallowing(edit function, scope, @swallowers, @distrusts_with)
+  rule_out_returns(edit function, scope, @definitions, @own_exits)
 }
 
 fn mark_swallowing(edit function: Flow, scope: Size, swallowers: Swallowers, distrusts_with: Bool) {
@@ -49,7 +65,8 @@ fn with_exit(function: Flow, at: Size) -> Size? {
   none
 }
 
-fn rule_out_exits(edit flows: [Flow], definitions: Definitions) {
+// Returns the file's own functions that never return.
+fn rule_out_exits(edit flows: [Flow], definitions: Definitions) -> Set<Size> {
   // Finding one function that never returns may show that its callers don't either.
   var own_exits = Set<Size>()
   loop {
@@ -61,7 +78,7 @@ fn rule_out_exits(edit flows: [Flow], definitions: Definitions) {
       }
     }
 
-    if own_exits.size == known_count { return }
+    if own_exits.size == known_count { return own_exits }
   }
 }
 

@@ -52,6 +52,16 @@ pub spec fn Flags.agree_with(self, steps: [Step]) -> Bool {
   any value in 0..fact.allowed.size { @may_have(steps, fact.flag, value) }
 }
 
+// Has a route forget what it knew of the name, if that's a flag, as it goes on from this node.
+pub fn Flags.forget(edit self, node: Size, flag: Str) {
+  values = @values.get(flag) else return
+  @facts[(node, :next)] = Fact {
+    flag,
+    allowed: List.filled(values.size, true),
+    is_assignment: true,
+  }
+}
+
 pub fn Flags.value_count(self, flag: Str) -> Size {
   (@values.get(flag) else panic("a flag's name comes from one of its facts")).size
 }

@@ -11,7 +11,7 @@ pub type VariableId = Size
 
 pub data Variable {
   name: Text,
-  is_parameter: Bool,
+  is_parameter: Bool,  // A module's are the names that it's given, such as `__file__`.
   is_updated_elsewhere: Bool = false,  // Inner code may change its value, if it has one.
 }
 
@@ -128,8 +128,18 @@ pub fn build(module: Module, code: Code) -> Flow {
     }
   }
 
+  Flow.new(code.name, variables, nodes, builder.class_bodies)
+}
+
+pub fn Flow.new(
+  name: Str,
+  take variables: List<Variable>,
+  take nodes: List<Node>,
+  take class_bodies: List<ClassBody> = [],
+) -> Flow {
+  for edit node in nodes { node.sources.clear() }
   list_sources(edit nodes)
-  Flow { name: code.name, variables, nodes, class_bodies: builder.class_bodies }
+  Flow { name, variables, nodes, class_bodies }
 }
 
 fn list_sources(edit nodes: [Node]) {

@@ -1,6 +1,6 @@
 // unset-paths PATH...
 //
-// Finds the variables in Python functions that may be used before they have a value.
+// Finds the variables in Python scripts and functions that may be used before they have a value.
 import cli
 import io
 import printf
@@ -10,10 +10,11 @@ import ./report
 
 const closed_pipe_code: u8 = 141  // As a shell shows for any program that a closed pipe ends.
 
-// Finds variables in Python functions that may be used before they have a value.
+// Finds variables in Python scripts and functions that may be used before they have a value.
 data Options {
-  paths: Paths,         // a Python file, or a folder of them
-  distrust_with: Bool,  // assume that any with statement may swallow an exception
+  paths: Paths,          // a Python file, or a folder of them
+  distrust_with: Bool,   // assume that any with statement may swallow an exception
+  functions_only: Bool,  // don't check the variables of a file's top level
 }
 
 type Paths = List<cli.File> where it.size > 0
@@ -47,7 +48,7 @@ fn check_file(path: Path, name: Str, options: Options) -> Outcome {
     })
   }
 
-  warnings = report.check(module, options.distrust_with)
+  warnings = report.check(module, options.distrust_with, options.functions_only)
   if warnings.is_empty() { return :clean }
 
   io.write_stdout(warnings.map(warning => warning.text(name, module.lines) + "\n").join(""))

@@ -264,3 +264,33 @@ test "a class's or a sort key's read is shown at its own place, and isn't certai
       """
   })
 }
+
+test "a script's top level is checked" with scenarios {
+  with_tool(() => {
+    source = """
+      import sys
+
+      for row in sys.stdin:
+          last = row
+      print(last)
+
+      if __name__ == "__main__":
+          if len(sys.argv) > 1:
+              name = sys.argv[1]
+          print(name)
+      """
+    expect printed_for(source) == """
+      job.py:5:7: 'last' may be unset in <module>
+        3 | for row in sys.stdin:  <- the loop runs zero times
+        5 | print(last)            <- 'last' is read, but has no value
+
+      job.py:10:11: 'name' may be unset in <module>
+         7 | if __name__ == "__main__":  <- `__name__ == "__main__"` is true
+         8 | if len(sys.argv) > 1:       <- `len(sys.argv) > 1` is false
+        10 | print(name)                 <- 'name' is read, but has no value
+
+
+      """
+    expect run_command("--functions-only job.py") == CommandResult {}
+  })
+}

@@ -1,4 +1,4 @@
-// Checks every function in a module, and words what was found.
+// Checks every function in a module and its top level, and words what was found.
 import printf
 import ./bytecode { Module, Span }
 import ./class_bodies
@@ -10,6 +10,7 @@ import ./flow { Flow, VariableId }
 import ./mutation { Signs }
 import ./shortcuts
 import ./story
+import ./top_level
 import ./wording { Remark }
 
 const widest_source = 60
@@ -26,7 +27,11 @@ pub data Warning {
 }
 
 // Returns the warnings in the order of the source.
-pub fn check(module: Module, distrusts_with: Bool = false) -> List<Warning> {
+pub fn check(
+  module: Module,
+  distrusts_with: Bool = false,
+  functions_only: Bool = false,
+) -> List<Warning> {
   // No function's warning is lost, and none is added.
   claim every warnings_in() returned own {
     every warning in own { result.has(warning) }
@@ -36,18 +41,23 @@ pub fn check(module: Module, distrusts_with: Bool = false) -> List<Warning> {
     any warnings_in() returned own { own.has(warning) }
   }
 
-  claim warnings_in.calls.size == module.codes.size
+  claim warnings_in.calls.size == module.codes.size + if functions_only { 0 } else { 1 }
 
   var warnings = List<Warning>()
   defined = Definitions.new(module)
   var flows = module.codes.map(code => flow.build(module, code))
   for edit function in flows { shortcuts.add(edit function) }
-  conventions.apply(edit flows, defined, distrusts_with)
+  assumed = conventions.apply(edit flows, defined, distrusts_with)
   for edit function in flows { class_bodies.rule_out_skipping(edit function) }
   signs = Signs.new(module, defined.scopes)
   for scope, function in flows {
     known = flags.find(function, signs.changes_in(function, scope, defined.scopes))
     warnings.append(warnings_in(function, known, module.lines))
+  }
+
+  if not functions_only {
+    (script, known) = top_level.build(module, defined, assumed, signs)
+    warnings.append(warnings_in(script, known, module.lines))
   }
 
   warnings.sort_by(warning => (warning.line, warning.column))

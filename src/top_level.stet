@@ -1,0 +1,82 @@
+// The flow of a file's top level, whose variables are the file's globals.
+import ./bytecode { Code, Module }
+import ./conventions { Conventions }
+import ./definitions { Definitions }
+import ./flags { Flags }
+import ./flow { Flow, Node, VariableId }
+import ./globals
+import ./mutation { Signs }
+import ./shortcuts
+
+pub fn build(
+  module: Module,
+  defined: Definitions,
+  assumed: Conventions,
+  signs: Signs,
+) -> (Flow, Flags) {
+  var own = flow.build(module, as_function(module.codes[0]))
+  shortcuts.add(edit own)
+  assumed.apply_to(edit own, 0)
+
+  variables = globals.variables(module)
+  var ids = Map<Text, VariableId>(), nodes = copy own.nodes
+  for id, variable in variables { ids[variable.name] = id }
+  has_back_door = globals.has_back_door(module)
+  for edit node in nodes {
+    set_action(edit node, ids)
+    if has_back_door { node.can_be_certain = false }
+  }
+
+  var script = Flow.new(own.name, variables, nodes)
+  trust_reads(edit script)
+  var known = flags.find(script, signs.changes_in(script, 0, defined.scopes))
+  forget_replaced(edit known, script)
+  (script, known)
+}
+
+// Returns the top level with its variables loaded and stored as a function's globals are.
+fn as_function(take code: Code) -> Code {
+  for edit instruction in code.instructions {
+    instruction.opcode = match instruction.opcode {
+      :load_name => :load_global
+      :store_name => :store_global
+      :delete_name => :delete_global
+      else => instruction.opcode
+    }
+  }
+
+  code
+}
+
+fn set_action(edit node: Node, ids: Map<Text, VariableId>) {
+  variable = ids.get(node.instruction.name) else return
+  match node.instruction.opcode {
+    :load_global if not globals.is_builtin(node.instruction.name) => node.action = :use(variable)
+    :store_global => node.action = :assign(variable)
+    :delete_global => node.action = :delete(variable)
+    else => {}
+  }
+}
+
+// A variable that's unset gets a report of its own, so don't blame others for its exception. Nor
+// can reading a name that Python supplies raise one.
+fn trust_reads(edit script: Flow) {
+  for at in 0..script.nodes.size {
+    node = script.nodes[at]
+    name = node.instruction.name
+    is_supplied = node.instruction.opcode == :load_global
+      and (globals.is_builtin(name) or globals.is_given(name))
+    if is_supplied or node.action.needed() is not none {
+      script.set_plausible(at, :exception, false)
+    }
+  }
+}
+
+// Once a variable is deleted, its name may stand for a built-in.
+fn forget_replaced(edit known: Flags, script: Flow) {
+  for at, node in script.nodes {
+    if node.action is :delete(_) and globals.is_builtin(node.instruction.name) {
+      known.forget(at, node.instruction.name)
+    }
+  }
+}
