@@ -161,10 +161,15 @@ pub fn Code.before(self, at: Int) -> read Instruction? {
   if (try @instructions.get(at)).is_target { none } else { @instructions.get(at - 1) }
 }
 
-// If this instruction makes a function that shares variables, returns its place in Module.codes.
-pub fn Code.closure_made_at(self, at: Size) -> Size? {
+// Which variables are being followed into inner code. Any code may read a global, but only a
+// closure can read a function's locals.
+pub type Interest = locals | globals
+
+// If this instruction makes a function that may read them, returns its place in Module.codes.
+pub fn Code.reader_made_at(self, at: Size, interest: Interest) -> Size? {
   maker = @instructions[at]
-  if maker.opcode != :make_function or (maker.argument & has_closure) == 0 { return none }
+  if maker.opcode != :make_function { return none }
+  if interest == :locals and (maker.argument & has_closure) == 0 { return none }
   some(:code(index)) = @instructions[at - 1].constant else panic("a function has code")
   index
 }

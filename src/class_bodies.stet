@@ -1,14 +1,14 @@
 // A class's body runs at its `class` statement, so its reads count as its function's.
-import ./bytecode { Code, Module }
+import ./bytecode { Code, Interest, Module }
 import ./flow { Flow }
 import ./subjects
 
-// Maps each call that makes a class to its body's place in Module.codes, if it shares variables.
-pub fn calls_in(module: Module, code: Code) -> Map<Size, Size> {
+// Maps each call that makes a class to its body's place in Module.codes, if it's of interest.
+pub fn calls_in(module: Module, code: Code, interest: Interest) -> Map<Size, Size> {
   var found = Map<Size, Size>()
   copies = subjects.calls_by_span(code)
   for at, instruction in code.instructions {
-    index = code.closure_made_at(at) else continue
+    index = code.reader_made_at(at, interest) else continue
     if not module.codes[index].is_class() { continue }
     calls = copies.get(instruction.span) else panic("a class's call has its statement's span")
     for call in calls { found[call] = index }

@@ -1,5 +1,5 @@
 // What the code inside a function does with that function's variables.
-import ./bytecode { Code, Module }
+import ./bytecode { Code, Interest, Module }
 import ./class_bodies
 import ./sort_keys
 import ./subjects
@@ -49,42 +49,41 @@ pub table Kind  | can_be_certain: Bool {
 
 pub data Inner { index: Size, kind: Kind }  // `index` is its place in Module.codes.
 
-// Maps each call that runs inner code at once to that code, if it shares variables.
-pub fn run_by_calls(module: Module, code: Code) -> Map<Size, Inner> {
-  if not code.instructions.any(each => each.opcode == :load_closure) { return Map() }
+// Maps each call that runs inner code at once to that code, if it's of interest.
+pub fn run_by_calls(module: Module, code: Code, interest: Interest) -> Map<Size, Inner> {
+  if interest == :locals and not code.instructions.any(each => each.opcode == :load_closure) {
+    return Map()
+  }
 
-  var found = comprehensions_in(module, code)
-  for call, index in class_bodies.calls_in(module, code) {
+  var found = comprehensions_in(module, code, interest)
+  for call, index in class_bodies.calls_in(module, code, interest) {
     found[call] = Inner { index, kind: :class_body }
   }
 
-  for call, index in sort_keys.calls_in(module, code) {
+  for call, index in sort_keys.calls_in(module, code, interest) {
     found[call] = Inner { index, kind: :sort_key }
   }
 
   found
 }
 
-fn comprehensions_in(module: Module, code: Code) -> Map<Size, Inner> {
+fn comprehensions_in(module: Module, code: Code, interest: Interest) -> Map<Size, Inner> {
   var found = Map<Size, Inner>()
   for call, start in subjects.call_starts(code) {
     // Its argument is an iterator. A call of a method of its result begins at the same place.
     if code.instructions[call - 2].opcode is not :get_iter | :get_aiter { continue }
 
-    // The shared variables come just before its code, as a tuple.
-    if code.instructions[start].opcode != :load_closure { continue }
-    var tuple = start
-    while code.instructions[tuple].opcode == :load_closure { tuple += 1 }
-    some(:code(index)) = code.instructions[tuple + 1].constant else panic("a closure has code")
+    // Any shared variables come just before its code, as a tuple.
+    var load = start
+    while code.instructions[load].opcode == :load_closure { load += 1 }
+    if load > start { load += 1 }
+    index = code.reader_made_at(load + 1, interest) else continue
 
     inner = module.codes[index]
-    kind = subjects.last_part(inner.name)
-    if kind is "<listcomp>" | "<setcomp>" | "<dictcomp>" {
-      found[call] = Inner { index, kind: :comprehension }
-    }
+    if is_comprehension(inner) { found[call] = Inner { index, kind: :comprehension } }
 
     // After `if any((hit := x) for …)`, only knowing what `any` does would show that hit is set.
-    if kind == "<genexpr>"
+    if subjects.last_part(inner.name) == "<genexpr>"
         and is_consumed(code, start, call)
         and outer_writes(module, inner).is_empty() {
       found[call] = Inner { index, kind: :generator }
@@ -92,6 +91,10 @@ fn comprehensions_in(module: Module, code: Code) -> Map<Size, Inner> {
   }
 
   found
+}
+
+pub fn is_comprehension(code: Code) -> Bool {
+  subjects.last_part(code.name) is "<listcomp>" | "<setcomp>" | "<dictcomp>"
 }
 
 // Whether the generator that's made from `start` to `call` is a consumer's first argument.

@@ -1,6 +1,6 @@
 // The flow between a function's instructions: where each one can lead, and what it does to the
 // function's variables.
-import ./bytecode { Code, Instruction, Module }
+import ./bytecode { Code, Instruction, Interest, Module }
 import ./class_bodies
 import ./closures { Inner, Write }
 import ./literals
@@ -102,8 +102,9 @@ pub fn Flow.can_return(self, start: Size) -> Bool {
   false
 }
 
-pub fn build(module: Module, code: Code) -> Flow {
-  var builder = Builder {}
+// Whatever the interest, only the code's locals are its variables.
+pub fn build(module: Module, code: Code, interest: Interest = :locals) -> Flow {
+  var builder = Builder { interest }
   builder.add(module, code, Setting {})
   var nodes = take builder.nodes
   if not builder.class_bodies.is_empty() { hide_shadowed_globals(edit nodes) }
@@ -176,6 +177,7 @@ data Setting {
 }
 
 type Builder {
+  interest: Interest,
   nodes: List<Node> = [],
   written_elsewhere: Set<Write> = Set(),
   class_bodies: List<ClassBody> = [],
@@ -219,7 +221,7 @@ fn Builder.add(edit self, module: Module, code: Code, setting: Setting) {
 
   // Only a comprehension's assignments count as its function's.
   var comprehensions = Set<Size>()
-  for call, inner in closures.run_by_calls(module, code) {
+  for call, inner in closures.run_by_calls(module, code, @interest) {
     if inner.kind == :comprehension { comprehensions.add(inner.index) }
     @add_inner(module, inner, base + call, setting)
   }

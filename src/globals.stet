@@ -51,10 +51,11 @@ pub fn has_back_door(module: Module) -> Bool {
 // assigns, so those are left out.
 pub fn variables(module: Module) -> List<Variable> {
   var assigned = Set<Text>(), written_elsewhere = Set<Write>()
+  own_scopes = with_comprehensions(module, 0)
   for scope, code in module.codes {
     for at, instruction in code.instructions {
       name = instruction.name
-      if scope == 0 {
+      if own_scopes.has(scope) {
         if instruction.opcode is :store_name | :store_global { assigned.add(name) }
       } else if instruction.opcode is :store_global | :delete_global {
         written_elsewhere.add(Write { name, is_update: closures.is_update(code, at) })
@@ -68,4 +69,17 @@ pub fn variables(module: Module) -> List<Variable> {
     is_parameter: is_given(name),
     is_updated_elsewhere: written_elsewhere.has(Write { name, is_update: true }),
   })
+}
+
+// Returns this scope and those of its comprehensions, whose `:=` assigns its variables.
+fn with_comprehensions(module: Module, scope: Size) -> Set<Size> {
+  var found = Set.of([scope])
+  for instruction in module.codes[scope].instructions {
+    if instruction.constant is some(:code(inner))
+        and closures.is_comprehension(module.codes[inner]) {
+      found.add_all(with_comprehensions(module, inner))
+    }
+  }
+
+  found
 }

@@ -294,3 +294,43 @@ test "a script's top level is checked" with scenarios {
     expect run_command("--functions-only job.py") == CommandResult {}
   })
 }
+
+test "the top level's reports take their places among the functions'" with scenarios {
+  with_tool(() => {
+    source = """
+      import os
+
+      if os.environ.get("BIG"):
+          size = 100
+
+      class Settings:
+          limit = size
+
+      def final(rows):
+          for row in rows:
+              pass
+          return row
+
+      total += 1
+      """
+    in_function = """
+      job.py:12:12: 'row' may be unset in final
+        10 | for row in rows:  <- the loop runs zero times
+        12 | return row        <- 'row' is read, but has no value
+
+
+      """
+    expect printed_for(source) == """
+      job.py:7:13: 'size' may be unset in <module>
+        3 | if os.environ.get("BIG"):  <- `os.environ.get("BIG")` is false
+        7 | limit = size               <- 'size' is read, but has no value
+
+      {in_function}job.py:14:1: 'total' is certainly unset in <module>
+        14 | total += 1  <- 'total' is read, but has no value
+
+
+      """
+    expect run_command("--functions-only job.py")
+      == CommandResult { exit_code: 1, stdout: in_function }
+  })
+}

@@ -1,15 +1,15 @@
 // Finds the lambdas that are written as the `key=` of `sorted`, `min`, `max` or a `.sort` method.
-import ./bytecode { Code, Constant, Module }
+import ./bytecode { Code, Constant, Interest, Module }
 import ./subjects { consumer, last_part }
 
 const sorting_functions: [Str] = ["sorted", "min", "max"]
 
-// Maps each such call to its lambda's place in Module.codes, if that shares variables.
-pub fn calls_in(module: Module, code: Code) -> Map<Size, Size> {
+// Maps each such call to its lambda's place in Module.codes, if that's of interest.
+pub fn calls_in(module: Module, code: Code, interest: Interest) -> Map<Size, Size> {
   var sorts = Set<Size>(), keys = Map<Size, Key>()
   for at in 0..code.instructions.size {
     if loads_sorter(code, at) and call_of(code, at) is some(call) { sorts.add(call) }
-    if code.closure_made_at(at) is some(index)
+    if code.reader_made_at(at, interest) is some(index)
         and is_plain_lambda(module.codes[index])
         and keyword_use(code, at, sorts) is some((call, :literal("'key'", _))) {
       keys[call] = Key { index, maker: at }

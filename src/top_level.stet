@@ -1,5 +1,6 @@
 // The flow of a file's top level, whose variables are the file's globals.
 import ./bytecode { Code, Module }
+import ./class_bodies
 import ./conventions { Conventions }
 import ./definitions { Definitions }
 import ./flags { Flags }
@@ -14,9 +15,10 @@ pub fn build(
   assumed: Conventions,
   signs: Signs,
 ) -> (Flow, Flags) {
-  var own = flow.build(module, as_function(module.codes[0]))
+  var own = flow.build(module, as_function(module.codes[0]), :globals)
   shortcuts.add(edit own)
   assumed.apply_to(edit own, 0)
+  class_bodies.rule_out_skipping(edit own)
 
   variables = globals.variables(module)
   var ids = Map<Text, VariableId>(), nodes = copy own.nodes

@@ -58,3 +58,26 @@ test "no top-level variable is certainly unset in a file that may assign one uns
   use = each("{name}()", "g = builtins.{name}", "def g(): return {name}")
   expect verdicts("{use}\nx += 1\ndef f(): y += 1") == "x? y!"
 }
+
+test "a comprehension's reads and assignments are the top level's" {
+  expect verdicts("[x for r in rows]\nx = 1") == "x!"
+  expect verdicts("[[x := s for s in r] for r in rows]\nprint(x)") == "x?"
+  expect verdicts("[x for r in rows if (x := f(r))]") == ""
+  expect verdicts("[x for x in rows]\nx = 1") == ""
+}
+
+test "a generator's, a sort key's or a class's read is the top level's, and never certain" {
+  reader = each("sum(x for r in rows)", "rows.sort(key=lambda r: x)", "class C: y = x")
+  expect verdicts("{reader}\nx = 1") == "x?"
+  expect verdicts("if a: x = 1\nif a:\n {reader}") == ""
+}
+
+test "a class's body always runs, and its own variables aren't the top level's" {
+  expect verdicts("if a: x = 1\nclass C: y = x\nprint(x)") == "x?"
+  expect verdicts("class C: x = x\nx = 1") == ""
+  expect verdicts("class C: x = 1\nprint(x)\nx = 1") == "x!"
+}
+
+test "a variable that a generator assigns isn't checked" {
+  expect verdicts("if any((x := r) for r in rows): print(x)\nx = 1") == ""
+}

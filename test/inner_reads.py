@@ -116,15 +116,21 @@ HEADER = "import builtins\nfrom sys import argv as imported\ndef f(a, b, rows):\
 
 def fails(source):
     for a, b, flag in itertools.product([False, True], repeat=3):
-        names = dict(keep=lambda *_, **__: None, G=flag, Q=[], a=1)
+        names = dict(keep=lambda *_, **__: None, G=flag, Q=[], a=1, arguments=(a, b, [1, 2]))
         names["sort"] = names["keep"]
-        exec(source, names)
         try:
-            names["f"](a, b, [1, 2])
+            exec(source, names)
+            if "f" in names:
+                names["f"](*names["arguments"])
         except NameError as error:
             assert "'x'" in str(error), error
             return True
     return False
+
+
+def as_script(body):
+    """Returns the body as a top level that has the same variables."""
+    return HEADER.partition("def")[0] + "a, b, rows = arguments\n" + body
 
 
 def main():
@@ -134,6 +140,8 @@ def main():
     ]
     sources = [HEADER + body.replace("\n", "\n ") for body in bodies + NAMESAKES + TIMINGS]
     expect_reports_just_if(fails, sources, "inner")
+    scripts = [as_script(body) for body in bodies if "return\n" not in body and "return sorted" not in body]
+    expect_reports_just_if(fails, scripts, "top_level")
 
     # Where the read is the inner code's, it's never certain, and the report names the variable's owner.
     for report in reports_on("\n".join(sources[: len(bodies)]), "all.py"):
