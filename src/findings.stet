@@ -34,11 +34,14 @@ pub spec fn is_never_supplied(flow: Flow, finding: Finding) -> Bool {
   }
 }
 
-// Whether each read of the variable at this place is safe from every route that we warn about.
+// Whether each read of the variable at this place is safe from every route that we warn about, if
+// it's one that we check.
 pub spec fn is_safe(flow: Flow, flags: Flags, variable: VariableId, span: Span) -> Bool {
   every route: List<Step> {
     every end in 0..flow.nodes.size {
-      if is_copy(flow, end, variable, span) { not arrives_unset(flow, flags, variable, route, end) }
+      if is_copy(flow, end, variable, span) and flow.nodes[end].is_checked {
+        not arrives_unset(flow, flags, variable, route, end)
+      }
     }
   }
 }
@@ -105,6 +108,9 @@ pub fn find(flow: Flow, flags: Flags) -> List<Finding> {
     if finding.is_certain { flow.nodes.get(finding.route.end)?.can_be_certain == true }
   }
 
+  // A read that we don't check is never reported.
+  claim every finding in result { flow.nodes.get(finding.route.end)?.is_checked == true }
+
   // No read is left out, unless flags or conventions rule out each route on which it's unset.
   claim every variable: VariableId {
     every span: Span {
@@ -115,7 +121,7 @@ pub fn find(flow: Flow, flags: Flags) -> List<Finding> {
   var findings = List<Finding>()
   all_reads = reads_in(flow)
   for variable, reads in all_reads {
-    if reads.is_empty() { continue }
+    if not reads.any((_, copies) => copies.any(at => flow.nodes[at].is_checked)) { continue }
     arrivals = routes.arrivals(flow, variable)
     for span, copies in reads {
       invariant every earlier in 0..variable {
@@ -130,10 +136,10 @@ pub fn find(flow: Flow, flags: Flags) -> List<Finding> {
           or is_safe(flow, flags, variable, other)
       }
 
-      if not copies.any(at => arrivals[at].without_value) { continue }
-      route = search.unset_route(flow, flags, Goal { variable, ends: copies }) else continue
-      if not (copies.has(route.end)
-          and routes.leaves_unset(flow, variable, route.steps, route.end)) {
+      ends = copies.filter(at => flow.nodes[at].is_checked)
+      if not ends.any(at => arrivals[at].without_value) { continue }
+      route = search.unset_route(flow, flags, Goal { variable, ends }) else continue
+      if not (ends.has(route.end) and routes.leaves_unset(flow, variable, route.steps, route.end)) {
         panic("the search returned a route that doesn't leave the variable unset")
       }
 

@@ -33,6 +33,7 @@ pub data Node {
   handler: Size?,            // Where an exception would go, even if this instruction raises none.
   can_be_certain: Bool,      // This is false in some inner code, as closures.Kind says.
   has_full_literal: Bool,    // It's a get_iter, for a literal that isn't empty.
+  is_checked: Bool = true,   // If not, its read is never reported, though it may fail.
   sources: List<Size> = [],  // The nodes that have an edge to this one.
 }
 

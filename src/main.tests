@@ -334,3 +334,34 @@ test "the top level's reports take their places among the functions'" with scena
       == CommandResult { exit_code: 1, stdout: in_function }
   })
 }
+
+test "a script may rely on probes, built-ins, its given names and its functions" with scenarios {
+  with_tool(() => {
+    source = """
+      import sys
+
+      try:
+          unicode
+      except NameError:
+          unicode = str
+      __doc__ = __doc__ or "A job."
+      for id in sys.argv[1:]:
+          pass
+
+      def load():
+          global config
+          config = \{}
+
+      if len(sys.argv) > 2:
+          config = \{"dry": True}
+      else:
+          load()
+      if __name__ == "__main__":
+          start = 1
+      print(unicode, id, config)
+      if __name__ == "__main__":
+          print(start)
+      """
+    expect printed_for(source) == ""
+  })
+}

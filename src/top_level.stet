@@ -7,6 +7,9 @@ import ./flags { Flags }
 import ./flow { Flow, Node, VariableId }
 import ./globals
 import ./mutation { Signs }
+import ./probes
+import ./routes
+import ./search { Goal }
 import ./shortcuts
 
 pub fn build(
@@ -24,8 +27,10 @@ pub fn build(
   var ids = Map<Text, VariableId>(), nodes = copy own.nodes
   for id, variable in variables { ids[variable.name] = id }
   has_back_door = globals.has_back_door(module)
-  for edit node in nodes {
+  is_probe = probes.find(own)
+  for at, edit node in nodes {
     set_action(edit node, ids)
+    node.is_checked = not is_probe[at]
     if has_back_door { node.can_be_certain = false }
   }
 
@@ -33,6 +38,7 @@ pub fn build(
   trust_reads(edit script)
   var known = flags.find(script, signs.changes_in(script, 0, defined.scopes))
   forget_replaced(edit known, script)
+  trust_safe_probes(edit script, known)
   (script, known)
 }
 
@@ -68,8 +74,28 @@ fn trust_reads(edit script: Flow) {
     name = node.instruction.name
     is_supplied = node.instruction.opcode == :load_global
       and (globals.is_builtin(name) or globals.is_given(name))
-    if is_supplied or node.action.needed() is not none {
+    if is_supplied or (node.is_checked and node.action.needed() is not none) {
       script.set_plausible(at, :exception, false)
+    }
+  }
+}
+
+// A probe gets no report, so its exception has to count for what it interrupts, if it can happen.
+fn trust_safe_probes(edit script: Flow, known: Flags) {
+  var probes_of = Map<VariableId, List<Size>>()
+  for at, node in script.nodes {
+    if not node.is_checked and node.action.needed() is some(variable) {
+      probes_of.get_or_insert(variable, []).push(at)
+    }
+  }
+
+  for variable, reads in probes_of {
+    arrivals = routes.arrivals(script, variable)
+    for at in reads {
+      if not arrivals[at].without_value
+          or search.unset_route(script, known, Goal { variable, ends: [at] }) is none {
+        script.set_plausible(at, :exception, false)
+      }
     }
   }
 }
