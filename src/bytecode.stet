@@ -56,6 +56,7 @@ pub table Opcode             | falls_through: Bool | raises: Raising {
   delete_name                | true                | :yes
   import_name                | true                | :yes
   import_from                | true                | :yes
+  import_star                | true                | :yes
   load_attr                  | true                | :yes
   compare_op                 | true                | :yes
   match_sequence             | true                | :no

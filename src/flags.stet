@@ -5,8 +5,8 @@ import ./flow { Action, Flow, Node, Way }
 import ./mutation { Changes }
 import ./routes { Step }
 
-// After some step, the flag has one of the values that `allowed` marks.
-pub data Fact { flag: Text, allowed: List<Bool>, is_assignment: Bool }
+// After some step, a flag has one of the values that `allowed` marks.
+pub data Fact { allowed: List<Bool>, is_assignment: Bool }
 
 // Narrows or replaces the values that the flag may have. Returns false if none is left, which means
 // that no run takes this step.
@@ -25,16 +25,25 @@ pub fn Fact.apply(self, edit possible: [Bool]) -> Bool {
   possible.has(true)
 }
 
-pub type Flags { values: Map<Text, List<Value>>, facts: Map<(Size, Way), Fact> }
+pub type Flags { values: Map<Text, List<Value>>, facts: Map<(Size, Way), Map<Text, Fact>> }
 
-// Returns what a route learns by leaving an instruction in this way.
-pub fn Flags.fact(self, node: Size, way: Way) -> read Fact? { @facts.get((node, way)) }
+// Returns what a route learns by taking this step, for each flag that it learns something of.
+pub fn Flags.facts_of(self, step: Step) -> read Map<Text, Fact>? {
+  @facts.get((step.node, step.edge.way))
+}
+
+pub spec fn Flags.fact(self, step: Step, flag: Text) -> Fact? {
+  try (try @facts_of(step)).get(flag)
+}
+
+fn Flags.add(edit self, node: Size, way: Way, flag: Str, take fact: Fact) {
+  @facts.get_or_insert((node, way), Map())[flag] = fact
+}
 
 // Whether the flag may have its value with this number after the step, given whether it might
 // before.
 pub spec fn Flags.keeps(self, step: Step, flag: Text, value: Int, was_possible: Bool) -> Bool {
-  fact = @fact(step.node, step.edge.way) else return was_possible
-  if fact.flag != flag { return was_possible }
+  fact = @fact(step, flag) else return was_possible
   fact.allowed.get(value) == true and (fact.is_assignment or was_possible)
 }
 
@@ -48,18 +57,19 @@ pub spec fn Flags.may_have(self, steps: [Step], flag: Text, value: Int) -> Bool 
 pub spec fn Flags.agree_with(self, steps: [Step]) -> Bool {
   last = steps.last() else return true
   if not @agree_with(steps[..steps.size - 1]) { return false }
-  fact = @fact(last.node, last.edge.way) else return true
-  any value in 0..fact.allowed.size { @may_have(steps, fact.flag, value) }
+  every flag: Text {
+    if @fact(last, flag) is some(fact) {
+      any value in 0..fact.allowed.size { @may_have(steps, flag, value) }
+    }
+  }
 }
+
+pub fn Flags.names(self) -> List<Text> { @values.keys() }
 
 // Has a route forget what it knew of the name, if that's a flag, as it goes on from this node.
 pub fn Flags.forget(edit self, node: Size, flag: Str) {
   values = @values.get(flag) else return
-  @facts[(node, :next)] = Fact {
-    flag,
-    allowed: List.filled(values.size, true),
-    is_assignment: true,
-  }
+  @add(node, :next, flag, Fact { allowed: List.filled(values.size, true), is_assignment: true })
 }
 
 pub fn Flags.value_count(self, flag: Str) -> Size {
@@ -84,9 +94,11 @@ pub fn Flags.contradicted_by(self, steps: [Step]) -> List<Text> {
       }
     }
 
-    fact = @fact(step.node, step.edge.way) else continue
-    edit possible = known.get_or_insert(fact.flag, List.filled(fact.allowed.size, true))
-    if not fact.apply(edit possible) { contradicted.add(fact.flag) }
+    facts = @facts_of(step) else continue
+    for flag, fact in facts {
+      edit possible = known.get_or_insert(flag, List.filled(fact.allowed.size, true))
+      if not fact.apply(edit possible) { contradicted.add(flag) }
+    }
   }
 
   contradicted.keys()
@@ -113,7 +125,7 @@ pub fn find(flow: Flow, changes: Changes) -> Flags {
         allowed = values.map(
           value => value.answer(each.question) == answer or (may_change and value is :other(_))
         )
-        flags.facts[(each.node, way)] = Fact { flag, allowed, is_assignment: false }
+        flags.add(each.node, way, flag, Fact { allowed, is_assignment: false })
       }
     }
 
@@ -130,7 +142,7 @@ pub fn find(flow: Flow, changes: Changes) -> Flags {
       List.filled(values.size, true)
     }
 
-    flags.facts[(at, :next)] = Fact { flag, allowed, is_assignment: true }
+    flags.add(at, :next, flag, Fact { allowed, is_assignment: true })
   }
 
   flags
@@ -173,7 +185,7 @@ fn flag_before(flow: Flow, at: Int, changes: Changes) -> Text? {
   is_flag = match flag_action(flow, node) {
     :use(_) => true
     :assign(_) => is_duplicate(try flow.before(at - 1))  // This is `(flag := value)`.
-    :delete(_) => false
+    :delete(_) | :assign_all => false
     :nothing => node.instruction.opcode is :load_global | :load_deref
       and not name.is_empty()
       and not changes.reassigned.has(name)

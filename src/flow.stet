@@ -15,7 +15,12 @@ pub data Variable {
   is_updated_elsewhere: Bool = false,  // Inner code may change its value, if it has one.
 }
 
-pub type Action = nothing | assign(VariableId) | use(VariableId) | delete(VariableId)
+pub type Action =
+  | nothing
+  | assign(VariableId)
+  | assign_all  // This is `from m import *`.
+  | use(VariableId)
+  | delete(VariableId)
 
 pub type Way = next | jump | exception
 
@@ -60,8 +65,12 @@ pub spec fn has_sources(nodes: [Node], at: Size) -> Bool {
 pub fn Action.needed(self) -> VariableId? {
   match self {
     :use(variable) | :delete(variable) => variable
-    :assign(_) | :nothing => none
+    :assign(_) | :assign_all | :nothing => none
   }
+}
+
+pub fn Action.assigns(self, variable: VariableId) -> Bool {
+  self == :assign(variable) or self == :assign_all
 }
 
 pub fn Flow.set_plausible(edit self, at: Size, way: Way, is_plausible: Bool) {

@@ -365,3 +365,34 @@ test "a script may rely on probes, built-ins, its given names and its functions"
     expect printed_for(source) == ""
   })
 }
+
+test "import * and exec may supply a value" with scenarios {
+  with_tool(() => {
+    write_file(
+      "a.py",
+      """
+        try:
+            from settings import *
+        except ImportError:
+            print("no settings")
+        limit = limit * 2
+        """,
+    )
+    write_file("b.py", "from settings import *\nlimit = limit * 2\n")
+    write_file("c.py", "exec(input())\nlimit = limit * 2\n")
+    expect run_command("a.py b.py c.py") == CommandResult {
+      exit_code: 1,
+      stdout: """
+        a.py:5:9: 'limit' may be unset in <module>
+          2 | from settings import *  <- an exception interrupts this line
+          3 | except ImportError:     <- the exception matches
+          5 | limit = limit * 2       <- 'limit' is read, but has no value
+
+        c.py:2:9: 'limit' may be unset in <module>
+          2 | limit = limit * 2  <- 'limit' is read, but has no value
+
+
+        """,
+    }
+  })
+}

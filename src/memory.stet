@@ -24,11 +24,12 @@ pub spec fn Memory.allows(self, state: Int, flag: Text, value: Int) -> Bool {
   not (0 <= value < slot.end - slot.start) or possible.get(slot.start + value) != false
 }
 
-// Whether the state leaves the flag that this step is about with no value.
+// Whether the state leaves a flag that this step is about with no value.
 pub spec fn Memory.rules_out(self, state: Int, flags: Flags, step: Step) -> Bool {
-  fact = flags.fact(step.node, step.edge.way) else return false
-  every value in 0..fact.allowed.size {
-    not flags.keeps(step, fact.flag, value, @allows(state, fact.flag, value))
+  any flag: Text {
+    flags.fact(step, flag) is some(fact) and every value in 0..fact.allowed.size {
+      not flags.keeps(step, flag, value, @allows(state, flag, value))
+    }
   }
 }
 
@@ -77,10 +78,14 @@ pub fn Memory.after(edit self, state: Size, flags: Flags, step: Step) -> Size? {
   }
 
   if @slots.is_empty() { return state }
-  fact = flags.fact(step.node, step.edge.way) else return state
-  slot = @slots.get(fact.flag) else return state
+  facts = flags.facts_of(step) else return state
+  if not facts.any((flag, _) => @slots.has(flag)) { return state }
   var possible = copy @states[state]
-  if not fact.apply(edit possible[slot.start..slot.end]) { return none }
+  for flag, fact in facts {
+    slot = @slots.get(flag) else continue
+    if not fact.apply(edit possible[slot.start..slot.end]) { return none }
+  }
+
   if @numbers.get(possible) is some(number) { return number }
 
   @numbers[possible] = @states.size

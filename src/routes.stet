@@ -10,6 +10,7 @@ pub spec fn supplies(flow: Flow, variable: VariableId, route: [Step]) -> Bool {
   last = route.last() else return flow.variables.get(variable) is some(own) and own.is_parameter
   if last.edge.way != :exception and last.node < flow.nodes.size {
     if flow.nodes[last.node].action == :assign(variable) { return true }
+    if flow.nodes[last.node].action == :assign_all { return true }
     if flow.nodes[last.node].action == :delete(variable) { return false }
   }
 
@@ -35,12 +36,14 @@ pub spec fn leads_to(flow: Flow, variable: VariableId, route: [Step], end: Int) 
 pub fn has_value_after(action: Action, way: Way, variable: VariableId, had_value: Bool) -> Bool? {
   // An assignment that's interrupted doesn't count, and one that completes does.
   claim if way == :exception and not had_value { result == false }
-  claim if way != :exception and action == :assign(variable) { result == true }
+  claim if way != :exception and (action == :assign(variable) or action == :assign_all) {
+    result == true
+  }
 
   is_interrupted = way == :exception
   if action.needed() == variable and had_value == is_interrupted { return none }
   if is_interrupted { return had_value }
-  if action == :assign(variable) { return true }
+  if action.assigns(variable) { return true }
   had_value and action != :delete(variable)
 }
 

@@ -63,7 +63,7 @@ fn Detours.new(flow: Flow, finding: Finding) -> Detours {
   var meets_variable = List.filled(flow.nodes.size, false)
   seen = is_on_route
   for at, node in flow.nodes {
-    is_met = node.action == :assign(finding.variable) or node.action.needed() == finding.variable
+    is_met = node.action.assigns(finding.variable) or node.action.needed() == finding.variable
     if seen[at] or not is_met { continue }
     meets_variable[at] = true
     for earlier in leading_to(flow, at, edit seen) { meets_variable[earlier] = true }

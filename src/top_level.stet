@@ -57,6 +57,7 @@ fn as_function(take code: Code) -> Code {
 }
 
 fn set_action(edit node: Node, ids: Map<Text, VariableId>) {
+  if node.instruction.opcode == :import_star { node.action = :assign_all }
   variable = ids.get(node.instruction.name) else return
   match node.instruction.opcode {
     :load_global if not globals.is_builtin(node.instruction.name) => node.action = :use(variable)
@@ -100,9 +101,18 @@ fn trust_safe_probes(edit script: Flow, known: Flags) {
   }
 }
 
-// Once a variable is deleted, its name may stand for a built-in.
+// Once a variable is deleted, its name may stand for a built-in. And `import *` may replace any
+// name but one like `__name__`, if the file leaves that alone.
 fn forget_replaced(edit known: Flags, script: Flow) {
+  replaceable = known.names().filter(
+    flag => not globals.is_given(flag) or script.variables.any(variable => variable.name == flag)
+  )
+
   for at, node in script.nodes {
+    if node.action == :assign_all {
+      for flag in replaceable { known.forget(at, flag) }
+    }
+
     if node.action is :delete(_) and globals.is_builtin(node.instruction.name) {
       known.forget(at, node.instruction.name)
     }

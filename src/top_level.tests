@@ -81,3 +81,24 @@ test "a class's body always runs, and its own variables aren't the top level's" 
 test "a variable that a generator assigns isn't checked" {
   expect verdicts("if any((x := r) for r in rows): print(x)\nx = 1") == ""
 }
+
+test "import * assigns every variable, unless it's interrupted" {
+  expect verdicts("from m import *\nx += 1\ndel id\nid = 1") == ""
+  expect verdicts("x = 1\ndel x\nfrom m import *\nprint(x)") == ""
+  expect verdicts("if a:\n from m import *\nx += 1") == "x?"
+  expect verdicts("try:\n from m import *\nexcept E: x += 1") == "x!"
+  expect verdicts("from m import *\ndel x\nx += 1") == "x!"
+}
+
+test "import * makes all the flags forgotten, but not __name__" {
+  both = "if a and b: exit()\n#\ndel x\nif a and b: x += 1"
+  start = "x = 1\n" + each("", "a = b = 0\n")
+  expect verdicts(start + both.replace("#", "import m")) == ""
+  expect verdicts(start + both.replace("#", "from m import *")) == "x!"
+  expect verdicts("if __name__ == 'm': exit()\nfrom m import *\ndel x\nif __name__ == 'm': x += 1")
+    == ""
+}
+
+test "an interrupted import * leaves the flags known" {
+  expect verdicts("ok = False\ntry:\n from m import *\nexcept E:\n if ok: x += 1") == ""
+}
