@@ -66,10 +66,10 @@ pub spec fn Flags.agree_with(self, steps: [Step]) -> Bool {
 
 pub fn Flags.names(self) -> List<Text> { @values.keys() }
 
-// Has a route forget what it knew of the name, if that's a flag, as it goes on from this node.
-pub fn Flags.forget(edit self, node: Size, flag: Str) {
+// Has a route forget what it knew of the name, if that's a flag, as it leaves a node in this way.
+pub fn Flags.forget(edit self, node: Size, way: Way, flag: Str) {
   values = @values.get(flag) else return
-  @add(node, :next, flag, Fact { allowed: List.filled(values.size, true), is_assignment: true })
+  @add(node, way, flag, Fact { allowed: List.filled(values.size, true), is_assignment: true })
 }
 
 pub fn Flags.value_count(self, flag: Str) -> Size {

@@ -22,7 +22,9 @@ pub type Action =
   | use(VariableId)
   | delete(VariableId)
 
-pub type Way = next | jump | exception
+// A `call` leads into a function, and no edge leads back out. The call's other edges stand for its
+// returning or raising.
+pub type Way = next | jump | exception | call
 
 // An edge that isn't plausible is one that a run could take, but that we don't warn about. No route
 // in a report takes one, but they all count before a read is called certainly wrong.
@@ -117,7 +119,9 @@ pub fn build(module: Module, code: Code, interest: Interest = :locals) -> Flow {
   var builder = Builder { interest }
   builder.add(module, code, Setting {})
   var nodes = take builder.nodes
-  if not builder.class_bodies.is_empty() { hide_shadowed_globals(edit nodes) }
+  if interest == :locals and not builder.class_bodies.is_empty() {
+    hide_shadowed_globals(edit nodes)
+  }
 
   // Any call might assign a variable that an inner function assigns, so those are left out.
   var variables = List<Variable>(), ids = Map<Text, VariableId>()

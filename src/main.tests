@@ -396,3 +396,92 @@ test "import * and exec may supply a value" with scenarios {
     }
   })
 }
+
+test "a route shows each call that it's still inside" with scenarios {
+  with_tool(() => {
+    source = """
+      try:
+          import yaml
+      except ImportError:
+          print("it isn't installed")
+
+      def load(text):
+          return yaml.safe_load(text)
+
+      def main(text):
+          if text:
+              print(load(text))
+
+      if __name__ == "__main__":
+          main(input())
+      """
+    expect printed_for(source) == """
+      job.py:7:12: 'yaml' may be unset in <module>
+         2 | import yaml                  <- an exception interrupts this line
+         3 | except ImportError:          <- the exception matches
+        13 | if __name__ == "__main__":   <- `__name__ == "__main__"` is true
+        14 | main(input())                <- 'main' is called
+        10 | if text:                     <- `text` is true
+        11 | print(load(text))            <- 'load' is called
+         7 | return yaml.safe_load(text)  <- 'yaml' is read, but has no value
+
+
+      """
+  })
+}
+
+test "a function may be called before what it needs is defined" with scenarios {
+  with_tool(() => {
+    source = """
+      def main():
+          return helper()
+
+      main()
+
+      def helper():
+          return 1
+
+      print(count)
+      count = 0
+      """
+    expect printed_for(source) == """
+      job.py:2:12: 'helper' may be unset in <module>
+        4 | main()           <- 'main' is called
+        2 | return helper()  <- 'helper' is read, but has no value
+
+      job.py:9:7: 'count' is certainly unset in <module>
+        9 | print(count)  <- 'count' is read, but has no value
+
+
+      """
+  })
+}
+
+test "a flag guards a read in a call, and unused functions and generators are left" with scenarios {
+  with_tool(() => {
+    source = """
+      try:
+          import yaml
+          have_yaml = True
+      except ImportError:
+          have_yaml = False
+
+      def load(text, tries):
+          if tries:
+              return load(text, tries - 1)
+          if have_yaml:
+              return yaml.safe_load(text)
+
+      def unused():
+          return yaml
+
+      def rows():
+          yield late
+
+      load("1", 2)
+      pending = rows()
+      late = 1
+      """
+    expect printed_for(source) == ""
+  })
+}

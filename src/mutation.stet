@@ -54,16 +54,28 @@ pub fn Signs.changes_in(self, function: Flow, scope: Size, scopes: Scopes) -> Ch
   for node in function.nodes {
     name = scopes.name_in(scope, node.instruction) else continue
     if @seen.has((name, :is_reassigned)) { changes.reassigned.add(name.text) }
-
-    // Passing a Boolean to a function can't change it, so being handed on only counts for a
-    // variable that's also used as a collection.
-    if @seen.has((name, :is_resized))
-        or (@seen.has((name, :is_handed_on)) and @seen.has((name, :is_collection))) {
-      changes.resized.add(name.text)
-    }
+    if @may_resize(name) { changes.resized.add(name.text) }
   }
 
   changes
+}
+
+// The same for all of the file's variables, by their qualified names.
+pub fn Signs.all_changes(self) -> Changes {
+  var changes = Changes {}
+  for (name, sign) in @seen {
+    if sign == :is_reassigned { changes.reassigned.add(name.qualified()) }
+    if @may_resize(name) { changes.resized.add(name.qualified()) }
+  }
+
+  changes
+}
+
+// Passing a Boolean to a function can't change it, so being handed on only counts for a variable
+// that's also used as a collection.
+fn Signs.may_resize(self, name: Name) -> Bool {
+  @seen.has((name, :is_resized))
+    or (@seen.has((name, :is_handed_on)) and @seen.has((name, :is_collection)))
 }
 
 // Reads the signs in one code.

@@ -14,10 +14,14 @@ fn function_with(body: Str) -> Text { "async def f(a, b, rows):\n " + body.repla
 // The same for the body of a function whose parameters are a, b and rows.
 pub fn in_function(body: Str) -> Text { verdicts(function_with(body)) }
 
-// Returns the route to the last doubtful read in such a body, without the read itself. Its lines
-// count from the start of the body.
-pub fn route(body: Str) -> Text {
-  warnings = report.check(Python.disassemble(function_with(body)))
+// Returns the route to the last doubtful read in a whole file, without the read itself.
+pub fn route_in_file(source: Str, first_line: Int = 1) -> Text {
+  warnings = report.check(Python.disassemble(source))
   remarks = (warnings.last() else panic("nothing was reported")).route
-  remarks[..remarks.size - 1].map(remark => "{remark.line - 1}: {remark.text}").join("; ")
+  remarks[..remarks.size - 1]
+    .map(remark => "{remark.line - first_line + 1}: {remark.text}")
+    .join("; ")
 }
+
+// The same for a function's body, whose lines count from its start.
+pub fn route(body: Str) -> Text { route_in_file(function_with(body), first_line: 2) }

@@ -4,6 +4,11 @@ import ./bytecode { Instruction, Module }
 // A variable. Its scope is the place in Module.codes of the code that owns it, so a global's is 0.
 pub data Name { scope: Size, text: Text }
 
+// Returns a spelling that no other variable of the file has. A global's is just its name.
+pub fn Name.qualified(self) -> Text {
+  if @scope == 0 { @text } else { "{@scope}.{@text}" }
+}
+
 data Scope { parent: Size, locals: Set<Text>, members: Set<Text> }
 
 pub type Scopes { all: List<Scope> }

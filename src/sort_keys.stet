@@ -1,6 +1,6 @@
 // Finds the lambdas that are written as the `key=` of `sorted`, `min`, `max` or a `.sort` method.
 import ./bytecode { Code, Constant, Interest, Module }
-import ./subjects { consumer, last_part }
+import ./subjects { call_of, consumer, last_part }
 
 const sorting_functions: [Str] = ["sorted", "min", "max"]
 
@@ -47,17 +47,6 @@ fn loads_sorter(code: Code, at: Size) -> Bool {
     :load_method | :load_attr =>
       name == "sort" or (sorting_functions.has(name) and code.before(at)?.name == "builtins")
     else => false
-  }
-}
-
-// Returns the call whose function is loaded here.
-fn call_of(code: Code, callee: Size) -> Size? {
-  (user, above) = try consumer(code, callee)
-  taker = code.instructions[user]
-  match taker.opcode {
-    :precall if above == taker.argument => user + 1
-    :call_function_ex if above == 1 + taker.argument => user
-    else => none
   }
 }
 

@@ -18,7 +18,7 @@ pub fn tell(flow: Flow, lines: [Text], finding: Finding) -> List<Remark> {
   for position, step in reverse steps {
     other_way =
       flow.nodes[step.node].edges.first_where(edge => edge.way != :exception and edge != step.edge)
-    if step.edge.way != :exception
+    if step.edge.way is :next | :jump
         and other_way is some(edge)
         and edge.is_plausible
         and detours.rejoins_at(edge.to) is some(rejoin)

@@ -169,5 +169,16 @@ pub fn sure_consumer(code: Code, maker: Size) -> (Size, Int)? {
   if next.is_target or next.target is not none { none } else { consumer(code, maker) }
 }
 
+// Returns the call whose function is loaded here.
+pub fn call_of(code: Code, callee: Size) -> Size? {
+  (user, above) = try consumer(code, callee)
+  taker = code.instructions[user]
+  match taker.opcode {
+    :precall if above == taker.argument => user + 1
+    :call_function_ex if above == 1 + taker.argument => user
+    else => none
+  }
+}
+
 // Returns "exit" for "sys.exit".
 pub fn last_part(name: Str) -> Str { name.cut_last('.').1 else name }

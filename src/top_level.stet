@@ -1,14 +1,20 @@
-// The flow of a file's top level, whose variables are the file's globals.
-import ./bytecode { Code, Module }
+// The flow of a file's top level, whose variables are the file's globals, and of the functions that
+// it calls.
+//
+// A function can't assign a variable that's checked, or a flag. So a route only has to go into a
+// call to reach a read there, and one copy of each function does for all its calls.
+import ./bytecode { Code, Instruction, Module }
+import ./calls
 import ./class_bodies
 import ./conventions { Conventions }
 import ./definitions { Definitions }
 import ./flags { Flags }
-import ./flow { Flow, Node, VariableId }
+import ./flow { Action, Edge, Flow, Node, Variable, VariableId }
 import ./globals
 import ./mutation { Signs }
 import ./probes
 import ./routes
+import ./scopes { Name }
 import ./search { Goal }
 import ./shortcuts
 
@@ -18,28 +24,36 @@ pub fn build(
   assumed: Conventions,
   signs: Signs,
 ) -> (Flow, Flags) {
-  var own = flow.build(module, as_function(module.codes[0]), :globals)
-  shortcuts.add(edit own)
-  assumed.apply_to(edit own, 0)
-  class_bodies.rule_out_skipping(edit own)
-
-  variables = globals.variables(module)
-  var ids = Map<Text, VariableId>(), nodes = copy own.nodes
-  for id, variable in variables { ids[variable.name] = id }
-  has_back_door = globals.has_back_door(module)
-  is_probe = probes.find(own)
-  for at, edit node in nodes {
-    set_action(edit node, ids)
-    node.is_checked = not is_probe[at]
-    if has_back_door { node.can_be_certain = false }
+  var linker = Linker.new(module, defined), waiting = Deque<Size>()
+  waiting.push_back(0)
+  while waiting.pop_front() is some(scope) {
+    if linker.starts.has(scope) { continue }
+    known_count = linker.calls.size
+    linker.add(flow_of(module, scope, assumed), scope)
+    for call in linker.calls[known_count..] { waiting.push_back(call.callee) }
   }
 
-  var script = Flow.new(own.name, variables, nodes)
+  for call in linker.calls {
+    to = linker.starts.get(call.callee) else panic("each callee was added")
+    linker.nodes[call.node].edges.push(Edge { to, way: :call })
+  }
+
+  var script = Flow.new(module.codes[0].name, take linker.variables, take linker.nodes)
   trust_reads(edit script)
-  var known = flags.find(script, signs.changes_in(script, 0, defined.scopes))
+  var known = flags.find(script, signs.all_changes())
   forget_replaced(edit known, script)
+  forget_callers(edit known, linker.calls, module)
   trust_safe_probes(edit script, known)
   (script, known)
+}
+
+// `scope` is a place in Module.codes.
+fn flow_of(module: Module, scope: Size, assumed: Conventions) -> Flow {
+  var function = flow.build(module, as_function(module.codes[scope]), :globals)
+  shortcuts.add(edit function)
+  assumed.apply_to(edit function, scope)
+  class_bodies.rule_out_skipping(edit function)
+  function
 }
 
 // Returns the top level with its variables loaded and stored as a function's globals are.
@@ -56,15 +70,83 @@ fn as_function(take code: Code) -> Code {
   code
 }
 
-fn set_action(edit node: Node, ids: Map<Text, VariableId>) {
-  if node.instruction.opcode == :import_star { node.action = :assign_all }
-  variable = ids.get(node.instruction.name) else return
-  match node.instruction.opcode {
-    :load_global if not globals.is_builtin(node.instruction.name) => node.action = :use(variable)
-    :store_global => node.action = :assign(variable)
-    :delete_global => node.action = :delete(variable)
-    else => {}
+// The caller and the callee are places in Module.codes.
+data Call { node: Size, caller: Size, callee: Size }
+
+// Joins the flows of the top level and its functions into one.
+type Linker {
+  functions: Map<Text, Size>,
+  has_back_door: Bool,
+  global_ids: Map<Text, VariableId>,
+  variables: List<Variable>,  // The functions' locals are here too, but only to serve as flags.
+  nodes: List<Node> = [],
+  starts: Map<Size, Size> = Map(),  // The first node of each code that has been added.
+  calls: List<Call> = [],
+}
+
+fn Linker.new(module: Module, defined: Definitions) -> Linker {
+  variables = globals.variables(module)
+  var global_ids = Map<Text, VariableId>()
+  for id, variable in variables { global_ids[variable.name] = id }
+  Linker {
+    functions: calls.followable(module, defined),
+    has_back_door: globals.has_back_door(module),
+    global_ids,
+    variables,
   }
+}
+
+fn Linker.add(edit self, function: Flow, scope: Size) {
+  start = @nodes.size
+  @starts[scope] = start
+  is_probe = probes.find(function)
+  for at in calls.find(function, @functions) {
+    callee = @functions.get(function.nodes[at].subject) else panic("its subject is a function")
+    if not is_probe[at] {
+      @calls.push(Call { node: start + at, caller: scope, callee })
+    }
+  }
+
+  for at, original in function.nodes {
+    var node = moved(original, start, @variables.size)
+    if node.instruction.opcode is :load_fast | :store_fast | :load_deref | :store_deref
+        and not node.instruction.name.is_empty() {
+      node.instruction.name = Name { scope, text: node.instruction.name }.qualified()
+    }
+
+    node.is_checked = node.action == :nothing and not is_probe[at]
+    if node.action == :nothing { node.action = @action_on_global(node.instruction) }
+    if scope != 0 or @has_back_door { node.can_be_certain = false }
+    @nodes.push(node)
+  }
+
+  @variables.extend(function.variables)
+}
+
+fn Linker.action_on_global(self, instruction: Instruction) -> Action {
+  if instruction.opcode == :import_star { return :assign_all }
+  variable = @global_ids.get(instruction.name) else return :nothing
+  match instruction.opcode {
+    :load_global if not globals.is_builtin(instruction.name) => :use(variable)
+    :store_global => :assign(variable)
+    :delete_global => :delete(variable)
+    else => :nothing
+  }
+}
+
+// Returns the node as it stands once its flow's nodes and variables come after others.
+fn moved(take node: Node, first_node: Size, first_variable: VariableId) -> Node {
+  node.instruction.target = node.instruction.target.map(to => first_node + to)
+  node.handler = node.handler.map(to => first_node + to)
+  for edit edge in node.edges { edge.to += first_node }
+  node.action = match node.action {
+    :assign(variable) => :assign(first_variable + variable)
+    :use(variable) => :use(first_variable + variable)
+    :delete(variable) => :delete(first_variable + variable)
+    :assign_all | :nothing => node.action
+  }
+
+  node
 }
 
 // A variable that's unset gets a report of its own, so don't blame others for its exception. Nor
@@ -85,7 +167,8 @@ fn trust_reads(edit script: Flow) {
 fn trust_safe_probes(edit script: Flow, known: Flags) {
   var probes_of = Map<VariableId, List<Size>>()
   for at, node in script.nodes {
-    if not node.is_checked and node.action.needed() is some(variable) {
+    is_global = node.instruction.opcode is :load_global | :delete_global
+    if is_global and not node.is_checked and node.action.needed() is some(variable) {
       probes_of.get_or_insert(variable, []).push(at)
     }
   }
@@ -110,11 +193,21 @@ fn forget_replaced(edit known: Flags, script: Flow) {
 
   for at, node in script.nodes {
     if node.action == :assign_all {
-      for flag in replaceable { known.forget(at, flag) }
+      for flag in replaceable { known.forget(at, :next, flag) }
     }
 
     if node.action is :delete(_) and globals.is_builtin(node.instruction.name) {
-      known.forget(at, node.instruction.name)
+      known.forget(at, :next, node.instruction.name)
+    }
+  }
+}
+
+// A route never comes back from a call, so it's done with the caller's own flags. That leaves
+// nothing known of a function's parameters, even if it calls itself.
+fn forget_callers(edit known: Flags, followed: [Call], module: Module) {
+  for call in followed {
+    for text in module.codes[call.caller].locals {
+      known.forget(call.node, :call, Name { scope: call.caller, text }.qualified())
     }
   }
 }

@@ -42,6 +42,10 @@ pub fn remark(flow: Flow, lines: [Text], variable: VariableId, steps: [Step]) ->
   step = try steps.last()
   node = flow.nodes[step.node]
   if step.edge.way == :exception { return exception_remark(flow, variable, steps) }
+  if step.edge.way == :call {
+    return Remark { line: (try node.instruction.span).line, text: "'{node.subject}' is called" }
+  }
+
   if node.action == :delete(variable) { return deletion_remark(flow, variable, steps) }
 
   match node.instruction.opcode {
