@@ -87,3 +87,14 @@ test "a route shows nothing from a call that has returned" {
     == "7: 'main' is called"
   expect route_in_file("def f(): x\nf()\nf()\nx = 1") == "2: 'f' is called"
 }
+
+test "a call is only followed on a route that has run the def" {
+  expect verdicts("try:\n import x\n def f(): x\nexcept E: pass\nf()") == "f?"
+  expect verdicts("if a:\n def f(): x\nif b: x = 1\nif a: f()") == "x?"
+  expect verdicts("input()\nx = 1\ndef input(): x\ninput()") == ""
+  expect verdicts("def f(): x\ndel f\nf()\nx = 1") == "f!"
+}
+
+test "import * isn't another meaning of a function's name" {
+  expect verdicts("try:\n from m import *\nexcept E: pass\ndef f(): x\nf()\nx = 1") == "x?"
+}

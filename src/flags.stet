@@ -72,6 +72,20 @@ pub fn Flags.forget(edit self, node: Size, way: Way, flag: Str) {
   @add(node, way, flag, Fact { allowed: List.filled(values.size, true), is_assignment: true })
 }
 
+// Adds a flag that no variable holds. It's false at the start, each of `changes` sets it as a route
+// goes on from that node, and only while it's true can a route go into one of the calls.
+pub fn Flags.add_gate(edit self, flag: Str, changes: [(Size, Bool)], calls: [Size]) {
+  @values[flag] = [:boolean(false), :boolean(true)]
+  @add(0, :next, flag, Fact { allowed: [true, false], is_assignment: true })
+  for (node, truth) in changes {
+    @add(node, :next, flag, Fact { allowed: [not truth, truth], is_assignment: true })
+  }
+
+  for node in calls {
+    @add(node, :call, flag, Fact { allowed: [false, true], is_assignment: false })
+  }
+}
+
 pub fn Flags.value_count(self, flag: Str) -> Size {
   (@values.get(flag) else panic("a flag's name comes from one of its facts")).size
 }

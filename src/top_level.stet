@@ -43,6 +43,7 @@ pub fn build(
   var known = flags.find(script, signs.all_changes())
   forget_replaced(edit known, script)
   forget_callers(edit known, linker.calls, module)
+  require_definitions(edit known, linker.calls, script)
   trust_safe_probes(edit script, known)
   (script, known)
 }
@@ -209,5 +210,21 @@ fn forget_callers(edit known: Flags, followed: [Call], module: Module) {
     for text in module.codes[call.caller].locals {
       known.forget(call.node, :call, Name { scope: call.caller, text }.qualified())
     }
+  }
+}
+
+// Until its `def` has run, a function's name is unset or stands for something else. So a `def` that
+// comes after `import yaml` in a `try` can rely on that import.
+fn require_definitions(edit known: Flags, followed: [Call], script: Flow) {
+  var changes = Map<Text, List<(Size, Bool)>>()
+  for at, node in script.nodes {
+    opcode = node.instruction.opcode
+    if opcode is :store_global | :delete_global {
+      changes.get_or_insert(node.instruction.name, []).push((at, opcode == :store_global))
+    }
+  }
+
+  for name, nodes in followed.map(call => call.node).group_by(at => script.nodes[at].subject) {
+    known.add_gate("def {name}", changes.get(name) else panic("its def is there"), nodes)
   }
 }
