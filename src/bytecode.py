@@ -1,10 +1,11 @@
-"""The Python side of bytecode.stet. It copies out what dis reports, and decides nothing."""
+"""The Python side of bytecode.stet. It copies out what dis and symtable report, and decides nothing."""
 import bisect
 import dis
 import inspect
 import io
 import platform
 import re
+import symtable
 import sys
 import tokenize
 import types
@@ -38,6 +39,7 @@ def disassemble(source):
 
     try:
         top_level = compile(source, "<source>", "exec", dont_inherit=True, optimize=0)
+        symbols = symtable.symtable(source, "<source>", "exec")
     except SyntaxError as error:
         raise Rejection.invalid(max(error.lineno or 0, 0) or None, error.msg)
     except ValueError as error:
@@ -49,7 +51,16 @@ def disassemble(source):
     for code in codes:
         codes.extend(constant for constant in code.co_consts if isinstance(constant, types.CodeType))
     code_indexes = {id(code): index for index, code in enumerate(codes)}
-    return Module(source_lines(source), [convert_code(code, code_indexes) for code in codes])
+    converted = [convert_code(code, code_indexes) for code in codes]
+    return Module(source_lines(source), converted, dropped_assignments(symbols, converted[0]))
+
+
+def dropped_assignments(symbols, top_level):
+    """A symbol counts as assigned even if it's only deleted or annotated."""
+    writes = (Opcode.store_name, Opcode.store_global, Opcode.delete_name, Opcode.delete_global)
+    written = {each.name for each in top_level.instructions if each.opcode in writes}
+    others = [symbols.lookup(name) for name in symbols.get_identifiers() if name not in written]
+    return [each.get_name() for each in others if (each.is_assigned() or each.is_imported()) and not each.is_annotated()]
 
 
 def source_lines(source):

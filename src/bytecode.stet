@@ -185,7 +185,12 @@ pub fn Code.members(self) -> Set<Text> {
 }
 
 // The top level is codes[0], and each code comes before those that are inside it.
-pub data Module { lines: List<Text>, codes: List<Code> }
+pub data Module {
+  lines: List<Text>,
+  codes: List<Code>,
+  // What the top level only assigns in code that can't be reached.
+  dropped_assignments: List<Text>,
+}
 
 pub type Rejection = invalid(line: Size?, reason: Text) | wrong_python(version: Text)
 

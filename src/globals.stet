@@ -50,7 +50,7 @@ pub fn has_back_door(module: Module) -> Bool {
 // Returns the top-level variables that are checked. Any call might assign one that other code
 // assigns, so those are left out.
 pub fn variables(module: Module) -> List<Variable> {
-  var assigned = Set<Text>(), written_elsewhere = Set<Write>()
+  var assigned = Set.of(module.dropped_assignments), written_elsewhere = Set<Write>()
   own_scopes = with_comprehensions(module, 0)
   for scope, code in module.codes {
     for at, instruction in code.instructions {

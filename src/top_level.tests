@@ -102,3 +102,9 @@ test "import * makes all the flags forgotten, but not __name__" {
 test "an interrupted import * leaves the flags known" {
   expect verdicts("ok = False\ntry:\n from m import *\nexcept E:\n if ok: x += 1") == ""
 }
+
+test "an assignment that can't be reached still makes a name a variable" {
+  assignment = each("x = 1", "import x", "def x(): pass")
+  expect verdicts("if False:\n {assignment}\nprint(x)") == "x!"
+  expect verdicts("while True: print(x)\n{assignment}") == "x!"
+}
