@@ -98,3 +98,10 @@ test "a call is only followed on a route that has run the def" {
 test "import * isn't another meaning of a function's name" {
   expect verdicts("try:\n from m import *\nexcept E: pass\ndef f(): x\nf()\nx = 1") == "x?"
 }
+
+test "of many functions' reads of one variable, just the unguarded are reported" {
+  reads = [each("x", "if a: x"), each("x", "if a: x"), each("x", "if a: x"), each("x", "if a: x")]
+  var source = "if a: x = 1\n"
+  for number, read in reads { source.add("def f{number}():\n {read}\nf{number}()\n") }
+  expect verdicts(source) == reads.filter(read => read == "x").map(_ => "x?").join(" ")
+}

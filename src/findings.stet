@@ -120,9 +120,11 @@ pub fn find(flow: Flow, flags: Flags) -> List<Finding> {
 
   var findings = List<Finding>()
   all_reads = reads_in(flow)
+  has_calls = flow.nodes.any(node => node.edges.any(edge => edge.way == :call))
   for variable, reads in all_reads {
     if not reads.any((_, copies) => copies.any(at => flow.nodes[at].is_checked)) { continue }
     arrivals = routes.arrivals(flow, variable)
+    var safe: Set<Size>? = none
     for span, copies in reads {
       invariant every earlier in 0..variable {
         every other, _ in all_reads[earlier] {
@@ -137,8 +139,17 @@ pub fn find(flow: Flow, flags: Flags) -> List<Finding> {
       }
 
       ends = copies.filter(at => flow.nodes[at].is_checked)
-      if not ends.any(at => arrivals[at].without_value) { continue }
-      route = search.unset_route(flow, flags, Goal { variable, ends }) else continue
+      if not ends.any(at => arrivals[at].without_value and safe?.has(at) != true) { continue }
+      route = search.unset_route(flow, flags, Goal { variable, ends }) else {
+        // What guards this read may guard hundreds of functions' reads, and each search for one of
+        // those would go through them all.
+        if has_calls and safe is none {
+          safe = search.safe_ends(flow, flags, Goal { variable, ends: reads.values().join([]) })
+        }
+
+        continue
+      }
+
       if not (ends.has(route.end) and routes.leaves_unset(flow, variable, route.steps, route.end)) {
         panic("the search returned a route that doesn't leave the variable unset")
       }

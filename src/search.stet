@@ -90,6 +90,22 @@ pub fn unset_route(flow: Flow, flags: Flags, goal: Goal) -> Route? {
   Route { ..route, is_confirmed: false }
 }
 
+// Returns some of the goal's ends that no such route gets to. It takes one search for all of those,
+// and one for each of the others.
+pub fn safe_ends(flow: Flow, flags: Flags, goal: Goal) -> Set<Size> {
+  claim every steps: List<Step> {
+    every end in result { not arrives_unset(flow, flags, goal.variable, steps, end) }
+  }
+
+  var left = copy goal
+  while unset_route(flow, flags, left) is some(route) {
+    if not route.is_confirmed { return Set() }
+    left.ends.retain(end => end != route.end)
+  }
+
+  Set.of(left.ends)
+}
+
 // An instruction, and whether the variable has a value as it starts.
 data Place { node: Size, has_value: Bool }
 

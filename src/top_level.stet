@@ -13,7 +13,6 @@ import ./flow { Action, Edge, Flow, Node, Variable, VariableId }
 import ./globals
 import ./mutation { Signs }
 import ./probes
-import ./routes
 import ./scopes { Name }
 import ./search { Goal }
 import ./shortcuts
@@ -174,13 +173,9 @@ fn trust_safe_probes(edit script: Flow, known: Flags) {
     }
   }
 
-  for variable, reads in probes_of {
-    arrivals = routes.arrivals(script, variable)
-    for at in reads {
-      if not arrivals[at].without_value
-          or search.unset_route(script, known, Goal { variable, ends: [at] }) is none {
-        script.set_plausible(at, :exception, false)
-      }
+  for variable, ends in probes_of {
+    for at in search.safe_ends(script, known, Goal { variable, ends }) {
+      script.set_plausible(at, :exception, false)
     }
   }
 }
