@@ -4,6 +4,7 @@ import ./flags { Flags }
 import ./flow { Flow, VariableId }
 import ./routes { Step, leads_to, supplies }
 import ./search { Goal, Route, arrives_unset }
+import ./suspects { Batch }
 
 pub data Finding { variable: VariableId, span: Span, is_certain: Bool, route: Route }
 
@@ -121,8 +122,13 @@ pub fn find(flow: Flow, flags: Flags) -> List<Finding> {
   var findings = List<Finding>()
   all_reads = reads_in(flow)
   has_calls = flow.nodes.any(node => node.edges.any(edge => edge.way == :call))
+  var batch = Batch.around(flow, 0)
   for variable, reads in all_reads {
-    if not reads.any((_, copies) => copies.any(at => flow.nodes[at].is_checked)) { continue }
+    checked = reads.values().join([]).filter(at => flow.nodes[at].is_checked)
+    if checked.is_empty() { continue }
+    if not batch.has(variable) { batch = Batch.around(flow, variable) }
+    if not checked.any(at => batch.suspects(variable, at)) { continue }
+
     arrivals = routes.arrivals(flow, variable)
     var safe: Set<Size>? = none
     for span, copies in reads {
@@ -143,8 +149,8 @@ pub fn find(flow: Flow, flags: Flags) -> List<Finding> {
       route = search.unset_route(flow, flags, Goal { variable, ends }) else {
         // What guards this read may guard hundreds of functions' reads, and each search for one of
         // those would go through them all.
-        if has_calls and safe is none {
-          safe = search.safe_ends(flow, flags, Goal { variable, ends: reads.values().join([]) })
+        if has_calls and safe is none and checked.size > ends.size {
+          safe = search.safe_ends(flow, flags, Goal { variable, ends: copy checked })
         }
 
         continue

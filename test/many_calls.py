@@ -41,3 +41,7 @@ assert len(check(script("m#.go()", callee_count=3))) == COUNT
 # The last function's read is as deep as there are functions.
 *_, deepest = check(script("m#.go()", callee_count=1))
 assert [text for _, text in deepest.route if "called" in text] == [f"'f{number}' is called" for number in range(COUNT)]
+
+# Thousands of variables, and just the last is unset.
+chain = "".join(f"v{number + 1} = v{number} + 1\n" for number in range(20_000))
+assert [report.variable for report in check(f"v0 = 0\n{chain}last += 1\n")] == ["last"]
