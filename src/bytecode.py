@@ -1,11 +1,12 @@
-"""The Python side of bytecode.stet. It copies out what dis and symtable report, and decides nothing."""
+"""The Python side of bytecode.stet. It copies out what dis and ast report, and decides nothing."""
+import ast
 import bisect
+import builtins
 import dis
 import inspect
 import io
 import platform
 import re
-import symtable
 import sys
 import tokenize
 import types
@@ -16,6 +17,7 @@ from stet import Code, Constant, ExceptionRange, Instruction, Module, Opcode, Re
 # These do nothing of their own, and would hide that two instructions are neighbors.
 PADDING = {"EXTENDED_ARG", "NOP"}
 NAMING = {*dis.hasname, *dis.haslocal, *dis.hasfree}
+TOO_DEEP = "it's too deeply nested for Python to compile"
 
 
 def opcode_named(opname):
@@ -39,28 +41,53 @@ def disassemble(source):
 
     try:
         top_level = compile(source, "<source>", "exec", dont_inherit=True, optimize=0)
-        symbols = symtable.symtable(source, "<source>", "exec")
     except SyntaxError as error:
         raise Rejection.invalid(max(error.lineno or 0, 0) or None, error.msg)
     except ValueError as error:
         raise Rejection.invalid(None, str(error))
     except (RecursionError, MemoryError):
-        raise Rejection.invalid(None, "it's too deeply nested for Python to compile")
+        raise Rejection.invalid(None, TOO_DEEP)
 
     codes = [top_level]
     for code in codes:
         codes.extend(constant for constant in code.co_consts if isinstance(constant, types.CodeType))
     code_indexes = {id(code): index for index, code in enumerate(codes)}
     converted = [convert_code(code, code_indexes) for code in codes]
-    return Module(source_lines(source), converted, dropped_assignments(symbols, converted[0]))
+    return Module(source_lines(source), converted, dropped_assignments(source, top_level, converted))
 
 
-def dropped_assignments(symbols, top_level):
-    """A symbol counts as assigned even if it's only deleted or annotated."""
-    writes = (Opcode.store_name, Opcode.store_global, Opcode.delete_name, Opcode.delete_global)
-    written = {each.name for each in top_level.instructions if each.opcode in writes}
-    others = [symbols.lookup(name) for name in symbols.get_identifiers() if name not in written]
-    return [each.get_name() for each in others if (each.is_assigned() or each.is_imported()) and not each.is_annotated()]
+def dropped_assignments(source, top_level, codes):
+    """The compiler drops code that can't be reached, but keeps its names. Parsing the source again
+    is slow, so that's only done if one of those is needed, and nothing else supplies it."""
+
+    def named_by(opcodes, searched):
+        return {each.name for code in searched for each in code.instructions if each.opcode in opcodes}
+
+    needed = named_by((Opcode.load_name, Opcode.load_global), codes).difference(vars(builtins))
+    needed |= named_by((Opcode.delete_name, Opcode.delete_global), codes[:1])
+    missing = needed.intersection(top_level.co_names) - named_by((Opcode.store_name, Opcode.store_global), codes[:1])
+    try:
+        return sorted(missing.intersection(assigned_names(ast.parse(source)))) if missing else []
+    except RecursionError:
+        raise Rejection.invalid(None, TOO_DEEP)
+
+
+def assigned_names(tree):
+    nodes = [tree]
+    for node in nodes:
+        if isinstance(node, (ast.FunctionDef, ast.AsyncFunctionDef, ast.ClassDef)):
+            yield node.name
+        elif isinstance(node, ast.alias):
+            yield node.asname or node.name.partition(".")[0]
+        elif isinstance(node, ast.Name) and isinstance(node.ctx, ast.Store):
+            yield node.id
+        elif not isinstance(node, (ast.Lambda, ast.comprehension)) and not is_only_annotation(node):
+            yield getattr(node, "name", None) or getattr(node, "rest", None)  # A clause's or a pattern's.
+            nodes.extend(ast.iter_child_nodes(node))
+
+
+def is_only_annotation(node):
+    return isinstance(node, ast.AnnAssign) and node.value is None
 
 
 def source_lines(source):

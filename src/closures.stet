@@ -80,10 +80,11 @@ fn comprehensions_in(module: Module, code: Code, interest: Interest) -> Map<Size
     index = code.reader_made_at(load + 1, interest) else continue
 
     inner = module.codes[index]
-    if is_comprehension(inner) { found[call] = Inner { index, kind: :comprehension } }
+    kind = subjects.last_part(inner.name)
+    if is_comprehension(kind) { found[call] = Inner { index, kind: :comprehension } }
 
     // After `if any((hit := x) for …)`, only knowing what `any` does would show that hit is set.
-    if subjects.last_part(inner.name) == "<genexpr>"
+    if kind == "<genexpr>"
         and is_consumed(code, start, call)
         and outer_writes(module, inner).is_empty() {
       found[call] = Inner { index, kind: :generator }
@@ -93,9 +94,7 @@ fn comprehensions_in(module: Module, code: Code, interest: Interest) -> Map<Size
   found
 }
 
-pub fn is_comprehension(code: Code) -> Bool {
-  subjects.last_part(code.name) is "<listcomp>" | "<setcomp>" | "<dictcomp>"
-}
+pub fn is_comprehension(name: Str) -> Bool { name is "<listcomp>" | "<setcomp>" | "<dictcomp>" }
 
 // Whether the generator that's made from `start` to `call` is a consumer's first argument.
 fn is_consumed(code: Code, start: Size, call: Size) -> Bool {

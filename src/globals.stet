@@ -1,5 +1,5 @@
 // Which names are a file's top-level variables, and which have a value that the file didn't give.
-import ./bytecode { Module }
+import ./bytecode { Code, Module }
 import ./closures { Write }
 import ./flow { Variable }
 
@@ -51,11 +51,11 @@ pub fn has_back_door(module: Module) -> Bool {
 // assigns, so those are left out.
 pub fn variables(module: Module) -> List<Variable> {
   var assigned = Set.of(module.dropped_assignments), written_elsewhere = Set<Write>()
-  own_scopes = with_comprehensions(module, 0)
-  for scope, code in module.codes {
+  for code in module.codes {
+    is_own = is_top_level(code)
     for at, instruction in code.instructions {
       name = instruction.name
-      if own_scopes.has(scope) {
+      if is_own {
         if instruction.opcode is :store_name | :store_global { assigned.add(name) }
       } else if instruction.opcode is :store_global | :delete_global {
         written_elsewhere.add(Write { name, is_update: closures.is_update(code, at) })
@@ -71,15 +71,7 @@ pub fn variables(module: Module) -> List<Variable> {
   })
 }
 
-// Returns this scope and those of its comprehensions, whose `:=` assigns its variables.
-fn with_comprehensions(module: Module, scope: Size) -> Set<Size> {
-  var found = Set.of([scope])
-  for instruction in module.codes[scope].instructions {
-    if instruction.constant is some(:code(inner))
-        and closures.is_comprehension(module.codes[inner]) {
-      found.add_all(with_comprehensions(module, inner))
-    }
-  }
-
-  found
+// Whether this is the top level or one of its comprehensions, whose `:=` assigns its variables.
+fn is_top_level(code: Code) -> Bool {
+  code.name.split('.').all(part => part == "<module>" or closures.is_comprehension(part))
 }

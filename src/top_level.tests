@@ -104,7 +104,20 @@ test "an interrupted import * leaves the flags known" {
 }
 
 test "an assignment that can't be reached still makes a name a variable" {
-  assignment = each("x = 1", "import x", "def x(): pass")
-  expect verdicts("if False:\n {assignment}\nprint(x)") == "x!"
+  assignment = each(
+    "x = 1",
+    "x: int = 1",
+    "import x.y",
+    "from m import y as x",
+    "def x(): pass",
+    "[x := r for r in rows]",
+    "match a:\n  case [*x]: pass",
+  )
+  expect verdicts("if False:\n {assignment}\n{each("print(x)", "del x")}") == "x!"
   expect verdicts("while True: print(x)\n{assignment}") == "x!"
+}
+
+test "other code that can't be reached doesn't" {
+  other = each("x: int", "del x", "[x for x in rows]", "lambda: (x := 1)", "class C: x = 1")
+  expect verdicts("if False:\n {other}\nprint(x)") == ""
 }
