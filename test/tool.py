@@ -16,19 +16,30 @@ def reports_on(source, file_name):
     return [parse(text) for text in result.stdout.split("\n\n") if text]
 
 
-def expect_reports_just_if(fails, sources, folder):
-    """Checks each source as a file of its own, and expects a report for just those that fail."""
+def output_for(sources, folder):
+    """Checks each source as a file of its own, named by its place in the list."""
     os.mkdir(folder)
     for number, source in enumerate(sources):
         with open(f"{folder}/{number}.py", "w") as file:
             file.write(source)
     result = subprocess.run([os.environ["PROGRAM"], folder], capture_output=True, text=True)
     assert (result.returncode, result.stderr) == (1, ""), result.stderr
+    return result.stdout
 
-    wrong = []
+
+def reports_on_each(sources, folder):
+    reports = [[] for _ in sources]
+    for text in output_for(sources, folder).split("\n\n")[:-1]:
+        reports[int(re.match(rf"{folder}/(\d+)", text)[1])].append(parse(text))
+    return reports
+
+
+def expect_reports_just_if(fails, sources, folder):
+    """Expects a report for just the sources that fail."""
+    output, wrong = output_for(sources, folder), []
     for number, source in enumerate(sources):
         has_failed = fails(source)
-        if has_failed != (f"{folder}/{number}.py:" in result.stdout):
+        if has_failed != (f"{folder}/{number}.py:" in output):
             wrong.append(f"{'missed' if has_failed else 'wrongly reported'}: {source!r}")
     assert not wrong, f"{len(wrong)} of {len(sources)} were wrong:\n" + "\n".join(wrong)
 

@@ -67,7 +67,7 @@ class Suppress(contextlib.suppress):
 def state_of(frame):
     """Says where a call has got to, and what its flags and variables hold."""
     names = frame.f_locals
-    flags = repr(names.get("a")), bool(names.get("b"))
+    flags = repr(names.get("a")), bool(names.get("b")), names.get("c")
     return id(frame.f_code), frame.f_lasti, flags, "x" in names, "y" in names, "z" in names
 
 
