@@ -124,46 +124,93 @@ pub fn find(flow: Flow, flags: Flags) -> List<Finding> {
   has_calls = flow.nodes.any(node => node.edges.any(edge => edge.way == :call))
   var batch = Batch.around(flow, 0)
   for variable, reads in all_reads {
-    checked = reads.values().join([]).filter(at => flow.nodes[at].is_checked)
+    invariant batch.is_complete(flow)
+    invariant every earlier in 0..variable {
+      every span, _ in all_reads[earlier] {
+        is_among(findings, earlier, span) or is_safe(flow, flags, earlier, span)
+      }
+    }
+
+    checked = checked_among(flow, reads)
     if checked.is_empty() { continue }
     if not batch.has(variable) { batch = Batch.around(flow, variable) }
-    if not checked.any(at => batch.suspects(variable, at)) { continue }
-
-    arrivals = routes.arrivals(flow, variable)
-    var safe: Set<Size>? = none
-    for span, copies in reads {
-      invariant every earlier in 0..variable {
-        every other, _ in all_reads[earlier] {
-          is_among(findings, earlier, other) or is_safe(flow, flags, earlier, other)
-        }
-      }
-
-      invariant every other, _ in reads {
-        _rest.has(other)
-          or is_among(findings, variable, other)
-          or is_safe(flow, flags, variable, other)
-      }
-
-      ends = copies.filter(at => flow.nodes[at].is_checked)
-      if not ends.any(at => arrivals[at].without_value and safe?.has(at) != true) { continue }
-      route = search.unset_route(flow, flags, Goal { variable, ends }) else {
-        // What guards this read may guard hundreds of functions' reads, and each search for one of
-        // those would go through them all.
-        if has_calls and safe is none and checked.size > ends.size {
-          safe = search.safe_ends(flow, flags, Goal { variable, ends: copy checked })
-        }
-
-        continue
-      }
-
-      if not (ends.has(route.end) and routes.leaves_unset(flow, variable, route.steps, route.end)) {
-        panic("the search returned a route that doesn't leave the variable unset")
-      }
-
-      is_certain =
-        not copies.any(at => arrivals[at].with_value or not flow.nodes[at].can_be_certain)
-      findings.push(Finding { variable, span, is_certain, route })
+    if checked.any(at => batch.suspects(variable, at)) {
+      findings.append(find_among(flow, flags, variable, reads, has_calls))
     }
+  }
+
+  findings
+}
+
+fn checked_among(flow: Flow, reads: Map<Span, List<Size>>) -> List<Size> {
+  claim every _, copies in reads {
+    every at in copies { result.has(at) or flow.nodes.get(at)?.is_checked == false }
+  }
+
+  var checked = List<Size>()
+  for _, copies in reads {
+    checked.append(copies.filter(at => flow.nodes[at].is_checked))
+  }
+
+  checked
+}
+
+// Does the work of `find` for one variable, given all its reads.
+fn find_among(
+  flow: Flow,
+  flags: Flags,
+  variable: VariableId,
+  reads: Map<Span, List<Size>>,
+  has_calls: Bool,
+) -> List<Finding> {
+  proved require every span, copies in reads {
+    every at: Size { copies.has(at) == is_copy(flow, at, variable, span) }
+  }
+
+  claim every finding in result {
+    is_shown(flow, finding)
+      and flow.nodes.get(finding.route.end)?.is_checked == true
+      and (not finding.route.is_confirmed or flags.agree_with(finding.route.steps))
+      and (not finding.is_certain or is_never_supplied(flow, finding))
+      and (not finding.is_certain or flow.nodes.get(finding.route.end)?.can_be_certain == true)
+  }
+
+  claim every span, _ in reads {
+    is_among(result, variable, span) or is_safe(flow, flags, variable, span)
+  }
+
+  var findings = List<Finding>(), safe = Set<Size>(), can_sweep = has_calls and reads.size > 1
+  arrivals = routes.arrivals(flow, variable)
+  for span, copies in reads {
+    invariant every other, _ in reads {
+      _rest.has(other)
+        or is_among(findings, variable, other)
+        or is_safe(flow, flags, variable, other)
+    }
+
+    invariant every route: List<Step> {
+      every end in safe { not arrives_unset(flow, flags, variable, route, end) }
+    }
+
+    ends = copies.filter(at => flow.nodes[at].is_checked)
+    if not ends.any(at => arrivals[at].without_value and not safe.has(at)) { continue }
+    route = search.unset_route(flow, flags, Goal { variable, ends }) else {
+      // What guards this read may guard hundreds of functions' reads, and a search for any one of
+      // those would go through all the functions.
+      if can_sweep {
+        safe = search.safe_ends(flow, flags, Goal { variable, ends: checked_among(flow, reads) })
+        can_sweep = false
+      }
+
+      continue
+    }
+
+    if not (ends.has(route.end) and routes.leaves_unset(flow, variable, route.steps, route.end)) {
+      panic("the search returned a route that doesn't leave the variable unset")
+    }
+
+    is_certain = not copies.any(at => arrivals[at].with_value or not flow.nodes[at].can_be_certain)
+    findings.push(Finding { variable, span, is_certain, route })
   }
 
   findings

@@ -90,6 +90,12 @@ pub fn Flags.value_count(self, flag: Str) -> Size {
   (@values.get(flag) else panic("a flag's name comes from one of its facts")).size
 }
 
+// A flag that isn't known may have any value.
+spec fn is_listed(known: Map<Text, List<Bool>>, flag: Text, value: Size) -> Bool {
+  values = known.get(flag) else return true
+  values.get(value) == true
+}
+
 // Returns the flags that would need two values at once for a run to take these steps, in
 // the order that this shows.
 pub fn Flags.contradicted_by(self, steps: [Step]) -> List<Text> {
@@ -100,16 +106,32 @@ pub fn Flags.contradicted_by(self, steps: [Step]) -> List<Text> {
     invariant if contradicted.is_empty() { @agree_with(steps[..done]) }
     invariant every flag: Text {
       every value: Size {
-        if known.get(flag) is some(values) {
-          values.get(value) != true or @may_have(steps[..done], flag, value)
-        } else {
-          @may_have(steps[..done], flag, value)
-        }
+        if is_listed(known, flag, value) { @may_have(steps[..done], flag, value) }
       }
     }
 
     facts = @facts_of(step) else continue
     for flag, fact in facts {
+      invariant every other: Text {
+        every value: Size {
+          if is_listed(known, other, value) {
+            if _rest.has(other) {
+              @may_have(steps[..done], other, value)
+            } else {
+              @keeps(step, other, value, @may_have(steps[..done], other, value))
+            }
+          }
+        }
+      }
+
+      invariant if contradicted.is_empty() {
+        @agree_with(steps[..done]) and every other, its_fact in facts {
+          _rest.has(other) or any value in 0..its_fact.allowed.size {
+            @keeps(step, other, value, @may_have(steps[..done], other, value))
+          }
+        }
+      }
+
       edit possible = known.get_or_insert(flag, List.filled(fact.allowed.size, true))
       if not fact.apply(edit possible) { contradicted.add(flag) }
     }

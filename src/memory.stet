@@ -82,6 +82,20 @@ pub fn Memory.after(edit self, state: Size, flags: Flags, step: Step) -> Size? {
   if not facts.any((flag, _) => @slots.has(flag)) { return state }
   var possible = copy @states[state]
   for flag, fact in facts {
+    invariant possible.size == @states[state].size
+    invariant every other, its_slot in @slots {
+      every at in its_slot.start..its_slot.end {
+        if at < possible.size {
+          possible[at]
+            == if _rest.has(other) {
+              @states[state][at]
+            } else {
+              flags.keeps(step, other, at - its_slot.start, @states[state][at])
+            }
+        }
+      }
+    }
+
     slot = @slots.get(flag) else continue
     if not fact.apply(edit possible[slot.start..slot.end]) { return none }
   }

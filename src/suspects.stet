@@ -34,11 +34,35 @@ pub fn Batch.around(flow: Flow, variable: VariableId) -> Batch {
   number = variable / 64
   var unset = List.filled(flow.nodes.size, u64(0))
   unset[0] = u64.max_value()
-  var waiting = List<Size>.filled_by(flow.nodes.size, at => flow.nodes.size - 1 - at)
+  var waiting = List<Size>()
+  for at in reverse 0..flow.nodes.size {
+    invariant every later in at..flow.nodes.size { waiting.has(later) }
+
+    waiting.push(at)
+  }
+
   while waiting.pop() is some(at) {
+    invariant unset.size == flow.nodes.size and every bit in 0..64 { has_bit(unset[0], bit) }
+
+    // Each node has passed its bits on, or is waiting to.
+    invariant every other in 0..unset.size {
+      waiting.has(other) or is_passed_on(flow, number, unset, other)
+    }
+
     node = flow.nodes[at]
     before = unset[at]
-    for edge in node.edges {
+    for done, edge in node.edges {
+      invariant unset.size == flow.nodes.size and every bit in 0..64 { has_bit(unset[0], bit) }
+      invariant waiting.has(at) or unset[at] == before
+      invariant every earlier in node.edges[..done] {
+        earlier.to < unset.size
+          and includes(unset[earlier.to], after(node.action, earlier.way, number, before))
+      }
+
+      invariant every other in 0..unset.size {
+        other == at or waiting.has(other) or is_passed_on(flow, number, unset, other)
+      }
+
       merged = unset[edge.to] | after(node.action, edge.way, number, before)
       if merged != unset[edge.to] {
         unset[edge.to] = merged
@@ -47,7 +71,57 @@ pub fn Batch.around(flow: Flow, variable: VariableId) -> Batch {
     }
   }
 
+  prove every other: VariableId {
+    every route: List<Step> {
+      every end in 0..flow.nodes.size {
+        if other / 64 == number
+            and leads_to(flow, other, route, end)
+            and not supplies(flow, other, route) {
+          has_bit(unset[end], other % 64)
+        }
+      }
+    }
+  } by {
+    route_is_covered(flow, number, unset, other, route, end)
+  }
+
   Batch { number, unset }
+}
+
+spec fn includes(mask: u64, part: u64) -> Bool {
+  every bit in 0..64 {
+    if has_bit(part, bit) { has_bit(mask, bit) }
+  }
+}
+
+spec fn is_passed_on(flow: Flow, number: Size, unset: [u64], at: Size) -> Bool {
+  node = flow.nodes.get(at) else return true
+  before = unset.get(at) else return true
+  every edge in node.edges {
+    edge.to < unset.size and includes(unset[edge.to], after(node.action, edge.way, number, before))
+  }
+}
+
+proof fn route_is_covered(
+  flow: Flow,
+  number: Size,
+  unset: [u64],
+  variable: VariableId,
+  route: [Step],
+  end: Size,
+) {
+  require unset.size == flow.nodes.size and unset.size > 0
+  require every bit in 0..64 { has_bit(unset[0], bit) }
+  require every at in 0..unset.size { is_passed_on(flow, number, unset, at) }
+  claim if variable / 64 == number
+      and leads_to(flow, variable, route, end)
+      and not supplies(flow, variable, route) {
+    end < unset.size and has_bit(unset[end], variable % 64)
+  }
+
+  if route.last() is some(last) {
+    route_is_covered(flow, number, unset, variable, route[..route.size - 1], last.node)
+  }
 }
 
 fn has_bit(mask: u64, bit: Int) -> Bool {
