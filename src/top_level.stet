@@ -152,12 +152,16 @@ fn moved(take node: Node, first_node: Size, first_variable: VariableId) -> Node 
 // A variable that's unset gets a report of its own, so don't blame others for its exception. Nor
 // can reading a name that Python supplies raise one.
 fn trust_reads(edit script: Flow) {
+  stores = script.nodes.filter(node => node.instruction.opcode == :store_global)
+  assigned = Set.of(stores.map(node => node.instruction.name))
   for at in 0..script.nodes.size {
     node = script.nodes[at]
     name = node.instruction.name
     is_supplied = node.instruction.opcode == :load_global
       and (globals.is_builtin(name) or globals.is_given(name))
-    if is_supplied or (node.is_checked and node.action.needed() is not none) {
+    is_variable = node.action.needed() is not none
+      or (node.instruction.opcode == :load_global and assigned.has(name))
+    if is_supplied or (is_variable and node.is_checked) {
       script.set_plausible(at, :exception, false)
     }
   }

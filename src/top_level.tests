@@ -12,6 +12,7 @@ test "the top level is checked as a function is" {
 test "assigning a constant, a variable or a name that Python supplies can't be interrupted" {
   value = each("0", "y", "str", "__file__")
   expect verdicts("y = 1\ntry: x = {value}; f()\nfinally: print(x)") == ""
+  expect verdicts("def g(): global y; y = 2\ny = 1\ntry: x = y\nfinally: print(x)") == ""
   expect verdicts("try: x = unknown\nexcept E: pass\nprint(x)") == "x?"
 }
 
