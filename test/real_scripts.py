@@ -1,16 +1,17 @@
 #!/usr/bin/env python3
 """Makes up scripts whose functions call one another, and compares $PROGRAM with Python's runs of them.
 
-It also expects the same verdicts on a top level as on a function with the same body. To search for
-longer, pass a seed and a number of scripts.
+It also expects the same verdicts on a top level as on a function with the same body, and the same
+reports on functions with --functions-only as without. To search for longer, pass a seed and a number
+of scripts.
 """
 import random
 import re
 import sys
 import warnings
 
-from maker import Maker
-from tool import reports_on_each
+from maker import Maker, make_source
+from tool import reports_on, reports_on_each
 from world import World
 
 FUNCTIONS = ["f0", "f1", "f2"]
@@ -122,10 +123,21 @@ def compare_with_functions(rng, count):
         assert in_script == in_function, f"{in_script} isn't {in_function} in:{source}"
 
 
+def compare_with_functions_only(rng, count):
+    """The top level calls each function, and has doubtful variables that are named like its own."""
+    source = make_source(rng, count, is_exact=False) + "if choose(): a = b = x = y = z = saw = risky = 0\n"
+    source += "".join(f"f{number}(a, b)\n" for number in range(count))
+    reports = reports_on(source, "both.py")
+    own = [report for report in reports if report.function != "<module>"]
+    assert own and own == reports_on(source, "both.py", "--functions-only")
+    assert {report.variable for report in reports if report.function == "<module>"} == {"a", "b", "saw", "risky"}
+
+
 def main(seed=1, count=300):
     warnings.simplefilter("ignore")
     compare_with_runs(random.Random(seed), count)
     compare_with_functions(random.Random(seed), count)
+    compare_with_functions_only(random.Random(seed), count // 3)
 
 
 main(*map(int, sys.argv[1:]))

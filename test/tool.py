@@ -8,10 +8,10 @@ import subprocess
 Report = collections.namedtuple("Report", "line variable is_certain function route")
 
 
-def reports_on(source, file_name):
+def reports_on(source, file_name, *options):
     with open(file_name, "w") as file:
         file.write(source)
-    result = subprocess.run([os.environ["PROGRAM"], file_name], capture_output=True, text=True)
+    result = subprocess.run([os.environ["PROGRAM"], *options, file_name], capture_output=True, text=True)
     assert (result.returncode, result.stderr) == (1 if result.stdout else 0, ""), result.stderr
     return [parse(text) for text in result.stdout.split("\n\n") if text]
 
