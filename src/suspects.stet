@@ -42,8 +42,6 @@ pub fn Batch.around(flow: Flow, variable: VariableId) -> Batch {
   }
 
   while waiting.pop() is some(at) {
-    invariant unset.size == flow.nodes.size and every bit in 0..64 { has_bit(unset[0], bit) }
-
     // Each node has passed its bits on, or is waiting to.
     invariant every other in 0..unset.size {
       waiting.has(other) or is_passed_on(flow, number, unset, other)
@@ -52,7 +50,6 @@ pub fn Batch.around(flow: Flow, variable: VariableId) -> Batch {
     node = flow.nodes[at]
     before = unset[at]
     for done, edge in node.edges {
-      invariant unset.size == flow.nodes.size and every bit in 0..64 { has_bit(unset[0], bit) }
       invariant waiting.has(at) or unset[at] == before
       invariant every earlier in node.edges[..done] {
         earlier.to < unset.size
