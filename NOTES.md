@@ -79,8 +79,8 @@ None.
   reports say `in <module>`, wherever the read is.
 - Its variables are the names that it assigns, even in code that can't be reached. A name that it
   only deletes or annotates isn't checked, and nor are a class's own variables.
-- A built-in name can always be read, but `del` needs the file's own value. The built-ins are those
-  of Python 3.11 on Linux, with `exit`, `help` and the others that `site` adds.
+- A built-in name can always be read, with no exception, but `del` needs the file's own value. The
+  built-ins are those of Python 3.11 on Linux, with `exit`, `help` and the others that `site` adds.
 - The names that a module is given start with a value. `__path__` does in any file, since we don't
   ask which are packages. `__name__` is a flag, and may be anything.
 - A variable that a function or class assigns or deletes through `global` isn't checked. If that's

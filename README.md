@@ -1,7 +1,7 @@
 # unset-paths
 
-Finds the variables in Python functions that may be used before they have a value, and shows the
-branches that lead there. It compiles your source with Python 3.11, and never runs it.
+Finds the variables in Python scripts and functions that may be used before they have a value, and
+shows the branches that lead there. It compiles your source with Python 3.11, and never runs it.
 
 Build it with `stet build`, with Python 3.11 as `python3`. That writes tmp/main, which needs the
 folder tmp/main.foreign beside it. Then give it files or folders:
@@ -35,23 +35,52 @@ it quietly with 141.
 - **A `self.fail` that comes from another file ends a route** only if "Test" is in the name of the
   class or of one of its bases, following the bases that are in this file. So it can still hide a
   crash in a `TestDataJob` whose `fail` returns, and a test with no such name may get a needless report.
-- **Only a function's local variables are checked,** and not a script's top-level ones. One that an
-  inner function assigns isn't checked, unless that's only by `+=` and its like.
+- **A variable that an inner function assigns isn't checked,** unless that's only by `+=` and its like.
 - **A class's body and a sort key count as part of their function,** though their reads are never
   called certain. A sort key is a lambda that's written as the `key=` of `sorted`, `min`, `max` or a
   `.sort` method. Other lambdas', inner functions' and methods' reads of outer variables aren't checked.
 - **A link to a folder is only checked if it's named.** One that's found inside a folder gets a line
   on standard error, which doesn't change the exit code.
 
+## A script's top level
+A file's top level is checked as a function is, and its reports say `in <module>`. When it calls one
+of the file's functions, that function's reads count at the call, and are never called certain:
+
+    $ tmp/main demo/script.py
+    demo/script.py:8:12: 'yaml' may be unset in <module>
+       2 | import yaml                  <- an exception interrupts this line
+       3 | except ImportError:          <- the exception matches
+      11 | if __name__ == "__main__":   <- `__name__ == "__main__"` is true
+      12 | main(input())                <- 'main' is called
+       8 | return yaml.safe_load(text)  <- 'yaml' is read, but has no value
+
+`--functions-only` leaves all of this out.
+
+- **Only the names that the top level assigns are checked.** One that a function or class assigns or
+  deletes through `global` isn't, unless that's only by `+=` and its like. A built-in name can always
+  be read, and `__file__` and its like start with a value.
+- **A read isn't reported if its `try` has a clause that names `NameError`,** since that's how a script
+  asks whether a name exists. A later read is.
+- **Only a call by a function's plain name is followed,** and only if the top level defines it by one
+  undecorated `def` and nothing gives the name another meaning. Methods, inner functions, lambdas,
+  generators, coroutines, and functions that are only handed on or never called aren't followed.
+- **A flag holds inside a call, but nothing is known of the parameters,** and nothing is learned from a
+  call that returns. So a read after a `require_yaml()` that only sometimes exits is still reported.
+- **`from m import *` can hide a crash,** since it counts as assigning every variable.
+- **A value that another file or `exec` supplies isn't seen,** so its read may be reported. No variable
+  is called certainly unset in a file that uses the name `exec`, `globals`, `locals` or `vars`.
+
 ## What's proved
-These are proved of the flow that's built for a function, for routes of any length, and as far as the
-list of warnings that's about to be printed:
-- A read is reported if any route reaches it with no value, unless that route contradicts a flag or
-  does something that's assumed not to happen, such as returning from `sys.exit`. This holds even
-  when the flags are too tangled to search.
+These are proved of the flow that's built for a function, or for a top level and its calls, for routes
+of any length, and as far as the list of warnings that's about to be printed:
+- A read that's marked as checked is reported if any route reaches it with no value, unless that route
+  contradicts a flag or does something that's assumed not to happen, such as returning from `sys.exit`.
+  This holds even when the flags are too tangled to search. The marking is only tested. It leaves out
+  a top-level read whose `try` catches NameError, and a called function's locals, which are checked
+  with that function.
 - A read is called certainly wrong only if no route supplies a value to it, or to any copy of it
-  that the compiler made. One that was found to be in a generator, a sort key or a class's body is
-  never called certain. Finding those is only tested.
+  that the compiler made. One that was found to be in a generator, a sort key, a class's body or a
+  called function is never called certain. Finding those is only tested.
 - An assignment that's interrupted by an exception doesn't count as made.
 - The route behind a report contradicts no flag, unless the search gave up and marked it so.
 
@@ -73,10 +102,12 @@ with every proof intact. Those parts are compared with what Python really does:
 |-|-|
 | real_runs.py | That the flow matches Python. It makes up hundreds of functions, runs them every way that they can go, and compares the reads that failed with those that were reported. |
 | real_routes.py | The lines that you're shown. Some run has to follow them and fail, and none that follows them may find a value. |
+| real_scripts.py | The same comparison as real_runs.py, for scripts whose functions call one another. That a top level gets the verdicts that a function would, and that checking it leaves the functions' reports alone. |
+| globals.py | Which names are built in, or given to a module. |
 | interruptions.py | Which instructions can raise, by having Python raise at each kind, and which `except` clauses an exception can get past. |
 | literals.py | Which lists, sets and dicts can raise as they're built, or be empty, at each size. |
 | laziness.py | Which comprehensions and generators run at once. |
-| inner_reads.py | Which reads in a class's body or a lambda count as the function's, and that none is called certain. |
+| inner_reads.py | Which reads in a class's body or a lambda count as the function's or the top level's, and that none is called certain. |
 | updates.py | Which changes by inner code can supply a first value, and that an updated variable isn't a flag. |
 | exits.py | Which calls never return, for each kind of meaning that a name can have. |
 | swallowing.py | Which context managers swallow exceptions, for each way that one gets to a `with`. |
@@ -84,8 +115,9 @@ with every proof intact. Those parts are compared with what Python really does:
 | resizing.py | Which collections aren't flags, by trying every named method of Python's own, and changing them from other functions. |
 
 lost_output.py tests what's said when the reports can't be written, and links.py what's said of each
-kind of link. A test in src/findings.tests tries each mix of kinds of parameter, to see that just
-those start with a value.
+kind of link. many_calls.py times scripts with 500 functions. A test in src/findings.tests tries each
+mix of kinds of parameter, to see that just those start with a value.
 
 Only examples test which files in a folder are checked, that each of their functions gets to the
-proved search, how a report is laid out, and that your source is never run.
+proved search, which top-level variables are checked, which calls are followed, the rules for `import
+*`, `exec` and NameError, how a report is laid out, and that your source is never run.
