@@ -1,7 +1,9 @@
 # Notes
 
 ## Open questions
-None.
+- Should `if not rows: return` be believed when nothing shows that `rows` is a list, as when it's a
+  parameter? An empty generator is true, so the read can fail, and rule 4 says to report it. For now
+  it's reported, and `if len(rows) == 0: return` gives a clean run.
 
 ## Rules that must always hold
 1. A variable that I assign on every route to a read is never reported.
@@ -15,6 +17,8 @@ None.
 8. A top-level variable that has a value on every route to a read, from my file or as a built-in, is
    never reported.
 9. Checking the top level never adds, removes or changes a report on a function's own variable.
+10. A check that a list isn't empty never makes a read certain, and changes no report in code that has
+    no such check.
 
 ## Other rules
 - A read that can only follow a successful read of the same variable isn't reported.
@@ -25,8 +29,7 @@ None.
 - An exception in an `except` clause's own test is shown as a mismatch, unless a bare `except:` or
   an `except BaseException` follows.
 - A `for` statement over a non-empty literal, or over `range(N)` for a constant N above 0, runs at
-  least once. Any other loop may run zero times, even after `if rows:`, since an empty generator is
-  true.
+  least once. So does one over a list that was checked, as below. Any other loop may run zero times.
 - A route ends at `sys.exit` and its like, at `parser.error`, at a test's `fail` or `skip`, and at a
   function or an inherited method in the same file that always raises or exits. That isn't so if
   it's decorated, or if the file gives the same variable or method a meaning that may return.
@@ -73,6 +76,24 @@ None.
   of the folder, into a hidden one or to another link. One with a hidden name isn't, nor one that's
   known to lead to a file or to nothing.
 - Source has to be valid Python 3.11. A build with another version of Python refuses every file.
+
+## Rules for a list that was checked
+A tuple, a string, a set or a dict counts as a list here.
+- Once a route has checked that the list in a plain variable isn't empty, a `for` statement over it,
+  or over `enumerate` of it, runs at least once. Nor does the list interrupt it before then.
+- A check of its length counts on a branch that a length of 0 couldn't take. It doesn't if the file
+  gives `len` a meaning of its own, and the same goes for `enumerate` and the other built-ins.
+- A check of its truth only counts if the file shows that it's a list, since an empty generator is
+  true. An annotation doesn't show that.
+- A check is forgotten when the variable is assigned, other than by `+=`, or when the list may be
+  emptied. Any method may do that, unless it's one of Python's own that removes nothing.
+- Once other code may hold the list, any call, pause, or removal from another collection may empty it.
+  A list that comes as an argument, from a call or from a loop is trusted not to be held elsewhere.
+- A check only decides whether a later loop runs. It says nothing of another test, and a branch on
+  which the list is empty doesn't keep a route out of the loop.
+- A comprehension's loops and tests don't count.
+- A route that says that the loop runs zero times shows each check that would have ruled that out, had
+  it gone the other way.
 
 ## Rules for the top level
 - It's checked as a function is, by all the rules above, unless `--functions-only` is given. Its
