@@ -5,27 +5,32 @@ import ./flow { Action, Flow, Node, Way }
 import ./mutation { Changes }
 import ./routes { Step }
 
-// After some step, a flag has one of the values that `allowed` marks.
-pub data Fact { allowed: List<Bool>, is_assignment: Bool }
+// After some step, a flag has one of the values that `allowed` marks. It can only have one that it
+// couldn't have before if `renewed` marks that too.
+pub data Fact { allowed: List<Bool>, renewed: List<Bool> }
+
+fn tested(take allowed: List<Bool>) -> Fact {
+  Fact { renewed: List.filled(allowed.size, false), allowed }
+}
+
+fn assigned(take allowed: List<Bool>) -> Fact { Fact { renewed: allowed, allowed } }
 
 // Narrows or replaces the values that the flag may have. Returns false if none is left, which means
 // that no run takes this step.
 pub fn Fact.apply(self, edit possible: [Bool]) -> Bool {
   require possible.size == @allowed.size
   claim every at in 0..possible.size {
-    possible[at] == (@allowed[at] and (@is_assignment or (old possible)[at]))
+    possible[at] == (@allowed[at] and (@renewed.get(at) == true or (old possible)[at]))
   }
 
   claim result == possible.has(true)
 
-  for at, is_allowed in @allowed {
-    possible[at] = is_allowed and (@is_assignment or possible[at])
-  }
+  for at, is_allowed in @allowed { possible[at] = is_allowed and (@renewed[at] or possible[at]) }
 
   possible.has(true)
 }
 
-pub type Flags { values: Map<Text, List<Value>>, facts: Map<(Size, Way), Map<Text, Fact>> }
+pub type Flags { value_counts: Map<Text, Size>, facts: Map<(Size, Way), Map<Text, Fact>> }
 
 // Returns what a route learns by taking this step, for each flag that it learns something of.
 pub fn Flags.facts_of(self, step: Step) -> read Map<Text, Fact>? {
@@ -44,7 +49,7 @@ fn Flags.add(edit self, node: Size, way: Way, flag: Str, take fact: Fact) {
 // before.
 pub spec fn Flags.keeps(self, step: Step, flag: Text, value: Int, was_possible: Bool) -> Bool {
   fact = @fact(step, flag) else return was_possible
-  fact.allowed.get(value) == true and (fact.is_assignment or was_possible)
+  fact.allowed.get(value) == true and (fact.renewed.get(value) == true or was_possible)
 }
 
 // Whether the flag may have that value once a run has taken these steps.
@@ -64,30 +69,26 @@ pub spec fn Flags.agree_with(self, steps: [Step]) -> Bool {
   }
 }
 
-pub fn Flags.names(self) -> List<Text> { @values.keys() }
+pub fn Flags.names(self) -> List<Text> { @value_counts.keys() }
 
 // Has a route forget what it knew of the name, if that's a flag, as it leaves a node in this way.
 pub fn Flags.forget(edit self, node: Size, way: Way, flag: Str) {
-  values = @values.get(flag) else return
-  @add(node, way, flag, Fact { allowed: List.filled(values.size, true), is_assignment: true })
+  count = @value_counts.get(flag) else return
+  @add(node, way, flag, assigned(List.filled(count, true)))
 }
 
 // Adds a flag that no variable holds. It's false at the start, each of `changes` sets it as a route
 // goes on from that node, and only while it's true can a route go into one of the calls.
 pub fn Flags.add_gate(edit self, flag: Str, changes: [(Size, Bool)], calls: [Size]) {
-  @values[flag] = [:boolean(false), :boolean(true)]
-  @add(0, :next, flag, Fact { allowed: [true, false], is_assignment: true })
-  for (node, truth) in changes {
-    @add(node, :next, flag, Fact { allowed: [not truth, truth], is_assignment: true })
-  }
+  @value_counts[flag] = 2
+  @add(0, :next, flag, assigned([true, false]))
+  for (node, truth) in changes { @add(node, :next, flag, assigned([not truth, truth])) }
 
-  for node in calls {
-    @add(node, :call, flag, Fact { allowed: [false, true], is_assignment: false })
-  }
+  for node in calls { @add(node, :call, flag, tested([false, true])) }
 }
 
 pub fn Flags.value_count(self, flag: Str) -> Size {
-  (@values.get(flag) else panic("a flag's name comes from one of its facts")).size
+  @value_counts.get(flag) else panic("a flag's name comes from one of its facts")
 }
 
 // A flag that isn't known may have any value.
@@ -151,7 +152,7 @@ pub fn find(flow: Flow, changes: Changes) -> Flags {
     }
   }
 
-  var flags = Flags { values: Map(), facts: Map() }
+  var flags = Flags { value_counts: Map(), facts: Map() }, values_of = Map<Text, List<Value>>()
   for flag, own_tests in tests.group_by(each => each.flag) {
     values = flag_values.values_for(own_tests.map(each => each.question))
     for each in own_tests {
@@ -161,24 +162,25 @@ pub fn find(flow: Flow, changes: Changes) -> Flags {
         allowed = values.map(
           value => value.answer(each.question) == answer or (may_change and value is :other(_))
         )
-        flags.add(each.node, way, flag, Fact { allowed, is_assignment: false })
+        flags.add(each.node, way, flag, tested(allowed))
       }
     }
 
-    flags.values[flag] = values
+    flags.value_counts[flag] = values.size
+    values_of[flag] = values
   }
 
   for at, node in flow.nodes {
     if node.action is not :assign(_) { continue }
     flag = node.instruction.name
-    values = flags.values.get(flag) else continue
+    values = values_of.get(flag) else continue
     allowed = if assigned_constant(flow, at) is some(constant) {
       flag_values.after_assigning(constant, values)
     } else {
       List.filled(values.size, true)
     }
 
-    flags.add(at, :next, flag, Fact { allowed, is_assignment: true })
+    flags.add(at, :next, flag, assigned(allowed))
   }
 
   flags

@@ -63,3 +63,10 @@ test "nothing is concluded where a comparison could go either way" {
   )
   expect contradicted(body, [each(true, false)]) == ""
 }
+
+test "a fact can rule out one value, keep another and renew a third" {
+  was_possible = each(true, false)
+  var possible = [true, was_possible, false]
+  expect Fact { allowed: [false, true, true], renewed: [false, false, true] }.apply(edit possible)
+  expect possible == [false, was_possible, true]
+}
