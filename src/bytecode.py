@@ -126,6 +126,7 @@ def convert_code(code, code_indexes):
     parameter_count = code.co_argcount + code.co_kwonlyargcount
     parameter_count += (code.co_flags & (inspect.CO_VARARGS | inspect.CO_VARKEYWORDS)).bit_count()
     return Code(
+        index=code_indexes[id(code)],
         name=code.co_qualname,
         parameters=list(code.co_varnames[:parameter_count]),
         locals=list(dict.fromkeys(code.co_varnames + code.co_cellvars)),

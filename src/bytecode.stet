@@ -78,6 +78,7 @@ pub table Opcode             | falls_through: Bool | raises: Raising {
   store_subscr               | true                | :yes
   delete_subscr              | true                | :yes
   store_attr                 | true                | :yes
+  build_slice                | true                | :yes
   build_set                  | true                | :yes
   build_const_key_map        | true                | :no
   set_add                    | true                | :yes
@@ -149,7 +150,8 @@ pub data ExceptionRange { start: Size, end: Size, handler: Size, depth: Size }
 
 // One code object: a function, a lambda, a comprehension, a class's body or the module's top level.
 pub data Code {
-  name: Text,  // Such as "Job.run".
+  index: Size,  // Its place in Module.codes.
+  name: Text,   // Such as "Job.run".
   parameters: List<Text>,
   locals: List<Text>,  // This includes the parameters, and the variables that inner functions use.
   instructions: List<Instruction>,

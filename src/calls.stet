@@ -30,6 +30,7 @@ pub fn followable(module: Module, defined: Definitions) -> Map<Text, Size> {
 // Returns the nodes that call one of the functions by its plain name, which is their subject.
 pub fn find(caller: Flow, functions: Map<Text, Size>) -> List<Size> {
   code = Code {
+    index: caller.nodes[0].position.scope,
     name: caller.name,
     parameters: [],
     locals: [],

@@ -87,6 +87,12 @@ pub fn Flags.add_gate(edit self, flag: Str, changes: [(Size, Bool)], calls: [Siz
   for node in calls { @add(node, :call, flag, tested([false, true])) }
 }
 
+// Adds another flag that no variable holds. It may have any of its values at the start.
+pub fn Flags.add_hidden(edit self, flag: Str, value_count: Size, facts: Map<(Size, Way), Fact>) {
+  @value_counts[flag] = value_count
+  for (node, way), fact in facts { @add(node, way, flag, fact) }
+}
+
 pub fn Flags.value_count(self, flag: Str) -> Size {
   @value_counts.get(flag) else panic("a flag's name comes from one of its facts")
 }

@@ -30,9 +30,13 @@ pub type Way = next | jump | exception | call
 // in a report takes one, but they all count before a read is called certainly wrong.
 pub data Edge { to: Size, way: Way, is_plausible: Bool = true }
 
+// An instruction's place in its code, and that code's place in Module.codes.
+pub data Position { scope: Size, at: Size }
+
 // An exception that nothing in the function handles has no edge, and nor does a return.
 pub data Node {
   instruction: Instruction,
+  position: Position,
   subject: Text,       // What it calls, as subjects.of gives it.
   inputs: List<Text>,  // The values that it takes, as subjects.inputs_of gives them.
   action: Action,
@@ -223,6 +227,7 @@ fn Builder.add(edit self, module: Module, code: Code, setting: Setting) {
     inputs = all_inputs.get(at) else []
     @nodes.push(Node {
       instruction,
+      position: Position { scope: code.index, at },
       subject,
       inputs,
       action: :nothing,

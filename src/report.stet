@@ -7,6 +7,8 @@ import ./definitions { Definitions }
 import ./findings { Finding }
 import ./flags { Flags }
 import ./flow { Flow, VariableId }
+import ./full_loops
+import ./lists { Lists }
 import ./mutation { Signs }
 import ./shortcuts
 import ./story
@@ -50,13 +52,15 @@ pub fn check(
   assumed = conventions.apply(edit flows, defined, distrusts_with)
   for edit function in flows { class_bodies.rule_out_skipping(edit function) }
   signs = Signs.new(module, defined.scopes)
+  all_lists = Lists.new(module, defined)
   for scope, function in flows {
-    known = flags.find(function, signs.changes_in(function, scope, defined.scopes))
+    var known = flags.find(function, signs.changes_in(function, scope, defined.scopes))
+    full_loops.add(edit known, function, all_lists)
     warnings.append(warnings_in(function, known, module.lines))
   }
 
   if not functions_only {
-    (script, known) = top_level.build(module, defined, assumed, signs)
+    (script, known) = top_level.build(module, defined, assumed, signs, all_lists)
     warnings.append(warnings_in(script, known, module.lines))
   }
 

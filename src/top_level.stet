@@ -10,7 +10,9 @@ import ./conventions { Conventions }
 import ./definitions { Definitions }
 import ./flags { Flags }
 import ./flow { Action, Edge, Flow, Node, Variable, VariableId }
+import ./full_loops
 import ./globals
+import ./lists { Lists }
 import ./mutation { Signs }
 import ./probes
 import ./scopes { Name }
@@ -22,6 +24,7 @@ pub fn build(
   defined: Definitions,
   assumed: Conventions,
   signs: Signs,
+  all_lists: Lists,
 ) -> (Flow, Flags) {
   var linker = Linker.new(module, defined), waiting = Deque<Size>()
   waiting.push_back(0)
@@ -40,6 +43,7 @@ pub fn build(
   var script = Flow.new(module.codes[0].name, take linker.variables, take linker.nodes)
   trust_reads(edit script)
   var known = flags.find(script, signs.all_changes())
+  full_loops.add(edit known, script, all_lists)
   forget_replaced(edit known, script)
   forget_callers(edit known, linker.calls, module)
   require_definitions(edit known, linker.calls, script)
@@ -207,7 +211,9 @@ fn forget_replaced(edit known: Flags, script: Flow) {
 fn forget_callers(edit known: Flags, followed: [Call], module: Module) {
   for call in followed {
     for text in module.codes[call.caller].locals {
-      known.forget(call.node, :call, Name { scope: call.caller, text }.qualified())
+      name = Name { scope: call.caller, text }
+      known.forget(call.node, :call, name.qualified())
+      known.forget(call.node, :call, full_loops.flag_of(name))
     }
   }
 }

@@ -1,0 +1,79 @@
+// Says which variable an operand comes from, and which of Python's functions a call calls.
+import ./bytecode { Code, Constant }
+import ./definitions { Definitions }
+import ./operands { Operands }
+import ./scopes { Name }
+
+pub type Expressions {
+  pub readonly code: read Code,
+  pub readonly operands: Operands,
+  defined: read Definitions,
+}
+
+pub fn Expressions.new(code: Code, defined: Definitions) -> Expressions {
+  Expressions { code, operands: Operands.new(code), defined }
+}
+
+pub fn Expressions.loaded_at(self, at: Size) -> Name? {
+  instruction = @code.instructions[at]
+  if instruction.opcode is not :load_fast | :load_deref | :load_global | :load_name { return none }
+  @defined.scopes.name_in(@code.index, instruction)
+}
+
+pub fn Expressions.stored_at(self, at: Size) -> Name? {
+  instruction = @code.instructions[at]
+  if instruction.opcode is not :store_fast | :store_deref | :store_global | :store_name {
+    return none
+  }
+
+  @defined.scopes.name_in(@code.index, instruction)
+}
+
+// Returns the plain variable whose value has `above` others on top of it as `user` starts.
+pub fn Expressions.variable(self, user: Size, above: Int) -> Name? {
+  // This is `(rows := value)`.
+  if above == 0
+      and @code.before(user) is not none
+      and @code.before(user - 1) is some(duplicate)
+      and duplicate.opcode == :copy_top
+      and duplicate.argument == 1
+      and @stored_at(user - 1) is some(name) {
+    return name
+  }
+
+  @loaded_at(try @operands.maker(user, above))
+}
+
+// Returns "len" for that built-in, "json.load" for what's imported, and ".split" for a method. It's
+// none if the file may have given the name a meaning of its own, or if this isn't a plain call.
+pub fn Expressions.callee(self, call: Size) -> Text? {
+  maker = try @callee_maker(call)
+  instruction = @code.instructions[maker]
+  if instruction.opcode is not :load_method | :load_attr { return @path_of(try @loaded_at(maker)) }
+  if @variable(maker, 0) is some(owner) and @import_of(owner) is some(path) {
+    return "{path}.{instruction.name}"
+  }
+
+  if @defined.members.has(instruction.name) { none } else { ".{instruction.name}" }
+}
+
+pub fn Expressions.callee_maker(self, call: Size) -> Size? {
+  instruction = @code.instructions[call]
+  if instruction.opcode != :call { return none }
+  @operands.maker(call - 1, instruction.argument)
+}
+
+fn Expressions.path_of(self, name: Name) -> Text? {
+  if name.scope == 0 and not @defined.variables.has(name) { name.text } else { @import_of(name) }
+}
+
+fn Expressions.import_of(self, name: Name) -> Text? {
+  meanings = try @defined.variables.get(name)
+  :imported(path) = meanings[0] else return none
+  if meanings.all(meaning => meaning == meanings[0]) { path } else { none }
+}
+
+// Returns the names of a call's last arguments, each spelled as a constant is.
+pub fn Expressions.keywords(self, call: Size) -> List<Constant> {
+  @code.instructions[call - 2].keywords()
+}

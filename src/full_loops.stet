@@ -1,0 +1,105 @@
+// A loop over a list that a route has checked runs at least once. Each such list gets a flag that
+// no variable holds. The flow stays as it is, so a check can't make a read certain.
+import ./flags { Fact, Flags }
+import ./flow { Flow, Way }
+import ./lists { Event, Lists }
+import ./scopes { Name }
+
+// The flag's values. A loop's head is the same node each time round, so `gone_round` tells a loop
+// that ends from one that runs zero times.
+type State = has_items | empty | gone_round
+
+// What a step does to the flag. Each but `stop` leaves `has_items` possible, so only the end of a
+// loop can contradict a route.
+table Effect   | kept: [State]         | renewed: [State] {
+  check        | []                    | [:has_items]
+  forget       | []                    | [:has_items, :empty]
+  start        | [:empty]              | [:has_items]
+  stop_at_once | [:empty]              | []
+  stop         | [:empty, :gone_round] | []
+}
+
+fn Effect.fact(self) -> Fact {
+  Fact {
+    allowed: State.all.map(state => @kept.has(state) or @renewed.has(state)),
+    renewed: State.all.map(state => @renewed.has(state)),
+  }
+}
+
+pub fn flag_of(list: Name) -> Text { "len {list.qualified()}" }
+
+// The nodes that do something with one list, and what each does.
+type Events = List<(Size, Event)>
+
+pub fn add(edit known: Flags, function: Flow, all: Lists) {
+  var events_of = Map<Name, Events>()
+  for at, node in function.nodes {
+    if all.events.get(node.position) is some((list, event)) {
+      events_of.get_or_insert(list, []).push((at, event))
+    }
+  }
+
+  for list, events in events_of {
+    if events.any(((_, event)) => event is :checked(_))
+        and events.any(((_, event)) => event == :looped) {
+      known.add_hidden(flag_of(list), State.all.size, facts_for(function, all, events))
+    }
+  }
+}
+
+fn facts_for(function: Flow, all: Lists, events: Events) -> Map<(Size, Way), Fact> {
+  var facts = Map<(Size, Way), Fact>()
+  for at in first_risks(function, all, events) {
+    for way in [Way.next, :exception] { facts[(at, way)] = Effect.forget.fact() }
+  }
+
+  for (at, event) in events {
+    match event {
+      :checked(way) => facts[(at, way)] = Effect.check.fact()
+      :assigned => facts[(at, :next)] = Effect.forget.fact()
+      :looped => {
+        facts[(at, :next)] = Effect.start.fact()
+        facts[(at, :exception)] = Effect.stop_at_once.fact()
+        for way in [Way.jump, :exception] { facts[(at + 1, way)] = Effect.stop.fact() }
+      }
+    }
+  }
+
+  // The jump back to a loop's head may be a check as well.
+  for (at, event) in events {
+    if event != :looped { continue }
+    for source in function.nodes[at + 1].sources {
+      if source == at { continue }
+      edit fact = facts.get_or_insert((source, :jump), Effect.start.fact())
+      fact.allowed[Int(State.gone_round)] = true
+      fact.renewed[Int(State.gone_round)] = true
+    }
+  }
+
+  facts
+}
+
+// Returns the first nodes after each check that may empty the list. Later ones have nothing to add.
+fn first_risks(function: Flow, all: Lists, events: Events) -> List<Size> {
+  var waiting = List<Size>(), seen = List.filled(function.nodes.size, false), found = List<Size>()
+  for (at, event) in events {
+    if event is :checked(way) {
+      waiting.extend(function.nodes[at].edges.filter(edge => edge.way == way).map(edge => edge.to))
+    }
+  }
+
+  while waiting.pop() is some(at) {
+    if seen[at] { continue }
+    seen[at] = true
+    node = function.nodes[at]
+    is_risk = all.risks.has(node.position)
+    if is_risk { found.push(at) }
+
+    // A route that goes into a call sees for itself what happens there.
+    for edge in node.edges {
+      if not is_risk or edge.way == :call { waiting.push(edge.to) }
+    }
+  }
+
+  found
+}
