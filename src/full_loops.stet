@@ -3,6 +3,7 @@
 import ./flags { Fact, Flags }
 import ./flow { Flow, Way }
 import ./lists { Event, Lists }
+import ./routes { Step }
 import ./scopes { Name }
 
 // The flag's values. A loop's head is the same node each time round, so `gone_round` tells a loop
@@ -102,4 +103,34 @@ fn first_risks(function: Flow, all: Lists, events: Events) -> List<Size> {
   }
 
   found
+}
+
+// If the route's last step ends a loop that never ran, returns the positions of the checks that
+// would have made it run, had they gone the other way.
+pub fn missed_checks(function: Flow, known: Flags, steps: [Step]) -> List<Size> {
+  [.., arrival, last] = steps else return []
+  is_skipped = function.nodes[last.node].instruction.opcode == :for_iter
+    and last.edge.way == :jump
+    and arrival.edge.way == :next
+  if not is_skipped { return [] }
+
+  // Only a list's flag has a fact about the end of a loop.
+  some([flag]) = known.facts_of(last)?.keys() else return []
+  var possible = List.filled(State.all.size, true), missed = List<Size>()
+  for position, step in steps {
+    for edge in function.nodes[step.node].edges {
+      if step.edge.way == :exception or edge.way == step.edge.way { continue }
+      if function.nodes[step.node].instruction.opcode.jumps_if() is none { continue }
+      other = known.facts_of(Step { ..step, edge })?.get(flag) else continue
+      var otherwise = copy possible
+      _ = other.apply(edit otherwise)
+      if not otherwise[Int(State.empty)] { missed.push(position) }
+    }
+
+    fact = known.facts_of(step)?.get(flag) else continue
+    _ = fact.apply(edit possible)
+    if fact.renewed[Int(State.empty)] { missed.clear() }
+  }
+
+  missed
 }

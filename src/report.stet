@@ -98,7 +98,7 @@ fn warnings_in(function: Flow, known: Flags, lines: [Text]) -> List<Warning> {
     variable: function.variables[finding.variable].name,
     function: function.name,
     is_certain: finding.is_certain,
-    route: story.tell(function, lines, finding),
+    route: story.tell(function, known, lines, finding),
     is_route_confirmed: finding.route.is_confirmed,
   })
 }

@@ -1,10 +1,12 @@
 // Tells a route as the few source lines where it turns. A branch is left out if either way would
 // have done.
 import ./findings { Finding }
+import ./flags { Flags }
 import ./flow { Flow }
+import ./full_loops
 import ./wording { Remark }
 
-pub fn tell(flow: Flow, lines: [Text], finding: Finding) -> List<Remark> {
+pub fn tell(flow: Flow, known: Flags, lines: [Text], finding: Finding) -> List<Remark> {
   steps = finding.route.steps
   verb = if flow.nodes[finding.route.end].action is :delete(_) { "deleted" } else { "read" }
   name = flow.variables[finding.variable].name
@@ -14,11 +16,12 @@ pub fn tell(flow: Flow, lines: [Text], finding: Finding) -> List<Remark> {
 
   // Work backward, since a branch matters if its other way skips something that's told later.
   detours = Detours.new(flow, finding)
-  var next_told = steps.size
+  var next_told = steps.size, missed_checks = Set<Size>()
   for position, step in reverse steps {
     other_way =
       flow.nodes[step.node].edges.first_where(edge => edge.way != :exception and edge != step.edge)
     if step.edge.way is :next | :jump
+        and not missed_checks.has(position)
         and other_way is some(edge)
         and edge.is_plausible
         and detours.rejoins_at(edge.to) is some(rejoin)
@@ -28,6 +31,7 @@ pub fn tell(flow: Flow, lines: [Text], finding: Finding) -> List<Remark> {
 
     remark = wording.remark(flow, lines, finding.variable, steps[..position + 1]) else continue
     next_told = position
+    missed_checks.extend(full_loops.missed_checks(flow, known, steps[..position + 1]))
 
     // A pattern is tested in several pieces, and only the last one's outcome counts.
     later = remarks[remarks.size - 1]
