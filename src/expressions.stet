@@ -54,7 +54,13 @@ pub fn Expressions.callee(self, call: Size) -> Text? {
     return "{path}.{instruction.name}"
   }
 
-  if @defined.members.has(instruction.name) { none } else { ".{instruction.name}" }
+  @method_at(maker)
+}
+
+// Returns ".split" where that's looked up, unless one of the file's classes has such a member.
+pub fn Expressions.method_at(self, at: Size) -> Text? {
+  name = @code.instructions[at].name
+  if @defined.members.has(name) { none } else { ".{name}" }
 }
 
 pub fn Expressions.callee_maker(self, call: Size) -> Size? {

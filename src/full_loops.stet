@@ -33,31 +33,36 @@ pub fn flag_of(list: Name) -> Text { "len {list.qualified()}" }
 type Events = List<(Size, Event)>
 
 pub fn add(edit known: Flags, function: Flow, all: Lists) {
-  var events_of = Map<Name, Events>()
+  var events_of = Map<Name, Events>(), scopes = Set<Size>()
   for at, node in function.nodes {
+    scopes.add(node.position.scope)
     if all.events.get(node.position) is some((list, event)) {
       events_of.get_or_insert(list, []).push((at, event))
     }
   }
 
   for list, events in events_of {
-    if events.any(((_, event)) => event is :checked(_))
-        and events.any(((_, event)) => event == :looped) {
-      known.add_hidden(flag_of(list), State.all.size, facts_for(function, all, events))
+    if not events.any(((_, event)) => event is :checked(_)) { continue }
+    if not events.any(((_, event)) => event == :looped) { continue }
+    is_shared = if all.is_always_shared(list, scopes) {
+      List.filled(function.nodes.size, true)
+    } else {
+      shared_nodes(function, events)
     }
+
+    risks = first_risks(function, all, events, is_shared).map(at => (at, Event.emptied))
+    known.add_hidden(flag_of(list), State.all.size, facts_for(function, events + risks))
   }
 }
 
-fn facts_for(function: Flow, all: Lists, events: Events) -> Map<(Size, Way), Fact> {
+fn facts_for(function: Flow, events: Events) -> Map<(Size, Way), Fact> {
   var facts = Map<(Size, Way), Fact>()
-  for at in first_risks(function, all, events) {
-    for way in [Way.next, :exception] { facts[(at, way)] = Effect.forget.fact() }
-  }
-
   for (at, event) in events {
     match event {
       :checked(way) => facts[(at, way)] = Effect.check.fact()
-      :assigned => facts[(at, :next)] = Effect.forget.fact()
+      :assigned(_) => facts[(at, :next)] = Effect.forget.fact()
+      :emptied => for way in [Way.next, :exception] { facts[(at, way)] = Effect.forget.fact() }
+      :handed_on => {}
       :looped => {
         facts[(at, :next)] = Effect.start.fact()
         facts[(at, :exception)] = Effect.stop_at_once.fact()
@@ -80,29 +85,45 @@ fn facts_for(function: Flow, all: Lists, events: Events) -> Map<(Size, Way), Fac
   facts
 }
 
-// Returns the first nodes after each check that may empty the list. Later ones have nothing to add.
-fn first_risks(function: Flow, all: Lists, events: Events) -> List<Size> {
-  var waiting = List<Size>(), seen = List.filled(function.nodes.size, false), found = List<Size>()
+// Returns, for each node, whether some route to it lets other code get hold of the list.
+fn shared_nodes(function: Flow, events: Events) -> List<Bool> {
+  var starts = List<Size>(), renewals = Set<Size>()
   for (at, event) in events {
-    if event is :checked(way) {
-      waiting.extend(function.nodes[at].edges.filter(edge => edge.way == way).map(edge => edge.to))
-    }
+    if event.shares() { starts.push(at) }
+    if event == :assigned(false) { renewals.add(at) }
   }
 
-  while waiting.pop() is some(at) {
-    if seen[at] { continue }
-    seen[at] = true
-    node = function.nodes[at]
-    is_risk = all.risks.has(node.position)
+  reached_from(function, starts, at => renewals.has(at))
+}
+
+// Returns the first nodes after each check at which other code may empty the list. Later ones have
+// nothing to add.
+fn first_risks(function: Flow, all: Lists, events: Events, is_shared: [Bool]) -> List<Size> {
+  if not is_shared.has(true) { return [] }
+  checks = events.filter(((_, event)) => event is :checked(_)).map(((at, _)) => at)
+  var found = List<Size>()
+  _ = reached_from(function, checks, at => {
+    is_risk = is_shared[at] and all.risks.has(function.nodes[at].position)
     if is_risk { found.push(at) }
-
-    // A route that goes into a call sees for itself what happens there.
-    for edge in node.edges {
-      if not is_risk or edge.way == :call { waiting.push(edge.to) }
-    }
-  }
+    is_risk
+  })
 
   found
+}
+
+// Marks the nodes that routes get to from the starts. They only go on from an end into a call.
+fn reached_from(function: Flow, take waiting: List<Size>, is_end: fn(Size) -> Bool) -> List<Bool> {
+  var reached = List.filled(function.nodes.size, false)
+  while waiting.pop() is some(at) {
+    if reached[at] { continue }
+    reached[at] = true
+    has_ended = is_end(at)
+    for edge in function.nodes[at].edges {
+      if not has_ended or edge.way == :call { waiting.push(edge.to) }
+    }
+  }
+
+  reached
 }
 
 // If the route's last step ends a loop that never ran, returns the positions of the checks that

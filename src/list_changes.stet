@@ -1,5 +1,6 @@
-// Which instructions may empty a list.
+// Which instructions may empty a list, and which let other code get hold of one.
 import ./expressions { Expressions }
+import ./subjects
 
 // Built-ins that leave their arguments alone.
 const readers: [Str] = [
@@ -44,4 +45,74 @@ pub fn may_empty(source: Expressions, at: Size) -> Bool {
 pub fn is_slice(source: Expressions, user: Size) -> Bool {
   source.operands.maker(user, 0) is some(key)
     and source.code.instructions[key].opcode == :build_slice
+}
+
+// `emptied` has the instruction that may do it.
+pub type Use = harmless | emptied(Size) | handed_on
+
+// Returns what becomes of the list that's loaded here. Any use that isn't known hands it on.
+pub fn use_of(source: Expressions, load: Size) -> Use {
+  (user, above) = subjects.consumer(source.code, load) else return :handed_on
+  next = source.code.instructions[load + 1]
+  if next.opcode is :load_method | :load_attr {
+    if source.method_at(load + 1) is some(method) and harmless_methods.has(method) {
+      return :harmless
+    }
+
+    return if next.opcode == :load_method and not next.is_target {
+      :emptied(user)
+    } else {
+      :handed_on
+    }
+  }
+
+  opcode = source.code.instructions[user].opcode
+  if opcode.jumps_if() is not none { return :harmless }
+  match opcode {
+    :get_iter | :contains_op | :compare_op | :is_op | :binary_subscr | :format_value
+      | :unpack_sequence | :list_extend | :set_update | :dict_update | :dict_merge
+      | :call_function_ex => :harmless
+    :store_subscr | :delete_subscr | :binary_op => if opcode == :binary_op and above == 0 {
+      :harmless
+    } else if source.operands.maker(user, 1) != load {
+      :handed_on
+    } else if may_empty(source, user) {
+      :emptied(user)
+    } else {
+      :harmless
+    }
+    :precall if only_reads(source, user + 1, above) => :harmless
+    else => :handed_on
+  }
+}
+
+// Whether the call just looks at the argument that has `above` others after it.
+fn only_reads(source: Expressions, call: Size, above: Int) -> Bool {
+  callee = source.callee(call) else return false
+  keyword_count = source.keywords(call).size
+  if above < keyword_count { return false }
+
+  // `max(rows, others)` returns one of the two.
+  if callee is "min" | "max" {
+    return source.code.instructions[call].argument == keyword_count + 1
+  }
+
+  readers.has(callee) or callee is ".join" | ".extend" | ".format"
+}
+
+// Whether the value that's stored here is held somewhere else too. We trust that a call's result or
+// a loop's item isn't.
+pub fn is_shared(source: Expressions, store: Size) -> Bool {
+  value = source.operands.find(store, 0)
+  is_just_tested = source.code.instructions[store + 1].opcode.jumps_if() is not none
+  (value.is_copied and not is_just_tested) or value.makers.any(at => is_held(source, at))
+}
+
+fn is_held(source: Expressions, maker: Size) -> Bool {
+  match source.code.instructions[maker].opcode {
+    :load_attr | :import_from => true
+    :binary_subscr => not is_slice(source, maker)
+    :unpack_sequence => source.code.before(maker)?.opcode is not some(:call | :for_iter)
+    else => source.loaded_at(maker) is not none
+  }
 }

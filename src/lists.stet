@@ -13,32 +13,65 @@ import ./subjects { last_part }
 pub type Event =
   | checked(Way)  // A branch only goes this way if the list has items.
   | looped        // A `for` statement over it starts.
-  | assigned
+  | assigned(is_shared: Bool)
+  | emptied  // Or it may be.
+  | handed_on
+
+// Whether other code may hold the list after this.
+pub fn Event.shares(self) -> Bool { self is :handed_on | :assigned(true) }
 
 pub type Lists {
   pub readonly events: Map<Position, (Name, Event)> = Map(),
-  pub readonly risks: Set<Position> = Set(),  // Where some list may be emptied.
+  pub readonly risks: Set<Position> = Set(),  // Where a list that other code holds may be emptied.
+  shared_by_owner: Set<Name> = Set(),
+  changed_by_others: Set<Name> = Set(),
 }
 
 pub fn Lists.new(module: Module, defined: Definitions) -> Lists {
   var found = Lists {}
   for scope, code in module.codes {
     source = Expressions.new(code, defined)
-    kind = last_part(code.name)
-    has_statements = not closures.is_comprehension(kind) and kind != "<genexpr>"
     for at in 0..code.instructions.size {
-      position = Position { scope, at }
-      if list_changes.may_empty(source, at) { found.risks.add(position) }
-      if source.stored_at(at) is some(list) {
-        // An update keeps the same list. Whether it empties it depends on its operator.
-        if not closures.is_update(code, at) { found.events[position] = (list, :assigned) }
-      } else if has_statements and list_checks.check_at(source, at) is some(check) {
-        found.events[position] = (check.list, :checked(check.way))
-      } else if has_statements and list_checks.loop_at(source, at) is some(list) {
-        found.events[position] = (list, :looped)
+      if list_changes.may_empty(source, at) { found.risks.add(Position { scope, at }) }
+      (place, list, event) = event_for(source, at) else continue
+      found.events[Position { scope, at: place }] = (list, event)
+      if list.scope == scope {
+        if event.shares() { found.shared_by_owner.add(list) }
+      } else if event is :assigned(_) | :emptied | :handed_on {
+        found.changed_by_others.add(list)
       }
     }
   }
 
   found
+}
+
+// Returns the event that this instruction leads to, and where it happens.
+fn event_for(source: Expressions, at: Size) -> (Size, Name, Event)? {
+  if source.loaded_at(at) is some(list) {
+    return match list_changes.use_of(source, at) {
+      :harmless => none
+      :emptied(user) => (user, list, :emptied)
+      :handed_on => (at, list, :handed_on)
+    }
+  }
+
+  if source.stored_at(at) is some(list) {
+    // An update keeps the same list. Whether it empties it depends on its operator.
+    if closures.is_update(source.code, at) { return none }
+    return (at, list, :assigned(list_changes.is_shared(source, at)))
+  }
+
+  kind = last_part(source.code.name)
+  if closures.is_comprehension(kind) or kind == "<genexpr>" { return none }
+  if list_checks.check_at(source, at) is some(check) {
+    return (at, check.list, :checked(check.way))
+  }
+
+  (at, try list_checks.loop_at(source, at), :looped)
+}
+
+// Whether other code may get at the list all the way through a flow that's made of these scopes.
+pub fn Lists.is_always_shared(self, list: Name, scopes: Set<Size>) -> Bool {
+  @changed_by_others.has(list) or (not scopes.has(list.scope) and @shared_by_owner.has(list))
 }

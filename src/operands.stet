@@ -67,8 +67,8 @@ fn Operands.result_count(self, at: Size, effect: Int) -> Int {
   opcode = @code.instructions[at].opcode
   if opcode.jumps_if() is not none { return 0 }
   match opcode {
-    :store_fast | :store_deref | :store_global | :store_name | :pop_top | :jump_forward
-      | :kw_names => 0
+    :store_fast | :store_deref | :store_global | :store_name | :store_attr | :store_subscr
+      | :pop_top | :jump_forward | :kw_names => 0
     :unpack_sequence | :load_method | :before_with | :other => max(effect + 1, 1)
     else => max(effect, 1)
   }
