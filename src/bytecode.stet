@@ -79,6 +79,7 @@ pub table Opcode             | falls_through: Bool | raises: Raising {
   delete_subscr              | true                | :yes
   store_attr                 | true                | :yes
   format_value               | true                | :yes
+  build_string               | true                | :yes
   build_slice                | true                | :yes
   build_set                  | true                | :yes
   build_const_key_map        | true                | :no

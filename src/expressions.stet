@@ -1,17 +1,18 @@
 // Says which variable an operand comes from, and which of Python's functions a call calls.
-import ./bytecode { Code, Constant }
+import ./bytecode { Code, Constant, Module }
 import ./definitions { Definitions }
 import ./operands { Operands }
 import ./scopes { Name }
 
 pub type Expressions {
+  pub readonly module: read Module,
   pub readonly code: read Code,
   pub readonly operands: Operands,
   defined: read Definitions,
 }
 
-pub fn Expressions.new(code: Code, defined: Definitions) -> Expressions {
-  Expressions { code, operands: Operands.new(code), defined }
+pub fn Expressions.new(module: Module, code: Code, defined: Definitions) -> Expressions {
+  Expressions { module, code, operands: Operands.new(code), defined }
 }
 
 pub fn Expressions.loaded_at(self, at: Size) -> Name? {
@@ -76,6 +77,7 @@ fn Expressions.path_of(self, name: Name) -> Text? {
 fn Expressions.import_of(self, name: Name) -> Text? {
   meanings = try @defined.variables.get(name)
   :imported(path) = meanings[0] else return none
+  if path.starts_with(".") { return none }  // `from . import split` would pass for a method.
   if meanings.all(meaning => meaning == meanings[0]) { path } else { none }
 }
 

@@ -8,16 +8,20 @@ import ./scopes { Name }
 
 // The flag's values. A loop's head is the same node each time round, so `gone_round` tells a loop
 // that ends from one that runs zero times.
-type State = has_items | empty | gone_round
+type State = has_items | empty | empty_generator | gone_round
 
-// What a step does to the flag. Each but `stop` leaves `has_items` possible, so only the end of a
-// loop can contradict a route.
-table Effect   | kept: [State]         | renewed: [State] {
-  check        | []                    | [:has_items]
-  forget       | []                    | [:has_items, :empty]
-  start        | [:empty]              | [:has_items]
-  stop_at_once | [:empty]              | []
-  stop         | [:empty, :gone_round] | []
+// What a step does to the flag. All but the last two leave `has_items` possible, so only the end of
+// a loop can contradict a route.
+table Effect   | kept: [State]                           | renewed: [State] {
+  check_length | []                                      | [:has_items]
+  check_truth  | [:empty_generator]                      | [:has_items]
+  show_list    | [:empty]                                | [:has_items]
+  assign_list  | []                                      | [:has_items, :empty]
+  assign_other | []                                      | [:has_items, :empty, :empty_generator]
+  remove_items | [:empty_generator]                      | [:has_items, :empty]
+  start        | [:empty, :empty_generator]              | [:has_items]
+  stop_at_once | [:empty, :empty_generator]              | []
+  stop         | [:empty, :empty_generator, :gone_round] | []
 }
 
 fn Effect.fact(self) -> Fact {
@@ -42,7 +46,7 @@ pub fn add(edit known: Flags, function: Flow, all: Lists) {
   }
 
   for list, events in events_of {
-    if not events.any(((_, event)) => event is :checked(_)) { continue }
+    if not events.any(((_, event)) => event is :checked(_, _)) { continue }
     if not events.any(((_, event)) => event == :looped) { continue }
     is_shared = if all.is_always_shared(list, scopes) {
       List.filled(function.nodes.size, true)
@@ -59,9 +63,14 @@ fn facts_for(function: Flow, events: Events) -> Map<(Size, Way), Fact> {
   var facts = Map<(Size, Way), Fact>()
   for (at, event) in events {
     match event {
-      :checked(way) => facts[(at, way)] = Effect.check.fact()
-      :assigned(_) => facts[(at, :next)] = Effect.forget.fact()
-      :emptied => for way in [Way.next, :exception] { facts[(at, way)] = Effect.forget.fact() }
+      :checked(way, false) => facts[(at, way)] = Effect.check_length.fact()
+      :checked(way, true) => facts[(at, way)] = Effect.check_truth.fact()
+      :shown_to_be_list => facts[(at, :next)] = Effect.show_list.fact()
+      :assigned(true, _) => facts[(at, :next)] = Effect.assign_list.fact()
+      :assigned(false, _) => facts[(at, :next)] = Effect.assign_other.fact()
+      :emptied => for way in [Way.next, :exception] {
+        facts[(at, way)] = Effect.remove_items.fact()
+      }
       :handed_on => {}
       :looped => {
         facts[(at, :next)] = Effect.start.fact()
@@ -90,7 +99,7 @@ fn shared_nodes(function: Flow, events: Events) -> List<Bool> {
   var starts = List<Size>(), renewals = Set<Size>()
   for (at, event) in events {
     if event.shares() { starts.push(at) }
-    if event == :assigned(false) { renewals.add(at) }
+    if event is :assigned(_, false) { renewals.add(at) }
   }
 
   reached_from(function, starts, at => renewals.has(at))
@@ -100,7 +109,7 @@ fn shared_nodes(function: Flow, events: Events) -> List<Bool> {
 // nothing to add.
 fn first_risks(function: Flow, all: Lists, events: Events, is_shared: [Bool]) -> List<Size> {
   if not is_shared.has(true) { return [] }
-  checks = events.filter(((_, event)) => event is :checked(_)).map(((at, _)) => at)
+  checks = events.filter(((_, event)) => event is :checked(_, _)).map(((at, _)) => at)
   var found = List<Size>()
   _ = reached_from(function, checks, at => {
     is_risk = is_shared[at] and all.risks.has(function.nodes[at].position)
@@ -145,7 +154,9 @@ pub fn missed_checks(function: Flow, known: Flags, steps: [Step]) -> List<Size> 
       other = known.facts_of(Step { ..step, edge })?.get(flag) else continue
       var otherwise = copy possible
       _ = other.apply(edit otherwise)
-      if not otherwise[Int(State.empty)] { missed.push(position) }
+      if not otherwise[Int(State.empty)] and not otherwise[Int(State.empty_generator)] {
+        missed.push(position)
+      }
     }
 
     fact = known.facts_of(step)?.get(flag) else continue

@@ -3,12 +3,17 @@ import ./expressions { Expressions }
 import ./flow { Way }
 import ./scopes { Name }
 
-// A branch that only goes this way if the list has items.
-pub data Check { list: Name, way: Way }
+// A branch that only goes this way if the list has items. A check of its truth needs it to be a
+// list.
+pub data Check { list: Name, way: Way, is_of_truth: Bool = false }
 
 pub fn check_at(source: Expressions, branch: Size) -> Check? {
   outcome = try source.code.instructions[branch].opcode.jumps_if()
   if outcome is :is_none | :is_not_none { return none }
+  if source.variable(branch, 0) is some(list) {
+    return Check { list, way: if outcome == :is_true { :jump } else { :next }, is_of_truth: true }
+  }
+
   (list, truth_if_empty) = try length_test(source, try source.operands.maker(branch, 0))
   Check { list, way: if truth_if_empty == (outcome == :is_true) { :next } else { :jump } }
 }

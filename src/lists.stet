@@ -7,18 +7,20 @@ import ./expressions { Expressions }
 import ./flow { Position, Way }
 import ./list_changes
 import ./list_checks
+import ./list_kinds
 import ./scopes { Name }
 import ./subjects { last_part }
 
 pub type Event =
-  | checked(Way)  // A branch only goes this way if the list has items.
-  | looped        // A `for` statement over it starts.
-  | assigned(is_shared: Bool)
+  | checked(Way, is_of_truth: Bool)  // A branch only goes this way if the list has items.
+  | shown_to_be_list
+  | looped  // A `for` statement over it starts.
+  | assigned(is_list: Bool, is_shared: Bool)
   | emptied  // Or it may be.
   | handed_on
 
 // Whether other code may hold the list after this.
-pub fn Event.shares(self) -> Bool { self is :handed_on | :assigned(true) }
+pub fn Event.shares(self) -> Bool { self is :handed_on | :assigned(_, true) }
 
 pub type Lists {
   pub readonly events: Map<Position, (Name, Event)> = Map(),
@@ -28,20 +30,26 @@ pub type Lists {
 }
 
 pub fn Lists.new(module: Module, defined: Definitions) -> Lists {
-  var found = Lists {}
+  var found = Lists {}, assigned_by_others = Set<Name>()
   for scope, code in module.codes {
-    source = Expressions.new(code, defined)
+    source = Expressions.new(module, code, defined)
     for at in 0..code.instructions.size {
       if list_changes.may_empty(source, at) { found.risks.add(Position { scope, at }) }
       (place, list, event) = event_for(source, at) else continue
       found.events[Position { scope, at: place }] = (list, event)
       if list.scope == scope {
         if event.shares() { found.shared_by_owner.add(list) }
-      } else if event is :assigned(_) | :emptied | :handed_on {
+      } else if event is :assigned(_, _) | :emptied | :handed_on {
         found.changed_by_others.add(list)
+        if event is :assigned(_, _) { assigned_by_others.add(list) }
       }
     }
   }
+
+  // Any call may have put a generator in such a variable.
+  found.events.retain(
+    (_, (list, event)) => event is not :checked(_, true) or not assigned_by_others.has(list)
+  )
 
   found
 }
@@ -49,7 +57,10 @@ pub fn Lists.new(module: Module, defined: Definitions) -> Lists {
 // Returns the event that this instruction leads to, and where it happens.
 fn event_for(source: Expressions, at: Size) -> (Size, Name, Event)? {
   if source.loaded_at(at) is some(list) {
+    next = source.code.instructions[at + 1]
     return match list_changes.use_of(source, at) {
+      :harmless if next.opcode == :load_method and next.name == "append" and not next.is_target =>
+        (at + 1, list, :shown_to_be_list)
       :harmless => none
       :emptied(user) => (user, list, :emptied)
       :handed_on => (at, list, :handed_on)
@@ -59,13 +70,19 @@ fn event_for(source: Expressions, at: Size) -> (Size, Name, Event)? {
   if source.stored_at(at) is some(list) {
     // An update keeps the same list. Whether it empties it depends on its operator.
     if closures.is_update(source.code, at) { return none }
-    return (at, list, :assigned(list_changes.is_shared(source, at)))
+    return (
+      at,
+      list,
+      :assigned(list_kinds.stores_list(source, at), list_changes.is_shared(source, at)),
+    )
   }
+
+  if list_checks.measured_by(source, at) is some(list) { return (at, list, :shown_to_be_list) }
 
   kind = last_part(source.code.name)
   if closures.is_comprehension(kind) or kind == "<genexpr>" { return none }
   if list_checks.check_at(source, at) is some(check) {
-    return (at, check.list, :checked(check.way))
+    return (at, check.list, :checked(check.way, check.is_of_truth))
   }
 
   (at, try list_checks.loop_at(source, at), :looped)
