@@ -123,12 +123,14 @@ def convert_code(code, code_indexes):
             span=Span(line, column, end_line, end_column) if line and column is not None else None,
         )
 
-    parameter_count = code.co_argcount + code.co_kwonlyargcount
-    parameter_count += (code.co_flags & (inspect.CO_VARARGS | inspect.CO_VARKEYWORDS)).bit_count()
+    named_count = code.co_argcount + code.co_kwonlyargcount
+    parameter_count = named_count + (code.co_flags & (inspect.CO_VARARGS | inspect.CO_VARKEYWORDS)).bit_count()
     return Code(
         index=code_indexes[id(code)],
         name=code.co_qualname,
         parameters=list(code.co_varnames[:parameter_count]),
+        tuple_parameter=code.co_varnames[named_count] if code.co_flags & inspect.CO_VARARGS else None,
+        dict_parameter=code.co_varnames[parameter_count - 1] if code.co_flags & inspect.CO_VARKEYWORDS else None,
         locals=list(dict.fromkeys(code.co_varnames + code.co_cellvars)),
         instructions=[convert_instruction(*each) for each in enumerate(instructions)],
         exception_ranges=[

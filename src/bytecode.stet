@@ -155,6 +155,8 @@ pub data Code {
   index: Size,  // Its place in Module.codes.
   name: Text,   // Such as "Job.run".
   parameters: List<Text>,
+  tuple_parameter: Text? = none,  // The one that's written as `*args`.
+  dict_parameter: Text? = none,  // And as `**options`.
   locals: List<Text>,  // This includes the parameters, and the variables that inner functions use.
   instructions: List<Instruction>,
   exception_ranges: List<ExceptionRange>,

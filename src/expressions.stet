@@ -1,6 +1,6 @@
 // Says which variable an operand comes from, and which of Python's functions a call calls.
 import ./bytecode { Code, Constant, Module }
-import ./definitions { Definitions }
+import ./definitions { Definition, Definitions }
 import ./operands { Operands }
 import ./scopes { Name }
 
@@ -8,7 +8,7 @@ pub type Expressions {
   pub readonly module: read Module,
   pub readonly code: read Code,
   pub readonly operands: Operands,
-  defined: read Definitions,
+  pub readonly defined: read Definitions,
 }
 
 pub fn Expressions.new(module: Module, code: Code, defined: Definitions) -> Expressions {
@@ -64,7 +64,13 @@ pub fn Expressions.method_at(self, at: Size) -> Text? {
   if @defined.members.has(name) { none } else { ".{name}" }
 }
 
-pub fn Expressions.callee_maker(self, call: Size) -> Size? {
+// Returns the callee's place in Module.codes, if its name only ever stands for that one function.
+pub fn Expressions.own_callee(self, call: Size) -> Size? {
+  :function(index) = try @meaning_of(try @loaded_at(try @callee_maker(call))) else return none
+  index
+}
+
+fn Expressions.callee_maker(self, call: Size) -> Size? {
   instruction = @code.instructions[call]
   if instruction.opcode != :call { return none }
   @operands.maker(call - 1, instruction.argument)
@@ -75,10 +81,15 @@ fn Expressions.path_of(self, name: Name) -> Text? {
 }
 
 fn Expressions.import_of(self, name: Name) -> Text? {
+  :imported(path) = try @meaning_of(name) else return none
+
+  // `from . import split` would pass for a method.
+  if path.starts_with(".") { none } else { path }
+}
+
+fn Expressions.meaning_of(self, name: Name) -> Definition? {
   meanings = try @defined.variables.get(name)
-  :imported(path) = meanings[0] else return none
-  if path.starts_with(".") { return none }  // `from . import split` would pass for a method.
-  if meanings.all(meaning => meaning == meanings[0]) { path } else { none }
+  if meanings.all(meaning => meaning == meanings[0]) { meanings[0] } else { none }
 }
 
 // Returns the names of a call's last arguments, each spelled as a constant is.

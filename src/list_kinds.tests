@@ -93,3 +93,45 @@ test "a truth check is only shown if it would have counted" {
 test "a function from the file's own package isn't mistaken for a method" {
   expect verdicts("from . import read\nrows = read()\nassert rows\nfor x in rows: pass\nx") == "x?"
 }
+
+fn with_f(start: Str, parameters: Str = "a") -> Text {
+  verdicts("{start}\ndef f({parameters}):\n " + checked_loop.replace("\n", "\n "))
+}
+
+test "the parameters that gather arguments are a tuple and a dict" {
+  expect with_f("", each("*rows", "a, *rows, b, **c", "*a, b, **rows")) == ""
+  expect with_f("", each("rows, *a", "*a, rows", "rows, **a")) == "x?"
+}
+
+test "a global is a list if all that the file assigns it are" {
+  expect with_f(each("rows = []", "a = []\nrows = a", "def g():\n global rows; rows = []")) == ""
+  start = each(
+    "",
+    "rows = g()",
+    "rows = []\nrows = g()",
+    "rows = a",
+    "rows = []\nfrom m import *",
+    "from m import rows",
+  )
+  expect with_f(start) == "x?"
+}
+
+test "the file's own function gives a list if each of its returns does" {
+  (function, expected) = each(
+    ("def g(a): return [a]", ""),
+    ("def g(a):\n b = []\n with a: b.append(1); return b", ""),
+    ("def g(a):\n for b in a:\n  if b: return g(b)\n return ()", ""),
+    ("def g(a): return a", "x?"),
+    ("def g(a):\n if a: return []\n return iter(a)", "x?"),
+    ("def g(a):\n yield a\n return []", "x?"),
+    ("@h\ndef g(a): return []", "x?"),
+    ("def g(a): return []\ng = h", "x?"),
+  )
+  expect with_f("{function}\nrows = g(1)") == expected
+}
+
+test "a tuple or a string can't be emptied by the code that it's handed to" {
+  rest = "assert rows\nb(rows)\nfor x in rows: pass\nreturn x".replace("rows", "c")
+  expect in_function("c = {each("tuple(a)", "a.strip()", "(a, b)")}\n{rest}") == ""
+  expect in_function("c = {each("list(a)", "a + b", "(a, b) if a else [b]")}\n{rest}") == "x?"
+}

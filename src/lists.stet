@@ -7,12 +7,12 @@ import ./expressions { Expressions }
 import ./flow { Position, Way }
 import ./list_changes
 import ./list_checks
-import ./list_kinds
+import ./list_kinds { Kinds }
 import ./scopes { Name }
 import ./subjects { last_part }
 
 pub type Event =
-  | checked(Way, is_of_truth: Bool)  // A branch only goes this way if the list has items.
+  | checked(Way, may_be_generator: Bool)  // A branch only goes this way if the list has items.
   | shown_to_be_list
   | looped  // A `for` statement over it starts.
   | assigned(is_list: Bool, is_shared: Bool)
@@ -31,11 +31,12 @@ pub type Lists {
 
 pub fn Lists.new(module: Module, defined: Definitions) -> Lists {
   var found = Lists {}, assigned_by_others = Set<Name>()
+  kinds = Kinds.new(module, defined)
   for scope, code in module.codes {
     source = Expressions.new(module, code, defined)
     for at in 0..code.instructions.size {
       if list_changes.may_empty(source, at) { found.risks.add(Position { scope, at }) }
-      (place, list, event) = event_for(source, at) else continue
+      (place, list, event) = event_for(source, kinds, at) else continue
       found.events[Position { scope, at: place }] = (list, event)
       if list.scope == scope {
         if event.shares() { found.shared_by_owner.add(list) }
@@ -55,7 +56,7 @@ pub fn Lists.new(module: Module, defined: Definitions) -> Lists {
 }
 
 // Returns the event that this instruction leads to, and where it happens.
-fn event_for(source: Expressions, at: Size) -> (Size, Name, Event)? {
+fn event_for(source: Expressions, kinds: Kinds, at: Size) -> (Size, Name, Event)? {
   if source.loaded_at(at) is some(list) {
     next = source.code.instructions[at + 1]
     return match list_changes.use_of(source, at) {
@@ -63,6 +64,7 @@ fn event_for(source: Expressions, at: Size) -> (Size, Name, Event)? {
         (at + 1, list, :shown_to_be_list)
       :harmless => none
       :emptied(user) => (user, list, :emptied)
+      :handed_on if kinds.is_fixed(list) => none
       :handed_on => (at, list, :handed_on)
     }
   }
@@ -70,11 +72,8 @@ fn event_for(source: Expressions, at: Size) -> (Size, Name, Event)? {
   if source.stored_at(at) is some(list) {
     // An update keeps the same list. Whether it empties it depends on its operator.
     if closures.is_update(source.code, at) { return none }
-    return (
-      at,
-      list,
-      :assigned(list_kinds.stores_list(source, at), list_changes.is_shared(source, at)),
-    )
+    is_shared = not kinds.is_fixed(list) and list_changes.is_shared(source, at)
+    return (at, list, :assigned(kinds.stores_list(source, at), is_shared))
   }
 
   if list_checks.measured_by(source, at) is some(list) { return (at, list, :shown_to_be_list) }
@@ -82,7 +81,11 @@ fn event_for(source: Expressions, at: Size) -> (Size, Name, Event)? {
   kind = last_part(source.code.name)
   if closures.is_comprehension(kind) or kind == "<genexpr>" { return none }
   if list_checks.check_at(source, at) is some(check) {
-    return (at, check.list, :checked(check.way, check.is_of_truth))
+    return (
+      at,
+      check.list,
+      :checked(check.way, check.is_of_truth and not kinds.is_list(check.list)),
+    )
   }
 
   (at, try list_checks.loop_at(source, at), :looped)
