@@ -485,3 +485,162 @@ test "a flag guards a read in a call, and unused functions and generators are le
     expect printed_for(source) == ""
   })
 }
+
+test "a check of a list's length is believed" with scenarios {
+  with_tool(() => {
+    source = """
+      def summarize(rows):
+          if len(rows) == 0:
+              return None
+          total = 0
+          for row in rows:
+              total += row.amount
+              last = row
+          return total, last
+      """
+    expect printed_for(source) == ""
+  })
+}
+
+test "a check of a list's truth is believed" with scenarios {
+  with_tool(() => {
+    source = """
+      def newest(path):
+          rows = [line for line in open(path)]
+          if not rows:
+              raise ValueError("no rows")
+          for row in rows:
+              last = row
+          return last
+
+      def widest(source):
+          names = list(source)
+          if names:
+              for number, name in enumerate(names):
+                  pass
+              print(number, name)
+      """
+    expect printed_for(source) == ""
+  })
+}
+
+test "a list may be built up before a top level checks it" with scenarios {
+  with_tool(() => {
+    source = """
+      import sys
+
+      rows = []
+      for line in sys.stdin:
+          rows.append(line)
+      if not rows:
+          sys.exit("no rows")
+      for row in rows:
+          last = row
+      print(last)
+      """
+    expect printed_for(source) == ""
+  })
+}
+
+test "a check may be in an assert, or joined with others" with scenarios {
+  with_tool(() => {
+    source = """
+      def a(rows):
+          assert len(rows)
+          for row in rows:
+              pass
+          return row
+
+      def b(rows):
+          if rows is None or len(rows) < 2:
+              return None
+          for row in rows:
+              pass
+          return row
+
+      def c(text, quiet):
+          if not quiet and 0 < len(text):
+              for letter in text:
+                  pass
+              print(letter)
+      """
+    expect printed_for(source) == ""
+  })
+}
+
+test "a check that 0 passes, or of another list, isn't believed" with scenarios {
+  with_tool(() => {
+    source = """
+      def small(rows):
+          if len(rows) < 5:
+              for row in rows:
+                  last = row
+              return last
+
+      def other(rows, names):
+          if len(names) == 0:
+              return None
+          for row in rows:
+              last = row
+          return last
+      """
+    expect printed_for(source) == """
+      job.py:5:16: 'last' may be unset in small
+        2 | if len(rows) < 5:  <- `len(rows) < 5` is true
+        3 | for row in rows:   <- the loop runs zero times
+        5 | return last        <- 'last' is read, but has no value
+
+      job.py:12:12: 'last' may be unset in other
+         8 | if len(names) == 0:  <- `len(names) == 0` is false
+        10 | for row in rows:     <- the loop runs zero times
+        12 | return last          <- 'last' is read, but has no value
+
+
+      """
+  })
+}
+
+test "a route that passes a check with an empty list shows the check" with scenarios {
+  with_tool(() => {
+    source = """
+      def newest(rows):
+          if len(rows) == 0:
+              print("no rows")
+          for row in rows:
+              last = row
+          return last
+      """
+    expect printed_for(source) == """
+      job.py:6:12: 'last' may be unset in newest
+        2 | if len(rows) == 0:  <- `len(rows) == 0` is true
+        4 | for row in rows:    <- the loop runs zero times
+        6 | return last         <- 'last' is read, but has no value
+
+
+      """
+  })
+}
+
+test "a loop that has to run may still leave the variable unset" with scenarios {
+  with_tool(() => {
+    source = """
+      def last_paid(rows):
+          if len(rows) == 0:
+              return None
+          for row in rows:
+              if row.paid:
+                  last = row
+          return last
+      """
+    expect printed_for(source) == """
+      job.py:7:12: 'last' may be unset in last_paid
+        2 | if len(rows) == 0:  <- `len(rows) == 0` is false
+        4 | for row in rows:    <- the loop runs
+        5 | if row.paid:        <- `row.paid` is false
+        4 | for row in rows:    <- the loop ends
+        7 | return last         <- 'last' is read, but has no value
+
+
+      """
+  })
+}
