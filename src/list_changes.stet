@@ -100,18 +100,38 @@ fn only_reads(source: Expressions, call: Size, above: Int) -> Bool {
   readers.has(callee) or callee is ".join" | ".extend" | ".format"
 }
 
-// Whether the value that's stored here is held somewhere else too. We trust that a call's result or
-// a loop's item isn't.
-pub fn is_shared(source: Expressions, store: Size) -> Bool {
+// Whether the value that's stored here is held somewhere else too. We trust that a loop's item
+// isn't, nor a call's result, unless it's a dict's or one of the `getters`.
+pub fn is_shared(source: Expressions, store: Size, getters: Set<Size>) -> Bool {
   value = source.operands.find(store, 0)
   is_just_tested = source.code.instructions[store + 1].opcode.jumps_if() is not none
-  (value.is_copied and not is_just_tested) or value.makers.any(at => is_held(source, at))
+  (value.is_copied and not is_just_tested)
+    or value.makers.any(
+      at => is_held(source, at) or (source.own_callee(at) is some(callee) and getters.has(callee))
+    )
+}
+
+// Whether this function may return something that it was given or looked up.
+pub fn is_getter(source: Expressions) -> Bool {
+  code = source.code
+  for at, instruction in code.instructions {
+    if instruction.opcode != :return_value { continue }
+    for maker in source.operands.find(at, 0).makers {
+      is_own = source.loaded_at(maker) is some(name)
+        and name.scope == code.index
+        and not code.parameters.has(name.text)
+      if is_held(source, maker) and not is_own { return true }
+    }
+  }
+
+  false
 }
 
 fn is_held(source: Expressions, maker: Size) -> Bool {
   match source.code.instructions[maker].opcode {
     :load_attr | :import_from => true
     :binary_subscr => not is_slice(source, maker)
+    :call => source.callee(maker) is some(".get" | ".setdefault")
     :unpack_sequence => source.code.before(maker)?.opcode is not some(:call | :for_iter)
     else => source.loaded_at(maker) is not none
   }

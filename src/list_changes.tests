@@ -9,6 +9,7 @@ test "a call can't empty a list that no other code holds" {
     "pass",
     "rows = a()",
     "rows = a[1:]",
+    "def c():\n d = []; return d\nrows = c()",
     "rows.pop(0)",
     "a(rows[0], len(rows), *rows)",
     "a(rows); rows = []",
@@ -31,6 +32,9 @@ test "once other code holds a list, any call may empty it" {
     "rows = a or []",
     "rows = a.rows",
     "rows = a[0]",
+    "rows = a.get(0)",
+    "def c(): return a.rows\nrows = c()",
+    "def c(d): return d\nrows = c(a)",
     "rows = c = []",
     "a.rows = rows = []",
     "a[0] = rows",

@@ -32,11 +32,16 @@ pub type Lists {
 pub fn Lists.new(module: Module, defined: Definitions) -> Lists {
   var found = Lists {}, assigned_by_others = Set<Name>()
   kinds = Kinds.new(module, defined)
+  var getters = Set<Size>()
+  for scope, code in module.codes {
+    if list_changes.is_getter(Expressions.new(module, code, defined)) { getters.add(scope) }
+  }
+
   for scope, code in module.codes {
     source = Expressions.new(module, code, defined)
     for at in 0..code.instructions.size {
       if list_changes.may_empty(source, at) { found.risks.add(Position { scope, at }) }
-      (place, list, event) = event_for(source, kinds, at) else continue
+      (place, list, event) = event_for(source, kinds, getters, at) else continue
       found.events[Position { scope, at: place }] = (list, event)
       if list.scope == scope {
         if event.shares() { found.shared_by_owner.add(list) }
@@ -56,7 +61,12 @@ pub fn Lists.new(module: Module, defined: Definitions) -> Lists {
 }
 
 // Returns the event that this instruction leads to, and where it happens.
-fn event_for(source: Expressions, kinds: Kinds, at: Size) -> (Size, Name, Event)? {
+fn event_for(
+  source: Expressions,
+  kinds: Kinds,
+  getters: Set<Size>,
+  at: Size,
+) -> (Size, Name, Event)? {
   if source.loaded_at(at) is some(list) {
     next = source.code.instructions[at + 1]
     return match list_changes.use_of(source, at) {
@@ -72,7 +82,7 @@ fn event_for(source: Expressions, kinds: Kinds, at: Size) -> (Size, Name, Event)
   if source.stored_at(at) is some(list) {
     // An update keeps the same list. Whether it empties it depends on its operator.
     if closures.is_update(source.code, at) { return none }
-    is_shared = not kinds.is_fixed(list) and list_changes.is_shared(source, at)
+    is_shared = not kinds.is_fixed(list) and list_changes.is_shared(source, at, getters)
     return (at, list, :assigned(kinds.stores_list(source, at), is_shared))
   }
 

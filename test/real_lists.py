@@ -14,7 +14,7 @@ from tool import reports_on_each
 VALUES = [
     *["[]", "[0]", "list(items())", "[c for c in items()]", "set(items())", "tuple(items())", "dict.fromkeys(items())"],
     *["items()", "iter(items())", "(c for c in items())", "made()", "lazy()", "other", "other[:]", "box.rows"],
-    *["other or []", "[0] if choose() else lazy()", "box.rows = [0]", "other = [0]"],
+    *["other or []", "[0] if choose() else lazy()", "box.rows = [0]", "other = [0]", "held()"],
 ]
 TESTS = ["rows", "len(rows)", "len(rows) > 0", "not len(rows) < 1", "rows and choose()", "choose() or rows", "len(rows) < 2"]
 STATEMENTS = [
@@ -24,6 +24,7 @@ STATEMENTS = [
     *["drop = rows.clear", "drop()", "inner()", "[rows.pop() for c in items()]", "for c in rows, other: c.clear()"],
     *["for c in rows: pass", "print(rows, end='', file=box)", "sorted([0], key=flush)", "len(rows)", "choose()"],
 ]
+HELPERS = ["def made(): return list(items())", "def lazy(): yield from items()", "def held(): return box.rows"]
 INNERS = ["pass", "pass", "rows.clear()", "keep(rows)", "@ rows; rows = lazy()", "@ rows; rows = []"]
 
 
@@ -61,7 +62,7 @@ def make_source(rng):
         lines = [*start, "def f():", " global rows, other, drop", *indented(body), "f()"]
     else:
         lines = start + body
-    return "\n".join(["def made(): return list(items())", "def lazy(): yield from items()", *lines, ""])
+    return "\n".join([*HELPERS, *lines, ""])
 
 
 def fails(source):
