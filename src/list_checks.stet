@@ -23,10 +23,11 @@ pub fn check_at(source: Expressions, branch: Size) -> Check? {
 fn length_test(source: Expressions, at: Size) -> (Name, Bool)? {
   comparison = source.code.instructions[at]
   if comparison.opcode != :compare_op { return (try measured_by(source, at), false) }
-  (left, right) = (try source.operands.maker(at, 1), try source.operands.maker(at, 0))
+  right = try source.operands.maker(at, 0)
 
   // A `case` has the span of its constant, and its subject may have been measured long before.
   if comparison.span == source.code.instructions[right].span { return none }
+  left = try source.operands.maker(at, 1)
   operator = Comparison.all[comparison.argument]
   if measured_by(source, left) is some(list) {
     return (list, operator.holds(0, try sign_of(source, right)))

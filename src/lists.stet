@@ -31,6 +31,7 @@ pub type Lists {
 
 pub fn Lists.new(module: Module, defined: Definitions) -> Lists {
   var found = Lists {}, assigned_by_others = Set<Name>()
+  if not has_checked_loop(module, defined) { return found }
   kinds = Kinds.new(module, defined)
   var getters = Set<Size>()
   for scope, code in module.codes {
@@ -58,6 +59,20 @@ pub fn Lists.new(module: Module, defined: Definitions) -> Lists {
   )
 
   found
+}
+
+// Most files have no list that's both checked and looped over, and need none of this work.
+fn has_checked_loop(module: Module, defined: Definitions) -> Bool {
+  var checked = Set<Name>(), looped = Set<Name>()
+  for code in module.codes {
+    source = Expressions.new(module, code, defined)
+    for at in 0..code.instructions.size {
+      if list_checks.check_at(source, at) is some(check) { checked.add(check.list) }
+      if list_checks.loop_at(source, at) is some(list) { looped.add(list) }
+    }
+  }
+
+  checked.has_any(looped)
 }
 
 // Returns the event that this instruction leads to, and where it happens.

@@ -22,6 +22,8 @@ SHAPES = [
     ("", "a.sort(key=lambda _: a + #)\n ", "pass"),
     ("", "class C#: b = a\n ", "pass"),
     ("", "if a: a.g(#)\n ", "pass"),
+    ("", "v# = ", "[]"),
+    ("assert len(a)\n ", "a.g(#); g(a); assert len(a)\n ", "for x in a: pass\n return x"),
 ]
 
 

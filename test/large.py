@@ -30,6 +30,12 @@ assert (report.count("may be unset"), report.count("<-")) == (500, 1000)
 noise = numbered("if not F#: g()", 40)
 assert check([*numbered("if F#: g()", 40), "if a: x = 1", "if not a: return", *noise, "g(x)"]) == ""
 
+# Each of hundreds of lists is checked, and then handed on. Without its check, each gets a report.
+piece = ["r# = list(a)", "if not r#: return", "g()", "for x# in r#: g()", "g(x#, r#)"]
+lists = [line.replace("#", str(number)) for number in range(500) for line in piece]
+assert check(lists) == ""
+assert check([line.replace(": return", ": g()") for line in lists]).count("is false") == 500
+
 # Ten pigeons don't fit in nine holes, but no search shows that quickly. The read mustn't pass in silence.
 pigeons, holes = range(10), range(9)
 body = [f"if not ({' or '.join(f'P{pigeon}_{hole}' for hole in holes)}): return" for pigeon in pigeons]
