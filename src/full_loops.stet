@@ -10,8 +10,7 @@ import ./scopes { Name }
 // that ends from one that runs zero times.
 type State = has_items | empty | empty_generator | gone_round
 
-// What a step does to the flag. All but the last two leave `has_items` possible, so only the end of
-// a loop can contradict a route.
+// What a step does to the flag: the states that stay possible, and those that become so.
 table Effect   | kept: [State]                           | renewed: [State] {
   check_length | []                                      | [:has_items]
   check_truth  | [:empty_generator]                      | [:has_items]
@@ -22,6 +21,16 @@ table Effect   | kept: [State]                           | renewed: [State] {
   start        | [:empty, :empty_generator]              | [:has_items]
   stop_at_once | [:empty, :empty_generator]              | []
   stop         | [:empty, :empty_generator, :gone_round] | []
+}
+
+// Only the end of a loop can contradict a route.
+claim every effect: Effect {
+  effect is :stop_at_once | :stop or effect.renewed.has(:has_items)
+}
+
+// Only a check can rule out an empty list.
+claim every effect: Effect {
+  effect is :check_length | :check_truth or effect.kept.has(:empty) or effect.renewed.has(:empty)
 }
 
 fn Effect.fact(self) -> Fact {
