@@ -87,13 +87,16 @@ A tuple, a string, a set or a dict counts as a list here.
   true. An annotation doesn't show that.
 - A check is forgotten when the variable is assigned, other than by `+=`, or when the list may be
   emptied. Any method may do that, unless it's one of Python's own that removes nothing.
-- Once other code may hold the list, any call, pause, or removal from another collection may empty it.
-  A list that comes as an argument, from a call or from a loop is trusted not to be held elsewhere.
+- Once other code may hold the list, it may be emptied by a pause, a `with`, a removal from another
+  collection, or any call but one of a built-in such as `print` or of a method that removes nothing.
+  That isn't so for what's known to be a tuple or a string.
+- A list that comes as an argument, from a loop or from a call is trusted not to be held elsewhere,
+  unless the call is of `.get`, `.setdefault` or a function of this file that returns what it looked up.
 - A check only decides whether a later loop runs. It says nothing of another test, and a branch on
   which the list is empty doesn't keep a route out of the loop.
 - A comprehension's loops and tests don't count.
 - A route that says that the loop runs zero times shows each check that would have ruled that out, had
-  it gone the other way.
+  it gone the other way. One that has to go through a loop says so, even if the loop sets nothing.
 
 ## Rules for the top level
 - It's checked as a function is, by all the rules above, unless `--functions-only` is given. Its

@@ -42,6 +42,40 @@ it quietly with 141.
 - **A link to a folder is only checked if it's named.** One that's found inside a folder gets a line
   on standard error, which doesn't change the exit code.
 
+## Checking that a list isn't empty
+Once a route has checked that a list isn't empty, a `for` statement over it, or over `enumerate` of
+it, runs at least once. So this is fine, in a function or at the top level:
+
+    if len(rows) == 0:
+        return None
+    for row in rows:
+        last = row
+    return last
+
+The same goes for a tuple, a string, a set or a dict. It has to be in a plain variable. The check may
+be in an `if` or an `assert`, and with `not`, `and` or `or`. It never makes a read certain.
+
+- **A check of its length counts** on a branch that a length of 0 couldn't take. That's `len(rows)`
+  tested for truth, or compared with a whole-number constant by `==`, `!=`, `<`, `<=`, `>` or `>=`, in
+  either order. So `if len(rows) < 2: return` will do, and being inside `if len(rows) < 5:` won't.
+- **A check of its truth, as in `if not rows: return`, counts if your file shows that it's a list,**
+  since an empty generator is true. For a parameter, or what another file's function returns, check
+  `len(rows)` instead. These show it:
+  - It came from a literal, a comprehension, a slice or an operator, or it's `*args` or `**options`.
+  - It came from `list`, `sorted`, `json.load`, a `.split` or a `.readlines` method, or their like.
+    That goes by name, so it can hide a crash if another file's `.split` returns a generator.
+  - It came from a variable or a function of this file that only ever gives such values.
+  - The route has appended to it, or taken its `len`.
+- **A check is forgotten if the variable is assigned, or the list may be emptied,** as by `rows.pop()`,
+  `del rows[0]` or `drain(rows)`. Adding to it is fine. If other code may hold the list, because it was
+  handed on, or taken from another variable, an attribute or an item, then almost any call may empty
+  it. So put the check just above the loop.
+- **A list that's emptied unseen can hide a crash.** One that comes as an argument, as a loop's item or
+  from most calls is trusted to have no other holder. Nor is a change seen if it takes no call, as when
+  a property is read or a generator is resumed.
+- **Nothing else counts,** such as `rows != []`, a length that was kept in another variable, a loop over
+  `sorted(rows)` or `rows.items()`, or a comprehension.
+
 ## A script's top level
 A file's top level is checked as a function is, and its reports say `in <module>`. When it calls one
 of the file's functions, that function's reads count at the call, and are never called certain:
@@ -84,6 +118,9 @@ of any length, and as far as the list of warnings that's about to be printed:
 - An assignment that's interrupted by an exception doesn't count as made.
 - The route behind a report contradicts no flag, unless the search gave up and marked it so.
 
+A list that was checked counts as a flag in these, so a check can't make a read certain. Finding
+the steps that check it, may empty it or end its loop is only tested.
+
 Of the whole command, it's proved that the exit code is 2 if listing a folder, reading a file,
 compiling one or writing a report fails, unless a closed pipe makes it 141. It's also proved that it
 isn't 0 if a file that was checked has a warning.
@@ -95,8 +132,8 @@ The proofs don't rule out a crash, which exits with none of 0, 1 and 2.
 
 ## What's only tested
 The proofs take the flow as given, along with what each branch shows about a flag, and they stop
-before a route is put into words. So a wrong guess about a flag, an exit or a `with` can hide a read
-with every proof intact. Those parts are compared with what Python really does:
+before a route is put into words. So a wrong guess about a flag, a list, an exit or a `with` can hide
+a read with every proof intact. Those parts are compared with what Python really does:
 
 | Script in test/ | What it checks |
 |-|-|
@@ -113,6 +150,8 @@ with every proof intact. Those parts are compared with what Python really does:
 | swallowing.py | Which context managers swallow exceptions, for each way that one gets to a `with`. |
 | flag_runs.py | What a test or an assignment shows about a flag, for each pair from a list of them. |
 | resizing.py | Which collections aren't flags, by trying every named method of Python's own, and changing them from other functions. |
+| checks.py | Which checks make a loop run, for each comparison in each place, and which of Python's methods can empty a list. |
+| real_lists.py | That no failing read is missed in made-up code that checks, shares, empties or replaces a list, or has a generator instead. |
 
 lost_output.py tests what's said when the reports can't be written, and links.py what's said of each
 kind of link. many_calls.py times scripts with 500 functions. A test in src/findings.tests tries each
@@ -120,4 +159,5 @@ mix of kinds of parameter, to see that just those start with a value.
 
 Only examples test which files in a folder are checked, that each of their functions gets to the
 proved search, which top-level variables are checked, which calls are followed, the rules for `import
-*`, `exec` and NameError, how a report is laid out, and that your source is never run.
+*`, `exec` and NameError, which checks a route shows, how a report is laid out, and that your source
+is never run.
