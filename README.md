@@ -105,35 +105,44 @@ of the file's functions, that function's reads count at the call, and are never 
   is called certainly unset in a file that uses the name `exec`, `globals`, `locals` or `vars`.
 
 ## What's proved
-These are proved of the flow that's built for a function, or for a top level and its calls, for routes
-of any length, and as far as the list of warnings that's about to be printed:
-- A read that's marked as checked is reported if any route reaches it with no value, unless that route
-  contradicts a flag or does something that's assumed not to happen, such as returning from `sys.exit`.
-  This holds even when the flags are too tangled to search. The marking is only tested. It leaves out
-  a top-level read whose `try` catches NameError, and a called function's locals, which are checked
-  with that function.
-- A read is called certainly wrong only if no route supplies a value to it, or to any copy of it
-  that the compiler made. One that was found to be in a generator, a sort key, a class's body or a
-  called function is never called certain. Finding those is only tested.
-- An assignment that's interrupted by an exception doesn't count as made.
-- The route behind a report contradicts no flag, unless the search gave up and marked it so.
+The tool turns each function, and the top level with its calls, into a flow of steps and branches. It
+then searches that flow. These rules are proved of the search, for routes of any length:
+- **No doubtful read is left out.** A read that's checked is reported if some route reaches it with no
+  value, even when the flags are too tangled to search. A route doesn't count if it contradicts a flag,
+  or does something that's assumed not to happen, such as returning from `sys.exit`.
+- **A read is called certainly unset only if no route supplies a value.** Here every route counts, so
+  a wrong guess about a flag or an exit can't make a read certain.
+- **An assignment that an exception interrupts doesn't count as made.**
+- **The route behind a report contradicts no flag,** unless the report says that the flags are too
+  tangled to follow.
 
-A list that was checked counts as a flag in these, so a check can't make a read certain. Finding
-the steps that check it, may empty it or end its loop is only tested.
+A list that was checked counts as a flag in these rules.
 
-Of the whole command, it's proved that the exit code is 2 if listing a folder, reading a file,
-compiling one or writing a report fails, unless a closed pipe makes it 141. It's also proved that it
-isn't 0 if a file that was checked has a warning.
-
-One rule is checked on every call, by a check that's proved: each report has a route to the read
+One more rule is checked on every run, by a check that's proved: each report has a route to the read
 that leaves the variable unset. So a variable that's assigned on every route is never reported.
+
+These are proved of the whole command:
+- It exits with 2 if it fails to list a folder, to read or compile a file, or to write a report. A
+  closed pipe makes that 141.
+- It never exits with 0 if it found a doubtful read.
 
 The proofs don't rule out a crash, which exits with none of 0, 1 and 2.
 
 ## What's only tested
-The proofs take the flow as given, along with what each branch shows about a flag, and they stop
-before a route is put into words. So a wrong guess about a flag, a list, an exit or a `with` can hide
-a read with every proof intact. Those parts are compared with what Python really does:
+What comes before and after the search is only tested. So a mistake in any of these can hide a read, or
+give a wrong report, with every proof intact:
+- Building the flow, and deciding which steps can raise an exception.
+- Deciding which reads are checked. The sections above name those that aren't, such as the reads of a
+  variable that an inner function assigns.
+- Recognizing a flag, an exit, a `with` that swallows exceptions, a check of a list, and what may
+  empty that list.
+- Finding the reads that are never called certain: those of an outer variable in a generator
+  expression, a sort key, a class's body or a function that the top level calls. That they aren't
+  called certain once they're found is proved.
+- Printing a report, with its column, its function's name and the lines of its route. The proofs cover
+  just its variable, its line and its verdict, up to the point where it's printed.
+
+These scripts compare the tool with what Python really does:
 
 | Script in test/ | What it checks |
 |-|-|
