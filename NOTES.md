@@ -1,10 +1,5 @@
 # Notes
 
-## Open questions
-- Should `if not rows: return` be believed when nothing shows that `rows` is a list, as when it's a
-  parameter? An empty generator is true, so the read can fail, and rule 4 says to report it. For now
-  it's reported, and `if len(rows) == 0: return` gives a clean run.
-
 ## Rules that must always hold
 1. A variable that I assign on every route to a read is never reported.
 2. An assignment that an exception interrupts doesn't count as made.
@@ -84,7 +79,7 @@ A tuple, a string, a set or a dict counts as a list here.
 - A check of its length counts on a branch that a length of 0 couldn't take. It doesn't if the file
   gives `len` a meaning of its own, and the same goes for `enumerate` and the other built-ins.
 - A check of its truth only counts if the file shows that it's a list, since an empty generator is
-  true. An annotation doesn't show that.
+  true. An annotation doesn't show that, so `if not rows: return` isn't believed of a parameter.
 - A check is forgotten when the variable is assigned, other than by `+=`, or when the list may be
   emptied. Any method may do that, unless it's one of Python's own that removes nothing.
 - Once other code may hold the list, it may be emptied by a pause, a `with`, a removal from another
