@@ -644,3 +644,37 @@ test "a loop that has to run may still leave the variable unset" with scenarios 
       """
   })
 }
+
+test "a getter's new list, a manager that only cleans up and guarded reads are fine"
+    with scenarios {
+  with_tool(() => {
+    source = """
+      from contextlib import contextmanager
+      class Db:
+          @contextmanager
+          def transaction(self):
+              try:
+                  yield
+              finally:
+                  print("done")
+          def fresh(self):
+              return [n for n in range(3)]
+      def load(text, verbose):
+          db, errors = Db(), []
+          if verbose:
+              mark = "#"
+          with Db().transaction():
+              n = int(text)
+          rows = db.fresh()
+          if len(rows) == 0:
+              return errors
+          db.fresh()
+          for row in rows:
+              last = row
+          if verbose:
+              print(any((k := c == mark) for c in text))
+          return n, last
+      """
+    expect printed_for(source) == ""
+  })
+}
