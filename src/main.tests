@@ -678,3 +678,29 @@ test "a getter's new list, a manager that only cleans up and guarded reads are f
     expect printed_for(source) == ""
   })
 }
+
+test "a list that's made in a multiple assignment and handed on may change" with scenarios {
+  with_tool(() => {
+    source = """
+      def check(n, errors):
+          if n < 0:
+              errors.append(n)
+      def run(a, b):
+          errors, warnings = [], []
+          check(a, errors)
+          if errors:
+              note = "a is bad"
+          check(b, errors)
+          if errors:
+              return note
+      """
+    expect printed_for(source) == """
+      job.py:11:16: 'note' may be unset in run
+         7 | if errors:   <- `errors` is false
+        10 | if errors:   <- `errors` is true
+        11 | return note  <- 'note' is read, but has no value
+
+
+      """
+  })
+}
