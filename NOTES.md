@@ -42,6 +42,9 @@
   it's resized or assigned a `defaultdict`, or if it's used as a collection and also handed on. Nor is
   whether it equals some bytes. Whether it's None still is. Those signs count anywhere in the file. A
   change that shows none of them, or that another file makes, is missed.
+- A variable is a collection if any side of a choice assigns it one, or its own part of a multiple
+  assignment does. A value that goes to two targets, as in `a = b = []`, is handed on, unless it's a
+  constant.
 - Only a method that resizes one of Python's own collections counts as resizing. Another, such as
   `stack.push(x)`, doesn't make a flag forgotten, and nor does a generator's or a coroutine's pause.
 - Assigning a flag anything but a constant, even another flag, forgets what was known of it.

@@ -159,6 +159,7 @@ These scripts compare the tool with what Python really does:
 | swallowing.py | Which context managers swallow exceptions, for each way that one gets to a `with`. |
 | flag_runs.py | What a test or an assignment shows about a flag, for each pair from a list of them. |
 | resizing.py | Which collections aren't flags, by trying every named method of Python's own, and changing them from other functions. |
+| assignments.py | That a list isn't a flag and a Boolean is, for each way of assigning one and handing it on. |
 | checks.py | Which checks make a loop run, for each comparison in each place, and which of Python's methods can empty a list. |
 | real_lists.py | That no failing read is missed in made-up code that checks, shares, empties or replaces a list, or has a generator instead. |
 

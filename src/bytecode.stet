@@ -47,6 +47,7 @@ pub table Opcode             | falls_through: Bool | raises: Raising {
   build_map                  | true                | :yes
   list_extend                | true                | :yes
   unpack_sequence            | true                | :yes
+  unpack_ex                  | true                | :yes
   get_iter                   | true                | :yes
   get_aiter                  | true                | :yes
   get_anext                  | true                | :yes

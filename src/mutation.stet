@@ -2,6 +2,7 @@
 // or emptied. They aren't simple flags.
 import ./bytecode { Code, Module, Opcode }
 import ./flow { Flow }
+import ./operands { Operands }
 import ./scopes { Name, Scopes }
 import ./subjects { consumer }
 
@@ -34,18 +35,41 @@ pub data Changes { reassigned: Set<Text> = Set(), resized: Set<Text> = Set() }
 
 pub fn Signs.new(module: Module, scopes: Scopes) -> Signs {
   var seen = Set<(Name, Sign)>()
+  loaded = loaded_names(module, scopes)
   for scope, code in module.codes {
-    reader = Reader { code, callees: subjects.of(code), takers: container_takers(code) }
+    reader = Reader {
+      code,
+      operands: Operands.new(code),
+      callees: subjects.of(code),
+      takers: container_takers(code),
+    }
+
     for at, instruction in code.instructions {
       name = scopes.name_in(scope, instruction) else continue
       is_own = name.scope == scope
-      if reader.sign_at(at, is_own) is some(sign) { seen.add((name, sign)) }
+      if loaded.has(name) {
+        for sign in reader.signs_at(at, is_own) { seen.add((name, sign)) }
+      }
+
       is_write = instruction.opcode is :store_global | :delete_global | :store_deref | :delete_deref
       if is_write and not is_own { seen.add((name, :is_reassigned)) }
     }
   }
 
   Signs { seen }
+}
+
+// Any other variable is only tested as it's assigned, so its value needn't be traced.
+fn loaded_names(module: Module, scopes: Scopes) -> Set<Name> {
+  var loaded = Set<Name>()
+  for scope, code in module.codes {
+    for instruction in code.instructions {
+      if instruction.opcode is not :load_fast | :load_deref | :load_global | :load_name { continue }
+      loaded.add(scopes.name_in(scope, instruction) else panic("a load names a variable"))
+    }
+  }
+
+  loaded
 }
 
 // `scope` is the function's place in Module.codes.
@@ -79,42 +103,59 @@ fn Signs.may_resize(self, name: Name) -> Bool {
 }
 
 // Reads the signs in one code.
-type Reader { code: read Code, callees: List<Text>, takers: Map<Size, Size> }
+type Reader { code: read Code, operands: Operands, callees: List<Text>, takers: Map<Size, Size> }
 
 // `is_own` says whether the variable belongs to this code.
-fn Reader.sign_at(self, at: Size, is_own: Bool) -> Sign? {
+fn Reader.signs_at(self, at: Size, is_own: Bool) -> List<Sign> {
   match @code.instructions[at].opcode {
-    :load_fast | :load_deref | :load_global | :load_name => @sign_of_load(at, is_own)
-    :store_fast | :store_deref | :store_global | :store_name => @sign_of_store(at)
-    else => none
+    :load_fast | :load_deref | :load_global | :load_name => {
+      if is_resized(@code, at) or is_loop_test(@code, at) { return [:is_resized] }
+      [@sign_of_value(at, is_own) else return []]
+    }
+    :store_fast | :store_deref | :store_global | :store_name => @signs_of_store(at, is_own)
+    else => []
   }
 }
 
-fn Reader.sign_of_store(self, at: Size) -> Sign? {
-  source = try @code.before(at)
-  if is_builder(source.opcode) or is_filler(source.opcode) {
-    return if source.opcode is :build_tuple | :list_to_tuple { none } else { :is_collection }
+fn Reader.signs_of_store(self, at: Size, is_own: Bool) -> List<Sign> {
+  // In `a = b = []` and `f(a := [])`, the store takes a copy, and the value goes on to another use.
+  takes_copy =
+    @code.before(at) is some(source) and source.opcode == :copy_top and source.argument == 1
+  value = @operands.find(if takes_copy { at - 1 } else { at }, 0)
+  if value.makers.all(maker => @code.instructions[maker].opcode == :load_const) { return [] }
+
+  var signs = value.makers.filter_map(maker => @sign_of_maker(maker))
+  if value.is_copied { signs.push(:is_handed_on) }
+  if takes_copy and @sign_of_value(at, is_own) is some(sign) { signs.push(sign) }
+  signs
+}
+
+fn Reader.sign_of_maker(self, at: Size) -> Sign? {
+  opcode = @code.instructions[at].opcode
+  if is_builder(opcode) or is_filler(opcode) {
+    return if opcode is :build_tuple | :list_to_tuple { none } else { :is_collection }
   }
 
-  if source.opcode != :call { return none }
-  callee = subjects.last_part(@callees[at - 1])
+  if opcode != :call { return none }
+  callee = subjects.last_part(@callees[at])
   if callee == "defaultdict" { return :is_resized }  // Just looking up a key can add it.
 
   // A comprehension is called with an iterator.
-  is_comprehension = @code.instructions[at - 3].opcode == :get_iter
+  is_comprehension = @code.instructions[at - 2].opcode == :get_iter
   if is_comprehension or constructors.has(callee) { :is_collection } else { none }
 }
 
-fn Reader.sign_of_load(self, at: Size, is_own: Bool) -> Sign? {
-  if is_resized(@code, at) or is_loop_test(@code, at) { return :is_resized }
+// Returns what's shown by the use of the value that this instruction leaves on top of the stack.
+fn Reader.sign_of_value(self, at: Size, is_own: Bool) -> Sign? {
   if @code.instructions[at + 1].opcode == :load_method { return none }
 
   (user, above) = try consumer(@code, at)
   opcode = @code.instructions[user].opcode
   match (opcode, above) {
     (:binary_subscr, 1) | (:get_iter | :contains_op, 0) => :is_collection
-    (:store_subscr, 0) => none      // It's just the key.
-    (:call_function_ex, _) => none  // In `f(*rows)`, only the items are handed on.
+    (:store_subscr, 0) => none  // It's just the key.
+    // In `f(*rows)` and `a, b = rows`, only the items are handed on.
+    (:call_function_ex | :unpack_sequence, _) => none
     // A comprehension goes round again once it has added an item to its result.
     (:list_append | :map_add, _) if @code.instructions[user + 1].opcode == :jump_backward =>
       :is_handed_on
@@ -128,6 +169,13 @@ fn Reader.sign_of_use(self, user: Size, is_own: Bool) -> Sign? {
   match @code.instructions[user].opcode {
     :store_fast | :store_deref | :store_global | :store_name | :store_attr | :store_subscr
       | :yield_value | :make_function => :is_handed_on
+    // These pass on the items of a tuple or a list that the value was put in.
+    :unpack_sequence | :get_iter => :is_handed_on
+    // In `a, b = c, d`, the values change places before they're stored.
+    :swap => {
+      (next, _) = try consumer(@code, user, buried: @code.instructions[user].argument - 1)
+      @sign_of_use(next, is_own)
+    }
     // Once a function returns, it can't test its own variables again.
     :return_value => if is_own { none } else { :is_handed_on }
     :kw_names | :precall | :call_function_ex => {
@@ -170,14 +218,16 @@ fn is_loop_test(code: Code, at: Size) -> Bool {
 }
 
 // Maps each instruction that builds or fills a container to the one that takes it once it's
-// complete. The arguments of a call with * or ** are gathered in one. A long literal is filled an
-// item at a time, so this works backward, and looks at each item once.
+// complete, along with any that it's inside. The arguments of a call with * or ** are gathered in
+// one. A long literal is filled an item at a time, so this works backward, and looks at each item
+// once.
 fn container_takers(code: Code) -> Map<Size, Size> {
   var takers = Map<Size, Size>()
   for at, instruction in reverse code.instructions {
     if not is_builder(instruction.opcode) and not is_filler(instruction.opcode) { continue }
     (user, _) = consumer(code, at) else continue
-    taker = if is_filler(code.instructions[user].opcode) { takers.get(user) } else { user }
+    opcode = code.instructions[user].opcode
+    taker = if is_builder(opcode) or is_filler(opcode) { takers.get(user) } else { user }
     if taker is some(found) { takers[at] = found }
   }
 

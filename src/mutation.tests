@@ -54,6 +54,10 @@ test "nor is one that a comprehension made, or that's kept in another" {
   expect in_function("c = []\nb['c'] = c\nif c: x = 1\nfill(b)\nif c: return x") == "x?"
 }
 
+test "a constant that's assigned twice doesn't give a collection another holder" {
+  expect in_function("c = d = None\nif b: c = list(b)\nif c: x = 1\nb()\nif c: return x") == ""
+}
+
 test "a global is still a flag if a function only declares it" {
   expect verdicts("G = g()\ndef f():\n global G\n if G: x = 1\n if G: return x") == ""
 }

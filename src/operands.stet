@@ -1,5 +1,5 @@
 // Follows a value on the stack back to the instruction that made it.
-import ./bytecode { Code }
+import ./bytecode { Code, Instruction }
 
 // A choice such as `a or b` has several makers. One that's copied has another use, as in
 // `a = b = []`.
@@ -34,11 +34,19 @@ pub fn Operands.find(self, user: Size, above: Int) -> Operand {
           if depth == 0 or depth - 1 == other { found.is_copied = true }
           waiting.push((at, if depth == 0 { other } else { depth - 1 }))
         }
-        else => if depth < @result_count(at, effect) {
-          found.makers.push(at)
-        } else {
-          waiting.push((at, depth - effect))
+        _ if depth >= @result_count(at, effect) => waiting.push((at, depth - effect))
+        :unpack_sequence | :unpack_ex => {
+          sequence = @find(at, 0)
+          for maker in sequence.makers {
+            if item_in(@code.instructions[maker], instruction, depth) is some(item) {
+              found.is_copied = found.is_copied or sequence.is_copied
+              waiting.push((maker, item))
+            } else {
+              found.makers.push_unique(at)
+            }
+          }
         }
+        else => found.makers.push(at)
       }
     }
   }
@@ -46,7 +54,21 @@ pub fn Operands.find(self, user: Size, above: Int) -> Operand {
   found
 }
 
-// The same for a value that has just one maker.
+// If a tuple or a list is written out and then unpacked, returns how many items come after the one
+// that goes to this target. A starred target gets a new list.
+fn item_in(builder: Instruction, unpacker: Instruction, target: Int) -> Int? {
+  if builder.opcode is not :build_tuple | :build_list { return none }
+  count = builder.argument
+  if unpacker.opcode == :unpack_sequence {
+    return if count == unpacker.argument { count - 1 - target } else { none }
+  }
+
+  (before_star, after_star) = (unpacker.argument % 256, unpacker.argument / 256)
+  if count < before_star + after_star or target == before_star { return none }
+  if target < before_star { count - 1 - target } else { before_star + after_star - target }
+}
+
+// Returns what made such a value, if it has just one maker.
 pub fn Operands.maker(self, user: Size, above: Int) -> Size? {
   [only] = @find(user, above).makers else return none
   only
@@ -69,7 +91,7 @@ fn Operands.result_count(self, at: Size, effect: Int) -> Int {
   match opcode {
     :store_fast | :store_deref | :store_global | :store_name | :store_attr | :store_subscr
       | :pop_top | :jump_forward | :kw_names => 0
-    :unpack_sequence | :load_method | :before_with | :other => max(effect + 1, 1)
+    :unpack_sequence | :unpack_ex | :load_method | :before_with | :other => max(effect + 1, 1)
     else => max(effect, 1)
   }
 }

@@ -30,12 +30,20 @@ test "a value is followed past others" {
   expect makers_of_x("y, x, z = a, b, c") == "b"
 }
 
+test "a value is followed through a tuple or a list that's written out and unpacked" {
+  statement =
+    each("w, x, y, z = b, a, c, d", "(y, x), z = [b, a], c", "x, *y = [a]", "*y, x = b, a")
+  expect makers_of_x(statement) == "a"
+  expect makers_of_x("x, y = (a, b) if c else d\ne(); e()") == "a unpack_sequence"
+}
+
 test "a value that's assigned twice is copied" {
   expect makers_of_x(each("x = y = a", "y = x = a", "y = (x := a)", "x = (y := a)")) == "a, copied"
 }
 
 test "an item isn't mistaken for what it came from" {
   expect makers_of_x(each("x, y = [a]", "y, x = [a]")) == "unpack_sequence"
-  expect makers_of_x(each("x, *y = [a]", "*y, x = [a]")) == "other"
+  expect makers_of_x(each("x, *y = a", "*y, x = a", "y, *x = a, b", "x, y, *z = [a]"))
+    == "unpack_ex"
   expect makers_of_x("for x in [a]: pass") == "for_iter"
 }

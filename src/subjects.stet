@@ -139,8 +139,9 @@ fn dotted_name(instructions: [Instruction]) -> Text {
 
 // Returns the instruction that takes the value made here off the stack, and how many values are
 // above it by then. It follows just one side of each branch on the way, as in `rows[a or b]`.
-pub fn consumer(code: Code, maker: Size) -> (Size, Int)? {
-  var above = 0, at = maker + 1
+// `buried` is how many are above it to begin with.
+pub fn consumer(code: Code, maker: Size, buried: Int = 0) -> (Size, Int)? {
+  var above = buried, at = maker + 1
   while code.instructions.get(at) is some(instruction) {
     // In `rows or []`, the value is only kept if the branch jumps.
     is_kept = above == 0 and instruction.opcode is :jump_if_true_or_pop | :jump_if_false_or_pop
