@@ -117,3 +117,20 @@ test "a function can return by swallowing its own exception" {
 test "a context manager that survives an await's exception needn't swallow its body's" {
   expect after_quiet("async def quiet():\n try: await g()\n except E: pass\n yield") == ""
 }
+
+test "the file's own manager is found however it was made" {
+  swallower = "def g(*a):\n try: yield\n except E: pass\n"
+  expect after_quiet(swallower + "quiet = contextmanager(g)") == "x?"
+  expect after_quiet("quiet = partial(suppress, E)") == "x?"
+  expect after_quiet("class quiet:\n def handle(*e): return True\n __exit__ = handle") == "x?"
+}
+
+test "a manager may come from a private method or a class method" {
+  (method, manager) = each(
+    ("def __quiet(self): return suppress(E)", "self.__quiet()"),
+    ("def __exit__(*e): return True\n @classmethod\n def of(cls): return cls()", "Quiet.of()"),
+  )
+  expect verdicts(
+    "class Quiet:\n {method}\n def f(self, a):\n  with {manager}: x = a()\n  return x"
+  ) == "x?"
+}

@@ -704,3 +704,32 @@ test "a list that's made in a multiple assignment and handed on may change" with
       """
   })
 }
+
+test "a manager that swallows exceptions is found on a call's result" with scenarios {
+  with_tool(() => {
+    source = """
+      from contextlib import contextmanager
+      class Db:
+          @contextmanager
+          def transaction(self):
+              try:
+                  yield
+              except ValueError:
+                  print("rolled back")
+      def get_db():
+          return Db()
+      def load(text):
+          with get_db().transaction():
+              n = int(text)
+          return n
+      """
+    expect printed_for(source) == """
+      job.py:14:12: 'n' may be unset in load
+        13 | n = int(text)                 <- an exception interrupts this line
+        12 | with get_db().transaction():  <- the with statement swallows it
+        14 | return n                      <- 'n' is read, but has no value
+
+
+      """
+  })
+}
