@@ -34,7 +34,12 @@
   its module's, an enclosing class's and a metaclass's don't.
 - A `with` is trusted, unless it's known to swallow exceptions or `--distrust-with` is given.
 - A manager that swallows exceptions is followed through imports, variables, attributes, results,
-  subclasses and an `ExitStack`, but not into a parameter or a container.
+  subclasses and an `ExitStack`, but not into a parameter or a container. It's also followed through
+  the first argument of `contextmanager`, `partial` and their like, which go by name.
+- A method or an attribute that gives such a manager goes by its name, whatever it's taken from. An
+  inherited one that returns `self` or `cls()` only counts on a class or an object that swallows.
+- A class swallows exceptions if its body defines or assigns an `__exit__` that may return true. One
+  that comes from another file, or that a call returns, is trusted.
 - A guess about a flag, a `with` or an exit can remove a report, but never makes a read certain. The
   routes that it rules out still count as supplying a value.
 - An attribute such as `self.verbose` isn't a flag.

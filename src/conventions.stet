@@ -23,9 +23,7 @@ pub fn apply(edit flows: [Flow], definitions: Definitions, distrusts_with: Bool)
   // A new swallower may let a function return, and so let a generator that calls it be another.
   var swallowers = Swallowers.new(definitions)
   loop {
-    for scope in 0..flows.size {
-      mark_swallowing(edit flows[scope], scope, swallowers, distrusts_with)
-    }
+    for edit function in flows { mark_swallowing(edit function, swallowers, distrusts_with) }
 
     own_exits = rule_out_exits(edit flows, definitions)
     if not swallowers.grow(flows) {
@@ -36,14 +34,14 @@ pub fn apply(edit flows: [Flow], definitions: Definitions, distrusts_with: Bool)
 
 // Does the same for another flow of the code at `scope`, and learns nothing from it.
 pub fn Conventions.apply_to(self, edit function: Flow, scope: Size) {
-  mark_swallowing(edit function, scope, @swallowers, @distrusts_with)
+  mark_swallowing(edit function, @swallowers, @distrusts_with)
   rule_out_returns(edit function, scope, @definitions, @own_exits)
 }
 
-fn mark_swallowing(edit function: Flow, scope: Size, swallowers: Swallowers, distrusts_with: Bool) {
+fn mark_swallowing(edit function: Flow, swallowers: Swallowers, distrusts_with: Bool) {
   for at in 0..function.nodes.size {
     exit = with_exit(function, at) else continue
-    may_swallow = distrusts_with or swallowers.has_any(function.nodes[at].inputs, scope)
+    may_swallow = distrusts_with or swallowers.is_taken_at(function.nodes[at].position)
     function.set_plausible(exit, :jump, may_swallow)
   }
 }

@@ -9,6 +9,12 @@ pub type Definition =
   | imported(Text)  // Such as "sys.exit".
   | other
 
+// Calling what one of these returns comes to calling its first argument, or that argument's class.
+const library_wrappers: [Str] = [
+  "contextmanager", "asynccontextmanager", "partial", "partialmethod", "staticmethod",
+  "classmethod", "property", "type",
+]
+
 // A class statement's name and bases, without any keyword such as `metaclass=`.
 data Heading { name: Text, bases: List<Text> }
 
@@ -21,14 +27,24 @@ pub type Definitions {
   classes: Map<Name, List<Size>> = Map(),
   headings: Map<Size, Heading> = Map(),
   statements: Map<Name, List<Size>> = Map(),  // Classes, by the code that they're written in.
+  inputs: List<Map<Size, List<Text>>> = [],   // For each code, as subjects.inputs_of gives them.
+  functions: Map<Name, List<Size>> = Map(),   // Each `def` or lambda, even if it's decorated.
+  // The paths that it's assigned, and their scopes.
+  aliases: Map<Name, List<(Size, Text)>> = Map(),
+  owners: Map<Text, Set<Size>> = Map(),  // The classes that define each member.
 }
 
 pub fn Definitions.new(module: Module) -> Definitions {
   var found = Definitions { scopes: Scopes.new(module) }
+  wrappers = wrappers_in(module)
   for scope, code in module.codes {
+    if not code.is_class() {
+      found.functions.get_or_insert(found.scopes.name_of(scope), []).push(scope)
+    }
+
     for text in code.parameters { found.define(Name { scope, text }, :other) }
     callees = subjects.of(code)
-    inputs = subjects.inputs_of(code)
+    inputs = subjects.inputs_of(code, wrappers)
     for at, instruction in code.instructions {
       if instruction.opcode == :store_attr { found.assigned_attributes.add(instruction.name) }
       if instruction.opcode is :store_fast | :store_deref | :store_global | :store_name {
@@ -37,12 +53,22 @@ pub fn Definitions.new(module: Module) -> Definitions {
         found.define(name, definition)
         if instruction.opcode == :store_name and scope != 0 {
           found.members.get_or_insert(name.text, []).push(definition)
+          found.owners.get_or_insert(name.text, Set()).add(scope)
+        }
+
+        if definition is :function(index) {
+          found.functions.get_or_insert(name, []).push_unique(index)
+        } else if code.instructions[at - 1].opcode != :call
+            or wrappers.has(last_part(callees[at - 1])) {
+          for path in inputs.get(at) else [] {
+            found.aliases.get_or_insert(name, []).push((scope, path))
+          }
         }
       }
 
       // A class's body is made into a function, which is passed to a call along with the bases.
       if instruction.constant is some(:code(inner)) and module.codes[inner].is_class() {
-        name = found.scopes.look_up(scope, last_part(module.codes[inner].name))
+        name = found.scopes.look_up(scope, found.scopes.name_of(inner).text)
         found.classes.get_or_insert(name, []).push(inner)
         (call, _) = subjects.consumer(code, at + 1) else panic("a class's body is used")
         arguments = inputs.get(call) else []
@@ -50,13 +76,62 @@ pub fn Definitions.new(module: Module) -> Definitions {
 
         has_keywords = code.instructions[call - 1].opcode == :kw_names
         keyword_count = if has_keywords { inputs.get(call - 1)?.size else 0 } else { 0 }
-        found.headings[inner] = Heading { name: name.text, bases: arguments[keyword_count..] }
+        found.headings[inner] = Heading {
+          name: last_part(module.codes[inner].name),
+          bases: arguments[keyword_count..].filter(base => not base.starts_with(".")),
+        }
+
         found.statements.get_or_insert(Name { scope, text: name.text }, []).push(inner)
+      }
+    }
+
+    found.inputs.push(inputs)
+  }
+
+  found
+}
+
+// An import may have renamed one.
+fn wrappers_in(module: Module) -> Set<Text> {
+  var found = Set.of(library_wrappers.map(name => "{name}"))
+  for code in module.codes {
+    for at, instruction in code.instructions {
+      if instruction.opcode == :import_from and library_wrappers.has(instruction.name) {
+        found.add(code.instructions[at + 1].name)
       }
     }
   }
 
   found
+}
+
+// Returns the dotted names of the values that an instruction in this scope takes.
+pub fn Definitions.inputs_at(self, scope: Size, at: Size) -> List<Text> {
+  @inputs[scope].get(at) else []
+}
+
+// Returns the file's functions that the dotted name may stand for in this scope.
+pub fn Definitions.functions_of(self, scope: Size, path: Str) -> List<Size> {
+  var found = List<Size>(), seen = Set<Name>(), waiting = @candidates(scope, path)
+  while waiting.pop() is some(name) {
+    if not seen.add(name) { continue }
+    if @functions.get(name) is some(own) { found.extend(own) }
+    aliases = @aliases.get(name) else continue
+    for (its_scope, its_path) in aliases { waiting.append(@candidates(its_scope, its_path)) }
+  }
+
+  found
+}
+
+// Where we can't tell whose member a path means, it may be any class's, unless it's imported.
+fn Definitions.candidates(self, scope: Size, path: Str) -> List<Name> {
+  known = @resolve(scope, path).filter(name => @variables.has(name))
+  if not known.is_empty() or not path.has('.') { return known }
+  meanings = @variables.get(@scopes.look_up(scope, path.cut('.').0))
+  if meanings is some(all) and all.all(meaning => meaning is :imported(_)) { return [] }
+  text = last_part(path)
+  owners = @owners.get(text) else return []
+  owners.map(class => Name { scope: class, text })
 }
 
 fn Definitions.define(edit self, name: Name, definition: Definition) {

@@ -37,8 +37,7 @@ pub data Position { scope: Size, at: Size }
 pub data Node {
   instruction: Instruction,
   position: Position,
-  subject: Text,       // What it calls, as subjects.of gives it.
-  inputs: List<Text>,  // The values that it takes, as subjects.inputs_of gives them.
+  subject: Text,  // What it calls, as subjects.of gives it.
   action: Action,
   edges: List<Edge>,
   handler: Size?,            // Where an exception would go, even if this instruction raises none.
@@ -206,7 +205,6 @@ fn Builder.add(edit self, module: Module, code: Code, setting: Setting) {
   handlers = handlers_of(code)
   names = subjects.of(code)
   known = literals.find(code)
-  all_inputs = subjects.inputs_of(code)
   for at, original in code.instructions {
     instruction = setting.adapt(original, base)
     handler = if handlers[at] is some(own) { base + own } else { setting.handler }
@@ -224,12 +222,10 @@ fn Builder.add(edit self, module: Module, code: Code, setting: Setting) {
     }
 
     subject = if setting.hidden.has(names[at].cut('.').0) { "" } else { names[at] }
-    inputs = all_inputs.get(at) else []
     @nodes.push(Node {
       instruction,
       position: Position { scope: code.index, at },
       subject,
-      inputs,
       action: :nothing,
       edges,
       handler,

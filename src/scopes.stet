@@ -1,5 +1,6 @@
 // Which variable a name refers to, where several functions of a file use that name.
 import ./bytecode { Instruction, Module }
+import ./subjects { last_part }
 
 // A variable. Its scope is the place in Module.codes of the code that owns it, so a global's is 0.
 pub data Name { scope: Size, text: Text }
@@ -9,13 +10,15 @@ pub fn Name.qualified(self) -> Text {
   if @scope == 0 { @text } else { "{@scope}.{@text}" }
 }
 
-data Scope { parent: Size, locals: Set<Text>, members: Set<Text> }
+// `name` is as its `def` or `class` statement spells it.
+data Scope { parent: Size, name: Text, locals: Set<Text>, members: Set<Text> }
 
 pub type Scopes { all: List<Scope> }
 
 pub fn Scopes.new(module: Module) -> Scopes {
   var all = module.codes.map(code => Scope {
     parent: 0,
+    name: last_part(code.name),
     locals: Set.of(code.locals),
     members: code.members(),
   })
@@ -31,6 +34,24 @@ pub fn Scopes.new(module: Module) -> Scopes {
 
 // Returns the code that this one is written in.
 pub fn Scopes.parent(self, scope: Size) -> Size { @all[scope].parent }
+
+fn Scopes.is_class(self, scope: Size) -> Bool { scope != 0 and not @all[scope].members.is_empty() }
+
+// Returns the variable or the member that's assigned by this code's `def` or `class` statement.
+pub fn Scopes.name_of(self, scope: Size) -> Name {
+  parent = @parent(scope)
+  text = @mangled(parent, @all[scope].name)
+  if @is_class(parent) { Name { scope: parent, text } } else { @look_up(parent, text) }
+}
+
+// Anywhere inside a class Job, the compiler turns `__width` into `_Job__width`.
+fn Scopes.mangled(self, scope: Size, text: Str) -> Text {
+  if scope == 0 or not text.starts_with("__") or text.ends_with("__") { return text }
+  if not @is_class(scope) { return @mangled(@parent(scope), text) }
+  class = @all[scope].name
+  stem = class[class.skip(0, "_")..]
+  if stem.is_empty() { text } else { "_{stem}{text}" }
+}
 
 // Returns the variable that a plain name refers to in this scope. A class's body has no locals, so
 // its methods don't see its names.

@@ -43,8 +43,12 @@ pub fn calls_by_span(code: Code) -> Map<Span?, List<Size>> {
 // Returns the dotted names with which a value may begin, for each instruction that stores, returns
 // or enters it, or passes it to a call. A choice such as `a if b else c` has several. A call's come
 // last first, and its kw_names has those that are passed by keyword.
-pub fn inputs_of(code: Code) -> Map<Size, List<Text>> {
+//
+// Each attribute that's taken on the way counts too, so `get_db().begin()` has "get_db" and
+// ".begin". And a call of one of the `wrappers` has the names of its first argument.
+pub fn inputs_of(code: Code, wrappers: Set<Text>) -> Map<Size, List<Text>> {
   var inputs = Map<Size, List<Text>>()
+  callees = of(code)
 
   // Where the value at each depth may have begun, and the same for those that jumps take along.
   var starts = Map<Int, Set<Size>>(), carried = Map<Size, Set<Size>>()
@@ -64,6 +68,14 @@ pub fn inputs_of(code: Code) -> Map<Size, List<Text>> {
       }
     }
 
+    made = depth + instruction.stack_effect - 1
+    if ends_lookup_on_result(code, at) {
+      starts.get_or_insert(made - times_called(code, at), Set()).add(at)
+    } else if wrappers.has(last_part(callees[at])) {
+      wrapped = starts.get(made + 2) else Set()
+      starts.get_or_insert(made - times_called(code, at), Set()).add_all(wrapped)
+    }
+
     other = depth - instruction.argument
     match instruction.opcode {
       :copy_top => starts[depth] = starts.get(other) else Set()
@@ -77,6 +89,33 @@ pub fn inputs_of(code: Code) -> Map<Size, List<Text>> {
   }
 
   inputs
+}
+
+// Whether this is the last of a run of attributes that doesn't start from a plain name.
+fn ends_lookup_on_result(code: Code, at: Size) -> Bool {
+  if not is_attribute(code.instructions[at]) or is_attribute(code.instructions[at + 1]) {
+    return false
+  }
+
+  var first = at
+  while code.before(first) is some(earlier) and is_attribute(earlier) { first -= 1 }
+  code.before(first)?.opcode is not some(:load_global | :load_name | :load_fast | :load_deref)
+}
+
+fn is_attribute(instruction: Instruction) -> Bool {
+  instruction.opcode is :load_attr | :load_method
+}
+
+// Counts the calls in a row that start with the value made here, as in `f(a)(b)`. Each leaves its
+// result one slot below its function.
+fn times_called(code: Code, maker: Size) -> Int {
+  var count = 0, at = maker
+  while call_of(code, at) is some(call) {
+    count += 1
+    at = call
+  }
+
+  count
 }
 
 // Returns how far down the stack each input is.
@@ -129,7 +168,7 @@ fn dotted_name(instructions: [Instruction]) -> Text {
       :push_null if name.is_empty() => {}
       :load_global | :load_name | :import_from | :load_fast | :load_deref if name.is_empty() =>
         name = instruction.name
-      :load_attr | :load_method if not name.is_empty() => name.add(".{instruction.name}")
+      :load_attr | :load_method => name.add(".{instruction.name}")
       else => break
     }
   }

@@ -1,25 +1,36 @@
 // Finds the names that may stand for a context manager that swallows exceptions, or for something
 // that makes one.
 import ./definitions { Definitions }
-import ./flow { Flow }
+import ./flow { Flow, Position }
 import ./scopes { Name }
 import ./subjects { last_part }
 
 // The context managers, from the standard library and pytest, that are meant to swallow exceptions.
 const library_swallowers: [Str] = ["suppress", "raises", "assertRaises", "assertRaisesRegex"]
 
+const exit_names: [Str] = ["__exit__", "__aexit__"]
+
+// What a method calls its own object or class.
+const own_names: [Str] = ["self", "cls", "self.__class__"]
+
 type Holder =
   | variable(Name)
   | attribute(Text)       // We can't tell whose it is, so this is any object's.
   | code(Size)            // A class or a function, by its place in Module.codes.
+  | own_maker(Text)       // A method that gives one if it's called on one, as by returning `cls()`.
   | exit_stacks_in(Size)  // Those of a function that enters a swallower with one.
 
 pub type Swallowers { definitions: read Definitions, holders: Set<Holder> = Set() }
 
 pub fn Swallowers.new(definitions: Definitions) -> Swallowers { Swallowers { definitions } }
 
-// Whether a value in this scope may be a swallower, if it begins with one of these dotted names.
-pub fn Swallowers.has_any(self, paths: [Text], scope: Size) -> Bool {
+// Whether this instruction may store, return, enter or pass on a swallower.
+pub fn Swallowers.is_taken_at(self, position: Position) -> Bool {
+  @has_any(@definitions.inputs_at(position.scope, position.at), position.scope)
+}
+
+// Whether a value in this scope may be a swallower, if it has one of these dotted names.
+fn Swallowers.has_any(self, paths: [Text], scope: Size) -> Bool {
   paths.any(path => @has(path, scope))
 }
 
@@ -27,12 +38,20 @@ fn Swallowers.has(self, path: Str, scope: Size) -> Bool {
   last = last_part(path)
   if library_swallowers.has(last) { return true }
   if last.ends_with("ExitStack") and @holders.has(:exit_stacks_in(scope)) { return true }
-  if path.has('.') { return @holders.has(:attribute(last)) }
+  if path.cut_last('.') is (owner, some(_)) {
+    return @holders.has(:attribute(last))
+      or ((last == "__class__" or @holders.has(:own_maker(last))) and @has(owner, scope))
+  }
+
+  // A class's body sees its own members by their plain names.
+  is_member =
+    @definitions.bases.has(scope) and @definitions.variables.has(Name { scope, text: path })
+  if is_member and @holders.has(:attribute(path)) { return true }
 
   name = @definitions.scopes.look_up(scope, path)
   class = @definitions.scopes.parent(name.scope)
   @holders.has(:variable(name))
-    or (path == "self" and @definitions.bases.has(class) and @holders.has(:code(class)))
+    or (own_names.has(path) and @definitions.bases.has(class) and @holders.has(:code(class)))
     or (@definitions.variables.get(name) is some(candidates)
       and candidates.any(each => each is :function(index) and @holders.has(:code(index))))
 }
@@ -42,25 +61,49 @@ pub fn Swallowers.grow(edit self, flows: [Flow]) -> Bool {
   known_count = @holders.size
   for scope, function in flows {
     parent = @definitions.scopes.parent(scope)
-    if is_swallowing_exit(function) { @add_code(flows[parent], parent) }
-    if outlives_exception(function)
-        or (@definitions.bases.get(scope) is some(bases) and @has_any(bases, parent)) {
-      @add_code(function, scope)
+    name = @definitions.scopes.name_of(scope)
+    if exit_names.has(name.text) and may_return_true(function) { @add_code(parent) }
+    if outlives_exception(function) or @is_swallowing_class(flows, scope) { @add_code(scope) }
+    if @definitions.bases.has(parent) and @returns_own(function) {
+      @holders.add(:own_maker(name.text))
     }
 
     for at, node in function.nodes {
-      if @has_any(node.inputs, scope) { @follow(function, scope, at) }
+      if @is_taken_at(node.position) { @follow(function, scope, at) }
     }
   }
 
   @holders.size > known_count
 }
 
+// Whether this is a class that inherits from a swallower, or whose __exit__ may return true.
+fn Swallowers.is_swallowing_class(self, flows: [Flow], scope: Size) -> Bool {
+  bases = @definitions.bases.get(scope) else return false
+  @has_any(bases, @definitions.scopes.parent(scope))
+    or exit_names.any(
+      text => @definitions.variables.has(Name { scope, text })
+        and @definitions.functions_of(scope, text).any(index => may_return_true(flows[index]))
+    )
+}
+
+// Whether this method may return its own object, or a new one of its class.
+fn Swallowers.returns_own(self, method: Flow) -> Bool {
+  var own = Set.of(own_names.map(name => "{name}"))
+  for node in method.nodes {
+    inputs = @definitions.inputs_at(node.position.scope, node.position.at)
+    if not inputs.any(path => own.has(path)) { continue }
+    if node.instruction.opcode == :return_value { return true }
+    if node.instruction.opcode is :store_fast | :store_deref { own.add(node.instruction.name) }
+  }
+
+  false
+}
+
 // Notes where the instruction that takes a swallower puts it.
 fn Swallowers.follow(edit self, function: Flow, scope: Size, at: Size) {
   instruction = function.nodes[at].instruction
   match instruction.opcode {
-    :return_value => @add_code(function, scope)
+    :return_value => @add_code(scope)
     :store_attr => @holders.add(:attribute(instruction.name))
     :precall => if last_part(function.nodes[at + 1].subject) is "enter_context"
         | "enter_async_context" {
@@ -70,14 +113,9 @@ fn Swallowers.follow(edit self, function: Flow, scope: Size, at: Size) {
   }
 }
 
-fn Swallowers.add_code(edit self, function: Flow, scope: Size) {
+fn Swallowers.add_code(edit self, scope: Size) {
   @holders.add(:code(scope))
-  parent = @definitions.scopes.parent(scope)
-  text = last_part(function.name)
-  is_member = @definitions.bases.has(parent)
-  @add_name(
-    if is_member { Name { scope: parent, text } } else { @definitions.scopes.look_up(parent, text) }
-  )
+  @add_name(@definitions.scopes.name_of(scope))
 }
 
 fn Swallowers.add_name(edit self, name: Name) {
@@ -85,9 +123,7 @@ fn Swallowers.add_name(edit self, name: Name) {
   @holders.add(if is_member { :attribute(name.text) } else { :variable(name) })
 }
 
-// Whether this is an __exit__ method that may return true.
-fn is_swallowing_exit(function: Flow) -> Bool {
-  if last_part(function.name) is not "__exit__" | "__aexit__" { return false }
+fn may_return_true(function: Flow) -> Bool {
   for at, node in function.nodes {
     if node.instruction.opcode != :return_value { continue }
     returned = function.before(at)?.instruction.constant
