@@ -85,3 +85,8 @@ test "a method that the file defines isn't known to be harmless" {
   function = "def f(rows):\n assert len(rows)\n rows.get()\n for x in rows: pass\n return x"
   expect verdicts("class Queue(list):\n def get(self): return self.pop()\n{function}") == "x?"
 }
+
+test "a getter may keep its list in a variable, or have it from another getter" {
+  getter = each("def c():\n d = a[0]; return d", "def d(): return a[0]\ndef c(): return d()")
+  expect around_check("{getter}\nrows = c()", "b()") == "x?"
+}

@@ -733,3 +733,33 @@ test "a manager that swallows exceptions is found on a call's result" with scena
       """
   })
 }
+
+test "a list from the file's own getter may be emptied by a call" with scenarios {
+  with_tool(() => {
+    source = """
+      class Mailer:
+          def __init__(self):
+              self.jobs = [1]
+          def pending(self):
+              return self.jobs
+          def flush(self):
+              self.jobs.clear()
+          def run(self):
+              rows = self.pending()
+              if len(rows) == 0:
+                  return None
+              self.flush()
+              for row in rows:
+                  last = row
+              return last
+      """
+    expect printed_for(source) == """
+      job.py:15:16: 'last' may be unset in Mailer.run
+        10 | if len(rows) == 0:  <- `len(rows) == 0` is false
+        13 | for row in rows:    <- the loop runs zero times
+        15 | return last         <- 'last' is read, but has no value
+
+
+      """
+  })
+}
