@@ -94,7 +94,12 @@ A tuple, a string, a set or a dict counts as a list here.
   collection, or any call but one of a built-in such as `print` or of a method that removes nothing.
   That isn't so for what's known to be a tuple or a string.
 - A list that comes as an argument, from a loop or from a call is trusted not to be held elsewhere,
-  unless the call is of `.get`, `.setdefault` or a function of this file that returns what it looked up.
+  unless the call is of `.get`, `.setdefault` or of one of the file's getters.
+- A getter is a function or a method that may return an argument, what it looked up, what it also put
+  in an attribute, an item or an outer variable, or another getter's result. That may be by way of its
+  own variables. A tuple that holds such a list doesn't count.
+- A getter that's a method goes by its name, unless it's called on its class, on an imported name, or
+  on `self` in a class that defines it and has no subclass in the file.
 - A check only decides whether a later loop runs. It says nothing of another test, and a branch on
   which the list is empty doesn't keep a route out of the loop.
 - A comprehension's loops and tests don't count.

@@ -68,11 +68,12 @@ be in an `if` or an `assert`, and with `not`, `and` or `or`. It never makes a re
   - The route has appended to it, or taken its `len`.
 - **A check is forgotten if the variable is assigned, or the list may be emptied,** as by `rows.pop()`,
   `del rows[0]` or `drain(rows)`. Adding to it is fine. If other code may hold the list, because it was
-  handed on, or taken from another variable, an attribute or an item, then almost any call may empty
-  it. So put the check just above the loop.
+  handed on, or taken from another variable, an attribute, an item or one of your file's getters, then
+  almost any call may empty it. So put the check just above the loop.
 - **A list that's emptied unseen can hide a crash.** One that comes as an argument, as a loop's item or
-  from most calls is trusted to have no other holder. Nor is a change seen if it takes no call, as when
-  a property is read or a generator is resumed.
+  from most calls is trusted to have no other holder. One from your file's own getter isn't, but a
+  list that a function makes and only passes to a call is, and so is one that it returns in a tuple.
+  Nor is a change seen if it takes no call, as when a property is read or a generator is resumed.
 - **Nothing else counts,** such as `rows != []`, a length that was kept in another variable, a loop over
   `sorted(rows)` or `rows.items()`, or a comprehension.
 
@@ -161,6 +162,7 @@ These scripts compare the tool with what Python really does:
 | resizing.py | Which collections aren't flags, by trying every named method of Python's own, and changing them from other functions. |
 | assignments.py | That a list isn't a flag and a Boolean is, for each way of assigning one and handing it on. |
 | checks.py | Which checks make a loop run, for each comparison in each place, and which of Python's methods can empty a list. |
+| getters.py | Which functions and methods give a list that's held elsewhere, and which give a new one. |
 | real_lists.py | That no failing read is missed in made-up code that checks, shares, empties or replaces a list, or has a generator instead. |
 
 lost_output.py tests what's said when the reports can't be written, and links.py what's said of each

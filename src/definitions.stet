@@ -25,6 +25,7 @@ pub type Definitions {
   pub readonly assigned_attributes: Set<Text> = Set(),
   pub readonly bases: Map<Size, List<Text>> = Map(),  // For each class, as they're written.
   classes: Map<Name, List<Size>> = Map(),
+  base_names: Set<Text> = Set(),  // What any class inherits from.
   headings: Map<Size, Heading> = Map(),
   statements: Map<Name, List<Size>> = Map(),  // Classes, by the code that they're written in.
   inputs: List<Map<Size, List<Text>>> = [],   // For each code, as subjects.inputs_of gives them.
@@ -73,6 +74,7 @@ pub fn Definitions.new(module: Module) -> Definitions {
         (call, _) = subjects.consumer(code, at + 1) else panic("a class's body is used")
         arguments = inputs.get(call) else []
         found.bases[inner] = arguments
+        for base in arguments { found.base_names.add(last_part(base)) }
 
         has_keywords = code.instructions[call - 1].opcode == :kw_names
         keyword_count = if has_keywords { inputs.get(call - 1)?.size else 0 } else { 0 }
@@ -130,6 +132,12 @@ fn Definitions.candidates(self, scope: Size, path: Str) -> List<Name> {
   meanings = @variables.get(@scopes.look_up(scope, path.cut('.').0))
   if meanings is some(all) and all.all(meaning => meaning is :imported(_)) { return [] }
   text = last_part(path)
+  if path == "self.{text}" {
+    own = Name { scope: @scopes.parent(@scopes.look_up(scope, "self").scope), text }
+    is_final = @bases.has(own.scope) and not @base_names.has(@scopes.name_of(own.scope).text)
+    if is_final and @variables.has(own) { return [own] }
+  }
+
   owners = @owners.get(text) else return []
   owners.map(class => Name { scope: class, text })
 }

@@ -70,6 +70,34 @@ pub fn Expressions.own_callee(self, call: Size) -> Size? {
   index
 }
 
+// Returns all the file's functions whose result this instruction may give, by a call or an `await`.
+pub fn Expressions.own_callees(self, maker: Size) -> List<Size> {
+  if @code.instructions[maker].opcode == :send {
+    return @operands.find(maker - 2, 0).makers.flat_map(awaited => @own_callees(awaited))
+  }
+
+  @callee_paths(maker).flat_map(path => @defined.functions_of(@code.index, path))
+}
+
+// Returns the dotted names that a call's function may have. `g().f` is just ".f".
+pub fn Expressions.callee_paths(self, call: Size) -> List<Text> {
+  instruction = @code.instructions[call]
+  callee = match instruction.opcode {
+    :call => @operands.find(call - 1, instruction.argument)
+    :call_function_ex => @operands.find(call, 1 + instruction.argument)
+    else => return []
+  }
+
+  callee.makers.map(maker => @dotted_name(maker))
+}
+
+fn Expressions.dotted_name(self, maker: Size) -> Text {
+  instruction = @code.instructions[maker]
+  if instruction.opcode is not :load_method | :load_attr { return @loaded_at(maker)?.text else "" }
+  owner = if @code.before(maker) is none { "" } else { @dotted_name(maker - 1) }
+  "{owner}.{instruction.name}"
+}
+
 fn Expressions.callee_maker(self, call: Size) -> Size? {
   instruction = @code.instructions[call]
   if instruction.opcode != :call { return none }

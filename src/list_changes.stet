@@ -107,27 +107,12 @@ pub fn is_shared(source: Expressions, store: Size, getters: Set<Size>) -> Bool {
   is_just_tested = source.code.instructions[store + 1].opcode.jumps_if() is not none
   (value.is_copied and not is_just_tested)
     or value.makers.any(
-      at => is_held(source, at) or (source.own_callee(at) is some(callee) and getters.has(callee))
+      at => is_held(source, at) or source.own_callees(at).any(callee => getters.has(callee))
     )
 }
 
-// Whether this function may return something that it was given or looked up.
-pub fn is_getter(source: Expressions) -> Bool {
-  code = source.code
-  for at, instruction in code.instructions {
-    if instruction.opcode != :return_value { continue }
-    for maker in source.operands.find(at, 0).makers {
-      is_own = source.loaded_at(maker) is some(name)
-        and name.scope == code.index
-        and not code.parameters.has(name.text)
-      if is_held(source, maker) and not is_own { return true }
-    }
-  }
-
-  false
-}
-
-fn is_held(source: Expressions, maker: Size) -> Bool {
+// Whether this instruction gives a value that it looked up, and didn't make.
+pub fn is_held(source: Expressions, maker: Size) -> Bool {
   match source.code.instructions[maker].opcode {
     :load_attr | :import_from => true
     :binary_subscr => not is_slice(source, maker)

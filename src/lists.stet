@@ -4,7 +4,8 @@ import ./bytecode { Module }
 import ./closures
 import ./definitions { Definitions }
 import ./expressions { Expressions }
-import ./flow { Position, Way }
+import ./flow { Flow, Position, Way }
+import ./getters
 import ./list_changes
 import ./list_checks
 import ./list_kinds { Kinds }
@@ -29,20 +30,17 @@ pub type Lists {
   changed_by_others: Set<Name> = Set(),
 }
 
-pub fn Lists.new(module: Module, defined: Definitions) -> Lists {
+// `flows` has one for each of Module.codes.
+pub fn Lists.new(module: Module, defined: Definitions, flows: [Flow]) -> Lists {
   var found = Lists {}, assigned_by_others = Set<Name>()
   if not has_checked_loop(module, defined) { return found }
   kinds = Kinds.new(module, defined)
-  var getters = Set<Size>()
-  for scope, code in module.codes {
-    if list_changes.is_getter(Expressions.new(module, code, defined)) { getters.add(scope) }
-  }
-
+  own_getters = getters.find(module, defined, flows)
   for scope, code in module.codes {
     source = Expressions.new(module, code, defined)
     for at in 0..code.instructions.size {
       if list_changes.may_empty(source, at) { found.risks.add(Position { scope, at }) }
-      (place, list, event) = event_for(source, kinds, getters, at) else continue
+      (place, list, event) = event_for(source, kinds, own_getters, at) else continue
       found.events[Position { scope, at: place }] = (list, event)
       if list.scope == scope {
         if event.shares() { found.shared_by_owner.add(list) }
@@ -79,7 +77,7 @@ fn has_checked_loop(module: Module, defined: Definitions) -> Bool {
 fn event_for(
   source: Expressions,
   kinds: Kinds,
-  getters: Set<Size>,
+  own_getters: Set<Size>,
   at: Size,
 ) -> (Size, Name, Event)? {
   if source.loaded_at(at) is some(list) {
@@ -97,7 +95,7 @@ fn event_for(
   if source.stored_at(at) is some(list) {
     // An update keeps the same list. Whether it empties it depends on its operator.
     if closures.is_update(source.code, at) { return none }
-    is_shared = not kinds.is_fixed(list) and list_changes.is_shared(source, at, getters)
+    is_shared = not kinds.is_fixed(list) and list_changes.is_shared(source, at, own_getters)
     return (at, list, :assigned(kinds.stores_list(source, at), is_shared))
   }
 

@@ -90,7 +90,9 @@ fn Operands.result_count(self, at: Size, effect: Int) -> Int {
   if opcode.jumps_if() is not none { return 0 }
   match opcode {
     :store_fast | :store_deref | :store_global | :store_name | :store_attr | :store_subscr
-      | :pop_top | :jump_forward | :kw_names => 0
+      | :delete_fast | :delete_deref | :delete_global | :delete_name | :delete_subscr | :pop_top
+      | :pop_except | :jump_forward | :jump_backward | :kw_names => 0
+    :for_iter => max(effect, 0)
     :unpack_sequence | :unpack_ex | :load_method | :before_with | :other => max(effect + 1, 1)
     else => max(effect, 1)
   }

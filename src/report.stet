@@ -52,7 +52,7 @@ pub fn check(
   assumed = conventions.apply(edit flows, defined, distrusts_with)
   for edit function in flows { class_bodies.rule_out_skipping(edit function) }
   signs = Signs.new(module, defined.scopes)
-  all_lists = Lists.new(module, defined)
+  all_lists = Lists.new(module, defined, flows)
   for scope, function in flows {
     var known = flags.find(function, signs.changes_in(function, scope, defined.scopes))
     full_loops.add(edit known, function, all_lists)

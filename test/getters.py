@@ -21,6 +21,9 @@ BODIES = [
     "jobs = #\njobs += [0]\nlook(jobs)\nreturn jobs",
     "jobs = #\njobs = sorted(jobs)\nreturn jobs",
     "jobs = []\ntry:\n jobs = #\n 1 / 0\nexcept ZeroDivisionError: return jobs\nreturn []",
+    "try: 1 / 0\nexcept ZeroDivisionError as error: return #",
+    "try: return #\nfinally:\n for job in JOBS: look([job])",
+    "with memoryview(b''):\n for _ in 'a': return #",
     "if (jobs := #): return jobs\nreturn []",
     "jobs = box.jobs = #\nreturn jobs",
     "jobs = #\nSTATE['jobs'] = jobs\nreturn jobs",
