@@ -763,3 +763,23 @@ test "a list from the file's own getter may be emptied by a call" with scenarios
       """
   })
 }
+
+test "a generator expression's read is checked even if it has a :=" with scenarios {
+  with_tool(() => {
+    source = """
+      def find(lines, strict):
+          if strict:
+              mark = "#"
+          if any((n := s.count(mark)) for s in lines):
+              return n
+      """
+    expect printed_for(source) == """
+      job.py:4:26: 'mark' may be unset in find
+        2 | if strict:                                    <- `strict` is false
+        4 | if any((n := s.count(mark)) for s in lines):  <- the loop runs
+        4 | if any((n := s.count(mark)) for s in lines):  <- 'mark' is read, but has no value
+
+
+      """
+  })
+}
