@@ -8,6 +8,15 @@ import itertools
 from tool import expect_reports_just_if, reports_on
 
 GENERATOR = "(x for _ in rows)"
+
+# What else a generator does makes no difference to when it reads x.
+ASSIGNING = [
+    "((n := x) for _ in rows)",
+    "(x for _ in rows if (n := 1))",
+    "((n := 1, x)[1] for _ in rows)",
+    "([n := x for _ in rows] for _ in rows)",
+    "(x for _ in rows if any((n := 1) for _ in rows))",
+]
 EAGER = ["[x for _ in rows]", "{x for _ in rows}", "{x: 1 for _ in rows}", "[x for _ in [y for y in rows]]"]
 CONSUMERS = ["min", "max", "any", "all", "next", "list", "tuple", "set", "frozenset", "dict", "sorted", "''.join"]
 
@@ -23,6 +32,15 @@ KEPT = [
     *["[list, #]", "list and #", "list(keep(#))"],
 ]
 
+# The variable that a generator assigns isn't checked, and isn't a flag. Its read may still raise.
+AFTERWARD = [
+    "if any((n := 1) for _ in rows): n",
+    "n = 0\nany((n := 1) for _ in rows)\nif n: x\nx = 1",
+    "if not rows: x = 1\nany((n := 1) and (rows or x) for _ in rows)",
+    "any((n := 1) for _ in rows[1:])\ntry: x = n\nexcept Exception: pass\nx",
+    "c = [0]\nassert len(c)\nany((c := []) for _ in rows)\nfor x in c: pass\nx",
+]
+
 # These have the name of a consumer, but the file's own keep the generator.
 NAMESAKES = [
     "def list(items): return items\ndef f(rows):\n list(#)\n x = 1",
@@ -32,18 +50,23 @@ NAMESAKES = [
 
 def fails(source):
     names = dict(keep=lambda *items: items)
-    exec(source, names)
     try:
-        names["f"]([0])
+        exec(source, names)
+        if "f" in names:
+            names["f"]([0])
     except NameError:
         return True
     return False
 
 
 def main():
-    expressions = [place.replace("#", GENERATOR) for place in CONSUMED + KEPT]
-    expressions += [place.replace("#", eager) for place, eager in itertools.product(CONSUMED + KEPT, EAGER)]
+    readers = [GENERATOR, *ASSIGNING, *EAGER]
+    expressions = [place.replace("#", reader) for place, reader in itertools.product(CONSUMED + KEPT, readers)]
     expect_reports_just_if(fails, [f"def f(rows):\n {each}\n x = 1" for each in expressions], "laziness")
+    expect_reports_just_if(fails, [f"rows = [0]\n{each}\nx = 1" for each in expressions], "top_level")
+
+    functions = ["def f(rows):\n " + lines.replace("\n", "\n ") for lines in AFTERWARD]
+    expect_reports_just_if(fails, functions + [f"rows = [0]\n{lines}" for lines in AFTERWARD], "afterward")
 
     # A name is only a guess, which may be enough for a report, but not for a certain one.
     for source in (each.replace("#", GENERATOR) for each in NAMESAKES):
