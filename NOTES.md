@@ -58,7 +58,7 @@
 - If the flags are too tangled to search, the read is reported, with a line that says so.
 - A comprehension's reads count as its function's, and so do those of a generator that's passed
   straight to `sum`, `any`, `join` or their like. That goes by name, so a generator's read is never
-  called certain.
+  called certain. A `:=` in it makes no difference to its other reads.
 - The reads in a lambda that's written as the `key=` of `sorted`, `min`, `max` or a `.sort` method
   count as its function's, at that call. That goes by name. It may be called zero times, so a later
   read is still reported. It has to be the whole argument, and not one side of a choice.

@@ -82,11 +82,7 @@ fn comprehensions_in(module: Module, code: Code, interest: Interest) -> Map<Size
     inner = module.codes[index]
     kind = subjects.last_part(inner.name)
     if is_comprehension(kind) { found[call] = Inner { index, kind: :comprehension } }
-
-    // After `if any((hit := x) for …)`, only knowing what `any` does would show that hit is set.
-    if kind == "<genexpr>"
-        and is_consumed(code, start, call)
-        and outer_writes(module, inner).is_empty() {
+    if kind == "<genexpr>" and is_consumed(code, start, call) {
       found[call] = Inner { index, kind: :generator }
     }
   }

@@ -234,7 +234,8 @@ fn Builder.add(edit self, module: Module, code: Code, setting: Setting) {
     })
   }
 
-  // Only a comprehension's assignments count as its function's.
+  // Only a comprehension's assignments count as its function's. After `if any((hit := x) for …)`,
+  // only knowing what `any` does would show that hit is set.
   var comprehensions = Set<Size>()
   for call, inner in closures.run_by_calls(module, code, @interest) {
     if inner.kind == :comprehension { comprehensions.add(inner.index) }

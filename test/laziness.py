@@ -32,12 +32,11 @@ KEPT = [
     *["[list, #]", "list and #", "list(keep(#))"],
 ]
 
-# The variable that a generator assigns isn't checked, and isn't a flag. Its read may still raise.
+# The variable that a generator assigns isn't checked, and isn't a flag.
 AFTERWARD = [
     "if any((n := 1) for _ in rows): n",
     "n = 0\nany((n := 1) for _ in rows)\nif n: x\nx = 1",
-    "if not rows: x = 1\nany((n := 1) and (rows or x) for _ in rows)",
-    "any((n := 1) for _ in rows[1:])\ntry: x = n\nexcept Exception: pass\nx",
+    "a = rows[0]\nif a: x = 1\nany((n := 1) and a and x for _ in rows)",
     "c = [0]\nassert len(c)\nany((c := []) for _ in rows)\nfor x in c: pass\nx",
 ]
 
@@ -66,7 +65,8 @@ def main():
     expect_reports_just_if(fails, [f"rows = [0]\n{each}\nx = 1" for each in expressions], "top_level")
 
     functions = ["def f(rows):\n " + lines.replace("\n", "\n ") for lines in AFTERWARD]
-    expect_reports_just_if(fails, functions + [f"rows = [0]\n{lines}" for lines in AFTERWARD], "afterward")
+    scripts = [f"rows = [0]\n{lines}" for lines in AFTERWARD]
+    expect_reports_just_if(fails, functions + scripts, "afterward")
 
     # A name is only a guess, which may be enough for a report, but not for a certain one.
     for source in (each.replace("#", GENERATOR) for each in NAMESAKES):
