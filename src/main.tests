@@ -783,3 +783,26 @@ test "a generator expression's read is checked even if it has a :=" with scenari
       """
   })
 }
+
+test "a route leaves out an exception that has nothing to do with the read" with scenarios {
+  with_tool(() => {
+    source = """
+      def summarize(rows, log):
+          try:
+              log.write("start")
+              log.flush()
+          except OSError:
+              pass
+          for row in rows:
+              last = row
+          return last
+      """
+    expect printed_for(source) == """
+      job.py:9:12: 'last' may be unset in summarize
+        7 | for row in rows:  <- the loop runs zero times
+        9 | return last       <- 'last' is read, but has no value
+
+
+      """
+  })
+}
