@@ -71,6 +71,8 @@
 - A variable that an inner function, class or generator assigns or deletes isn't checked. One that
   they change only by `+=` and its like is checked, but isn't a flag. `n = n + 1` is an assignment.
 - A route leaves out each branch at which either way would have done.
+- It leaves out an exception too, if running on comes back to the route with no chance to assign the
+  variable, and the read can still fail. One that may skip an assignment is shown, as a branch is.
 - Only flags are remembered along a route, and a `match` statement's subject isn't one. So a route
   may need a value to match two patterns that no value does, or a call to raise that never would.
 - In a folder, every .py file is checked, apart from those in hidden folders. It's an error if

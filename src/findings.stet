@@ -2,6 +2,7 @@
 import ./bytecode { Span }
 import ./flags { Flags }
 import ./flow { Flow, VariableId }
+import ./interruptions
 import ./routes { Step, leads_to, supplies }
 import ./search { Goal, Route, arrives_unset }
 import ./suspects { Batch }
@@ -194,7 +195,8 @@ fn find_among(
 
     ends = copies.filter(at => flow.nodes[at].is_checked)
     if not ends.any(at => arrivals[at].without_value and not safe.has(at)) { continue }
-    route = search.unset_route(flow, flags, Goal { variable, ends }) else {
+    goal = Goal { variable, ends }
+    shortest = search.unset_route(flow, flags, goal) else {
       // What guards this read may guard hundreds of functions' reads, and a search for any one of
       // those would go through all the functions.
       if can_sweep {
@@ -205,6 +207,7 @@ fn find_among(
       continue
     }
 
+    route = interruptions.leave_out(flow, flags, goal, shortest)
     if not (ends.has(route.end) and routes.leaves_unset(flow, variable, route.steps, route.end)) {
       panic("the search returned a route that doesn't leave the variable unset")
     }

@@ -37,3 +37,13 @@ test "a check that makes no difference is left out" {
   expect route("if len(rows) > 0: a()\nfor y in rows: pass\nif a: x = 1\nreturn x")
     == "3: `a` is false"
 }
+
+test "an exception that skips an assignment is kept, as a branch around one is" {
+  expect route("try:\n a(); a(); a(); a(); a()\n if b: x = 1\nexcept: pass\nreturn x")
+    == "2: an exception interrupts this line"
+}
+
+test "an exception that's the only way on to the read is kept" {
+  expect route("try: return a()\nexcept: pass\nif b: x = 1\nreturn x")
+    == "1: an exception interrupts this line; 3: `b` is false"
+}

@@ -26,6 +26,11 @@ assert check(numbered("if F#: v# = 1", 500) + numbered("if F#: g(v#)", 500)) == 
 report = check(numbered("if g(): v# = 1", 500) + numbered("g(v#)", 500))
 assert (report.count("may be unset"), report.count("<-")) == (500, 1000)
 
+# Each route passes hundreds of `try` statements, and needs an exception in just one of them.
+tries = numbered("try: g(g(g(g(g(#)))))\n    except E: pass", 200)
+report = check(["ok = True", *tries, "try: g()", "except E: ok = False", *tries, *numbered("if not ok: g(v#); v# = 1", 20)], timeout=60)
+assert (report.count("is certainly unset"), report.count("interrupts")) == (20, 20)
+
 # The flag that matters is tested long before the read, with many that don't matter in between.
 noise = numbered("if not F#: g()", 40)
 assert check([*numbered("if F#: g()", 40), "if a: x = 1", "if not a: return", *noise, "g(x)"]) == ""
