@@ -806,3 +806,22 @@ test "a route leaves out an exception that has nothing to do with the read" with
       """
   })
 }
+
+test "a private variable is spelled as the source spells it" with scenarios {
+  with_tool(() => {
+    source = """
+      class Job:
+          def run(self, wide):
+              if wide:
+                  __width = 20
+              return __width
+      """
+    expect printed_for(source) == """
+      job.py:5:16: '__width' may be unset in Job.run
+        3 | if wide:        <- `wide` is false
+        5 | return __width  <- '__width' is read, but has no value
+
+
+      """
+  })
+}
