@@ -73,6 +73,7 @@
 - A route leaves out each branch at which either way would have done.
 - It leaves out an exception too, if running on comes back to the route with no chance to assign the
   variable, and the read can still fail. One that may skip an assignment is shown, as a branch is.
+- A report spells its variable as the read does, so a private `__width` isn't `_Job__width`.
 - Only flags are remembered along a route, and a `match` statement's subject isn't one. So a route
   may need a value to match two patterns that no value does, or a call to raise that never would.
 - In a folder, every .py file is checked, apart from those in hidden folders. It's an error if

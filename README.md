@@ -140,8 +140,10 @@ give a wrong report, with every proof intact:
 - Finding the reads that are never called certain: those of an outer variable in a generator
   expression, a sort key, a class's body or a function that the top level calls. That they aren't
   called certain once they're found is proved.
-- Printing a report, with its column, its function's name and the lines of its route. The proofs cover
-  just its variable, its line and its verdict, up to the point where it's printed.
+- Printing a report, with its column, its function's name, its variable's spelling and the lines of
+  its route. The proofs cover just which variable it is, its line and its verdict, up to the point
+  where it's printed.
+- Leaving out of a route the branches and exceptions that make no difference.
 
 These scripts compare the tool with what Python really does:
 
@@ -167,8 +169,9 @@ These scripts compare the tool with what Python really does:
 | real_lists.py | That no failing read is missed in made-up code that checks, shares, empties or replaces a list, or has a generator instead. |
 
 lost_output.py tests what's said when the reports can't be written, and links.py what's said of each
-kind of link. many_calls.py times scripts with 500 functions. A test in src/findings.tests tries each
-mix of kinds of parameter, to see that just those start with a value.
+kind of link. spellings.py tests that a private variable is named as your source names it.
+many_calls.py times scripts with 500 functions. A test in src/findings.tests tries each mix of kinds
+of parameter, to see that just those start with a value.
 
 Only examples test which files in a folder are checked, that each of their functions gets to the
 proved search, which top-level variables are checked, which calls are followed, the rules for `import

@@ -21,7 +21,8 @@ const widest_source = 60
 pub data Warning {
   line: Size,
   column: Size,
-  variable: Text,
+  variable: Text,  // As the compiler names it.
+  spelling: Text,  // As the source does.
   function: Text,
   is_certain: Bool,
   route: List<Remark>,
@@ -96,6 +97,7 @@ fn warnings_in(function: Flow, known: Flags, lines: [Text]) -> List<Warning> {
     line: finding.span.line,
     column: lines[finding.span.line - 1].first_bytes(finding.span.column).char_count() + 1,
     variable: function.variables[finding.variable].name,
+    spelling: wording.spelling(function.variables[finding.variable].name, lines, finding.span),
     function: function.name,
     is_certain: finding.is_certain,
     route: story.tell(function, known, lines, finding),
@@ -109,7 +111,7 @@ fn printable(source: Str) -> Text { printf.replace_control_chars(source.replace(
 // Returns a heading that editors can jump to, and below it a line for each turn of the route.
 pub fn Warning.text(self, file: Str, lines: [Text]) -> Text {
   verdict = if @is_certain { "is certainly unset" } else { "may be unset" }
-  var text = printable("{file}:{@line}:{@column}: '{@variable}' {verdict} in {@function}") + "\n"
+  var text = printable("{file}:{@line}:{@column}: '{@spelling}' {verdict} in {@function}") + "\n"
 
   sources =
     @route.map(remark => printable(wording.shorten(lines[remark.line - 1].trim(), widest_source)))

@@ -37,16 +37,26 @@ fn pieces_of(lines: [Text], span: Span) -> List<Text> {
 // Returns the source of an expression, on one line.
 fn source_of(lines: [Text], span: Span) -> Text { pieces_of(lines, span).join(" ") }
 
+// Returns a variable's name as it's written at a read. Inside a class Job, the compiler turns
+// `__width` into `_Job__width`.
+pub fn spelling(name: Str, lines: [Text], span: Span) -> Text {
+  written = source_of(lines, span)
+  if written.starts_with("__") and name.ends_with(written) { written } else { name }
+}
+
+// The variable that a report is about, and its spelling.
+pub data Subject { variable: VariableId, name: Text }
+
 // Describes the last step of a route. Returns none if it's not a turn that the source shows.
-pub fn remark(flow: Flow, lines: [Text], variable: VariableId, steps: [Step]) -> Remark? {
+pub fn remark(flow: Flow, lines: [Text], subject: Subject, steps: [Step]) -> Remark? {
   step = try steps.last()
   node = flow.nodes[step.node]
-  if step.edge.way == :exception { return exception_remark(flow, variable, steps) }
+  if step.edge.way == :exception { return exception_remark(flow, subject, steps) }
   if step.edge.way == :call {
     return Remark { line: (try node.instruction.span).line, text: "'{node.subject}' is called" }
   }
 
-  if node.action == :delete(variable) { return deletion_remark(flow, variable, steps) }
+  if node.action == :delete(subject.variable) { return deletion_remark(flow, subject, steps) }
 
   match node.instruction.opcode {
     :for_iter => Remark {
@@ -67,15 +77,12 @@ fn loop_end(arrival: Step) -> Text {
   if arrival.edge.way == :next { "the loop runs zero times" } else { "the loop ends" }
 }
 
-fn exception_remark(flow: Flow, variable: VariableId, steps: [Step]) -> Remark? {
+fn exception_remark(flow: Flow, subject: Subject, steps: [Step]) -> Remark? {
   step = try steps.last()
   node = flow.nodes[step.node]
   line = (try node.instruction.span).line
-  if node.action.needed() == variable {
-    return Remark {
-      line,
-      text: "'{flow.variables[variable].name}' is unset, which raises an exception",
-    }
+  if node.action.needed() == subject.variable {
+    return Remark { line, text: "'{subject.name}' is unset, which raises an exception" }
   }
 
   match node.instruction.opcode {
@@ -87,14 +94,14 @@ fn exception_remark(flow: Flow, variable: VariableId, steps: [Step]) -> Remark? 
   }
 }
 
-fn deletion_remark(flow: Flow, variable: VariableId, steps: [Step]) -> Remark? {
-  name = flow.variables[variable].name
+fn deletion_remark(flow: Flow, subject: Subject, steps: [Step]) -> Remark? {
+  name = subject.name
   at = (try steps.last()).node
 
   // At the end of `except E as e`, the compiler adds `e = None; del e`, both with the same span.
   span = flow.nodes[at].instruction.span
   before = flow.nodes[at - 1]
-  is_added = before.action == :assign(variable) and before.instruction.span == span
+  is_added = before.action == :assign(subject.variable) and before.instruction.span == span
   located = try steps.last_where(step => flow.nodes[step.node].instruction.span is not none)
   Remark {
     line: (try flow.nodes[located.node].instruction.span).line,
