@@ -825,3 +825,21 @@ test "a private variable is spelled as the source spells it" with scenarios {
       """
   })
 }
+
+test "a variable that every except clause assigns isn't reported" with scenarios {
+  with_tool(() => {
+    source = """
+      def load(path):
+          try:
+              try:
+                  text = open(path).read()
+              except OSError:
+                  text = ""
+              except:
+                  text = None
+          finally:
+              print(text)
+      """
+    expect printed_for(source) == ""
+  })
+}
