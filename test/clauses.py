@@ -1,0 +1,66 @@
+#!/usr/bin/env python3
+"""Has a `try` assign x in all its clauses, and lets Python show whether an exception can get past.
+
+The names come from Python's own built-ins, so this doesn't share the program's list of them.
+"""
+import builtins
+import itertools
+import keyword
+
+from tool import expect_reports_just_if
+
+NAMES = [name for name in vars(builtins) if not keyword.iskeyword(name) and name != "__debug__"]
+KINDS = [
+    *["OSError", "OSError as e", "(OSError, KeyError)", "(OSError, (KeyError,))", "(OSError, None)", "(OSError, len)"],
+    *["(OSError, Missing)", "Missing", "OSError.Missing", "(OSError if raised else Missing)", "OSError(Missing)"],
+    *["(Missing if not raised else OSError)", "BaseException", "(OSError, BaseException)", "(BaseException, OSError)"],
+]
+
+# Each gives the name # another meaning, for the lines in place of TRY, or else only seems to.
+MEANINGS = [
+    "def f(#=1):\n TRY\nf()",
+    "def f():\n # = 1\n TRY\nf()",
+    "def f(#=1):\n def g():\n  TRY\n g()\nf()",
+    "# = 1\nTRY",
+    "# = 1\ndef f():\n TRY\nf()",
+    "def g():\n global #; # = 1\ndef f():\n TRY\ng(); f()",
+    "from os import sep as #\ndef f():\n TRY\nf()",
+    "class #: pass\ndef f():\n TRY\nf()",
+    "def g(#): pass\ndef f():\n TRY\nf()",
+    "class C:\n # = 1\n def f():\n  TRY\nC.f()",
+]
+PLACES = ["TRY", "def f():\n TRY\nf()"]
+
+
+def statement(place, kinds):
+    """A kind of "" is a bare `except:`."""
+    lines = ["try:", " try: x = risky()", *(f" except {kind}: x = 1" for kind in kinds), "finally: x"]
+    indent = next(line for line in place.split("\n") if "TRY" in line).removesuffix("TRY")
+    return place.replace("TRY", f"\n{indent}".join(lines))
+
+
+def fails(source):
+    for kind, raised in itertools.product([OSError, KeyError, KeyboardInterrupt, GeneratorExit], [False, True]):
+
+        def risky():
+            raise kind
+
+        try:
+            exec(source, dict(risky=risky, raised=raised))
+        except NameError as error:
+            if "'x'" in str(error):
+                return True
+    return False
+
+
+def main():
+    lists = [[name, ""] for name in NAMES]
+    lists += [[*kinds, *last] for kinds in itertools.product(KINDS, repeat=2) for last in [[], [""]]]
+    sources = [statement(place, kinds) for place, kinds in itertools.product(PLACES, lists)]
+    for meaning, name in itertools.product(MEANINGS, ["OSError", "BaseException"]):
+        for kinds in [[name, ""], [f"(KeyError, {name})", "BaseException"], [name]]:
+            sources.append(statement(meaning.replace("#", name), kinds))
+    expect_reports_just_if(fails, sources, "clauses")
+
+
+main()
