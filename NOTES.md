@@ -21,8 +21,11 @@
 - A read of a function's own variable is reported even if the function catches the NameError.
 - Anything that can raise may be interrupted, by any exception, and so may a loop as it goes round.
   Assigning a constant, another local variable, or a literal of those with constant keys can't be.
-- An exception in an `except` clause's own test is shown as a mismatch, unless a bare `except:` or
-  an `except BaseException` follows.
+- An `except` clause that names only built-in exceptions can't itself fail, unless the file gives one
+  of those names another meaning, which an `import *` doesn't. If one is `BaseException`, every
+  exception matches.
+- An exception in any other clause's test is shown as a mismatch, unless a later clause matches every
+  exception.
 - A `for` statement over a non-empty literal, or over `range(N)` for a constant N above 0, runs at
   least once. So does one over a list that was checked, as below. Any other loop may run zero times.
 - A route ends at `sys.exit` and its like, at `parser.error`, at a test's `fail` or `skip`, and at a

@@ -155,6 +155,7 @@ These scripts compare the tool with what Python really does:
 | real_scripts.py | The same comparison as real_runs.py, for scripts whose functions call one another. That a top level gets the verdicts that a function would, and that checking it leaves the functions' reports alone. |
 | globals.py | Which names are built in, or given to a module. |
 | interruptions.py | Which instructions can raise, by having Python raise at each kind, and which `except` clauses an exception can get past. |
+| clauses.py | Which `except` clauses can fail or be passed, for each built-in name and each meaning that a file can give one. |
 | literals.py | Which lists, sets and dicts can raise as they're built, or be empty, at each size. |
 | laziness.py | Which comprehensions and generators run at once. |
 | inner_reads.py | Which reads in a class's body or a lambda count as the function's or the top level's, and that none is called certain. |

@@ -2,7 +2,9 @@
 // function's variables.
 import ./bytecode { Code, Instruction, Interest, Module }
 import ./class_bodies
+import ./clauses { Clauses }
 import ./closures { Inner, Write }
+import ./definitions { Definitions }
 import ./literals
 import ./subjects
 
@@ -118,8 +120,13 @@ pub fn Flow.can_return(self, start: Size) -> Bool {
 }
 
 // Whatever the interest, only the code's locals are its variables.
-pub fn build(module: Module, code: Code, interest: Interest = :locals) -> Flow {
-  var builder = Builder { interest }
+pub fn build(
+  module: Module,
+  defined: Definitions,
+  code: Code,
+  interest: Interest = :locals,
+) -> Flow {
+  var builder = Builder { defined, interest }
   builder.add(module, code, Setting {})
   var nodes = take builder.nodes
   if interest == :locals and not builder.class_bodies.is_empty() {
@@ -194,6 +201,7 @@ data Setting {
 }
 
 type Builder {
+  defined: read Definitions,
   interest: Interest,
   nodes: List<Node> = [],
   written_elsewhere: Set<Write> = Set(),
@@ -205,18 +213,19 @@ fn Builder.add(edit self, module: Module, code: Code, setting: Setting) {
   handlers = handlers_of(code)
   names = subjects.of(code)
   known = literals.find(code)
+  tests = Clauses.new(code, @defined)
   for at, original in code.instructions {
     instruction = setting.adapt(original, base)
     handler = if handlers[at] is some(own) { base + own } else { setting.handler }
     var edges = List<Edge>()
     if instruction.opcode.falls_through { edges.push(Edge { to: base + at + 1, way: :next }) }
     if instruction.target is some(to) {
-      edges.push(Edge { to, way: :jump, is_plausible: not matches_all(code, at - 1) })
+      edges.push(Edge { to, way: :jump, is_plausible: not tests.matches_all(at - 1) })
     }
 
     // A variable that's unset gets a report of its own, so don't blame others for its exception.
     if handler is some(to) and (instruction.opcode.raises != :no or jumps_back(code, at)) {
-      is_harmless = known.harmless.has(at) or tests_boolean(code, at) or is_like_mismatch(code, at)
+      is_harmless = known.harmless.has(at) or tests_boolean(code, at) or tests.is_harmless(at)
       is_plausible = jumps_back(code, at) or (instruction.opcode.raises == :yes and not is_harmless)
       edges.push(Edge { to, way: :exception, is_plausible })
     }
@@ -334,30 +343,4 @@ fn tests_boolean(code: Code, at: Size) -> Bool {
   code.instructions[at].opcode is :pop_jump_if_true | :pop_jump_if_false
     and code.before(at)?.opcode
       is some(:is_op | :check_exc_match | :match_sequence | :match_mapping)
-}
-
-// Whether this is the test of an `except BaseException` clause.
-fn matches_all(code: Code, at: Int) -> Bool {
-  code.instructions.get(at)?.opcode == :check_exc_match
-    and code.before(at) is some(class)
-    and class.opcode == :load_global
-    and class.name == "BaseException"
-}
-
-// Whether this is part of an `except` clause's test, and an exception in it leads where mismatches
-// would, which is the likelier story. That isn't so if a later clause matches every exception.
-fn is_like_mismatch(code: Code, at: Size) -> Bool {
-  var next = at
-  loop {
-    match code.instructions[next].opcode {
-      :load_global | :load_attr | :build_tuple => next += 1
-      :check_eg_match => return true
-      :check_exc_match if matches_all(code, next) => return at >= next - 1
-      :check_exc_match => {
-        next = code.instructions[next + 1].target else panic("a branch follows check_exc_match")
-        if code.instructions[next].opcode == :reraise { return true }
-      }
-      else => return false
-    }
-  }
 }

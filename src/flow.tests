@@ -2,7 +2,7 @@ import ./bytecode { Python }
 
 fn flow_of(source: Str) -> Flow {
   module = Python.disassemble(source)
-  build(module, module.codes[1])
+  build(module, Definitions.new(module), module.codes[1])
 }
 
 // Lists the ways out of the first instruction that has this opcode.

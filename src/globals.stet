@@ -38,6 +38,11 @@ const back_doors: [Str] = ["exec", "globals", "locals", "vars"]
 
 pub fn is_builtin(name: Str) -> Bool { builtins.has(name) }
 
+// test/clauses.py tries each built-in name.
+pub fn is_builtin_exception(name: Str) -> Bool {
+  is_builtin(name) and name[0] is 'A'..='Z' and name is not "Ellipsis" | "NotImplemented"
+}
+
 pub fn is_given(name: Str) -> Bool { given_names.has(name) }
 
 pub fn has_back_door(module: Module) -> Bool {

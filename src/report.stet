@@ -48,7 +48,7 @@ pub fn check(
 
   var warnings = List<Warning>()
   defined = Definitions.new(module)
-  var flows = module.codes.map(code => flow.build(module, code))
+  var flows = module.codes.map(code => flow.build(module, defined, code))
   for edit function in flows { shortcuts.add(edit function) }
   assumed = conventions.apply(edit flows, defined, distrusts_with)
   for edit function in flows { class_bodies.rule_out_skipping(edit function) }

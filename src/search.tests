@@ -1,4 +1,5 @@
 import ./bytecode { Python }
+import ./definitions { Definitions }
 import ./mutation { Changes }
 import ./samples { in_function, route, verdicts }
 
@@ -69,7 +70,7 @@ test "a search gives up when it has made too many visits" {
         if a and b and c or not a and b and c or not b and c or not c: x = 1
         return x
     """)
-  function = flow.build(module, module.codes[1])
+  function = flow.build(module, Definitions.new(module), module.codes[1])
   known = flags.find(function, Changes {})
   goal = Goal { variable: 3, ends: [function.nodes.size - 2] }
   expect unset_route(function, known, goal) is none

@@ -31,7 +31,7 @@ pub fn build(
   while waiting.pop_front() is some(scope) {
     if linker.starts.has(scope) { continue }
     known_count = linker.calls.size
-    linker.add(flow_of(module, scope, assumed), scope)
+    linker.add(flow_of(module, defined, scope, assumed), scope)
     for call in linker.calls[known_count..] { waiting.push_back(call.callee) }
   }
 
@@ -52,8 +52,8 @@ pub fn build(
 }
 
 // `scope` is a place in Module.codes.
-fn flow_of(module: Module, scope: Size, assumed: Conventions) -> Flow {
-  var function = flow.build(module, as_function(module.codes[scope]), :globals)
+fn flow_of(module: Module, defined: Definitions, scope: Size, assumed: Conventions) -> Flow {
+  var function = flow.build(module, defined, as_function(module.codes[scope]), :globals)
   shortcuts.add(edit function)
   assumed.apply_to(edit function, scope)
   class_bodies.rule_out_skipping(edit function)
