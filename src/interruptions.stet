@@ -25,7 +25,8 @@ pub fn leave_out(flow: Flow, flags: Flags, goal: Goal, take route: Route) -> Rou
     taken = interrupted_sites(flow, best)
     kept = taken.filter(site => not sites.has(site))
     if kept.size == taken.size { continue }
-    if search.unset_route(only_raising_at(copy flow, Set.of(kept)), flags, goal) is some(other)
+    if search.unset_route(only_raising_at(copy flow, goal.variable, Set.of(kept)), flags, goal)
+          is some(other)
         and (other.is_confirmed or not best.is_confirmed)
         and interrupted_sites(flow, other).size < taken.size {
       best = other
@@ -54,10 +55,14 @@ fn interrupted_sites(flow: Flow, route: Route) -> List<Site> {
   route.steps.filter(step => is_interrupted(flow, step)).map(step => site_of(flow.nodes[step.node]))
 }
 
-// Returns the flow with no new exception that's plausible, except at these sites.
-fn only_raising_at(take flow: Flow, sites: Set<Site>) -> Flow {
+// Returns the flow with no new exception that's plausible, except at these sites. The search may
+// take the one from the variable's own read either way, so that edge has to stay as it is.
+fn only_raising_at(take flow: Flow, variable: VariableId, sites: Set<Site>) -> Flow {
   for at in 0..flow.nodes.size {
-    if is_interruptible(flow.nodes[at]) and not sites.has(site_of(flow.nodes[at])) {
+    node = flow.nodes[at]
+    if is_interruptible(node)
+        and node.action.needed() != variable
+        and not sites.has(site_of(node)) {
       flow.set_plausible(at, :exception, false)
     }
   }
