@@ -134,3 +134,17 @@ test "a manager may come from a private method or a class method" {
     "class Quiet:\n {method}\n def f(self, a):\n  with {manager}: x = a()\n  return x"
   ) == "x?"
 }
+
+test "the top level's managers are found in the same ways" {
+  (definitions, manager) = each(
+    ("class Db:\n def begin(self): return suppress(E)", "dbs['main'].begin()"),
+    (
+      "class Q:\n def __exit__(*e): return True\n @classmethod\n def of(cls): return cls()",
+      "Q.of()",
+    ),
+    ("def g():\n try: yield\n except E: pass\nquiet = contextmanager(g)", "quiet()"),
+    ("quiet = functools.partial(suppress, E)", "quiet()"),
+    ("def handle(*e): return True\nclass Q: __exit__ = handle", "Q()"),
+  )
+  expect verdicts("{definitions}\nwith {manager}: x = a()\nprint(x)") == "x?"
+}
