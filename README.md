@@ -31,7 +31,9 @@ it quietly with 141.
   a global or an outer flag meanwhile. Either can hide a crash.
 - **A `with` statement is trusted to let exceptions through,** unless it uses `suppress`, `raises`,
   `assertRaises` or one of the file's own context managers that swallows them. `--distrust-with`
-  doubts them all, which you need for one that comes from another file or as an argument.
+  doubts them all, which you need for one that comes from another file, as an argument or out of a
+  container, or whose `__exit__` is what some call returned. A method that gives one of your own goes
+  by its name, so another object's method of that name may get a needless report.
 - **A `self.fail` that comes from another file ends a route** only if "Test" is in the name of the
   class or of one of its bases, following the bases that are in this file. So it can still hide a
   crash in a `TestDataJob` whose `fail` returns, and a test with no such name may get a needless report.

@@ -30,7 +30,7 @@ pub type Definitions {
   statements: Map<Name, List<Size>> = Map(),  // Classes, by the code that they're written in.
   inputs: List<Map<Size, List<Text>>> = [],   // For each code, as subjects.inputs_of gives them.
   functions: Map<Name, List<Size>> = Map(),   // Each `def` or lambda, even if it's decorated.
-  // The paths that it's assigned, and their scopes.
+  // The dotted names that each variable is assigned, and the scopes where that's done.
   aliases: Map<Name, List<(Size, Text)>> = Map(),
   owners: Map<Text, Set<Size>> = Map(),  // The classes that define each member.
 }
@@ -125,7 +125,8 @@ pub fn Definitions.functions_of(self, scope: Size, path: Str) -> List<Size> {
   found
 }
 
-// Where we can't tell whose member a path means, it may be any class's, unless it's imported.
+// Where we can't tell whose member a path means, it may be any class's, unless it's imported. But
+// a class with no subclass keeps `self` to itself.
 fn Definitions.candidates(self, scope: Size, path: Str) -> List<Name> {
   known = @resolve(scope, path).filter(name => @variables.has(name))
   if not known.is_empty() or not path.has('.') { return known }

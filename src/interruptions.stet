@@ -13,6 +13,7 @@ fn site_of(node: Node) -> Site {
   Site { span: node.instruction.span, opcode: node.instruction.opcode }
 }
 
+// Returns a route to the goal that has no unrelated exception, unless the failure needs it.
 pub fn leave_out(flow: Flow, flags: Flags, goal: Goal, take route: Route) -> Route {
   claim if result.is_confirmed { result == route or flags.agree_with(result.steps) }
 
