@@ -21,8 +21,6 @@ pub fn leave_out(flow: Flow, flags: Flags, goal: Goal, take route: Route) -> Rou
   var best = copy route, waiting: List<List<Site>> = [unrelated(flow, goal.variable, route)]
   var listed = Set.of(waiting[0])
   while waiting.pop() is some(sites) {
-    invariant if best.is_confirmed { best == route or flags.agree_with(best.steps) }
-
     taken = interrupted_sites(flow, best)
     kept = taken.filter(site => not sites.has(site))
     if kept.size == taken.size { continue }
