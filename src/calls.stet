@@ -1,9 +1,10 @@
 // Which calls are followed from the top level into the file's own functions.
 import ./bytecode { Code, Module, Span }
+import ./callees
 import ./definitions { Definitions }
 import ./flow { Flow }
 import ./scopes { Name }
-import ./subjects
+import ./stack
 
 // Maps the name of each function that can be followed to its place in Module.codes.
 pub fn followable(module: Module, defined: Definitions) -> Map<Text, Size> {
@@ -60,7 +61,7 @@ pub fn find(caller: Flow, functions: Map<Text, Size>) -> List<Size> {
 
 // Returns the call whose function is loaded here, unless that's just one side of a choice.
 fn call_of(code: Code, callee: Size) -> Size? {
-  (user, above) = try subjects.sure_consumer(code, callee)
+  (user, above) = try stack.sure_consumer(code, callee)
   is_decorator = code.instructions[user].opcode == :call and above == 1
-  if is_decorator { user } else { subjects.call_of(code, callee) }
+  if is_decorator { user } else { callees.call_of(code, callee) }
 }

@@ -1,12 +1,12 @@
 // A class's body runs at its `class` statement, so its reads count as its function's.
 import ./bytecode { Code, Interest, Module }
+import ./callees
 import ./flow { Flow }
-import ./subjects
 
 // Maps each call that makes a class to its body's place in Module.codes, if it's of interest.
 pub fn calls_in(module: Module, code: Code, interest: Interest) -> Map<Size, Size> {
   var found = Map<Size, Size>()
-  copies = subjects.calls_by_span(code)
+  copies = callees.calls_by_span(code)
   for at, instruction in code.instructions {
     index = code.reader_made_at(at, interest) else continue
     if not module.codes[index].is_class() { continue }

@@ -1,8 +1,10 @@
 // What the code inside a function does with that function's variables.
 import ./bytecode { Code, Interest, Module }
+import ./callees
 import ./class_bodies
+import ./dotted_names { last_part }
 import ./sort_keys
-import ./subjects
+import ./stack
 
 // An update is `+=` or its like, which needs a value, and so can't supply the first.
 pub data Write { name: Text, is_update: Bool }
@@ -69,7 +71,7 @@ pub fn run_by_calls(module: Module, code: Code, interest: Interest) -> Map<Size,
 
 fn comprehensions_in(module: Module, code: Code, interest: Interest) -> Map<Size, Inner> {
   var found = Map<Size, Inner>()
-  for call, start in subjects.call_starts(code) {
+  for call, start in callees.starts(code) {
     // Its argument is an iterator. A call of a method of its result begins at the same place.
     if code.instructions[call - 2].opcode is not :get_iter | :get_aiter { continue }
 
@@ -80,7 +82,7 @@ fn comprehensions_in(module: Module, code: Code, interest: Interest) -> Map<Size
     index = code.reader_made_at(load + 1, interest) else continue
 
     inner = module.codes[index]
-    kind = subjects.last_part(inner.name)
+    kind = last_part(inner.name)
     if is_comprehension(kind) { found[call] = Inner { index, kind: :comprehension } }
     if kind == "<genexpr>" and is_consumed(code, start, call) {
       found[call] = Inner { index, kind: :generator }
@@ -99,7 +101,7 @@ fn is_consumed(code: Code, start: Size, call: Size) -> Bool {
     return false
   }
 
-  (user, above) = subjects.consumer(code, call) else return false
+  (user, above) = stack.consumer(code, call) else return false
   taker = code.instructions[user]
 
   // `dict(rows=…, size=1)` only keeps its arguments.

@@ -1,8 +1,8 @@
 // What bytecode allows, but Python programmers know not to happen. Such an edge is only marked as
 // implausible, so a wrong guess here can lose a warning, but can't make a read certainly wrong.
 import ./definitions { Definitions }
+import ./dotted_names { last_part }
 import ./flow { Flow, Node }
-import ./subjects { last_part }
 import ./swallowers { Swallowers }
 
 const library_exits: [Str] = [

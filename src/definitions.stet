@@ -1,7 +1,10 @@
 // Everything that a file binds to each of its names, so that we can tell what a call may run.
 import ./bytecode { Code, Module }
+import ./callees
+import ./dotted_names { last_part }
+import ./inputs
 import ./scopes { Name, Scopes }
-import ./subjects { last_part }
+import ./stack
 
 pub type Definition =
   // Its place in Module.codes. A decorator may replace it, which makes it `other`.
@@ -28,7 +31,7 @@ pub type Definitions {
   base_names: Set<Text> = Set(),  // What any class inherits from.
   headings: Map<Size, Heading> = Map(),
   statements: Map<Name, List<Size>> = Map(),  // Classes, by the code that they're written in.
-  inputs: List<Map<Size, List<Text>>> = [],   // For each code, as subjects.inputs_of gives them.
+  inputs: List<Map<Size, List<Text>>> = [],   // For each code, as inputs.find gives them.
   functions: Map<Name, List<Size>> = Map(),   // Each `def` or lambda, even if it's decorated.
   // The dotted names that each variable is assigned, and the scopes where that's done.
   aliases: Map<Name, List<(Size, Text)>> = Map(),
@@ -44,13 +47,13 @@ pub fn Definitions.new(module: Module) -> Definitions {
     }
 
     for text in code.parameters { found.define(Name { scope, text }, :other) }
-    callees = subjects.of(code)
-    inputs = subjects.inputs_of(code, wrappers)
+    called = callees.leading_names(code)
+    taken = inputs.find(code, wrappers)
     for at, instruction in code.instructions {
       if instruction.opcode == :store_attr { found.assigned_attributes.add(instruction.name) }
       if instruction.opcode is :store_fast | :store_deref | :store_global | :store_name {
         name = found.scopes.name_in(scope, instruction) else panic("a store names a variable")
-        definition = stored_at(code, at, callees)
+        definition = stored_at(code, at, called)
         found.define(name, definition)
         if instruction.opcode == :store_name and scope != 0 {
           found.members.get_or_insert(name.text, []).push(definition)
@@ -60,8 +63,8 @@ pub fn Definitions.new(module: Module) -> Definitions {
         if definition is :function(index) {
           found.functions.get_or_insert(name, []).push_unique(index)
         } else if code.instructions[at - 1].opcode != :call
-            or wrappers.has(last_part(callees[at - 1])) {
-          for path in inputs.get(at) else [] {
+            or wrappers.has(last_part(called[at - 1])) {
+          for path in taken.get(at) else [] {
             found.aliases.get_or_insert(name, []).push((scope, path))
           }
         }
@@ -71,13 +74,13 @@ pub fn Definitions.new(module: Module) -> Definitions {
       if instruction.constant is some(:code(inner)) and module.codes[inner].is_class() {
         name = found.scopes.look_up(scope, found.scopes.name_of(inner).text)
         found.classes.get_or_insert(name, []).push(inner)
-        (call, _) = subjects.consumer(code, at + 1) else panic("a class's body is used")
-        arguments = inputs.get(call) else []
+        (call, _) = stack.consumer(code, at + 1) else panic("a class's body is used")
+        arguments = taken.get(call) else []
         found.bases[inner] = arguments
         for base in arguments { found.base_names.add(last_part(base)) }
 
         has_keywords = code.instructions[call - 1].opcode == :kw_names
-        keyword_count = if has_keywords { inputs.get(call - 1)?.size else 0 } else { 0 }
+        keyword_count = if has_keywords { taken.get(call - 1)?.size else 0 } else { 0 }
         found.headings[inner] = Heading {
           name: last_part(module.codes[inner].name),
           bases: arguments[keyword_count..].filter(base => not base.starts_with(".")),
@@ -87,7 +90,7 @@ pub fn Definitions.new(module: Module) -> Definitions {
       }
     }
 
-    found.inputs.push(inputs)
+    found.inputs.push(taken)
   }
 
   found
@@ -202,7 +205,7 @@ fn Definitions.resolve(self, scope: Size, path: Str) -> List<Name> {
   members
 }
 
-fn stored_at(code: Code, at: Size, callees: [Text]) -> Definition {
+fn stored_at(code: Code, at: Size, called: [Text]) -> Definition {
   source = code.before(at) else return :other
   match source.opcode {
     :import_name => :imported(source.name.cut('.').0)
@@ -211,7 +214,7 @@ fn stored_at(code: Code, at: Size, callees: [Text]) -> Definition {
         else panic("import_name comes before import_from")
       :imported("{statement.name}.{source.name}")
     }
-    :call if callees[at - 1] is "staticmethod" | "classmethod" =>
+    :call if called[at - 1] is "staticmethod" | "classmethod" =>
       function_before(code, at - 2) else :other
     else => function_before(code, at) else :other
   }

@@ -1,6 +1,7 @@
 // Says which variable an operand comes from, and which of Python's functions a call calls.
 import ./bytecode { Code, Constant, Module }
 import ./definitions { Definition, Definitions }
+import ./dotted_names
 import ./operands { Operands }
 import ./scopes { Name }
 
@@ -88,14 +89,7 @@ pub fn Expressions.callee_paths(self, call: Size) -> List<Text> {
     else => return []
   }
 
-  callee.makers.map(maker => @dotted_name(maker))
-}
-
-fn Expressions.dotted_name(self, maker: Size) -> Text {
-  instruction = @code.instructions[maker]
-  if instruction.opcode is not :load_method | :load_attr { return @loaded_at(maker)?.text else "" }
-  owner = if @code.before(maker) is none { "" } else { @dotted_name(maker - 1) }
-  "{owner}.{instruction.name}"
+  callee.makers.map(maker => dotted_names.ending_at(@code, maker))
 }
 
 fn Expressions.callee_maker(self, call: Size) -> Size? {

@@ -1,12 +1,12 @@
 // The flow between a function's instructions: where each one can lead, and what it does to the
 // function's variables.
 import ./bytecode { Code, Instruction, Interest, Module }
+import ./callees
 import ./class_bodies
 import ./clauses { Clauses }
 import ./closures { Inner, Write }
 import ./definitions { Definitions }
 import ./literals
-import ./subjects
 
 // A variable's place in Flow.variables.
 pub type VariableId = Size
@@ -39,7 +39,7 @@ pub data Position { scope: Size, at: Size }
 pub data Node {
   instruction: Instruction,
   position: Position,
-  subject: Text,  // What it calls, as subjects.of gives it.
+  subject: Text,  // What it calls, as callees.leading_names gives it.
   action: Action,
   edges: List<Edge>,
   handler: Size?,            // Where an exception would go, even if this instruction raises none.
@@ -211,7 +211,7 @@ type Builder {
 fn Builder.add(edit self, module: Module, code: Code, setting: Setting) {
   base = @nodes.size
   handlers = handlers_of(code)
-  names = subjects.of(code)
+  names = callees.leading_names(code)
   known = literals.find(code)
   tests = Clauses.new(code, @defined)
   for at, original in code.instructions {

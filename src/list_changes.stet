@@ -1,6 +1,6 @@
 // Which instructions may empty a list, and which let other code get hold of one.
 import ./expressions { Expressions }
-import ./subjects
+import ./stack
 
 // Built-ins that leave their arguments alone.
 const readers: [Str] = [
@@ -52,7 +52,7 @@ pub type Use = harmless | emptied(Size) | handed_on
 
 // Returns what becomes of the list that's loaded here. Any use that isn't known hands it on.
 pub fn use_of(source: Expressions, load: Size) -> Use {
-  (user, above) = subjects.consumer(source.code, load) else return :handed_on
+  (user, above) = stack.consumer(source.code, load) else return :handed_on
   next = source.code.instructions[load + 1]
   if next.opcode is :load_method | :load_attr {
     if source.method_at(load + 1) is some(method) and harmless_methods.has(method) {

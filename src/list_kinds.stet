@@ -3,10 +3,10 @@
 import ./bytecode { Module }
 import ./closures
 import ./definitions { Definitions }
+import ./dotted_names { last_part }
 import ./expressions { Expressions }
 import ./list_changes
 import ./scopes { Name }
-import ./subjects { last_part }
 
 // Calls that return a list or its like, as Expressions.callee spells them.
 const list_makers: [Str] = [

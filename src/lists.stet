@@ -3,6 +3,7 @@
 import ./bytecode { Module }
 import ./closures
 import ./definitions { Definitions }
+import ./dotted_names { last_part }
 import ./expressions { Expressions }
 import ./flow { Flow, Position, Way }
 import ./getters
@@ -10,7 +11,6 @@ import ./list_changes
 import ./list_checks
 import ./list_kinds { Kinds }
 import ./scopes { Name }
-import ./subjects { last_part }
 
 pub type Event =
   | checked(Way, may_be_generator: Bool)  // A branch only goes this way if the list has items.

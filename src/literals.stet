@@ -1,7 +1,7 @@
 // What's known of the values that the source writes out, such as `[a, b]` or `{'ok': False}`. The
 // compiler builds one in several ways, by its kind and its length.
 import ./bytecode { Code, Instruction }
-import ./subjects
+import ./stack
 
 pub data Known {
   harmless: Set<Size> = Set(),    // The instructions that can't raise, given their operands.
@@ -28,7 +28,7 @@ pub fn find(code: Code) -> Known {
     }
 
     literal = made_by(instruction, operands) else continue
-    (user, above) = subjects.sure_consumer(code, at) else continue
+    (user, above) = stack.sure_consumer(code, at) else continue
     waiting.get_or_insert(user, Map())[above] = literal
   }
 

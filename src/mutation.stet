@@ -1,10 +1,12 @@
 // Finds the variables whose truth may change with no assignment, as a list's does when it's filled
 // or emptied. They aren't simple flags.
 import ./bytecode { Code, Module, Opcode }
+import ./callees
+import ./dotted_names { last_part }
 import ./flow { Flow }
 import ./operands { Operands }
 import ./scopes { Name, Scopes }
-import ./subjects { consumer }
+import ./stack { consumer }
 
 const resizing_methods: [Str] = [
   "append", "appendleft", "extend", "extendleft", "insert", "add", "update", "setdefault",
@@ -40,7 +42,7 @@ pub fn Signs.new(module: Module, scopes: Scopes) -> Signs {
     reader = Reader {
       code,
       operands: Operands.new(code),
-      callees: subjects.of(code),
+      callees: callees.leading_names(code),
       takers: container_takers(code),
     }
 
@@ -137,7 +139,7 @@ fn Reader.sign_of_maker(self, at: Size) -> Sign? {
   }
 
   if opcode != :call { return none }
-  callee = subjects.last_part(@callees[at])
+  callee = last_part(@callees[at])
   if callee == "defaultdict" { return :is_resized }  // Just looking up a key can add it.
 
   // A comprehension is called with an iterator.
@@ -182,7 +184,7 @@ fn Reader.sign_of_use(self, user: Size, is_own: Bool) -> Sign? {
       distance = try @code.instructions[user..].find_where(
         instruction => instruction.opcode is :call | :call_function_ex
       )
-      callee = subjects.last_part(@callees[user + distance])
+      callee = last_part(@callees[user + distance])
       if callee == "len" {
         :is_collection
       } else if readers.has(callee) {

@@ -1,6 +1,6 @@
 // Which variable a name refers to, where several functions of a file use that name.
 import ./bytecode { Instruction, Module }
-import ./subjects { last_part }
+import ./dotted_names { last_part }
 
 // A variable. Its scope is the place in Module.codes of the code that owns it, so a global's is 0.
 pub data Name { scope: Size, text: Text }

@@ -1,6 +1,8 @@
 // Finds the lambdas that are written as the `key=` of `sorted`, `min`, `max` or a `.sort` method.
 import ./bytecode { Code, Constant, Interest, Module }
-import ./subjects { call_of, consumer, last_part }
+import ./callees { call_of }
+import ./dotted_names { last_part }
+import ./stack
 
 const sorting_functions: [Str] = ["sorted", "min", "max"]
 
@@ -19,7 +21,7 @@ pub fn calls_in(module: Module, code: Code, interest: Interest) -> Map<Size, Siz
   // The compiler may give each side of a choice its own copy of the call. If the choice is in a
   // later argument, they all have this key. Otherwise the lambda may be just one side of it.
   var found = Map<Size, Size>()
-  calls = subjects.calls_by_span(code)
+  calls = callees.calls_by_span(code)
   for call, key in keys {
     copies = calls.get(code.instructions[call].span) else panic("each call is listed")
     if code.instructions[key.maker..call].any(each => each.target is not none)
@@ -53,7 +55,7 @@ fn loads_sorter(code: Code, at: Size) -> Bool {
 // If the value that's made here is a keyword argument of one of the calls, returns the call and the
 // keyword.
 fn keyword_use(code: Code, maker: Size, calls: Set<Size>) -> (Size, Constant)? {
-  (user, above) = try subjects.sure_consumer(code, maker)
+  (user, above) = try stack.sure_consumer(code, maker)
   opcode = code.instructions[user].opcode
   call = match opcode {
     :kw_names => user + 2
@@ -79,7 +81,7 @@ fn keyword_use(code: Code, maker: Size, calls: Set<Size>) -> (Size, Constant)? {
 fn call_with_dict(code: Code, builder: Size) -> Size? {
   var dict = builder
   loop {
-    (user, above) = try subjects.sure_consumer(code, dict)
+    (user, above) = try stack.sure_consumer(code, dict)
     match code.instructions[user].opcode {
       :dict_merge => dict = user
       :call_function_ex if above == 0 and code.instructions[user].argument == 1 => return user
@@ -91,7 +93,7 @@ fn call_with_dict(code: Code, builder: Size) -> Size? {
 // Returns the constant that `user` takes from just under the value that's made at `maker`.
 fn constant_under(code: Code, maker: Size, user: Size, above: Int) -> Constant? {
   for at, instruction in reverse code.instructions[..maker] {
-    if instruction.opcode == :load_const and consumer(code, at) == (user, above + 1) {
+    if instruction.opcode == :load_const and stack.consumer(code, at) == (user, above + 1) {
       return instruction.constant
     }
   }

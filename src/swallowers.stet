@@ -1,9 +1,9 @@
 // Finds the names that may stand for a context manager that swallows exceptions, or for something
 // that makes one.
 import ./definitions { Definitions }
+import ./dotted_names { last_part }
 import ./flow { Flow, Position }
 import ./scopes { Name }
-import ./subjects { last_part }
 
 // The context managers, from the standard library and pytest, that are meant to swallow exceptions.
 const library_swallowers: [Str] = ["suppress", "raises", "assertRaises", "assertRaisesRegex"]

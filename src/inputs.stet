@@ -1,0 +1,95 @@
+// Names the values that an instruction stores, returns, enters or passes to a call.
+import ./bytecode { Code, Instruction }
+import ./callees
+import ./dotted_names { last_part }
+import ./stack
+
+// Returns the dotted names with which a value may begin, for each instruction that stores, returns
+// or enters it, or passes it to a call. A choice such as `a if b else c` has several. A call's come
+// last first, and its kw_names has those that are passed by keyword.
+//
+// Each attribute that's taken on the way counts too, so `get_db().begin()` has "get_db" and
+// ".begin". And a call of one of the `wrappers` has the names of its first argument.
+pub fn find(code: Code, wrappers: Set<Text>) -> Map<Size, List<Text>> {
+  var inputs = Map<Size, List<Text>>()
+  called = callees.leading_names(code)
+
+  // Where the value at each depth may have begun, and the same for those that jumps take along.
+  var starts = Map<Int, Set<Size>>(), carried = Map<Size, Set<Size>>()
+  for at, reached_at in stack.depths(code) {
+    depth = reached_at else continue
+    instruction = code.instructions[at]
+    edit top = starts.get_or_insert(depth - 1, Set())
+    if carried.get(at) is some(others) { top.add_all(others) }
+    if instruction.opcode is :jump_forward | :jump_if_true_or_pop | :jump_if_false_or_pop
+        and instruction.target is some(to) {
+      carried.get_or_insert(to, Set()).add_all(top)
+    }
+
+    for slot in input_slots(instruction) {
+      for start in starts.get_or_insert(depth - slot, Set()) {
+        inputs.get_or_insert(at, []).push(dotted_names.starting_at(code, start))
+      }
+    }
+
+    made = depth + instruction.stack_effect - 1
+    if ends_lookup_on_result(code, at) {
+      starts.get_or_insert(made - times_called(code, at), Set()).add(at)
+    } else if wrappers.has(last_part(called[at])) {
+      wrapped = starts.get(made + 2) else Set()
+      starts.get_or_insert(made - times_called(code, at), Set()).add_all(wrapped)
+    }
+
+    other = depth - instruction.argument
+    match instruction.opcode {
+      :copy_top => starts[depth] = starts.get(other) else Set()
+      :swap => {
+        (upper, lower) = (starts.get(depth - 1) else Set(), starts.get(other) else Set())
+        starts[other] = upper
+        starts[depth - 1] = lower
+      }
+      else => starts[depth] = Set.of([at])
+    }
+  }
+
+  inputs
+}
+
+// Whether this is the last of a run of attributes that doesn't start from a plain name.
+fn ends_lookup_on_result(code: Code, at: Size) -> Bool {
+  if not is_attribute(code.instructions[at]) or is_attribute(code.instructions[at + 1]) {
+    return false
+  }
+
+  var first = at
+  while code.before(first) is some(earlier) and is_attribute(earlier) { first -= 1 }
+  code.before(first)?.opcode is not some(:load_global | :load_name | :load_fast | :load_deref)
+}
+
+fn is_attribute(instruction: Instruction) -> Bool {
+  instruction.opcode is :load_attr | :load_method
+}
+
+// Counts the calls in a row that start with the value made here, as in `f(a)(b)`. Each leaves its
+// result one slot below its function.
+fn times_called(code: Code, maker: Size) -> Int {
+  var count = 0, at = maker
+  while callees.call_of(code, at) is some(call) {
+    count += 1
+    at = call
+  }
+
+  count
+}
+
+// Returns how far down the stack each input is.
+fn input_slots(instruction: Instruction) -> List<Int> {
+  match instruction.opcode {
+    :store_fast | :store_deref | :store_global | :store_name => [1]
+    :return_value | :before_with | :before_async_with => [1]
+    :store_attr => [2]
+    :precall => List.filled_by(instruction.argument, position => position + 1)
+    :kw_names => List.filled_by(instruction.keywords().size, position => position + 1)
+    else => []
+  }
+}
