@@ -1,5 +1,6 @@
 // Finds the file's getters: the functions that may return a list that's held somewhere else too.
 import ./bytecode { Module }
+import ./callees
 import ./closures
 import ./definitions { Definitions }
 import ./expressions { Expressions }
@@ -14,7 +15,9 @@ pub fn find(module: Module, defined: Definitions, flows: [Flow]) -> Set<Size> {
     trail = Trail.new(source, flows[scope])
     if trail.is_held(source) { waiting.push(scope) }
     for maker in trail.makers {
-      for callee in source.own_callees(maker) { returners.get_or_insert(callee, []).push(scope) }
+      for callee in callees.possible_functions(source, maker) {
+        returners.get_or_insert(callee, []).push(scope)
+      }
     }
   }
 
@@ -93,7 +96,7 @@ fn Trail.is_held(self, source: Expressions) -> Bool {
 
 // A class's own `get` usually calls a dict's.
 fn may_look_up(source: Expressions, call: Size) -> Bool {
-  source.callee_paths(call).any(
+  callees.trailing_names(source, call).any(
     path => path.cut_last('.') is (owner, some("get" | "setdefault"))
       and owner != "self"
       and not source.defined.functions_of(source.code.index, path).is_empty()

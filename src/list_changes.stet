@@ -1,4 +1,5 @@
 // Which instructions may empty a list, and which let other code get hold of one.
+import ./callees
 import ./expressions { Expressions }
 import ./stack
 
@@ -30,7 +31,7 @@ pub fn may_empty(source: Expressions, at: Size) -> Bool {
   instruction = source.code.instructions[at]
   match instruction.opcode {
     :call => {
-      callee = source.callee(at) else return true
+      callee = callees.library_name(source, at) else return true
       has_key = source.keywords(at).has(:literal("'key'", true))
       has_key or not (readers.has(callee) or harmless_methods.has(callee))
     }
@@ -55,7 +56,7 @@ pub fn use_of(source: Expressions, load: Size) -> Use {
   (user, above) = stack.consumer(source.code, load) else return :handed_on
   next = source.code.instructions[load + 1]
   if next.opcode is :load_method | :load_attr {
-    if source.method_at(load + 1) is some(method) and harmless_methods.has(method) {
+    if callees.library_method(source, load + 1) is some(method) and harmless_methods.has(method) {
       return :harmless
     }
 
@@ -88,7 +89,7 @@ pub fn use_of(source: Expressions, load: Size) -> Use {
 
 // Whether the call just looks at the argument that has `above` others after it.
 fn only_reads(source: Expressions, call: Size, above: Int) -> Bool {
-  callee = source.callee(call) else return false
+  callee = callees.library_name(source, call) else return false
   keyword_count = source.keywords(call).size
   if above < keyword_count { return false }
 
@@ -107,7 +108,8 @@ pub fn is_shared(source: Expressions, store: Size, getters: Set<Size>) -> Bool {
   is_just_tested = source.code.instructions[store + 1].opcode.jumps_if() is not none
   (value.is_copied and not is_just_tested)
     or value.makers.any(
-      at => is_held(source, at) or source.own_callees(at).any(callee => getters.has(callee))
+      at => is_held(source, at)
+        or callees.possible_functions(source, at).any(callee => getters.has(callee))
     )
 }
 
@@ -116,7 +118,7 @@ pub fn is_held(source: Expressions, maker: Size) -> Bool {
   match source.code.instructions[maker].opcode {
     :load_attr | :import_from => true
     :binary_subscr => not is_slice(source, maker)
-    :call => source.callee(maker) is some(".get" | ".setdefault")
+    :call => callees.library_name(source, maker) is some(".get" | ".setdefault")
     :unpack_sequence => source.code.before(maker)?.opcode is not some(:call | :for_iter)
     else => source.loaded_at(maker) is not none
   }

@@ -1,4 +1,5 @@
 // Recognizes a check that a list isn't empty, and a loop that such a check could speak for.
+import ./callees
 import ./expressions { Expressions }
 import ./flow { Way }
 import ./scopes { Name }
@@ -60,7 +61,7 @@ fn sign_of(source: Expressions, at: Size) -> Int? {
 
 // Recognizes the call in `len(rows)`.
 pub fn measured_by(source: Expressions, call: Size) -> Name? {
-  if source.callee(call) == "len" { first_argument(source, call) } else { none }
+  if callees.library_name(source, call) == "len" { first_argument(source, call) } else { none }
 }
 
 // Recognizes the get_iter in `for row in rows` and `for number, row in enumerate(rows)`.
@@ -72,7 +73,11 @@ pub fn loop_at(source: Expressions, at: Size) -> Name? {
 
   if source.variable(at, 0) is some(list) { return list }
   call = try source.operands.maker(at, 0)
-  if source.callee(call) == "enumerate" { first_argument(source, call) } else { none }
+  if callees.library_name(source, call) == "enumerate" {
+    first_argument(source, call)
+  } else {
+    none
+  }
 }
 
 fn first_argument(source: Expressions, call: Size) -> Name? {

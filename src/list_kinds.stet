@@ -1,6 +1,7 @@
 // Which values are known to be lists. A list is true just if it has items, but an empty generator
 // is true too.
 import ./bytecode { Module }
+import ./callees
 import ./closures
 import ./definitions { Definitions }
 import ./dotted_names { last_part }
@@ -8,7 +9,7 @@ import ./expressions { Expressions }
 import ./list_changes
 import ./scopes { Name }
 
-// Calls that return a list or its like, as Expressions.callee spells them.
+// Calls that return a list or its like, as callees.library_name spells them.
 const list_makers: [Str] = [
   "list", "set", "dict", "bytearray", "sorted", "collections.deque", "collections.Counter",
   "collections.OrderedDict", "collections.defaultdict", "json.load", "json.loads", "os.listdir",
@@ -122,10 +123,14 @@ fn origin_at(source: Expressions, maker: Size) -> Origin {
     :binary_op => :list
     :binary_subscr if list_changes.is_slice(source, maker) => :list
     :call if is_comprehension(source, maker) => :list
-    :call => match source.callee(maker) {
+    :call => match callees.library_name(source, maker) {
       some(callee) if list_makers.has(callee) => :list
       some(callee) if fixed_makers.has(callee) => :fixed
-      else => if source.own_callee(maker) is some(index) { :result(index) } else { :unknown }
+      else => if callees.sure_function(source, maker) is some(index) {
+        :result(index)
+      } else {
+        :unknown
+      }
     }
     else => :unknown
   }
