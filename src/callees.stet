@@ -138,7 +138,7 @@ fn slots_down(instruction: Instruction) -> Int? {
   }
 }
 
-// Returns the call whose function is loaded here.
+// Returns the call whose function may be the value that's loaded here, as `f` is in `(f or g)()`.
 pub fn call_of(code: Code, callee: Size) -> Size? {
   (user, above) = try stack.consumer(code, callee)
   taker = code.instructions[user]
@@ -147,4 +147,12 @@ pub fn call_of(code: Code, callee: Size) -> Size? {
     :call_function_ex if above == 1 + taker.argument => user
     else => none
   }
+}
+
+// The same, but none if the function is just one side of a choice. Using it as a decorator counts
+// here, since that runs it, though it's compiled as a call that has no arguments.
+pub fn sure_call_of(code: Code, callee: Size) -> Size? {
+  (user, above) = try stack.sure_consumer(code, callee)
+  is_decorator = code.instructions[user].opcode == :call and above == 1
+  if is_decorator { user } else { call_of(code, callee) }
 }

@@ -89,7 +89,7 @@ fn rule_out_returns(
   for at in 0..function.nodes.size {
     node = function.nodes[at]
     if node.instruction.opcode is not :call | :call_function_ex { continue }
-    is_exit = never_returns(node.subject, scope, definitions, own_exits)
+    is_exit = never_returns(node.leading_name, scope, definitions, own_exits)
     function.set_plausible(at, :next, not is_exit)
   }
 }

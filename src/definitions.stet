@@ -53,7 +53,7 @@ pub fn Definitions.new(module: Module) -> Definitions {
       if instruction.opcode == :store_attr { found.assigned_attributes.add(instruction.name) }
       if instruction.opcode is :store_fast | :store_deref | :store_global | :store_name {
         name = found.scopes.name_in(scope, instruction) else panic("a store names a variable")
-        definition = stored_at(code, at, called)
+        definition = definition_at(code, at, called)
         found.define(name, definition)
         if instruction.opcode == :store_name and scope != 0 {
           found.members.get_or_insert(name.text, []).push(definition)
@@ -205,7 +205,7 @@ fn Definitions.resolve(self, scope: Size, path: Str) -> List<Name> {
   members
 }
 
-fn stored_at(code: Code, at: Size, called: [Text]) -> Definition {
+fn definition_at(code: Code, at: Size, called: [Text]) -> Definition {
   source = code.before(at) else return :other
   match source.opcode {
     :import_name => :imported(source.name.cut('.').0)

@@ -39,7 +39,7 @@ pub data Position { scope: Size, at: Size }
 pub data Node {
   instruction: Instruction,
   position: Position,
-  subject: Text,  // What it calls, as callees.leading_names gives it.
+  leading_name: Text,  // That of the function that it calls, as callees.stet explains.
   action: Action,
   edges: List<Edge>,
   handler: Size?,            // Where an exception would go, even if this instruction raises none.
@@ -230,11 +230,11 @@ fn Builder.add(edit self, module: Module, code: Code, setting: Setting) {
       edges.push(Edge { to, way: :exception, is_plausible })
     }
 
-    subject = if setting.hidden.has(names[at].cut('.').0) { "" } else { names[at] }
+    leading_name = if setting.hidden.has(names[at].cut('.').0) { "" } else { names[at] }
     @nodes.push(Node {
       instruction,
       position: Position { scope: code.index, at },
-      subject,
+      leading_name,
       action: :nothing,
       edges,
       handler,

@@ -16,10 +16,10 @@ data Literal {
 }
 
 // The operands of one instruction that are literals, by how many values are above them.
-type Operands = Map<Int, Literal>
+type ByDepth = Map<Int, Literal>
 
 pub fn find(code: Code) -> Known {
-  var known = Known {}, waiting = Map<Size, Operands>()
+  var known = Known {}, waiting = Map<Size, ByDepth>()
   for at, instruction in code.instructions {
     operands = waiting.swap_remove(at) else Map()
     if is_harmless(instruction, operands) { known.harmless.add(at) }
@@ -35,7 +35,7 @@ pub fn find(code: Code) -> Known {
   known
 }
 
-fn made_by(instruction: Instruction, operands: Operands) -> Literal? {
+fn made_by(instruction: Instruction, operands: ByDepth) -> Literal? {
   count = instruction.argument
   match instruction.opcode {
     :load_const => match try instruction.constant {
@@ -64,7 +64,7 @@ fn Literal.with_more(self, more: Literal) -> Literal {
   }
 }
 
-fn is_harmless(instruction: Instruction, operands: Operands) -> Bool {
+fn is_harmless(instruction: Instruction, operands: ByDepth) -> Bool {
   count = instruction.argument
   top = operands.get(0) else Literal {}
   match instruction.opcode {
@@ -80,6 +80,6 @@ fn is_harmless(instruction: Instruction, operands: Operands) -> Bool {
   }
 }
 
-fn are_constant(operands: Operands, places: [Int]) -> Bool {
+fn are_constant(operands: ByDepth, places: [Int]) -> Bool {
   places.all(above => operands.get(above)?.is_constant == true)
 }

@@ -27,7 +27,7 @@ fn enter_full_loop(edit function: Flow, get_iter: Size) {
 
 fn follows_full_range(function: Flow, at: Size) -> Bool {
   source = function.before(at) else return false
-  source.subject == "range"
+  source.leading_name == "range"
     and source.instruction.opcode == :call
     and source.instruction.argument == 1
     and function.before(at - 3)?.instruction.opcode == :load_global

@@ -4,13 +4,13 @@ import ./findings { Finding }
 import ./flags { Flags }
 import ./flow { Flow }
 import ./full_loops
-import ./wording { Remark, Subject }
+import ./wording { Remark, Reported }
 
 pub fn tell(flow: Flow, known: Flags, lines: [Text], finding: Finding) -> List<Remark> {
   steps = finding.route.steps
   verb = if flow.nodes[finding.route.end].action is :delete(_) { "deleted" } else { "read" }
   name = wording.spelling(flow.variables[finding.variable].name, lines, finding.span)
-  subject = Subject { variable: finding.variable, name }
+  reported = Reported { variable: finding.variable, name }
   var remarks: List<Remark> = [
     Remark { line: finding.span.line, text: "'{name}' is {verb}, but has no value" },
   ]
@@ -30,7 +30,7 @@ pub fn tell(flow: Flow, known: Flags, lines: [Text], finding: Finding) -> List<R
       continue
     }
 
-    remark = wording.remark(flow, lines, subject, steps[..position + 1]) else continue
+    remark = wording.remark(flow, lines, reported, steps[..position + 1]) else continue
     next_told = position
     missed_checks.extend(full_loops.missed_checks(flow, known, steps[..position + 1]))
 

@@ -105,7 +105,7 @@ fn Swallowers.follow(edit self, function: Flow, scope: Size, at: Size) {
   match instruction.opcode {
     :return_value => @add_code(scope)
     :store_attr => @holders.add(:attribute(instruction.name))
-    :precall => if last_part(function.nodes[at + 1].subject) is "enter_context"
+    :precall => if last_part(function.nodes[at + 1].leading_name) is "enter_context"
         | "enter_async_context" {
       @holders.add(:exit_stacks_in(scope))
     }

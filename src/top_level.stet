@@ -4,12 +4,12 @@
 // A function can't assign a variable that's checked, or a flag. So a route only has to go into a
 // call to reach a read there, and one copy of each function does for all its calls.
 import ./bytecode { Code, Instruction, Module }
-import ./calls
 import ./class_bodies
 import ./conventions { Conventions }
 import ./definitions { Definitions }
 import ./flags { Flags }
 import ./flow { Action, Edge, Flow, Node, Variable, VariableId }
+import ./followed_calls
 import ./full_loops
 import ./globals
 import ./lists { Lists }
@@ -31,7 +31,7 @@ pub fn build(
   while waiting.pop_front() is some(scope) {
     if linker.starts.has(scope) { continue }
     known_count = linker.calls.size
-    linker.add(flow_of(module, defined, scope, assumed), scope)
+    linker.add(module, flow_of(module, defined, scope, assumed), scope)
     for call in linker.calls[known_count..] { waiting.push_back(call.callee) }
   }
 
@@ -93,19 +93,19 @@ fn Linker.new(module: Module, defined: Definitions) -> Linker {
   var global_ids = Map<Text, VariableId>()
   for id, variable in variables { global_ids[variable.name] = id }
   Linker {
-    functions: calls.followable(module, defined),
+    functions: followed_calls.followable(module, defined),
     has_back_door: globals.has_back_door(module),
     global_ids,
     variables,
   }
 }
 
-fn Linker.add(edit self, function: Flow, scope: Size) {
+fn Linker.add(edit self, module: Module, function: Flow, scope: Size) {
   start = @nodes.size
   @starts[scope] = start
   is_probe = probes.find(function)
-  for at in calls.find(function, @functions) {
-    callee = @functions.get(function.nodes[at].subject) else panic("its subject is a function")
+  for at in followed_calls.find(module, function, @functions) {
+    callee = @functions.get(function.nodes[at].leading_name) else panic("it calls a function")
     if not is_probe[at] {
       @calls.push(Call { node: start + at, caller: scope, callee })
     }
@@ -229,7 +229,7 @@ fn require_definitions(edit known: Flags, followed: [Call], script: Flow) {
     }
   }
 
-  for name, nodes in followed.map(call => call.node).group_by(at => script.nodes[at].subject) {
+  for name, nodes in followed.map(call => call.node).group_by(at => script.nodes[at].leading_name) {
     known.add_gate("def {name}", changes.get(name) else panic("its def is there"), nodes)
   }
 }

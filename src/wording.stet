@@ -45,18 +45,21 @@ pub fn spelling(name: Str, lines: [Text], span: Span) -> Text {
 }
 
 // The variable that a report is about, and its spelling.
-pub data Subject { variable: VariableId, name: Text }
+pub data Reported { variable: VariableId, name: Text }
 
 // Describes the last step of a route. Returns none if it's not a turn that the source shows.
-pub fn remark(flow: Flow, lines: [Text], subject: Subject, steps: [Step]) -> Remark? {
+pub fn remark(flow: Flow, lines: [Text], reported: Reported, steps: [Step]) -> Remark? {
   step = try steps.last()
   node = flow.nodes[step.node]
-  if step.edge.way == :exception { return exception_remark(flow, subject, steps) }
+  if step.edge.way == :exception { return exception_remark(flow, reported, steps) }
   if step.edge.way == :call {
-    return Remark { line: (try node.instruction.span).line, text: "'{node.subject}' is called" }
+    return Remark {
+      line: (try node.instruction.span).line,
+      text: "'{node.leading_name}' is called",
+    }
   }
 
-  if node.action == :delete(subject.variable) { return deletion_remark(flow, subject, steps) }
+  if node.action == :delete(reported.variable) { return deletion_remark(flow, reported, steps) }
 
   match node.instruction.opcode {
     :for_iter => Remark {
@@ -77,12 +80,12 @@ fn loop_end(arrival: Step) -> Text {
   if arrival.edge.way == :next { "the loop runs zero times" } else { "the loop ends" }
 }
 
-fn exception_remark(flow: Flow, subject: Subject, steps: [Step]) -> Remark? {
+fn exception_remark(flow: Flow, reported: Reported, steps: [Step]) -> Remark? {
   step = try steps.last()
   node = flow.nodes[step.node]
   line = (try node.instruction.span).line
-  if node.action.needed() == subject.variable {
-    return Remark { line, text: "'{subject.name}' is unset, which raises an exception" }
+  if node.action.needed() == reported.variable {
+    return Remark { line, text: "'{reported.name}' is unset, which raises an exception" }
   }
 
   match node.instruction.opcode {
@@ -94,14 +97,14 @@ fn exception_remark(flow: Flow, subject: Subject, steps: [Step]) -> Remark? {
   }
 }
 
-fn deletion_remark(flow: Flow, subject: Subject, steps: [Step]) -> Remark? {
-  name = subject.name
+fn deletion_remark(flow: Flow, reported: Reported, steps: [Step]) -> Remark? {
+  name = reported.name
   at = (try steps.last()).node
 
   // At the end of `except E as e`, the compiler adds `e = None; del e`, both with the same span.
   span = flow.nodes[at].instruction.span
   before = flow.nodes[at - 1]
-  is_added = before.action == :assign(subject.variable) and before.instruction.span == span
+  is_added = before.action == :assign(reported.variable) and before.instruction.span == span
   located = try steps.last_where(step => flow.nodes[step.node].instruction.span is not none)
   Remark {
     line: (try flow.nodes[located.node].instruction.span).line,
