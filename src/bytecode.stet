@@ -94,6 +94,37 @@ pub table Opcode             | falls_through: Bool | raises: Raising {
   other                      | true                | :yes
 }
 
+// What an instruction does with the variable that it names.
+pub type Access = load | store | delete
+
+pub table Opcode.access(self) -> Access? {
+  :load_fast or :load_deref or :load_global or :load_name => :load
+  :store_fast or :store_deref or :store_global or :store_name => :store
+  :delete_fast or :delete_deref or :delete_global or :delete_name => :delete
+  else => none
+}
+
+// Where that variable is kept. A function's is `fast`, or in a `cell` if inner code shares it. The
+// top level and a class's body keep theirs `by_name`.
+pub type Storage = fast | cell | global | by_name
+
+pub table Opcode.storage(self) -> Storage? {
+  :load_fast or :store_fast or :delete_fast    => :fast
+  :load_deref or :store_deref or :delete_deref => :cell
+  :load_global or :store_global or :delete_global => :global
+  :load_name or :store_name or :delete_name    => :by_name
+  else                                         => none
+}
+
+pub fn Opcode.is_load(self) -> Bool { @access() == :load }
+pub fn Opcode.is_store(self) -> Bool { @access() == :store }
+
+// Whether it assigns or deletes a variable.
+pub fn Opcode.is_write(self) -> Bool { @access() is some(:store | :delete) }
+
+// Whether its variable is some function's.
+pub fn Opcode.is_local(self) -> Bool { @storage() is some(:fast | :cell) }
+
 // What a conditional jump can find out about the value that it tests.
 pub table Outcome | words: Str {
   is_true         | "is true"
@@ -147,6 +178,14 @@ pub fn Instruction.keywords(self) -> List<Constant> {
   if @opcode == :kw_names and @constant is some(:tuple(names)) { names } else { [] }
 }
 
+// A binary_op's argument says which operator it is. Those that work in place come last, from `+=`.
+const add_in_place = 13
+
+// Whether this is the operator in `a += b`, `a -= b` or their like.
+pub fn Instruction.is_in_place(self) -> Bool { @opcode == :binary_op and @argument >= add_in_place }
+
+pub fn Instruction.adds_in_place(self) -> Bool { @is_in_place() and @argument == add_in_place }
+
 // An exception in the instructions from `start` up to, but not including, `end` goes to `handler`,
 // which starts with `depth` values on the stack.
 pub data ExceptionRange { start: Size, end: Size, handler: Size, depth: Size }
@@ -167,6 +206,11 @@ pub data Code {
 // none.
 pub fn Code.before(self, at: Int) -> read Instruction? {
   if (try @instructions.get(at)).is_target { none } else { @instructions.get(at - 1) }
+}
+
+// Whether this store is the end of `a += b` or its like.
+pub fn Code.is_update(self, store: Size) -> Bool {
+  @before(store) is some(source) and source.is_in_place()
 }
 
 // Which variables are being followed into inner code. Any code may read a global, but only a

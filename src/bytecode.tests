@@ -44,3 +44,18 @@ test "source that Python refuses is rejected" {
   expect Python.disassemble("# coding: nonsense\n") fails :invalid(none, _)
   expect Python.disassemble("a = " + "-".repeat(100_000) + "1") fails :invalid(none, _)
 }
+
+test "an opcode's access and storage are as its name says" {
+  opcode = each(Opcode.all)
+  (verb, place) = opcode.name.cut('_')
+  storage: Storage? = match place else "" {
+    "fast" => :fast
+    "deref" => :cell
+    "global" => :global
+    "name" if verb != "import" => :by_name
+    else => none
+  }
+
+  expect opcode.storage() == storage
+  expect opcode.access() == if storage is none { none } else { Access.from_name(verb) }
+}

@@ -13,8 +13,8 @@ pub data Write { name: Text, is_update: Bool }
 pub fn outer_writes(module: Module, code: Code) -> Set<Write> {
   var writes = Set<Write>()
   for at, instruction in code.instructions {
-    if instruction.opcode is :store_deref | :delete_deref {
-      writes.add(Write { name: instruction.name, is_update: is_update(code, at) })
+    if instruction.opcode.is_write() and instruction.opcode.storage() == :cell {
+      writes.add(Write { name: instruction.name, is_update: code.is_update(at) })
     }
 
     if instruction.constant is some(:code(inner)) {
@@ -24,14 +24,6 @@ pub fn outer_writes(module: Module, code: Code) -> Set<Write> {
 
   writes.retain(write => not code.locals.has(write.name))
   writes
-}
-
-// A binary_op's argument says which operator it is, and those that work in place come last.
-const first_in_place_operator = 13
-
-pub fn is_update(code: Code, store: Size) -> Bool {
-  source = code.before(store) else return false
-  source.opcode == :binary_op and source.argument >= first_in_place_operator
 }
 
 // Functions and methods that go through a generator before they return.

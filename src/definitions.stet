@@ -51,7 +51,7 @@ pub fn Definitions.new(module: Module) -> Definitions {
     taken = inputs.find(code, wrappers)
     for at, instruction in code.instructions {
       if instruction.opcode == :store_attr { found.assigned_attributes.add(instruction.name) }
-      if instruction.opcode is :store_fast | :store_deref | :store_global | :store_name {
+      if instruction.opcode.is_store() {
         name = found.scopes.name_in(scope, instruction) else panic("a store names a variable")
         definition = definition_at(code, at, called)
         found.define(name, definition)

@@ -8,8 +8,8 @@ pub fn starting_at(code: Code, start: Size) -> Text {
   for instruction in code.instructions[start..] {
     match instruction.opcode {
       :push_null if name.is_empty() => {}
-      :load_global | :load_name | :import_from | :load_fast | :load_deref if name.is_empty() =>
-        name = instruction.name
+      :import_from if name.is_empty() => name = instruction.name
+      _ if instruction.opcode.is_load() and name.is_empty() => name = instruction.name
       :load_attr | :load_method => name.add(".{instruction.name}")
       else => break
     }
@@ -23,7 +23,7 @@ pub fn starting_at(code: Code, start: Size) -> Text {
 pub fn ending_at(code: Code, maker: Size) -> Text {
   instruction = code.instructions[maker]
   match instruction.opcode {
-    :load_fast | :load_deref | :load_global | :load_name => instruction.name
+    _ if instruction.opcode.is_load() => instruction.name
     :load_method | :load_attr => {
       owner = if code.before(maker) is none { "" } else { ending_at(code, maker - 1) }
       "{owner}.{instruction.name}"

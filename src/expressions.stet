@@ -17,16 +17,13 @@ pub fn Expressions.new(module: Module, code: Code, defined: Definitions) -> Expr
 
 pub fn Expressions.loaded_at(self, at: Size) -> Name? {
   instruction = @code.instructions[at]
-  if instruction.opcode is not :load_fast | :load_deref | :load_global | :load_name { return none }
+  if not instruction.opcode.is_load() { return none }
   @defined.scopes.name_in(@code.index, instruction)
 }
 
 pub fn Expressions.stored_at(self, at: Size) -> Name? {
   instruction = @code.instructions[at]
-  if instruction.opcode is not :store_fast | :store_deref | :store_global | :store_name {
-    return none
-  }
-
+  if not instruction.opcode.is_store() { return none }
   @defined.scopes.name_in(@code.index, instruction)
 }
 

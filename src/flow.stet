@@ -1,6 +1,6 @@
 // The flow between a function's instructions: where each one can lead, and what it does to the
 // function's variables.
-import ./bytecode { Code, Instruction, Interest, Module }
+import ./bytecode { Code, Instruction, Interest, Module, Opcode }
 import ./callees
 import ./class_bodies
 import ./clauses { Clauses }
@@ -67,6 +67,20 @@ pub spec fn has_sources(nodes: [Node], at: Size) -> Bool {
   node = nodes.get(at) else return true
   every edge in node.edges { edge.to < nodes.size and nodes[edge.to].sources.has(at) }
 }
+
+// Returns what this opcode does, given the variable that it names.
+pub fn Action.on(variable: VariableId, opcode: Opcode) -> Action {
+  match opcode.access() {
+    some(:load) => :use(variable)
+    some(:store) => :assign(variable)
+    some(:delete) => :delete(variable)
+    none => :nothing
+  }
+}
+
+// Flags go by name, and only loads and stores say anything of one. So these are the instructions
+// whose names have to be kept apart when two codes share a flow.
+pub fn names_local_flag(opcode: Opcode) -> Bool { opcode.is_local() and opcode.access() != :delete }
 
 // Returns the variable that has to have a value for this action to succeed.
 pub fn Action.needed(self) -> VariableId? {
@@ -148,8 +162,9 @@ pub fn build(
   }
 
   for at in 0..nodes.size {
-    if ids.get(nodes[at].instruction.name) is some(id) {
-      nodes[at].action = action_on(id, nodes[at].instruction)
+    opcode = nodes[at].instruction.opcode
+    if opcode.is_local() and ids.get(nodes[at].instruction.name) is some(id) {
+      nodes[at].action = Action.on(id, opcode)
     }
   }
 
@@ -179,15 +194,6 @@ fn list_sources(edit nodes: [Node]) {
 
       nodes[edge.to].sources.push(at)
     }
-  }
-}
-
-fn action_on(variable: VariableId, instruction: Instruction) -> Action {
-  match instruction.opcode {
-    :store_fast | :store_deref => :assign(variable)
-    :load_fast | :load_deref => :use(variable)
-    :delete_fast | :delete_deref => :delete(variable)
-    else => :nothing
   }
 }
 
@@ -295,9 +301,7 @@ fn Builder.add_inner(edit self, module: Module, inner: Inner, call: Size, outer:
 fn hide_shadowed_globals(edit nodes: [Node]) {
   var variables = Set<Text>()
   for node in nodes {
-    if node.instruction.opcode is :load_fast | :store_fast | :load_deref | :store_deref {
-      variables.add(node.instruction.name)
-    }
+    if names_local_flag(node.instruction.opcode) { variables.add(node.instruction.name) }
   }
 
   for edit node in nodes {
@@ -314,7 +318,7 @@ fn Setting.adapt(self, take instruction: Instruction, base: Size) -> Instruction
   match instruction.opcode {
     :return_value => return Instruction { ..instruction, opcode: :jump_forward, target: returns_to }
     :return_generator | :yield_value => instruction.opcode = :other
-    :load_fast | :store_fast | :load_deref | :store_deref if @hidden.has(instruction.name) =>
+    _ if names_local_flag(instruction.opcode) and @hidden.has(instruction.name) =>
       instruction.name = ""
     else => {}
   }

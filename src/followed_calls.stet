@@ -10,7 +10,7 @@ pub fn followable(module: Module, defined: Definitions) -> Map<Text, Size> {
   var found = Map<Text, Size>()
   top_level = module.codes[0]
   for at, store in top_level.instructions {
-    if store.opcode is not :store_name | :store_global { continue }
+    if not store.opcode.is_store() { continue }
     index = top_level.reader_made_at(at - 1, :globals) else continue
     code = module.codes[index]
 

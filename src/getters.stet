@@ -1,7 +1,6 @@
 // Finds the file's getters: the functions that may return a list that's held somewhere else too.
 import ./bytecode { Module }
 import ./callees
-import ./closures
 import ./definitions { Definitions }
 import ./expressions { Expressions }
 import ./flow { Flow }
@@ -75,7 +74,7 @@ fn Trail.follow_back(
     // Inner code's nodes come after the function's own. An update keeps the same list.
     if code.instructions.get(at)?.name == text {
       if source.loaded_at(at) is not none { @loads.add(at) }
-      if source.stored_at(at) is not none and not closures.is_update(code, at) {
+      if source.stored_at(at) is not none and not code.is_update(at) {
         stores.push(at)
         continue
       }

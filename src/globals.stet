@@ -63,7 +63,7 @@ pub fn variables(module: Module) -> List<Variable> {
       if is_own {
         if instruction.opcode is :store_name | :store_global { assigned.add(name) }
       } else if instruction.opcode is :store_global | :delete_global {
-        written_elsewhere.add(Write { name, is_update: closures.is_update(code, at) })
+        written_elsewhere.add(Write { name, is_update: code.is_update(at) })
       }
     }
   }

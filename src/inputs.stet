@@ -63,7 +63,7 @@ fn ends_lookup_on_result(code: Code, at: Size) -> Bool {
 
   var first = at
   while code.before(first) is some(earlier) and is_attribute(earlier) { first -= 1 }
-  code.before(first)?.opcode is not some(:load_global | :load_name | :load_fast | :load_deref)
+  code.before(first)?.opcode.is_load() != true
 }
 
 fn is_attribute(instruction: Instruction) -> Bool {
@@ -85,7 +85,7 @@ fn times_called(code: Code, maker: Size) -> Int {
 // Returns how far down the stack each input is.
 fn input_slots(instruction: Instruction) -> List<Int> {
   match instruction.opcode {
-    :store_fast | :store_deref | :store_global | :store_name => [1]
+    _ if instruction.opcode.is_store() => [1]
     :return_value | :before_with | :before_async_with => [1]
     :store_attr => [2]
     :precall => List.filled_by(instruction.argument, position => position + 1)

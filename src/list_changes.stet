@@ -23,9 +23,6 @@ const harmless_methods: Set<Text> = Set.of(
     .map(word => ".{word}")
 )
 
-// The argument of the binary_op in `a += b`. The other operators that work in place come after it.
-const add_in_place = 13
-
 // Whether this instruction may remove items from some collection, or run code that does.
 pub fn may_empty(source: Expressions, at: Size) -> Bool {
   instruction = source.code.instructions[at]
@@ -37,7 +34,7 @@ pub fn may_empty(source: Expressions, at: Size) -> Bool {
     }
     :call_function_ex | :delete_subscr | :before_with | :yield_value => true
     :store_subscr => is_slice(source, at)
-    :binary_op => instruction.argument > add_in_place
+    :binary_op => instruction.is_in_place() and not instruction.adds_in_place()
     else => false
   }
 }

@@ -84,7 +84,7 @@ fn transfers_in(source: Expressions) -> List<(Origin, Origin)> {
   }
 
   for at, instruction in code.instructions {
-    if source.stored_at(at) is some(name) and not closures.is_update(code, at) {
+    if source.stored_at(at) is some(name) and not code.is_update(at) {
       for origin in origins_of(source, at) { found.push((origin, :variable(name))) }
     } else if instruction.opcode == :return_value {
       for origin in origins_of(source, at) { found.push((origin, :result(code.index))) }

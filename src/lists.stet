@@ -94,7 +94,7 @@ fn event_for(
 
   if source.stored_at(at) is some(list) {
     // An update keeps the same list. Whether it empties it depends on its operator.
-    if closures.is_update(source.code, at) { return none }
+    if source.code.is_update(at) { return none }
     is_shared = not kinds.is_fixed(list) and list_changes.is_shared(source, at, own_getters)
     return (at, list, :assigned(kinds.stores_list(source, at), is_shared))
   }

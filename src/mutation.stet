@@ -53,8 +53,7 @@ pub fn Signs.new(module: Module, scopes: Scopes) -> Signs {
         for sign in reader.signs_at(at, is_own) { seen.add((name, sign)) }
       }
 
-      is_write = instruction.opcode is :store_global | :delete_global | :store_deref | :delete_deref
-      if is_write and not is_own { seen.add((name, :is_reassigned)) }
+      if instruction.opcode.is_write() and not is_own { seen.add((name, :is_reassigned)) }
     }
   }
 
@@ -66,7 +65,7 @@ fn loaded_names(module: Module, scopes: Scopes) -> Set<Name> {
   var loaded = Set<Name>()
   for scope, code in module.codes {
     for instruction in code.instructions {
-      if instruction.opcode is not :load_fast | :load_deref | :load_global | :load_name { continue }
+      if not instruction.opcode.is_load() { continue }
       loaded.add(scopes.name_in(scope, instruction) else panic("a load names a variable"))
     }
   }
@@ -109,12 +108,12 @@ type Reader { code: read Code, operands: Operands, callees: List<Text>, takers: 
 
 // `is_own` says whether the variable belongs to this code.
 fn Reader.signs_at(self, at: Size, is_own: Bool) -> List<Sign> {
-  match @code.instructions[at].opcode {
-    :load_fast | :load_deref | :load_global | :load_name => {
+  match @code.instructions[at].opcode.access() {
+    some(:load) => {
       if is_resized(@code, at) or is_loop_test(@code, at) { return [:is_resized] }
       [@sign_of_value(at, is_own) else return []]
     }
-    :store_fast | :store_deref | :store_global | :store_name => @signs_of_store(at, is_own)
+    some(:store) => @signs_of_store(at, is_own)
     else => []
   }
 }
@@ -168,9 +167,10 @@ fn Reader.sign_of_value(self, at: Size, is_own: Bool) -> Sign? {
 
 // Returns what's shown by storing a value, or by passing it to other code.
 fn Reader.sign_of_use(self, user: Size, is_own: Bool) -> Sign? {
-  match @code.instructions[user].opcode {
-    :store_fast | :store_deref | :store_global | :store_name | :store_attr | :store_subscr
-      | :yield_value | :make_function => :is_handed_on
+  opcode = @code.instructions[user].opcode
+  match opcode {
+    _ if opcode.is_store() => :is_handed_on
+    :store_attr | :store_subscr | :yield_value | :make_function => :is_handed_on
     // These pass on the items of a tuple or a list that the value was put in.
     :unpack_sequence | :get_iter => :is_handed_on
     // In `a, b = c, d`, the values change places before they're stored.

@@ -87,11 +87,10 @@ fn Operands.arrivals(self, at: Size) -> List<(Size, Int)> {
 // Returns the most values that an instruction may have made. dis only gives its net effect.
 fn Operands.result_count(self, at: Size, effect: Int) -> Int {
   opcode = @code.instructions[at].opcode
-  if opcode.jumps_if() is not none { return 0 }
+  if opcode.is_write() or opcode.jumps_if() is not none { return 0 }
   match opcode {
-    :store_fast | :store_deref | :store_global | :store_name | :store_attr | :store_subscr
-      | :delete_fast | :delete_deref | :delete_global | :delete_name | :delete_subscr | :pop_top
-      | :pop_except | :jump_forward | :jump_backward | :kw_names => 0
+    :store_attr | :store_subscr | :delete_subscr | :pop_top | :pop_except | :jump_forward
+      | :jump_backward | :kw_names => 0
     :for_iter => max(effect, 0)
     :unpack_sequence | :unpack_ex | :load_method | :before_with | :other => max(effect + 1, 1)
     else => max(effect, 1)

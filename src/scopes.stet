@@ -64,11 +64,13 @@ pub fn Scopes.look_up(self, scope: Size, text: Str) -> Name {
 // Returns the variable that an instruction in this scope loads, assigns or deletes.
 pub fn Scopes.name_in(self, scope: Size, instruction: Instruction) -> Name? {
   text = instruction.name
-  match instruction.opcode {
-    :load_global | :store_global | :delete_global => Name { scope: 0, text }
-    :load_name if not @all[scope].members.has(text) => Name { scope: 0, text }
-    :load_deref | :store_deref | :delete_deref => @look_up(scope, text)
-    :load_fast | :store_fast | :delete_fast | :load_name | :store_name => Name { scope, text }
-    else => none
+  match try instruction.opcode.storage() {
+    :global => Name { scope: 0, text }
+    :cell => @look_up(scope, text)
+    :by_name if instruction.opcode.is_load() and not @all[scope].members.has(text) => Name {
+      scope: 0,
+      text,
+    }
+    :fast | :by_name => Name { scope, text }
   }
 }

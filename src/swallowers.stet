@@ -93,7 +93,9 @@ fn Swallowers.returns_own(self, method: Flow) -> Bool {
     inputs = @definitions.inputs_at(node.position.scope, node.position.at)
     if not inputs.any(path => own.has(path)) { continue }
     if node.instruction.opcode == :return_value { return true }
-    if node.instruction.opcode is :store_fast | :store_deref { own.add(node.instruction.name) }
+    if node.instruction.opcode.is_store() and node.instruction.opcode.is_local() {
+      own.add(node.instruction.name)
+    }
   }
 
   false

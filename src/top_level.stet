@@ -113,8 +113,7 @@ fn Linker.add(edit self, module: Module, function: Flow, scope: Size) {
 
   for at, original in function.nodes {
     var node = moved(original, start, @variables.size)
-    if node.instruction.opcode is :load_fast | :store_fast | :load_deref | :store_deref
-        and not node.instruction.name.is_empty() {
+    if flow.names_local_flag(node.instruction.opcode) and not node.instruction.name.is_empty() {
       node.instruction.name = Name { scope, text: node.instruction.name }.qualified()
     }
 
@@ -129,13 +128,10 @@ fn Linker.add(edit self, module: Module, function: Flow, scope: Size) {
 
 fn Linker.action_on_global(self, instruction: Instruction) -> Action {
   if instruction.opcode == :import_star { return :assign_all }
+  if instruction.opcode.storage() != :global { return :nothing }
+  if instruction.opcode.is_load() and globals.is_builtin(instruction.name) { return :nothing }
   variable = @global_ids.get(instruction.name) else return :nothing
-  match instruction.opcode {
-    :load_global if not globals.is_builtin(instruction.name) => :use(variable)
-    :store_global => :assign(variable)
-    :delete_global => :delete(variable)
-    else => :nothing
-  }
+  Action.on(variable, instruction.opcode)
 }
 
 // Returns the node as it stands once its flow's nodes and variables come after others.
