@@ -213,17 +213,22 @@ pub fn Code.is_update(self, store: Size) -> Bool {
   @before(store) is some(source) and source.is_in_place()
 }
 
+// If this instruction makes a function, returns its place in Module.codes.
+pub fn Code.function_made_at(self, at: Size) -> Size? {
+  if @instructions[at].opcode != :make_function { return none }
+  some(:code(index)) = @instructions[at - 1].constant else panic("a function has code")
+  index
+}
+
 // Which variables are being followed into inner code. Any code may read a global, but only a
 // closure can read a function's locals.
 pub type Interest = locals | globals
 
 // If this instruction makes a function that may read them, returns its place in Module.codes.
 pub fn Code.reader_made_at(self, at: Size, interest: Interest) -> Size? {
-  maker = @instructions[at]
-  if maker.opcode != :make_function { return none }
-  if interest == :locals and (maker.argument & has_closure) == 0 { return none }
-  some(:code(index)) = @instructions[at - 1].constant else panic("a function has code")
-  index
+  index = try @function_made_at(at)
+  is_closure = (@instructions[at].argument & has_closure) != 0
+  if interest == :globals or is_closure { index } else { none }
 }
 
 const has_closure = 8  // A bit of make_function's argument.

@@ -2,7 +2,8 @@
 import ./bytecode { Code, Interest, Module }
 import ./callees
 import ./class_bodies
-import ./dotted_names { last_part }
+import ./comprehensions
+import ./operands { Operands }
 import ./sort_keys
 import ./stack
 
@@ -63,28 +64,20 @@ pub fn run_by_calls(module: Module, code: Code, interest: Interest) -> Map<Size,
 
 fn comprehensions_in(module: Module, code: Code, interest: Interest) -> Map<Size, Inner> {
   var found = Map<Size, Inner>()
+  operands = Operands.new(code)
   for call, start in callees.starts(code) {
-    // Its argument is an iterator. A call of a method of its result begins at the same place.
-    if code.instructions[call - 2].opcode is not :get_iter | :get_aiter { continue }
-
-    // Any shared variables come just before its code, as a tuple.
-    var load = start
-    while code.instructions[load].opcode == :load_closure { load += 1 }
-    if load > start { load += 1 }
-    index = code.reader_made_at(load + 1, interest) else continue
-
-    inner = module.codes[index]
-    kind = last_part(inner.name)
-    if is_comprehension(kind) { found[call] = Inner { index, kind: :comprehension } }
-    if kind == "<genexpr>" and is_consumed(code, start, call) {
-      found[call] = Inner { index, kind: :generator }
+    called = comprehensions.called_at(module, operands, call) else continue
+    index = code.reader_made_at(called.maker, interest) else continue
+    match called.form {
+      :collection => found[call] = Inner { index, kind: :comprehension }
+      :generator => if is_consumed(code, start, call) {
+        found[call] = Inner { index, kind: :generator }
+      }
     }
   }
 
   found
 }
-
-pub fn is_comprehension(name: Str) -> Bool { name is "<listcomp>" | "<setcomp>" | "<dictcomp>" }
 
 // Whether the generator that's made from `start` to `call` is a consumer's first argument.
 fn is_consumed(code: Code, start: Size, call: Size) -> Bool {

@@ -221,7 +221,5 @@ fn definition_at(code: Code, at: Size, called: [Text]) -> Definition {
 }
 
 fn function_before(code: Code, at: Int) -> Definition? {
-  if (try code.before(at)).opcode != :make_function { return none }
-  :code(index) = try code.instructions[at - 2].constant else return none
-  :function(index)
+  if code.before(at) is none { none } else { :function(try code.function_made_at(at - 1)) }
 }

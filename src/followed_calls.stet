@@ -11,7 +11,7 @@ pub fn followable(module: Module, defined: Definitions) -> Map<Text, Size> {
   top_level = module.codes[0]
   for at, store in top_level.instructions {
     if not store.opcode.is_store() { continue }
-    index = top_level.reader_made_at(at - 1, :globals) else continue
+    index = top_level.function_made_at(at - 1) else continue
     code = module.codes[index]
 
     // A `def` in a `finally` is compiled twice. A lambda has a name of its own.

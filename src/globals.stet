@@ -1,6 +1,7 @@
 // Which names are a file's top-level variables, and which have a value that the file didn't give.
 import ./bytecode { Code, Module }
 import ./closures { Write }
+import ./comprehensions
 import ./flow { Variable }
 
 // test/globals.py compares these two lists with Python's.
@@ -78,5 +79,6 @@ pub fn variables(module: Module) -> List<Variable> {
 
 // Whether this is the top level or one of its comprehensions, whose `:=` assigns its variables.
 fn is_top_level(code: Code) -> Bool {
-  code.name.split('.').all(part => part == "<module>" or closures.is_comprehension(part))
+  code.name.split('.')
+    .all(part => part == "<module>" or comprehensions.form_of(part) == :collection)
 }

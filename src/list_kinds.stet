@@ -2,9 +2,8 @@
 // is true too.
 import ./bytecode { Module }
 import ./callees
-import ./closures
+import ./comprehensions
 import ./definitions { Definitions }
-import ./dotted_names { last_part }
 import ./expressions { Expressions }
 import ./list_changes
 import ./scopes { Name }
@@ -122,7 +121,8 @@ fn origin_at(source: Expressions, maker: Size) -> Origin {
     // None of Python's iterators comes from an operator or a slice.
     :binary_op => :list
     :binary_subscr if list_changes.is_slice(source, maker) => :list
-    :call if is_comprehension(source, maker) => :list
+    :call if comprehensions.called_at(source.module, source.operands, maker)?.form == :collection =>
+      :list
     :call => match callees.library_name(source, maker) {
       some(callee) if list_makers.has(callee) => :list
       some(callee) if fixed_makers.has(callee) => :fixed
@@ -134,12 +134,4 @@ fn origin_at(source: Expressions, maker: Size) -> Origin {
     }
     else => :unknown
   }
-}
-
-// A comprehension is a function that's called at once, with an iterator.
-fn is_comprehension(source: Expressions, call: Size) -> Bool {
-  if source.code.instructions[call - 2].opcode != :get_iter { return false }
-  maker = source.operands.maker(call - 1, 1) else return false
-  index = source.code.reader_made_at(maker, :globals) else return false
-  closures.is_comprehension(last_part(source.module.codes[index].name))
 }

@@ -1,9 +1,8 @@
 // What each of a file's instructions does with a list in a plain variable. A tuple, a string, a set
 // or a dict counts as a list.
 import ./bytecode { Module }
-import ./closures
+import ./comprehensions
 import ./definitions { Definitions }
-import ./dotted_names { last_part }
 import ./expressions { Expressions }
 import ./flow { Flow, Position, Way }
 import ./getters
@@ -101,8 +100,7 @@ fn event_for(
 
   if list_checks.measured_by(source, at) is some(list) { return (at, list, :shown_to_be_list) }
 
-  kind = last_part(source.code.name)
-  if closures.is_comprehension(kind) or kind == "<genexpr>" { return none }
+  if comprehensions.form_of(source.code.name) is not none { return none }
   if list_checks.check_at(source, at) is some(check) {
     return (
       at,

@@ -2,6 +2,7 @@
 // or emptied. They aren't simple flags.
 import ./bytecode { Code, Module, Opcode }
 import ./callees
+import ./comprehensions
 import ./dotted_names { last_part }
 import ./flow { Flow }
 import ./operands { Operands }
@@ -40,6 +41,7 @@ pub fn Signs.new(module: Module, scopes: Scopes) -> Signs {
   loaded = loaded_names(module, scopes)
   for scope, code in module.codes {
     reader = Reader {
+      module,
       code,
       operands: Operands.new(code),
       callees: callees.leading_names(code),
@@ -104,7 +106,13 @@ fn Signs.may_resize(self, name: Name) -> Bool {
 }
 
 // Reads the signs in one code.
-type Reader { code: read Code, operands: Operands, callees: List<Text>, takers: Map<Size, Size> }
+type Reader {
+  module: read Module,
+  code: read Code,
+  operands: Operands,
+  callees: List<Text>,
+  takers: Map<Size, Size>,
+}
 
 // `is_own` says whether the variable belongs to this code.
 fn Reader.signs_at(self, at: Size, is_own: Bool) -> List<Sign> {
@@ -141,8 +149,9 @@ fn Reader.sign_of_maker(self, at: Size) -> Sign? {
   callee = last_part(@callees[at])
   if callee == "defaultdict" { return :is_resized }  // Just looking up a key can add it.
 
-  // A comprehension is called with an iterator.
-  is_comprehension = @code.instructions[at - 2].opcode == :get_iter
+  // A plain generator expression counts here, unlike in list_kinds.stet. There a wrong guess would
+  // hide a crash, and here it only has a flag forgotten.
+  is_comprehension = comprehensions.called_at(@module, @operands, at)?.starts_async == false
   if is_comprehension or constructors.has(callee) { :is_collection } else { none }
 }
 
