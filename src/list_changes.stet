@@ -1,27 +1,8 @@
 // Which instructions may empty a list, and which let other code get hold of one.
 import ./callees
 import ./expressions { Expressions }
+import ./library
 import ./stack
-
-// Built-ins that leave their arguments alone.
-const readers: [Str] = [
-  "len", "print", "repr", "str", "bool", "int", "float", "isinstance", "range", "open", "list",
-  "tuple", "set", "frozenset", "dict", "sorted", "reversed", "enumerate", "zip", "sum", "min",
-  "max", "any", "all",
-]
-
-// The methods of a list, a tuple, a set, a dict and a string that remove nothing.
-const harmless_methods: Set<Text> = Set.of(
-  """
-    add append capitalize casefold center copy count difference encode endswith expandtabs extend
-    find format format_map fromkeys get index insert intersection isalnum isalpha isascii isdecimal
-    isdigit isdisjoint isidentifier islower isnumeric isprintable isspace issubset issuperset istitle
-    isupper items join keys ljust lower lstrip maketrans partition removeprefix removesuffix replace
-    reverse rfind rindex rjust rpartition rsplit rstrip setdefault sort split splitlines startswith
-    strip swapcase symmetric_difference title translate union update upper values zfill
-    """.words()
-    .map(word => ".{word}")
-)
 
 // Whether this instruction may remove items from some collection, or run code that does.
 pub fn may_empty(source: Expressions, at: Size) -> Bool {
@@ -30,7 +11,7 @@ pub fn may_empty(source: Expressions, at: Size) -> Bool {
     :call => {
       callee = callees.library_name(source, at) else return true
       has_key = source.keywords(at).has(:literal("'key'", true))
-      has_key or not (readers.has(callee) or harmless_methods.has(callee))
+      has_key or not (library.is_reader(callee) or library.removes_nothing(callee))
     }
     :call_function_ex | :delete_subscr | :before_with | :yield_value => true
     :store_subscr => is_slice(source, at)
@@ -53,7 +34,8 @@ pub fn use_of(source: Expressions, load: Size) -> Use {
   (user, above) = stack.consumer(source.code, load) else return :handed_on
   next = source.code.instructions[load + 1]
   if next.opcode is :load_method | :load_attr {
-    if callees.library_method(source, load + 1) is some(method) and harmless_methods.has(method) {
+    if callees.library_method(source, load + 1) is some(method)
+        and library.removes_nothing(method) {
       return :harmless
     }
 
@@ -95,7 +77,7 @@ fn only_reads(source: Expressions, call: Size, above: Int) -> Bool {
     return source.code.instructions[call].argument == keyword_count + 1
   }
 
-  readers.has(callee) or callee is ".join" | ".extend" | ".format"
+  library.is_reader(callee) or callee is ".join" | ".extend" | ".format"
 }
 
 // Whether the value that's stored here is held somewhere else too. We trust that a loop's item

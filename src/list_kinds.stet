@@ -5,22 +5,9 @@ import ./callees
 import ./comprehensions
 import ./definitions { Definitions }
 import ./expressions { Expressions }
+import ./library
 import ./list_changes
 import ./scopes { Name }
-
-// Calls that return a list or its like, as callees.library_name spells them.
-const list_makers: [Str] = [
-  "list", "set", "dict", "bytearray", "sorted", "collections.deque", "collections.Counter",
-  "collections.OrderedDict", "collections.defaultdict", "json.load", "json.loads", "os.listdir",
-  "glob.glob", "re.findall", "re.split", ".split", ".rsplit", ".splitlines", ".readlines",
-  ".fetchall", ".findall", ".copy", ".read", ".replace",
-]
-
-// The same for a tuple, a string or their like.
-const fixed_makers: [Str] = [
-  "tuple", "frozenset", "str", "bytes", "repr", "input", ".readline", ".read_text", ".strip",
-  ".lstrip", ".rstrip", ".lower", ".upper", ".join", ".format",
-]
 
 // Where a value comes from.
 type Origin =
@@ -124,8 +111,8 @@ fn origin_at(source: Expressions, maker: Size) -> Origin {
     :call if comprehensions.called_at(source.module, source.operands, maker)?.form == :collection =>
       :list
     :call => match callees.library_name(source, maker) {
-      some(callee) if list_makers.has(callee) => :list
-      some(callee) if fixed_makers.has(callee) => :fixed
+      some(callee) if library.makes_list(callee) => :list
+      some(callee) if library.makes_fixed(callee) => :fixed
       else => if callees.sure_function(source, maker) is some(index) {
         :result(index)
       } else {

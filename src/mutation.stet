@@ -5,26 +5,10 @@ import ./callees
 import ./comprehensions
 import ./dotted_names { last_part }
 import ./flow { Flow }
+import ./library
 import ./operands { Operands }
 import ./scopes { Name, Scopes }
 import ./stack { consumer }
-
-const resizing_methods: [Str] = [
-  "append", "appendleft", "extend", "extendleft", "insert", "add", "update", "setdefault",
-  "pop", "popleft", "popitem", "remove", "discard", "clear",
-  "difference_update", "intersection_update", "symmetric_difference_update", "subtract",
-  "fromlist", "frombytes", "fromunicode", "fromfile",
-]
-
-const constructors: [Str] = [
-  "list", "dict", "set", "bytearray", "deque", "Counter", "OrderedDict", "sorted",
-]
-
-// Functions that leave their arguments alone.
-const readers: [Str] = [
-  "print", "repr", "str", "bool", "isinstance", "list", "tuple", "set", "dict",
-  "sorted", "reversed", "enumerate", "zip", "sum", "min", "max", "any", "all", "join",
-]
 
 // What one instruction shows about the variable that it loads or assigns.
 type Sign = is_reassigned | is_resized | is_collection | is_handed_on
@@ -152,7 +136,7 @@ fn Reader.sign_of_maker(self, at: Size) -> Sign? {
   // A plain generator expression counts here, unlike in list_kinds.stet. There a wrong guess would
   // hide a crash, and here it only has a flag forgotten.
   is_comprehension = comprehensions.called_at(@module, @operands, at)?.starts_async == false
-  if is_comprehension or constructors.has(callee) { :is_collection } else { none }
+  if is_comprehension or library.is_named_like_constructor(callee) { :is_collection } else { none }
 }
 
 // Returns what's shown by the use of the value that this instruction leaves on top of the stack.
@@ -196,7 +180,7 @@ fn Reader.sign_of_use(self, user: Size, is_own: Bool) -> Sign? {
       callee = last_part(@callees[user + distance])
       if callee == "len" {
         :is_collection
-      } else if readers.has(callee) {
+      } else if library.is_named_like_reader(callee) {
         none
       } else {
         :is_handed_on
@@ -210,7 +194,7 @@ fn Reader.sign_of_use(self, user: Size, is_own: Bool) -> Sign? {
 // in a way that can change its size.
 fn is_resized(code: Code, at: Size) -> Bool {
   next = code.instructions[at + 1]
-  if next.opcode is :load_method | :load_attr { return resizing_methods.has(next.name) }
+  if next.opcode is :load_method | :load_attr { return library.is_resizing_method(next.name) }
   (user, above) = consumer(code, at) else return false
 
   // In `counts[key] += 1`, the new item is on top until it's swapped into place.
