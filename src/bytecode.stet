@@ -234,8 +234,6 @@ pub fn Code.reader_made_at(self, at: Size, interest: Interest) -> Size? {
 const has_closure = 8  // A bit of make_function's argument.
 
 // Only a class's body and the top level keep their variables by name.
-pub fn Code.is_class(self) -> Bool { @instructions.any(each => each.opcode == :store_name) }
-
 pub fn Code.members(self) -> Set<Text> {
   Set.of(@instructions.filter(each => each.opcode == :store_name).map(each => each.name))
 }

@@ -1,15 +1,16 @@
 // A class's body runs at its `class` statement, so its reads count as its function's.
-import ./bytecode { Code, Interest, Module }
+import ./bytecode { Code, Interest }
 import ./callees
 import ./flow { Flow }
+import ./scopes { Scopes }
 
 // Maps each call that makes a class to its body's place in Module.codes, if it's of interest.
-pub fn calls_in(module: Module, code: Code, interest: Interest) -> Map<Size, Size> {
+pub fn calls_in(scopes: Scopes, code: Code, interest: Interest) -> Map<Size, Size> {
   var found = Map<Size, Size>()
   copies = callees.calls_by_span(code)
   for at, instruction in code.instructions {
     index = code.reader_made_at(at, interest) else continue
-    if not module.codes[index].is_class() { continue }
+    if not scopes.is_class(index) { continue }
     calls = copies.get(instruction.span) else panic("a class's call has its statement's span")
     for call in calls { found[call] = index }
   }

@@ -4,6 +4,7 @@ import ./callees
 import ./class_bodies
 import ./comprehensions
 import ./operands { Operands }
+import ./scopes { Scopes }
 import ./sort_keys
 import ./stack
 
@@ -45,13 +46,18 @@ pub table Kind  | can_be_certain: Bool {
 pub data Inner { index: Size, kind: Kind }  // `index` is its place in Module.codes.
 
 // Maps each call that runs inner code at once to that code, if it's of interest.
-pub fn run_by_calls(module: Module, code: Code, interest: Interest) -> Map<Size, Inner> {
+pub fn run_by_calls(
+  module: Module,
+  scopes: Scopes,
+  code: Code,
+  interest: Interest,
+) -> Map<Size, Inner> {
   if interest == :locals and not code.instructions.any(each => each.opcode == :load_closure) {
     return Map()
   }
 
   var found = comprehensions_in(module, code, interest)
-  for call, index in class_bodies.calls_in(module, code, interest) {
+  for call, index in class_bodies.calls_in(scopes, code, interest) {
     found[call] = Inner { index, kind: :class_body }
   }
 

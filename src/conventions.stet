@@ -122,8 +122,8 @@ fn never_returns(callee: Str, scope: Size, definitions: Definitions, own_exits: 
 
 // Any of the file's classes may be the one that a method is called on.
 fn no_member_returns(method: Str, definitions: Definitions, own_exits: Set<Size>) -> Bool {
-  candidates = definitions.members.get(method) else return true
-  candidates.all(candidate => candidate is :function(index) and own_exits.has(index))
+  members = definitions.members.get(method) else return true
+  members.all(member => member.definition is :function(index) and own_exits.has(index))
 }
 
 fn is_library_exit(path: Str) -> Bool {

@@ -1,10 +1,10 @@
 // Everything that a file binds to each of its names, so that we can tell what a call may run.
 import ./bytecode { Code, Module }
 import ./callees
+import ./classes { Class, Classes }
 import ./dotted_names { last_part }
-import ./inputs
+import ./inputs { Inputs }
 import ./scopes { Name, Scopes }
-import ./stack
 
 pub type Definition =
   // Its place in Module.codes. A decorator may replace it, which makes it `other`.
@@ -12,107 +12,96 @@ pub type Definition =
   | imported(Text)  // Such as "sys.exit".
   | other
 
-// Calling what one of these returns comes to calling its first argument, or that argument's class.
-const library_wrappers: [Str] = [
-  "contextmanager", "asynccontextmanager", "partial", "partialmethod", "staticmethod",
-  "classmethod", "property", "type",
-]
-
-// A class statement's name and bases, without any keyword such as `metaclass=`.
-data Heading { name: Text, bases: List<Text> }
+// What a class's body assigns to a name. `class` is that body's place in Module.codes.
+pub data Member { class: Size, definition: Definition }
 
 pub type Definitions {
   pub readonly scopes: Scopes,
+  pub readonly inputs: Inputs,
+  pub readonly classes: Classes,
   pub readonly variables: Map<Name, List<Definition>> = Map(),
-  pub readonly members: Map<Text, List<Definition>> = Map(),  // What any class's body defines.
+  pub readonly members: Map<Text, List<Member>> = Map(),  // Those of all the classes.
   pub readonly assigned_attributes: Set<Text> = Set(),
-  pub readonly bases: Map<Size, List<Text>> = Map(),  // For each class, as they're written.
-  classes: Map<Name, List<Size>> = Map(),
-  base_names: Set<Text> = Set(),  // What any class inherits from.
-  headings: Map<Size, Heading> = Map(),
-  statements: Map<Name, List<Size>> = Map(),  // Classes, by the code that they're written in.
-  inputs: List<Map<Size, List<Text>>> = [],   // For each code, as inputs.find gives them.
-  functions: Map<Name, List<Size>> = Map(),   // Each `def` or lambda, even if it's decorated.
+  functions: Map<Name, List<Size>> = Map(),  // Each `def` or lambda, even if it's decorated.
   // The dotted names that each variable is assigned, and the scopes where that's done.
   aliases: Map<Name, List<(Size, Text)>> = Map(),
-  owners: Map<Text, Set<Size>> = Map(),  // The classes that define each member.
 }
 
 pub fn Definitions.new(module: Module) -> Definitions {
-  var found = Definitions { scopes: Scopes.new(module) }
-  wrappers = wrappers_in(module)
+  scopes = Scopes.new(module)
+  inputs = Inputs.new(module)
+  var found = Definitions { classes: Classes.new(module, scopes, inputs), scopes, inputs }
   for scope, code in module.codes {
-    if not code.is_class() {
-      found.functions.get_or_insert(found.scopes.name_of(scope), []).push(scope)
-    }
-
-    for text in code.parameters { found.define(Name { scope, text }, :other) }
-    called = callees.leading_names(code)
-    taken = inputs.find(code, wrappers)
-    for at, instruction in code.instructions {
-      if instruction.opcode == :store_attr { found.assigned_attributes.add(instruction.name) }
-      if instruction.opcode.is_store() {
-        name = found.scopes.name_in(scope, instruction) else panic("a store names a variable")
-        definition = definition_at(code, at, called)
-        found.define(name, definition)
-        if instruction.opcode == :store_name and scope != 0 {
-          found.members.get_or_insert(name.text, []).push(definition)
-          found.owners.get_or_insert(name.text, Set()).add(scope)
-        }
-
-        if definition is :function(index) {
-          found.functions.get_or_insert(name, []).push_unique(index)
-        } else if code.instructions[at - 1].opcode != :call
-            or wrappers.has(last_part(called[at - 1])) {
-          for path in taken.get(at) else [] {
-            found.aliases.get_or_insert(name, []).push((scope, path))
-          }
-        }
-      }
-
-      // A class's body is made into a function, which is passed to a call along with the bases.
-      if instruction.constant is some(:code(inner)) and module.codes[inner].is_class() {
-        name = found.scopes.look_up(scope, found.scopes.name_of(inner).text)
-        found.classes.get_or_insert(name, []).push(inner)
-        (call, _) = stack.consumer(code, at + 1) else panic("a class's body is used")
-        arguments = taken.get(call) else []
-        found.bases[inner] = arguments
-        for base in arguments { found.base_names.add(last_part(base)) }
-
-        has_keywords = code.instructions[call - 1].opcode == :kw_names
-        keyword_count = if has_keywords { taken.get(call - 1)?.size else 0 } else { 0 }
-        found.headings[inner] = Heading {
-          name: last_part(module.codes[inner].name),
-          bases: arguments[keyword_count..].filter(base => not base.starts_with(".")),
-        }
-
-        found.statements.get_or_insert(Name { scope, text: name.text }, []).push(inner)
-      }
-    }
-
-    found.inputs.push(taken)
+    stores = stores_in(code, scope, found.scopes)
+    found.add_variables(code, scope, stores)
+    found.add_members(code, scope, stores)
+    found.add_functions(scope, stores)
   }
 
   found
 }
 
-// An import may have renamed one.
-fn wrappers_in(module: Module) -> Set<Text> {
-  var found = Set.of(library_wrappers.map(name => "{name}"))
-  for code in module.codes {
-    for at, instruction in code.instructions {
-      if instruction.opcode == :import_from and library_wrappers.has(instruction.name) {
-        found.add(code.instructions[at + 1].name)
-      }
-    }
+// An instruction that assigns a variable. If that's a call's result, `callee` is its leading name.
+data Store { at: Size, name: Name, definition: Definition, callee: Text? }
+
+fn stores_in(code: Code, scope: Size, scopes: Scopes) -> List<Store> {
+  var stores = List<Store>()
+  called = callees.leading_names(code)
+  for at, instruction in code.instructions {
+    if not instruction.opcode.is_store() { continue }
+    stores.push(Store {
+      at,
+      name: scopes.name_in(scope, instruction) else panic("a store names a variable"),
+      definition: definition_at(code, at, called),
+      callee: if code.instructions[at - 1].opcode == :call { called[at - 1] } else { none },
+    })
   }
 
-  found
+  stores
 }
 
-// Returns the dotted names of the values that an instruction in this scope takes.
-pub fn Definitions.inputs_at(self, scope: Size, at: Size) -> List<Text> {
-  @inputs[scope].get(at) else []
+fn Definitions.add_variables(edit self, code: Code, scope: Size, stores: [Store]) {
+  for text in code.parameters {
+    @variables.get_or_insert(Name { scope, text }, []).push(:other)
+  }
+
+  for store in stores {
+    @variables.get_or_insert(store.name, []).push(store.definition)
+  }
+}
+
+// An object gets a member from its class's body, or by having an attribute assigned.
+fn Definitions.add_members(edit self, code: Code, scope: Size, stores: [Store]) {
+  for instruction in code.instructions {
+    if instruction.opcode == :store_attr { @assigned_attributes.add(instruction.name) }
+  }
+
+  if not @scopes.is_class(scope) { return }
+  for store in stores {
+    if code.instructions[store.at].opcode != :store_name { continue }
+    member = Member { class: scope, definition: store.definition }
+    @members.get_or_insert(store.name.text, []).push(member)
+  }
+}
+
+// Notes which names may stand for the code at `scope`, or for a function that it assigns.
+fn Definitions.add_functions(edit self, scope: Size, stores: [Store]) {
+  if scope != 0 and not @scopes.is_class(scope) {
+    @functions.get_or_insert(@scopes.name_of(scope), []).push(scope)
+  }
+
+  for store in stores {
+    if store.definition is :function(index) {
+      @functions.get_or_insert(store.name, []).push_unique(index)
+      continue
+    }
+
+    // Only a wrapper's result stands for what it was given.
+    if store.callee is some(callee) and not @inputs.is_wrapper(callee) { continue }
+    for path in @inputs.at(scope, store.at) {
+      @aliases.get_or_insert(store.name, []).push((scope, path))
+    }
+  }
 }
 
 // Returns the file's functions that the dotted name may stand for in this scope.
@@ -138,53 +127,46 @@ fn Definitions.candidates(self, scope: Size, path: Str) -> List<Name> {
   text = last_part(path)
   if path == "self.{text}" {
     own = Name { scope: @scopes.parent(@scopes.look_up(scope, "self").scope), text }
-    is_final = @bases.has(own.scope) and not @base_names.has(@scopes.name_of(own.scope).text)
+    is_final =
+      @classes.is_made(own.scope) and not @classes.is_inherited(@scopes.name_of(own.scope).text)
     if is_final and @variables.has(own) { return [own] }
   }
 
-  owners = @owners.get(text) else return []
-  owners.map(class => Name { scope: class, text })
+  members = @members.get(text) else return []
+  members.map(member => Name { scope: member.class, text })
 }
 
-fn Definitions.define(edit self, name: Name, definition: Definition) {
-  @variables.get_or_insert(name, []).push(definition)
-}
-
-// Whether this class defines the member, or one of its bases in this file does.
-pub fn Definitions.has_member(self, class: Size, text: Str) -> Bool {
-  var seen = Set<Size>(), waiting: List<Size> = [class]
-  while waiting.pop() is some(scope) {
-    bases = @bases.get(scope) else continue
-    if not seen.add(scope) { continue }
-    if @variables.has(Name { scope, text }) { return true }
-    for base in bases {
-      if @classes.get(@scopes.look_up(scope, base)) is some(found) { waiting.extend(found) }
-    }
-  }
-
-  false
+// Whether this class defines the member, or one of its bases in this file does. Any plain name in a
+// heading is followed, since the caller goes on to look at every class's member of that name.
+pub fn Definitions.has_member(self, start: Size, text: Str) -> Bool {
+  @classes.any_in_lineage(
+    start,
+    parents: (body, class) => class.arguments.flat_map(path => @classes.named(@scopes, body, path)),
+    passes: (body, _) => @variables.has(Name { scope: body, text }),
+  )
 }
 
 // Whether "Test" is in the name of this class or of a base, following the bases in this file.
-pub fn Definitions.is_test(self, class: Size) -> Bool {
-  var seen = Set<Size>(), waiting: List<Size> = [class]
-  while waiting.pop() is some(scope) {
-    heading = @headings.get(scope) else continue
-    if not seen.add(scope) { continue }
-    if names_test(heading.name) { return true }
-    for base in heading.bases {
-      if names_test(base) { return true }
-      for name in @resolve(@scopes.parent(scope), base) {
-        if @statements.get(name) is some(found) { waiting.extend(found) }
+// That's enough to end a route, so only real bases count, and each is looked up as Python would.
+pub fn Definitions.is_test(self, start: Size) -> Bool {
+  @classes.any_in_lineage(
+    start,
+    parents: (body, class) => @base_variables(body, class)
+      .flat_map(name => @classes.defining(@scopes, name)),
+    passes: (body, class) => names_test(class.name)
+      or class.bases().any(base => names_test(base))
+      or @base_variables(body, class).any(name => @imports_test(name)),
+  )
+}
 
-        // An import may have renamed it.
-        meanings = @variables.get(name) else continue
-        if meanings.any(each => each is :imported(path) and names_test(path)) { return true }
-      }
-    }
-  }
+fn Definitions.base_variables(self, body: Size, class: Class) -> List<Name> {
+  class.bases().flat_map(base => @resolve(@scopes.parent(body), base))
+}
 
-  false
+// An import may have renamed a test's class.
+fn Definitions.imports_test(self, name: Name) -> Bool {
+  meanings = @variables.get(name) else return false
+  meanings.any(each => each is :imported(path) and names_test(path))
 }
 
 fn names_test(path: Str) -> Bool { last_part(path).contains("Test") }
@@ -198,8 +180,7 @@ fn Definitions.resolve(self, scope: Size, path: Str) -> List<Name> {
 
   var members = List<Name>()
   for name in @resolve(scope, outer) {
-    classes = @statements.get(name) else continue
-    for class in classes { members.push(Name { scope: class, text }) }
+    for class in @classes.defining(@scopes, name) { members.push(Name { scope: class, text }) }
   }
 
   members

@@ -151,7 +151,7 @@ pub fn build(
   var variables = List<Variable>(), ids = Map<Text, VariableId>()
   for name in code.locals {
     // A class keeps `__class__` for its methods. Where its body uses that name, it's an outer one.
-    if name == "__class__" and code.is_class() { continue }
+    if name == "__class__" and defined.scopes.is_class(code.index) { continue }
     if builder.written_elsewhere.has(Write { name, is_update: false }) { continue }
     ids[name] = variables.size
     variables.push(Variable {
@@ -252,7 +252,7 @@ fn Builder.add(edit self, module: Module, code: Code, setting: Setting) {
   // Only a comprehension's assignments count as its function's. After `if any((hit := x) for …)`,
   // only knowing what `any` does would show that hit is set.
   var comprehensions = Set<Size>()
-  for call, inner in closures.run_by_calls(module, code, @interest) {
+  for call, inner in closures.run_by_calls(module, @defined.scopes, code, @interest) {
     if inner.kind == :comprehension { comprehensions.add(inner.index) }
     @add_inner(module, inner, base + call, setting)
   }

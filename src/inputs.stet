@@ -1,8 +1,40 @@
 // Names the values that an instruction stores, returns, enters or passes to a call.
-import ./bytecode { Code, Instruction }
+import ./bytecode { Code, Instruction, Module }
 import ./callees
 import ./dotted_names { last_part }
 import ./stack
+
+// Calling what one of these returns comes to calling its first argument, or that argument's class.
+const library_wrappers: [Str] = [
+  "contextmanager", "asynccontextmanager", "partial", "partialmethod", "staticmethod",
+  "classmethod", "property", "type",
+]
+
+pub type Inputs { wrappers: Set<Text>, by_code: List<Map<Size, List<Text>>> }
+
+pub fn Inputs.new(module: Module) -> Inputs {
+  wrappers = wrappers_in(module)
+  Inputs { by_code: module.codes.map(code => find(code, wrappers)), wrappers }
+}
+
+// Returns the dotted names of the values that an instruction in this scope takes.
+pub fn Inputs.at(self, scope: Size, at: Size) -> List<Text> { @by_code[scope].get(at) else [] }
+
+pub fn Inputs.is_wrapper(self, callee: Str) -> Bool { @wrappers.has(last_part(callee)) }
+
+// An import may have renamed one.
+fn wrappers_in(module: Module) -> Set<Text> {
+  var found = Set.of(library_wrappers.map(name => "{name}"))
+  for code in module.codes {
+    for at, instruction in code.instructions {
+      if instruction.opcode == :import_from and library_wrappers.has(instruction.name) {
+        found.add(code.instructions[at + 1].name)
+      }
+    }
+  }
+
+  found
+}
 
 // Returns the dotted names with which a value may begin, for each instruction that stores, returns
 // or enters it, or passes it to a call. A choice such as `a if b else c` has several. A call's come
@@ -10,7 +42,7 @@ import ./stack
 //
 // Each attribute that's taken on the way counts too, so `get_db().begin()` has "get_db" and
 // ".begin". And a call of one of the `wrappers` has the names of its first argument.
-pub fn find(code: Code, wrappers: Set<Text>) -> Map<Size, List<Text>> {
+fn find(code: Code, wrappers: Set<Text>) -> Map<Size, List<Text>> {
   var inputs = Map<Size, List<Text>>()
   called = callees.leading_names(code)
 

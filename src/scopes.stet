@@ -35,7 +35,10 @@ pub fn Scopes.new(module: Module) -> Scopes {
 // Returns the code that this one is written in.
 pub fn Scopes.parent(self, scope: Size) -> Size { @all[scope].parent }
 
-fn Scopes.is_class(self, scope: Size) -> Bool { scope != 0 and not @all[scope].members.is_empty() }
+// Whether this code is a class's body.
+pub fn Scopes.is_class(self, scope: Size) -> Bool {
+  scope != 0 and not @all[scope].members.is_empty()
+}
 
 // Returns the variable or the member that's assigned by this code's `def` or `class` statement.
 pub fn Scopes.name_of(self, scope: Size) -> Name {

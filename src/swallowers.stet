@@ -26,7 +26,7 @@ pub fn Swallowers.new(definitions: Definitions) -> Swallowers { Swallowers { def
 
 // Whether this instruction may store, return, enter or pass on a swallower.
 pub fn Swallowers.is_taken_at(self, position: Position) -> Bool {
-  @has_any(@definitions.inputs_at(position.scope, position.at), position.scope)
+  @has_any(@definitions.inputs.at(position.scope, position.at), position.scope)
 }
 
 // Whether a value in this scope may be a swallower, if it has one of these dotted names.
@@ -45,13 +45,13 @@ fn Swallowers.has(self, path: Str, scope: Size) -> Bool {
 
   // A class's body sees its own members by their plain names.
   is_member =
-    @definitions.bases.has(scope) and @definitions.variables.has(Name { scope, text: path })
+    @definitions.classes.is_made(scope) and @definitions.variables.has(Name { scope, text: path })
   if is_member and @holders.has(:attribute(path)) { return true }
 
   name = @definitions.scopes.look_up(scope, path)
   class = @definitions.scopes.parent(name.scope)
   @holders.has(:variable(name))
-    or (own_names.has(path) and @definitions.bases.has(class) and @holders.has(:code(class)))
+    or (own_names.has(path) and @definitions.classes.is_made(class) and @holders.has(:code(class)))
     or (@definitions.variables.get(name) is some(candidates)
       and candidates.any(each => each is :function(index) and @holders.has(:code(index))))
 }
@@ -64,7 +64,7 @@ pub fn Swallowers.grow(edit self, flows: [Flow]) -> Bool {
     name = @definitions.scopes.name_of(scope)
     if exit_names.has(name.text) and may_return_true(function) { @add_code(parent) }
     if outlives_exception(function) or @is_swallowing_class(flows, scope) { @add_code(scope) }
-    if @definitions.bases.has(parent) and @returns_own(function) {
+    if @definitions.classes.is_made(parent) and @returns_own(function) {
       @holders.add(:own_maker(name.text))
     }
 
@@ -78,8 +78,8 @@ pub fn Swallowers.grow(edit self, flows: [Flow]) -> Bool {
 
 // Whether this is a class that inherits from a swallower, or whose __exit__ may return true.
 fn Swallowers.is_swallowing_class(self, flows: [Flow], scope: Size) -> Bool {
-  bases = @definitions.bases.get(scope) else return false
-  @has_any(bases, @definitions.scopes.parent(scope))
+  class = @definitions.classes.get(scope) else return false
+  @has_any(class.arguments, @definitions.scopes.parent(scope))
     or exit_names.any(
       text => @definitions.variables.has(Name { scope, text })
         and @definitions.functions_of(scope, text).any(index => may_return_true(flows[index]))
@@ -90,7 +90,7 @@ fn Swallowers.is_swallowing_class(self, flows: [Flow], scope: Size) -> Bool {
 fn Swallowers.returns_own(self, method: Flow) -> Bool {
   var own = Set.of(own_names.map(name => "{name}"))
   for node in method.nodes {
-    inputs = @definitions.inputs_at(node.position.scope, node.position.at)
+    inputs = @definitions.inputs.at(node.position.scope, node.position.at)
     if not inputs.any(path => own.has(path)) { continue }
     if node.instruction.opcode == :return_value { return true }
     if node.instruction.opcode.is_store() and node.instruction.opcode.is_local() {
@@ -121,7 +121,7 @@ fn Swallowers.add_code(edit self, scope: Size) {
 }
 
 fn Swallowers.add_name(edit self, name: Name) {
-  is_member = @definitions.bases.has(name.scope)
+  is_member = @definitions.classes.is_made(name.scope)
   @holders.add(if is_member { :attribute(name.text) } else { :variable(name) })
 }
 
