@@ -13,7 +13,7 @@ pub type VariableId = Size
 
 pub data Variable {
   name: Text,
-  is_parameter: Bool,  // A module's are the names that it's given, such as `__file__`.
+  starts_with_value: Bool,             // A parameter does, and so does a name such as `__file__`.
   is_updated_elsewhere: Bool = false,  // Inner code may change its value, if it has one.
 }
 
@@ -156,7 +156,7 @@ pub fn build(
     ids[name] = variables.size
     variables.push(Variable {
       name,
-      is_parameter: code.parameters.has(name),
+      starts_with_value: code.parameters.has(name),
       is_updated_elsewhere: builder.written_elsewhere.has(Write { name, is_update: true }),
     })
   }

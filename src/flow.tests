@@ -13,8 +13,10 @@ fn Flow.ways_from(self, opcode: bytecode.Opcode) -> List<Way> {
 
 test "assignments, reads and deletions are found" {
   flow = flow_of("def f(a):\n b = a.b\n del a")
-  expect flow.variables
-    == [Variable { name: "a", is_parameter: true }, Variable { name: "b", is_parameter: false }]
+  expect flow.variables == [
+    Variable { name: "a", starts_with_value: true },
+    Variable { name: "b", starts_with_value: false },
+  ]
   expect flow.nodes.map(node => node.action).filter(action => action != :nothing)
     == [:use(0), :assign(1), :delete(0)]
 }

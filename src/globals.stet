@@ -72,7 +72,7 @@ pub fn variables(module: Module) -> List<Variable> {
   assigned.retain(name => not written_elsewhere.has(Write { name, is_update: false }))
   assigned.map(name => Variable {
     name,
-    is_parameter: is_given(name),
+    starts_with_value: is_given(name),
     is_updated_elsewhere: written_elsewhere.has(Write { name, is_update: true }),
   })
 }

@@ -1,17 +1,12 @@
 // Checks every function in a module and its top level, and words what was found.
 import printf
 import ./bytecode { Module, Span }
-import ./class_bodies
-import ./conventions
 import ./definitions { Definitions }
 import ./findings { Finding }
 import ./flags { Flags }
 import ./flow { Flow, VariableId }
-import ./full_loops
-import ./lists { Lists }
-import ./mutation { Signs }
-import ./shortcuts
 import ./story
+import ./survey { Survey }
 import ./top_level
 import ./wording { Remark }
 
@@ -48,20 +43,13 @@ pub fn check(
 
   var warnings = List<Warning>()
   defined = Definitions.new(module)
-  var flows = module.codes.map(code => flow.build(module, defined, code))
-  for edit function in flows { shortcuts.add(edit function) }
-  assumed = conventions.apply(edit flows, defined, distrusts_with)
-  for edit function in flows { class_bodies.rule_out_skipping(edit function) }
-  signs = Signs.new(module, defined.scopes)
-  all_lists = Lists.new(module, defined, flows)
-  for scope, function in flows {
-    var known = flags.find(function, signs.changes_in(function, scope, defined.scopes))
-    full_loops.add(edit known, function, all_lists)
-    warnings.append(warnings_in(function, known, module.lines))
+  file = Survey.new(module, defined, distrusts_with)
+  for scope in 0..module.codes.size {
+    warnings.append(warnings_in(file.flows[scope], file.flags_of_function(scope), module.lines))
   }
 
   if not functions_only {
-    (script, known) = top_level.build(module, defined, assumed, signs, all_lists)
+    (script, known) = top_level.build(file)
     warnings.append(warnings_in(script, known, module.lines))
   }
 

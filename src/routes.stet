@@ -5,9 +5,10 @@ import ./flow { Action, Edge, Flow, VariableId, Way }
 pub data Step { node: Size, edge: Edge }
 
 // Whether the route leaves the variable with a value: the last assignment or deletion that wasn't
-// interrupted is an assignment, or there's none and the variable is a parameter.
+// interrupted is an assignment, or there's none and the variable starts with a value.
 pub spec fn supplies(flow: Flow, variable: VariableId, route: [Step]) -> Bool {
-  last = route.last() else return flow.variables.get(variable) is some(own) and own.is_parameter
+  last =
+    route.last() else return flow.variables.get(variable) is some(own) and own.starts_with_value
   if last.edge.way != :exception and last.node < flow.nodes.size {
     if flow.nodes[last.node].action == :assign(variable) { return true }
     if flow.nodes[last.node].action == :assign_all { return true }
@@ -119,11 +120,11 @@ pub fn arrivals(flow: Flow, variable: VariableId) -> List<Arrivals> {
   claim result.size == flow.nodes.size
 
   var found = List.filled(flow.nodes.size, Arrivals {})
-  is_parameter = flow.variables[variable].is_parameter
-  found[0].add(is_parameter)
-  var waiting: List<(Size, Bool)> = [(0, is_parameter)]
+  starts_with_value = flow.variables[variable].starts_with_value
+  found[0].add(starts_with_value)
+  var waiting: List<(Size, Bool)> = [(0, starts_with_value)]
   while waiting.pop() is some((at, had_value)) {
-    invariant found.size == flow.nodes.size and found[0].has(is_parameter)
+    invariant found.size == flow.nodes.size and found[0].has(starts_with_value)
 
     // Each arrival has had its edges followed, or is waiting for that.
     invariant every other in 0..found.size {
@@ -173,7 +174,7 @@ pub fn leaves_unset(flow: Flow, variable: VariableId, route: [Step], end: Size) 
     leads_to(flow, variable, route, end) and not supplies(flow, variable, route)
   }
 
-  var at: Size = 0, has_value = flow.variables[variable].is_parameter
+  var at: Size = 0, has_value = flow.variables[variable].starts_with_value
   for done, step in route {
     invariant leads_to(flow, variable, route[..done], at)
     invariant has_value == supplies(flow, variable, route[..done])

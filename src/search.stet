@@ -226,7 +226,7 @@ fn explore(flow: Flow, flags: Flags, guide: Guide, remembered: [Text], max_visit
   proved require guide.is_complete(flow)
   claim if result is :no_route { is_out_of_reach(flow, flags, guide) }
 
-  start = Place { node: 0, has_value: flow.variables[guide.variable].is_parameter }
+  start = Place { node: 0, has_value: flow.variables[guide.variable].starts_with_value }
   start_distance = guide.distances[start.index()] else {
     proof start_is_cut_off(flow, flags, guide)
     return :no_route

@@ -3,35 +3,26 @@
 //
 // A function can't assign a variable that's checked, or a flag. So a route only has to go into a
 // call to reach a read there, and one copy of each function does for all its calls.
-import ./bytecode { Code, Instruction, Module }
-import ./class_bodies
-import ./conventions { Conventions }
+import ./bytecode { Instruction, Module }
 import ./definitions { Definitions }
 import ./flags { Flags }
 import ./flow { Action, Edge, Flow, Node, Variable, VariableId }
 import ./followed_calls
 import ./full_loops
 import ./globals
-import ./lists { Lists }
-import ./mutation { Signs }
 import ./probes
 import ./scopes { Name }
 import ./search { Goal }
-import ./shortcuts
+import ./survey { Survey }
 
-pub fn build(
-  module: Module,
-  defined: Definitions,
-  assumed: Conventions,
-  signs: Signs,
-  all_lists: Lists,
-) -> (Flow, Flags) {
-  var linker = Linker.new(module, defined), waiting = Deque<Size>()
+pub fn build(file: Survey) -> (Flow, Flags) {
+  module = file.module
+  var linker = Linker.new(module, file.defined), waiting = Deque<Size>()
   waiting.push_back(0)
   while waiting.pop_front() is some(scope) {
     if linker.starts.has(scope) { continue }
     known_count = linker.calls.size
-    linker.add(module, flow_of(module, defined, scope, assumed), scope)
+    linker.add(module, file.flow_for_globals(scope), scope)
     for call in linker.calls[known_count..] { waiting.push_back(call.callee) }
   }
 
@@ -42,36 +33,12 @@ pub fn build(
 
   var script = Flow.new(module.codes[0].name, take linker.variables, take linker.nodes)
   trust_reads(edit script)
-  var known = flags.find(script, signs.all_changes())
-  full_loops.add(edit known, script, all_lists)
+  var known = file.flags_of_script(script)
   forget_replaced(edit known, script)
   forget_callers(edit known, linker.calls, module)
   require_definitions(edit known, linker.calls, script)
   trust_safe_probes(edit script, known)
   (script, known)
-}
-
-// `scope` is a place in Module.codes.
-fn flow_of(module: Module, defined: Definitions, scope: Size, assumed: Conventions) -> Flow {
-  var function = flow.build(module, defined, as_function(module.codes[scope]), :globals)
-  shortcuts.add(edit function)
-  assumed.apply_to(edit function, scope)
-  class_bodies.rule_out_skipping(edit function)
-  function
-}
-
-// Returns the top level with its variables loaded and stored as a function's globals are.
-fn as_function(take code: Code) -> Code {
-  for edit instruction in code.instructions {
-    instruction.opcode = match instruction.opcode {
-      :load_name => :load_global
-      :store_name => :store_global
-      :delete_name => :delete_global
-      else => instruction.opcode
-    }
-  }
-
-  code
 }
 
 // The caller and the callee are places in Module.codes.
