@@ -105,3 +105,23 @@ test "of many functions' reads of one variable, just the unguarded are reported"
   for number, read in reads { source.add("def f{number}():\n {read}\nf{number}()\n") }
   expect verdicts(source) == reads.filter(read => read == "x").map(_ => "x?").join(" ")
 }
+
+// Only the second call gets to the read, once the first has emptied rows. So the route has to
+// forget what it knew of the parameter as it goes into that call.
+test "a function that calls itself starts afresh with its own flags and lists" {
+  (first_call, second_call) = each(("a", "pass"), ("len(a)", "for r in a: return"))
+  expect verdicts("""
+    def f(a):
+        if {first_call}:
+            rows.clear()
+            return f([])
+        {second_call}
+        for r in rows: return
+        x
+    rows = g()
+    assert len(rows)
+    f([1])
+    x = 1
+    """)
+    == "x?"
+}

@@ -170,7 +170,8 @@ fn forget_replaced(edit known: Flags, script: Flow) {
 }
 
 // A route never comes back from a call, so it's done with the caller's own flags. That leaves
-// nothing known of a function's parameters, even if it calls itself.
+// nothing known of a function's parameters, even if it calls itself. Otherwise a read could be
+// missed that only the second call gets to, once the first has emptied a global list.
 fn forget_callers(edit known: Flags, followed: [Call], module: Module) {
   for call in followed {
     for text in module.codes[call.caller].locals {
