@@ -153,10 +153,10 @@ These scripts compare the tool with what Python really does:
 |-|-|
 | real_runs.py | That the flow matches Python. It makes up hundreds of functions, runs them every way that they can go, and compares the reads that failed with those that were reported. |
 | real_routes.py | The lines that you're shown. Some run has to follow them and fail, and none that follows them may find a value. |
-| needless.py | That a route shows an exception that the failure needs, and none from an unrelated `try` or `with`. |
+| needless_exceptions.py | That a route shows an exception that the failure needs, and none from an unrelated `try` or `with`. |
 | real_scripts.py | The same comparison as real_runs.py, for scripts whose functions call one another. That a top level gets the verdicts that a function would, and that checking it leaves the functions' reports alone. |
 | globals.py | Which names are built in, or given to a module. |
-| interruptions.py | Which instructions can raise, by having Python raise at each kind, and which `except` clauses an exception can get past. |
+| raising.py | Which instructions can raise, by having Python raise at each kind, and which `except` clauses an exception can get past. |
 | clauses.py | Which `except` clauses can fail or be passed, for each built-in name and each meaning that a file can give one. |
 | literals.py | Which lists, sets and dicts can raise as they're built, or be empty, at each size. |
 | laziness.py | Which comprehensions and generators run at once. |

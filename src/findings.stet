@@ -2,7 +2,7 @@
 import ./bytecode { Span }
 import ./flags { Flags }
 import ./flow { Flow, VariableId }
-import ./interruptions
+import ./needless_exceptions
 import ./routes { Step, leads_to, supplies }
 import ./search { Goal, Route, arrives_unset }
 import ./suspects { Batch }
@@ -207,7 +207,7 @@ fn find_among(
       continue
     }
 
-    route = interruptions.leave_out(flow, flags, goal, shortest)
+    route = needless_exceptions.leave_out(flow, flags, goal, shortest)
     if not (ends.has(route.end) and routes.leaves_unset(flow, variable, route.steps, route.end)) {
       panic("the search returned a route that doesn't leave the variable unset")
     }

@@ -42,11 +42,11 @@ pub data Node {
   leading_name: Text,  // That of the function that it calls, as callees.stet explains.
   action: Action,
   edges: List<Edge>,
-  handler: Size?,            // Where an exception would go, even if this instruction raises none.
-  can_be_certain: Bool,      // This is false in some inner code, as closures.Kind says.
-  has_full_literal: Bool,    // It's a get_iter, for a literal that isn't empty.
-  is_checked: Bool = true,   // If not, its read is never reported, though it may fail.
-  sources: List<Size> = [],  // The nodes that have an edge to this one.
+  handler: Size?,              // Where an exception would go, even if this instruction raises none.
+  can_be_certain: Bool,        // This is false in some inner code, as closures.Kind says.
+  has_nonempty_literal: Bool,  // It's a get_iter, for a literal that isn't empty.
+  is_checked: Bool = true,     // If not, its read is never reported, though it may fail.
+  sources: List<Size> = [],    // The nodes that have an edge to this one.
 }
 
 // Its nodes go from `start` up to `end`. The node `entry` jumps to them, or goes on and skips them.
@@ -245,7 +245,7 @@ fn Builder.add(edit self, module: Module, code: Code, setting: Setting) {
       edges,
       handler,
       can_be_certain: setting.can_be_certain,
-      has_full_literal: known.full_loops.has(at),
+      has_nonempty_literal: known.nonempty_loops.has(at),
     })
   }
 

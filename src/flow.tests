@@ -43,7 +43,7 @@ test "unpacking a literal raises only if it's the wrong size" {
 }
 
 // In these statements, some other instruction raises too, so a verdict wouldn't show that this one
-// had lost its edge. test/interruptions.py tries the rest.
+// had lost its edge. test/raising.py tries the rest.
 test "an instruction can raise even if its neighbors can too" {
   (opcode, statement): (bytecode.Opcode, Str) = each(
     (:get_iter, "for b in a: pass"),

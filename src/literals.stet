@@ -4,8 +4,8 @@ import ./bytecode { Code, Instruction }
 import ./stack
 
 pub data Known {
-  harmless: Set<Size> = Set(),    // The instructions that can't raise, given their operands.
-  full_loops: Set<Size> = Set(),  // Each get_iter whose operand isn't empty.
+  harmless: Set<Size> = Set(),        // The instructions that can't raise, given their operands.
+  nonempty_loops: Set<Size> = Set(),  // Each get_iter whose operand isn't empty.
 }
 
 data Literal {
@@ -24,7 +24,7 @@ pub fn find(code: Code) -> Known {
     operands = waiting.swap_remove(at) else Map()
     if is_harmless(instruction, operands) { known.harmless.add(at) }
     if instruction.opcode == :get_iter and operands.get(0)?.has_items == true {
-      known.full_loops.add(at)
+      known.nonempty_loops.add(at)
     }
 
     literal = made_by(instruction, operands) else continue

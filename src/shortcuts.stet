@@ -5,7 +5,7 @@ import ./flow { Flow }
 pub fn add(edit function: Flow) {
   for at in 0..function.nodes.size {
     match function.nodes[at].instruction.opcode {
-      :get_iter => enter_full_loop(edit function, at)
+      :get_iter => enter_literal_loop(edit function, at)
       :check_eg_match => leave_star_clause(edit function, at)
       :prep_reraise_star => function.set_plausible(at + 2, :next, false)
       else => {}
@@ -14,9 +14,10 @@ pub fn add(edit function: Flow) {
 }
 
 // A loop over `(1, 2)`, `[a, b]` or `range(3)` runs at least once.
-fn enter_full_loop(edit function: Flow, get_iter: Size) {
+fn enter_literal_loop(edit function: Flow, get_iter: Size) {
   if function.nodes[get_iter + 1].instruction.opcode != :for_iter { return }
-  if not function.nodes[get_iter].has_full_literal and not follows_full_range(function, get_iter) {
+  if not function.nodes[get_iter].has_nonempty_literal
+      and not follows_nonempty_range(function, get_iter) {
     return
   }
 
@@ -25,7 +26,7 @@ fn enter_full_loop(edit function: Flow, get_iter: Size) {
   function.add_jump(get_iter, get_iter + 2)
 }
 
-fn follows_full_range(function: Flow, at: Size) -> Bool {
+fn follows_nonempty_range(function: Flow, at: Size) -> Bool {
   source = function.before(at) else return false
   source.leading_name == "range"
     and source.instruction.opcode == :call

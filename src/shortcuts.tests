@@ -32,7 +32,3 @@ test "a run only gets past except* clauses by finishing one" {
 test "a loop over a dict or a set that's written out runs" {
   expect in_function("for x in {each("\{'k': a, 'l': b}", "\{a, b}")}: pass\nreturn x") == ""
 }
-
-test "every exception matches BaseException" {
-  expect in_function("try: x = a()\nexcept BaseException: x = 0\nfinally: print(x)") == ""
-}

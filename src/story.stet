@@ -3,7 +3,7 @@
 import ./findings { Finding }
 import ./flags { Flags }
 import ./flow { Flow }
-import ./full_loops
+import ./list_flags
 import ./wording { Remark, Reported }
 
 pub fn tell(flow: Flow, known: Flags, lines: [Text], finding: Finding) -> List<Remark> {
@@ -32,7 +32,7 @@ pub fn tell(flow: Flow, known: Flags, lines: [Text], finding: Finding) -> List<R
 
     remark = wording.remark(flow, lines, reported, steps[..position + 1]) else continue
     next_told = position
-    missed_checks.extend(full_loops.missed_checks(flow, known, steps[..position + 1]))
+    missed_checks.extend(list_flags.missed_checks(flow, known, steps[..position + 1]))
 
     // A pattern is tested in several pieces, and only the last one's outcome counts.
     later = remarks[remarks.size - 1]

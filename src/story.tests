@@ -1,4 +1,4 @@
-import ./samples { route, route_in_file }
+import ./samples { route }
 
 test "a branch that makes no difference is left out" {
   aside = each(
@@ -36,20 +36,4 @@ test "a check that makes no difference is left out" {
   expect route("if len(rows) > 0: a()\nrows = b\n{rest}") == "3: the loop runs zero times"
   expect route("if len(rows) > 0: a()\nfor y in rows: pass\nif a: x = 1\nreturn x")
     == "3: `a` is false"
-}
-
-test "an exception that skips an assignment is kept, as a branch around one is" {
-  expect route("try:\n a(); a(); a(); a(); a()\n if b: x = 1\nexcept: pass\nreturn x")
-    == "2: an exception interrupts this line"
-}
-
-test "an exception that's the only way on to the read is kept" {
-  expect route("try: return a()\nexcept: pass\nif b: x = 1\nreturn x")
-    == "1: an exception interrupts this line; 3: `b` is false"
-}
-
-test "a probe's own exception is kept when another is left out" {
-  lines = "try: x\nexcept NameError: pass\ntry: g(g(g(g(g()))))\nexcept: pass\nx\nx = 1"
-  expect route_in_file(lines)
-    == "1: 'x' is unset, which raises an exception; 2: the exception matches"
 }

@@ -6,7 +6,7 @@ import ./conventions { Conventions }
 import ./definitions { Definitions }
 import ./flags { Flags }
 import ./flow { Flow }
-import ./full_loops
+import ./list_flags
 import ./lists { Lists }
 import ./mutation { Changes, Signs }
 import ./shortcuts
@@ -89,6 +89,6 @@ pub fn Survey.flags_of_script(self, script: Flow) -> Flags {
 
 fn Survey.flags_in(self, function: Flow, changes: Changes) -> Flags {
   var known = flags.find(function, changes)
-  full_loops.add(edit known, function, @all_lists)
+  list_flags.add(edit known, function, @all_lists)
   known
 }

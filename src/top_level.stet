@@ -8,8 +8,8 @@ import ./definitions { Definitions }
 import ./flags { Flags }
 import ./flow { Action, Edge, Flow, Node, Variable, VariableId }
 import ./followed_calls
-import ./full_loops
 import ./globals
+import ./list_flags
 import ./probes
 import ./scopes { Name }
 import ./search { Goal }
@@ -177,7 +177,7 @@ fn forget_callers(edit known: Flags, followed: [Call], module: Module) {
     for text in module.codes[call.caller].locals {
       name = Name { scope: call.caller, text }
       known.forget(call.node, :call, name.qualified())
-      known.forget(call.node, :call, full_loops.flag_of(name))
+      known.forget(call.node, :call, list_flags.flag_of(name))
     }
   }
 }
