@@ -1,11 +1,9 @@
-import ./bytecode { Python }
-import ./definitions { Definitions }
+import ./samples { flow_of }
 
 // Returns the flags that are contradicted by leaving the function's instructions in order, and by
 // taking or not taking each branch as `jumps` says.
 fn contradicted(body: Str, jumps: [Bool]) -> Text {
-  module = Python.disassemble("def f(a, b):\n " + body.replace("\n", "\n "))
-  function = flow.build(module, Definitions.new(module), module.codes[1])
+  function = flow_of("def f(a, b):\n " + body.replace("\n", "\n "))
   var steps = List<Step>(), branches = 0
   for at, node in function.nodes {
     if node.edges.is_empty() { continue }

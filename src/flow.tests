@@ -1,9 +1,5 @@
-import ./bytecode { Python }
-
-fn flow_of(source: Str) -> Flow {
-  module = Python.disassemble(source)
-  build(module, Definitions.new(module), module.codes[1])
-}
+import ./bytecode
+import ./samples { flow_of }
 
 // Lists the ways out of the first instruction that has this opcode.
 fn Flow.ways_from(self, opcode: bytecode.Opcode) -> List<Way> {

@@ -1,9 +1,7 @@
-import ./bytecode { Python }
-import ./definitions { Definitions }
+import ./samples { flow_of }
 
 test "the check on a route refuses one that assigns, skips a step or ends elsewhere" {
-  module = Python.disassemble("def f():\n x = 1\n del x\n return x")
-  function = flow.build(module, Definitions.new(module), module.codes[1])
+  function = flow_of("def f():\n x = 1\n del x\n return x")
   read = function.nodes.size - 2
   steps = List.filled_by(read, node => Step { node, edge: function.nodes[node].edges[0] })
   expect leaves_unset(function, 0, steps, read)

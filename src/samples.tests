@@ -1,5 +1,7 @@
 // Helpers for tests that check a sample of Python.
 import ./bytecode { Python }
+import ./definitions { Definitions }
+import ./flow { Flow }
 import ./report
 
 // Lists the doubtful reads in brief, as in "x? y!", where ? is "may be unset" and ! is "certainly".
@@ -25,3 +27,9 @@ pub fn route_in_file(source: Str, first_line: Int = 1) -> Text {
 
 // The same for a function's body, whose lines count from its start.
 pub fn route(body: Str) -> Text { route_in_file(function_with(body), first_line: 2) }
+
+// Returns the flow of a file's first function, as it's built, before any convention is applied.
+pub fn flow_of(source: Str) -> Flow {
+  module = Python.disassemble(source)
+  flow.build(module, Definitions.new(module), module.codes[1])
+}

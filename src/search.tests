@@ -1,7 +1,5 @@
-import ./bytecode { Python }
-import ./definitions { Definitions }
 import ./mutation { Changes }
-import ./samples { in_function, route, verdicts }
+import ./samples { flow_of, in_function, route, verdicts }
 
 test "a flag that's tested twice is remembered" {
   expect in_function("if a: x = 1\nb(a)\nif a: return x") == ""
@@ -65,12 +63,11 @@ test "many flags don't make the search explode" {
 }
 
 test "a search gives up when it has made too many visits" {
-  module = Python.disassemble("""
+  function = flow_of("""
     def f(a, b, c):
         if a and b and c or not a and b and c or not b and c or not c: x = 1
         return x
     """)
-  function = flow.build(module, Definitions.new(module), module.codes[1])
   known = flags.find(function, Changes {})
   goal = Goal { variable: 3, ends: [function.nodes.size - 2] }
   expect unset_route(function, known, goal) is none
