@@ -70,7 +70,9 @@ pub fn run_by_calls(
 
 fn comprehensions_in(module: Module, code: Code, interest: Interest) -> Map<Size, Inner> {
   var found = Map<Size, Inner>()
-  operands = Operands.new(code)
+
+  // class_bodies.as_function hides the loads of a class's members, which would lose the trail.
+  operands = Operands.new(module.codes[code.index])
   for call, start in callees.starts(code) {
     called = comprehensions.called_at(module, operands, call) else continue
     index = code.reader_made_at(called.maker, interest) else continue

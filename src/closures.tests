@@ -85,6 +85,10 @@ test "a class's reads are its function's, and never certain" {
   expect route("if a: x = 1\nclass C:\n y = x") == "1: `a` is false"
 }
 
+test "a class's comprehension may go over one of its own members" {
+  expect in_function("if a: x = 1\nclass C:\n y = rows\n z = [x for r in y]") == "x?"
+}
+
 test "a class's body always runs, so only a read that it may skip is reported again" {
   expect in_function("if a: x = 1\nclass C: y = [b(x), [a for r in rows]]\nreturn x") == "x?"
   expect in_function("if a: x = 1\nclass C:\n if b: y = x\nreturn x") == "x? x?"
