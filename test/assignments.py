@@ -7,6 +7,7 @@ difference to it.
 import itertools
 import types
 
+from reference import raises_name_error
 from tool import expect_reports_just_if
 
 # Each gives a the value #. c is true.
@@ -50,12 +51,7 @@ def change(value):
 
 def fails(source):
     names = dict(c=True, box=types.SimpleNamespace(items={}), change=change)
-    try:
-        exec(source, names)
-    except NameError as error:
-        assert "'x'" in str(error), source
-        return True
-    return False
+    return raises_name_error(exec, source, names, about="x")
 
 
 def main():

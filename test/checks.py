@@ -3,9 +3,9 @@
 
 A slip here removes a report in silence, so none of these is left to chance.
 """
-import contextlib
 import itertools
 
+from reference import defined_by, raises_name_error
 from tool import expect_reports_just_if, reports_on_each
 
 NUMBERS = ["-1", "0", "1", "2", "1" + "0" * 30]
@@ -27,21 +27,7 @@ PLACES = [
 
 KINDS = [list, tuple, set, dict.fromkeys, lambda items: "".join(map(str, items))]
 ARGUMENTS = [(), (0,), (0, 0), ([],), ([0],), ({0},), (slice(None),), ("0",)]
-
-
-def raises_name_error(function, *arguments):
-    try:
-        with contextlib.suppress(AssertionError, AttributeError, TypeError, LookupError, ValueError):
-            function(*arguments)
-    except NameError:
-        return True
-    return False
-
-
-def defined_by(source):
-    names = {}
-    exec(source, names)
-    return names["f"]
+MISTAKES = (AssertionError, AttributeError, TypeError, LookupError, ValueError)
 
 
 def try_checks():
@@ -52,7 +38,8 @@ def try_checks():
         sources.append(f"def f(rows, a):\n rows = list(rows)\n {body}\n")
 
     def fails(source):
-        return any(raises_name_error(defined_by(source), [0] * size, a) for size in range(3) for a in (0, 1))
+        function = defined_by(source)
+        return any(raises_name_error(function, [0] * size, a, ignoring=MISTAKES) for size in range(3) for a in (0, 1))
 
     expect_reports_just_if(fails, sources, "checks")
 
@@ -63,7 +50,7 @@ def try_methods():
     sources = [f"def f(rows, a):\n assert len(rows)\n rows.{name}(*a)\n for x in rows: pass\n return x\n" for name in methods]
     for name, source, reports in zip(methods, sources, reports_on_each(sources, "methods")):
         function = defined_by(source)
-        has_failed = any(raises_name_error(function, kind([0]), a) for kind in KINDS for a in ARGUMENTS)
+        has_failed = any(raises_name_error(function, kind([0]), a, ignoring=MISTAKES) for kind in KINDS for a in ARGUMENTS)
         assert bool(reports) == (has_failed or name.startswith("__")), name
 
 

@@ -7,6 +7,7 @@ import builtins
 import itertools
 import keyword
 
+from reference import raises_name_error
 from tool import expect_reports_just_if
 
 NAMES = [name for name in vars(builtins) if not keyword.iskeyword(name) and name != "__debug__"]
@@ -45,11 +46,8 @@ def fails(source):
         def risky():
             raise kind
 
-        try:
-            exec(source, dict(risky=risky, raised=raised))
-        except NameError as error:
-            if "'x'" in str(error):
-                return True
+        if raises_name_error(exec, source, dict(risky=risky, raised=raised), about="x"):
+            return True
     return False
 
 

@@ -10,6 +10,7 @@ import itertools
 import sys
 import types
 
+from reference import defined_by, raises_name_error
 from tool import expect_reports_just_if
 
 # In these, # is a name, and CALL is the statement that's tried. The function f makes that call.
@@ -127,15 +128,9 @@ def fails(source):
     vars(other).update(dict.fromkeys(FUNCTION_NAMES, returns), forgiving=lambda _: returns)
     other.Base = type("Base", (), {"die": returns, "fail": returns})
     other.Tests = types.SimpleNamespace(Job=other.Base)
-    names = dict(Oops=Oops, __builtins__=dict(vars(builtins), die=returns))
-    exec(source, names)
-    try:
-        with contextlib.suppress(Oops, SystemExit, AssertionError), contextlib.redirect_stderr(io.StringIO()):
-            names["f"]()
-    except NameError as error:
-        assert "'x'" in str(error), error
-        return True
-    return False
+    function = defined_by(source, Oops=Oops, __builtins__=dict(vars(builtins), die=returns))
+    with contextlib.redirect_stderr(io.StringIO()):
+        return raises_name_error(function, about="x", ignoring=(Oops, SystemExit, AssertionError))
 
 
 def main():

@@ -3,10 +3,10 @@
 
 A slip about a flag removes a report in silence, so none of these is left to chance.
 """
-import contextlib
 import itertools
 import warnings
 
+from reference import raises_name_error
 from tool import reports_on
 
 SCALARS = ["None", "True", "False", "0", "1", "2", "-1", "''", "'r'", "'1'", "b''", "b'r'"]
@@ -38,13 +38,8 @@ OTHER_ASSIGNMENTS = ["a, b = b, #", "b, a = #, b", "a = b or #", "a = b if b els
 
 
 def fails(function):
-    for a, b in itertools.product(VALUES, [None, 1, 2]):
-        try:
-            with contextlib.suppress(TypeError, AttributeError):
-                function(a, b)
-        except NameError:
-            return True
-    return False
+    pairs = itertools.product(VALUES, [None, 1, 2])
+    return any(raises_name_error(function, a, b, ignoring=(TypeError, AttributeError)) for a, b in pairs)
 
 
 def compare(bodies, is_exact):

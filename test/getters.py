@@ -6,6 +6,7 @@ Python shows whether the loop that follows can run zero times.
 import itertools
 import types
 
+from reference import raises_name_error
 from tool import expect_reports_just_if
 
 # Each is a function's body. box.jobs, STATE["jobs"] and JOBS all get emptied.
@@ -81,14 +82,7 @@ def fails(source):
     names = dict(box=types.SimpleNamespace(jobs=[0]), STATE=dict(jobs=[0]), JOBS=[0], LAST=[], look=len)
     kept = [names["box"].jobs, names["STATE"]["jobs"], names["JOBS"]]
     names["flush"] = lambda: [jobs.clear() for jobs in [*kept, names["box"].jobs, names["STATE"]["jobs"], names["LAST"]]]
-    try:
-        exec(source, names)
-    except NameError as error:
-        assert "'x'" in str(error), source
-        return True
-    except StopIteration:
-        pass
-    return False
+    return raises_name_error(exec, source, names, about="x", ignoring=StopIteration)
 
 
 expect_reports_just_if(fails, list(programs()), "getters")

@@ -6,6 +6,7 @@ import pathlib
 import subprocess
 import sys
 
+from reference import raises_name_error
 from tool import expect_reports_just_if
 
 
@@ -23,11 +24,7 @@ def main():
     names -= {"__debug__", *keyword.kwlist}  # These can't be assigned.
 
     def fails(source):
-        try:
-            exec(source, {**dict.fromkeys(given), "__builtins__": builtins})
-        except NameError:
-            return True
-        return False
+        return raises_name_error(exec, source, {**dict.fromkeys(given), "__builtins__": builtins})
 
     uses = ["# = #", "del #; # = 1", "# = 1; del #; #"]
     expect_reports_just_if(fails, [use.replace("#", name) for name in sorted(names) for use in uses], "names")

@@ -2,6 +2,7 @@
 """Reads x from each kind of inner code, in each setting, and has Python show whether that can fail."""
 import itertools
 
+from reference import raises_name_error, run_and_call
 from tool import expect_reports_just_if, reports_on
 
 # Each is a callee and its arguments, which hold a lambda in place of KEY.
@@ -118,12 +119,7 @@ def fails(source):
     for a, b, flag in itertools.product([False, True], repeat=3):
         names = dict(keep=lambda *_, **__: None, G=flag, Q=[], a=1, arguments=(a, b, [1, 2]))
         names["sort"] = names["keep"]
-        try:
-            exec(source, names)
-            if "f" in names:
-                names["f"](*names["arguments"])
-        except NameError as error:
-            assert "'x'" in str(error), error
+        if raises_name_error(run_and_call, source, names, *names["arguments"], about="x"):
             return True
     return False
 

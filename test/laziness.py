@@ -5,6 +5,7 @@ Python shows whether it ran before that. If it didn't, the read mustn't be repor
 """
 import itertools
 
+from reference import raises_name_error, run_and_call
 from tool import expect_reports_just_if, reports_on
 
 GENERATOR = "(x for _ in rows)"
@@ -48,14 +49,7 @@ NAMESAKES = [
 
 
 def fails(source):
-    names = dict(keep=lambda *items: items)
-    try:
-        exec(source, names)
-        if "f" in names:
-            names["f"]([0])
-    except NameError:
-        return True
-    return False
+    return raises_name_error(run_and_call, source, dict(keep=lambda *items: items), [0])
 
 
 def main():

@@ -3,8 +3,7 @@
 
 Python shows whether building it can raise, and whether a loop over it can run zero times.
 """
-import contextlib
-
+from reference import defined_by, raises_name_error
 from tool import expect_reports_just_if
 
 SIZES = [0, 1, 2, 3, 4, 15, 16, 17, 18, 30, 31, 35, 40]
@@ -25,15 +24,8 @@ def literals():
 
 
 def fails(source):
-    names = {}
-    exec(source, names)
-    for odd in [[], 1, (), (1,)]:
-        try:
-            with contextlib.suppress(TypeError):
-                names["f"](odd)
-        except NameError:
-            return True
-    return False
+    function = defined_by(source)
+    return any(raises_name_error(function, odd, ignoring=TypeError) for odd in [[], 1, (), (1,)])
 
 
 def main():

@@ -7,6 +7,7 @@ shown without that statement. Otherwise the route has to have the exception.
 import contextlib
 import itertools
 
+from reference import raises_name_error
 from tool import reports_on_each
 
 # The search takes the shortest route, so it's tempted by the exception that skips a long body.
@@ -60,12 +61,10 @@ def forms(script):
 
 
 def fails(source, log):
-    for a, rows in itertools.product([None, 1], [[], [0]]):
-        try:
-            exec(source, dict(a=a, b=bool, rows=rows, log=log, suppress=contextlib.suppress))
-        except NameError:
-            return True
-    return False
+    return any(
+        raises_name_error(exec, source, dict(a=a, b=bool, rows=rows, log=log, suppress=contextlib.suppress))
+        for a, rows in itertools.product([None, 1], [[], [0]])
+    )
 
 
 def refuse(number):

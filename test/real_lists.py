@@ -8,6 +8,7 @@ import itertools
 import random
 import sys
 
+from reference import raises_name_error
 from tool import reports_on_each
 
 # The empty ones matter most, and a single item is the easiest to lose.
@@ -73,12 +74,8 @@ def fails(source):
         names = dict(box=box, keep=kept.append, drain=lambda rows: rows.clear())
         names.update(choose=lambda: next(choices, False), items=lambda: [0] * next(choices, False))
         names.update(flush=lambda *_: [each.clear() for each in [box.rows, *kept]])
-        try:
-            exec(code, names)
-        except NameError:
+        if raises_name_error(exec, code, names, ignoring=(AssertionError, TypeError, AttributeError, LookupError, RuntimeError)):
             return True
-        except (AssertionError, TypeError, AttributeError, LookupError, RuntimeError):
-            pass
     return False
 
 

@@ -5,10 +5,10 @@ The methods come from Python's own types, so this doesn't share the program's li
 """
 import array
 import collections
-import contextlib
 import io
 import itertools
 
+from reference import raises_name_error
 from tool import reports_on
 
 KINDS = [
@@ -102,13 +102,11 @@ def argument_lists():
 
 
 def fails(function):
-    for kind, items, b in itertools.product(KINDS, [[], [0]], [0, *argument_lists()]):
-        try:
-            with contextlib.suppress(TypeError, AttributeError, LookupError, ValueError, EOFError, NotImplementedError):
-                function(kind(items), b)
-        except NameError:
-            return True
-    return False
+    mistakes = (TypeError, AttributeError, LookupError, ValueError, EOFError, NotImplementedError)
+    return any(
+        raises_name_error(function, kind(items), b, ignoring=mistakes)
+        for kind, items, b in itertools.product(KINDS, [[], [0]], [0, *argument_lists()])
+    )
 
 
 def around(statement, test="a", start="pass"):

@@ -2,9 +2,9 @@
 """Gets each kind of context manager to a `with` in each way, and expects a report just if Python's
 run goes on past the exception.
 """
-import contextlib
 import itertools
 
+from reference import defined_by, raises_name_error
 from tool import expect_reports_just_if
 
 START = "from contextlib import *\nfrom functools import *\n"
@@ -161,14 +161,7 @@ def risky():
 
 
 def fails(source):
-    names = dict(Oops=Oops, risky=risky)
-    exec(source, names)
-    try:
-        with contextlib.suppress(Oops):
-            names["f"]()
-    except UnboundLocalError:
-        return True
-    return False
+    return raises_name_error(defined_by(source, Oops=Oops, risky=risky), kind=UnboundLocalError, ignoring=Oops)
 
 
 def main():

@@ -5,6 +5,7 @@ An update such as `n += 1` needs a value, so it can't supply the first. But it c
 """
 import itertools
 
+from reference import defined_by, raises_name_error
 from tool import expect_reports_just_if
 
 OPERATORS = ["+", "-", "*", "/", "//", "%", "**", "@", "<<", ">>", "&", "|", "^"]
@@ -38,21 +39,8 @@ class One(int):
     __matmul__ = __rmatmul__ = int.__mul__
 
 
-def attempt(function):
-    try:
-        function()
-    except NameError:
-        pass
-
-
 def fails(source):
-    names = dict(one=One(1), attempt=attempt)
-    exec(source, names)
-    try:
-        names["f"]([])
-    except NameError:
-        return True
-    return False
+    return raises_name_error(defined_by(source, one=One(1), attempt=raises_name_error), [])
 
 
 def main():
