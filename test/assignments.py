@@ -8,6 +8,7 @@ import itertools
 import types
 
 from reference import raises_name_error
+from templates import fill
 from tool import expect_reports_just_if
 
 # Each gives a the value #. c is true.
@@ -59,7 +60,7 @@ def main():
     pairs = [(start.replace("#", value), middle) for start, middle in pairs for value in ["[]", "list()", "False"]]
     pairs += itertools.product(ALONE, LOOKS)
     scripts = [f"{start}\nif a: x = 1\n{middle}\nif a: x" for start, middle in pairs]
-    functions = ["def f():\n " + script.replace("\n", "\n ") + "\nf()" for script in scripts]
+    functions = [fill("def f():\n BODY\nf()", "BODY", script) for script in scripts]
     expect_reports_just_if(fails, functions + scripts, "assignments")
 
 

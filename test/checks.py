@@ -6,6 +6,7 @@ A slip here removes a report in silence, so none of these is left to chance.
 import itertools
 
 from reference import defined_by, raises_name_error
+from templates import fill
 from tool import expect_reports_just_if, reports_on_each
 
 NUMBERS = ["-1", "0", "1", "2", "1" + "0" * 30]
@@ -33,9 +34,8 @@ MISTAKES = (AssertionError, AttributeError, TypeError, LookupError, ValueError)
 def try_checks():
     sources = []
     for test, place, sequence in itertools.product(TESTS, PLACES, ["rows", "enumerate(rows)"]):
-        indent = " " * (len(place.rpartition("\n")[2]) - 1)
-        body = place.replace("#", test).replace("@", f"for x in {sequence}: pass\n{indent}return x")
-        sources.append(f"def f(rows, a):\n rows = list(rows)\n {body}\n")
+        template = f"def f(rows, a):\n rows = list(rows)\n {place.replace('#', test)}\n"
+        sources.append(fill(template, "@", f"for x in {sequence}: pass\nreturn x"))
 
     def fails(source):
         function = defined_by(source)

@@ -8,6 +8,7 @@ import itertools
 import keyword
 
 from reference import raises_name_error
+from templates import fill
 from tool import expect_reports_just_if
 
 NAMES = [name for name in vars(builtins) if not keyword.iskeyword(name) and name != "__debug__"]
@@ -36,8 +37,7 @@ PLACES = ["TRY", "def f():\n TRY\nf()"]
 def statement(place, kinds):
     """A kind of "" is a bare `except:`."""
     lines = ["try:", " try: x = risky()", *(f" except {kind}: x = 1" for kind in kinds), "finally: x"]
-    indent = next(line for line in place.split("\n") if "TRY" in line).removesuffix("TRY")
-    return place.replace("TRY", f"\n{indent}".join(lines))
+    return fill(place, "TRY", "\n".join(lines))
 
 
 def fails(source):

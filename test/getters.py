@@ -7,6 +7,7 @@ import itertools
 import types
 
 from reference import raises_name_error
+from templates import fill
 from tool import expect_reports_just_if
 
 # Each is a function's body. box.jobs, STATE["jobs"] and JOBS all get emptied.
@@ -56,26 +57,22 @@ GETTERS = [
 CHECKED = "rows = CALL\nassert len(rows)\nflush()\nfor x in rows: pass\nx"
 
 # Here two classes have a method of the same name, and just one of them is a getter.
-NAMESAKE = "class A:\n def pending(self): return FIRST\nclass HEADING:\n def pending(self): return SECOND\n def run(self):\n  "
+NAMESAKE = "class A:\n def pending(self): return FIRST\nclass HEADING:\n def pending(self): return SECOND\n def run(self):\n  USE"
 HEIRS = [("B", ""), ("B(A)", ""), ("B", "class C(A, B): pass\nC().run()\nbox.jobs.append(0)\n")]
-
-
-def indented(lines, depth):
-    return lines.replace("\n", "\n" + " " * depth)
 
 
 def programs():
     for source, body, (getter, call) in itertools.product(SOURCES, BODIES, GETTERS):
-        start = HELPERS + getter.replace("BODY", indented(body.replace("#", source), 1 + getter.startswith("class")))
+        start = HELPERS + fill(getter, "BODY", body.replace("#", source))
         use = CHECKED.replace("CALL", call)
         base = "Jobs" if getter.startswith("class") else ""
-        yield f"{start}\nclass Job({base}):\n async def run(self):\n  {indented(use, 2)}\nJob().run().send(None)"
+        yield fill(f"{start}\nclass Job({base}):\n async def run(self):\n  USE\nJob().run().send(None)", "USE", use)
         if call.startswith(("pending", "Jobs")):
             yield f"{start}\n{use}"
 
     for (first, second), (heading, heir) in itertools.product(itertools.permutations(["box.jobs", "[0]"]), HEIRS):
         start = NAMESAKE.replace("FIRST", first).replace("SECOND", second).replace("HEADING", heading)
-        yield f"{start}{indented(CHECKED.replace('CALL', 'self.pending()'), 2)}\n{heir}B().run()"
+        yield fill(f"{start}\n{heir}B().run()", "USE", CHECKED.replace("CALL", "self.pending()"))
 
 
 def fails(source):

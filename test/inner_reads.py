@@ -3,6 +3,7 @@
 import itertools
 
 from reference import raises_name_error, run_and_call
+from templates import fill
 from tool import expect_reports_just_if, reports_on
 
 # Each is a callee and its arguments, which hold a lambda in place of KEY.
@@ -112,7 +113,7 @@ TIMINGS = [
     ),
 ]
 
-HEADER = "import builtins\nfrom sys import argv as imported\ndef f(a, b, rows):\n "
+FUNCTION = "import builtins\nfrom sys import argv as imported\ndef f(a, b, rows):\n BODY"
 
 
 def fails(source):
@@ -126,7 +127,7 @@ def fails(source):
 
 def as_script(body):
     """Returns the body as a top level that has the same variables."""
-    return HEADER.partition("def")[0] + "a, b, rows = arguments\n" + body
+    return FUNCTION.partition("def")[0] + "a, b, rows = arguments\n" + body
 
 
 def main():
@@ -134,7 +135,7 @@ def main():
         setting.replace("@@", inner.replace("#", read))
         for inner, (setting, read) in itertools.product(AT_ONCE + NOT_READ, SETTINGS)
     ]
-    sources = [HEADER + body.replace("\n", "\n ") for body in bodies + NAMESAKES + TIMINGS]
+    sources = [fill(FUNCTION, "BODY", body) for body in bodies + NAMESAKES + TIMINGS]
     expect_reports_just_if(fails, sources, "inner")
     scripts = [as_script(body) for body in bodies if "return\n" not in body and "return sorted" not in body]
     expect_reports_just_if(fails, scripts, "top_level")

@@ -1,18 +1,15 @@
 #!/usr/bin/env python3
 """Runs $PROGRAM on very large functions, and on flags that are meant to defeat its search."""
 import itertools
-import os
-import subprocess
+
+from tool import output_on
 
 GAVE_UP = "too tangled to follow"
 
 
 def check(body, timeout=None):
-    with open("large.py", "w") as file:
-        file.write("def f(a, b):\n" + "".join(f"    {line}\n" for line in body))
-    result = subprocess.run([os.environ["PROGRAM"], "large.py"], capture_output=True, text=True, timeout=timeout)
-    assert (result.returncode, result.stderr) == (1 if result.stdout else 0, ""), result.stderr
-    return result.stdout
+    source = "def f(a, b):\n" + "".join(f"    {line}\n" for line in body)
+    return output_on(source, "large.py", timeout=timeout)
 
 
 def numbered(line, count):

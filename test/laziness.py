@@ -6,6 +6,7 @@ Python shows whether it ran before that. If it didn't, the read mustn't be repor
 import itertools
 
 from reference import raises_name_error, run_and_call
+from templates import fill
 from tool import expect_reports_just_if, reports_on
 
 GENERATOR = "(x for _ in rows)"
@@ -58,7 +59,7 @@ def main():
     expect_reports_just_if(fails, [f"def f(rows):\n {each}\n x = 1" for each in expressions], "laziness")
     expect_reports_just_if(fails, [f"rows = [0]\n{each}\nx = 1" for each in expressions], "top_level")
 
-    functions = ["def f(rows):\n " + lines.replace("\n", "\n ") for lines in AFTERWARD]
+    functions = [fill("def f(rows):\n BODY", "BODY", lines) for lines in AFTERWARD]
     scripts = [f"rows = [0]\n{lines}" for lines in AFTERWARD]
     expect_reports_just_if(fails, functions + scripts, "afterward")
 

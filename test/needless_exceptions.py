@@ -8,6 +8,7 @@ import contextlib
 import itertools
 
 from reference import raises_name_error
+from templates import fill
 from tool import reports_on_each
 
 # The search takes the shortest route, so it's tempted by the exception that skips a long body.
@@ -46,14 +47,6 @@ NEEDED = [
     ("failed = None\nASIDE\nif failed: x\nx = 1", "failed = 1"),
     ("if 0: x = 1\nASIDE", "x"),
 ]
-
-
-def fill(template, hole, lines):
-    """Puts the lines in each hole, indented as it is."""
-    return "\n".join(
-        "\n".join(line.replace(hole, each) for each in lines.split("\n")) if hole in line else line
-        for line in template.split("\n")
-    )
 
 
 def forms(script):

@@ -9,6 +9,7 @@ import random
 import sys
 
 from reference import raises_name_error
+from templates import fill
 from tool import reports_on_each
 
 # The empty ones matter most, and a single item is the easiest to lose.
@@ -39,15 +40,15 @@ def block(rng, depth):
     for _ in range(rng.randint(0, 2)):
         if depth and rng.random() < 0.3:
             header = rng.choice([f"if {rng.choice(TESTS)}:", "if choose():", "for _ in items():", "try:"])
-            lines += [header, *indented(block(rng, depth - 1) or ["pass"])]
+            lines.append(nested(header, block(rng, depth - 1) or ["pass"]))
             lines += ["except (TypeError, AttributeError, LookupError): pass"] * (header == "try:")
         else:
             lines.append(f"rows = {rng.choice(VALUES)}" if rng.random() < 0.15 else rng.choice(STATEMENTS))
     return lines
 
 
-def indented(lines):
-    return [" " + line for line in lines]
+def nested(header, lines):
+    return fill(f"{header}\n BODY", "BODY", "\n".join(lines))
 
 
 def make_source(rng):
@@ -58,9 +59,9 @@ def make_source(rng):
     home, inner = rng.choice(["function", "global", "top level"]), "def inner(): " + rng.choice(INNERS)
     start.append(inner.replace("@", "nonlocal" if home == "function" else "global"))
     if home == "function":
-        lines = ["def f():", *indented(start + body), "f()"]
+        lines = [nested("def f():", start + body), "f()"]
     elif home == "global":
-        lines = [*start, "def f():", " global rows, other, drop", *indented(body), "f()"]
+        lines = [*start, nested("def f():", ["global rows, other, drop", *body]), "f()"]
     else:
         lines = start + body
     return "\n".join([*HELPERS, *lines, ""])

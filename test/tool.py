@@ -8,35 +8,44 @@ import subprocess
 Report = collections.namedtuple("Report", "line variable is_certain function route")
 
 
-def reports_on(source, file_name, *options):
+def run_on(path, *options, timeout=None):
+    """Returns what's printed, having checked the exit code and standard error."""
+    result = subprocess.run([os.environ["PROGRAM"], *options, path], capture_output=True, text=True, timeout=timeout)
+    assert (result.returncode, result.stderr) == (1 if result.stdout else 0, ""), result.stderr
+    return result.stdout
+
+
+def output_on(source, file_name, *options, timeout=None):
     with open(file_name, "w") as file:
         file.write(source)
-    result = subprocess.run([os.environ["PROGRAM"], *options, file_name], capture_output=True, text=True)
-    assert (result.returncode, result.stderr) == (1 if result.stdout else 0, ""), result.stderr
-    return [parse(text) for text in result.stdout.split("\n\n") if text]
+    return run_on(file_name, *options, timeout=timeout)
 
 
-def output_for(sources, folder):
+def reports_on(source, file_name, *options):
+    return [parse(text) for text in output_on(source, file_name, *options).split("\n\n") if text]
+
+
+def output_on_each(sources, folder):
     """Checks each source as a file of its own, named by its place in the list."""
     os.mkdir(folder)
     for number, source in enumerate(sources):
         with open(f"{folder}/{number}.py", "w") as file:
             file.write(source)
-    result = subprocess.run([os.environ["PROGRAM"], folder], capture_output=True, text=True)
-    assert (result.returncode, result.stderr) == (1, ""), result.stderr
-    return result.stdout
+    output = run_on(folder)
+    assert output, f"nothing in {folder} was reported"
+    return output
 
 
 def reports_on_each(sources, folder):
     reports = [[] for _ in sources]
-    for text in output_for(sources, folder).split("\n\n")[:-1]:
+    for text in output_on_each(sources, folder).split("\n\n")[:-1]:
         reports[int(re.match(rf"{folder}/(\d+)", text)[1])].append(parse(text))
     return reports
 
 
 def expect_reports_just_if(fails, sources, folder):
     """Expects a report for just the sources that fail."""
-    output, wrong = output_for(sources, folder), []
+    output, wrong = output_on_each(sources, folder), []
     for number, source in enumerate(sources):
         has_failed = fails(source)
         if has_failed != (f"{folder}/{number}.py:" in output):
