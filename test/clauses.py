@@ -33,6 +33,10 @@ MEANINGS = [
 ]
 PLACES = ["TRY", "def f():\n TRY\nf()"]
 
+# These follow a plain `raise`, in the same statement as the `finally`. Oops may be defined or not.
+RAISED_KINDS = ["Oops", "BaseException", "BaseException as e", "(Oops, BaseException)"]
+LAST_KINDS = [*RAISED_KINDS, "Exception", ""]
+
 
 def statement(place, kinds):
     """A kind of "" is a bare `except:`."""
@@ -40,13 +44,18 @@ def statement(place, kinds):
     return fill(place, "TRY", "\n".join(lines))
 
 
+def raising_function(kinds):
+    return "def f(kind):\n try: raise kind\n" + "".join(f" except {kind}: x = 1\n" for kind in kinds) + " finally: x\nf(kind)"
+
+
 def fails(source):
-    for kind, raised in itertools.product([OSError, KeyError, KeyboardInterrupt, GeneratorExit], [False, True]):
+    kinds = [OSError, KeyError, ValueError, KeyboardInterrupt, GeneratorExit]
+    for kind, raised, names in itertools.product(kinds, [False, True], [{}, {"Oops": KeyError}]):
 
         def risky():
             raise kind
 
-        if raises_name_error(exec, source, dict(risky=risky, raised=raised), about="x"):
+        if raises_name_error(exec, source, dict(names, kind=kind, risky=risky, raised=raised), about="x"):
             return True
     return False
 
@@ -58,6 +67,8 @@ def main():
     for meaning, name in itertools.product(MEANINGS, ["OSError", "BaseException"]):
         for kinds in [[name, ""], [f"(KeyError, {name})", "BaseException"], [name]]:
             sources.append(statement(meaning.replace("#", name), kinds))
+    lists = [[last] for last in LAST_KINDS] + list(itertools.product(RAISED_KINDS, LAST_KINDS))
+    sources += map(raising_function, lists)
     expect_reports_just_if(fails, sources, "clauses")
 
 

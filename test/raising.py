@@ -4,15 +4,13 @@
 Each statement is tried just before `x = 1`, and x is read after the handler. Where it can be done,
 the statement has no other instruction that raises while x is unset, since that would hide a mistake.
 """
-import contextlib
 import dis
 import inspect
-import itertools
 import re
 import signal
 import traceback
 
-from tool import expect_reports_just_if, reports_on
+from tool import reports_on
 
 # The instruction at which Python raises, and the statement. `bomb` refuses whatever it's asked.
 INTERRUPTED = [
@@ -117,33 +115,7 @@ def interrupted_at(function):
     return None
 
 
-def escapes_clauses(source):
-    """Whether some exception gets past all the clauses, with Oops defined or not."""
-    for raised, names in itertools.product([KeyError, ValueError, KeyboardInterrupt], [{"Oops": KeyError}, {}]):
-        exec(source, names := dict(names))
-        with contextlib.suppress(raised):
-            try:
-                names["f"](raised)
-            except NameError as error:
-                if isinstance(error, UnboundLocalError):
-                    return True
-    return False
-
-
-def compare_clauses():
-    kinds = [" Oops", " BaseException", " BaseException as e", " (Oops, BaseException)"]
-    lists = [[last] for last in [*kinds, " Exception", ""]]
-    lists += [[first, last] for first in kinds for last in [*kinds, " Exception", ""]]
-    sources = [
-        "def f(kind):\n try: raise kind\n" + "".join(f" except{kind}: x = 1\n" for kind in clauses) + " finally: x"
-        for clauses in lists
-    ]
-    expect_reports_just_if(escapes_clauses, sources, "clauses")
-
-
 def main():
-    compare_clauses()
-
     cases = INTERRUPTED + SIGNALED + [(None, statement) for statement in UNINTERRUPTED]
     source = "".join(function_around(f"f{number}", statement) for number, (_, statement) in enumerate(cases))
     reported = {report.function for report in reports_on(source, "interrupted.py")}
