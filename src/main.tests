@@ -843,3 +843,195 @@ test "a variable that every except clause assigns isn't reported" with scenarios
     expect printed_for(source) == ""
   })
 }
+
+test "--distrust-with shows the exception that a with swallows" with scenarios {
+  with_tool(() => {
+    write_file(
+      "job.py",
+      """
+        def load(guard, text):
+            with guard:
+                count = int(text)
+            return count
+        """,
+    )
+    expect run_command("--distrust-with job.py") == CommandResult {
+      exit_code: 1,
+      stdout: """
+        job.py:4:12: 'count' may be unset in load
+          3 | count = int(text)  <- an exception interrupts this line
+          2 | with guard:        <- the with statement swallows it
+          4 | return count       <- 'count' is read, but has no value
+
+
+        """,
+    }
+  })
+}
+
+test "a folder's report has the file's whole path, and a broken file outranks it" with scenarios {
+  with_tool(() => {
+    write_file("jobs/broken.py", "def f(:\n")
+    for name in ["night/sum.py", ".venv/lib.py", "notes.txt"] {
+      write_file(
+        "jobs/{name}",
+        """
+          def newest(rows):
+              for row in rows:
+                  last = row
+              return last
+          """,
+      )
+    }
+
+    expect run_command("jobs") == CommandResult {
+      exit_code: 2,
+      stdout: """
+        jobs/night/sum.py:4:12: 'last' may be unset in newest
+          2 | for row in rows:  <- the loop runs zero times
+          4 | return last       <- 'last' is read, but has no value
+
+
+        """,
+      stderr: "unset-paths: jobs/broken.py:1: invalid syntax\n",
+    }
+  })
+}
+
+test "a variable may be deleted by del, or as an except block ends" with scenarios {
+  with_tool(() => {
+    source = """
+      def tidy(rows, done):
+          cache = list(rows)
+          if done:
+              del cache
+          return cache
+
+      def parse(text):
+          error = None
+          try:
+              int(text)
+          except ValueError as error:
+              pass
+          return error
+      """
+    expect printed_for(source) == """
+      job.py:5:12: 'cache' may be unset in tidy
+        3 | if done:      <- `done` is true
+        4 | del cache     <- 'cache' is deleted
+        5 | return cache  <- 'cache' is read, but has no value
+
+      job.py:13:12: 'error' may be unset in parse
+        10 | int(text)                    <- an exception interrupts this line
+        11 | except ValueError as error:  <- the exception matches
+        12 | pass                         <- 'error' is deleted as the except block ends
+        13 | return error                 <- 'error' is read, but has no value
+
+
+      """
+  })
+}
+
+test "a subject may match no case" with scenarios {
+  with_tool(() => {
+    source = """
+      def price(kind):
+          match kind:
+              case "adult":
+                  cost = 10
+              case "child":
+                  cost = 5
+          return cost
+      """
+    expect printed_for(source) == """
+      job.py:7:12: 'cost' may be unset in price
+        3 | case "adult":  <- the pattern doesn't match
+        5 | case "child":  <- the pattern doesn't match
+        7 | return cost    <- 'cost' is read, but has no value
+
+
+      """
+  })
+}
+
+test "an interrupted assignment is missing in a finally and in a handler" with scenarios {
+  with_tool(() => {
+    source = """
+      def query(connect, sql):
+          try:
+              db = connect()
+              return db.run(sql)
+          finally:
+              db.close()
+
+      def load(path):
+          try:
+              text = open(path).read()
+          except OSError:
+              print("no", text)
+      """
+    expect printed_for(source) == """
+      job.py:6:9: 'db' may be unset in query
+        3 | db = connect()  <- an exception interrupts this line
+        6 | db.close()      <- 'db' is read, but has no value
+
+      job.py:12:21: 'text' is certainly unset in load
+        10 | text = open(path).read()  <- an exception interrupts this line
+        11 | except OSError:           <- the exception matches
+        12 | print("no", text)         <- 'text' is read, but has no value
+
+
+      """
+  })
+}
+
+test "exits and a flag's values together leave nothing to report" with scenarios {
+  with_tool(() => {
+    source = """
+      import sys
+
+      def die(message):
+          print(message)
+          sys.exit(2)
+
+      def size(parser, text, mode):
+          try:
+              width = int(text)
+          except ValueError:
+              die("not a number")
+          if mode == "wide":
+              margin = 4
+          elif mode != "plain":
+              parser.error("no such mode")
+          if mode in ("wide",):
+              width += margin
+          return width
+      """
+    expect printed_for(source) == ""
+  })
+}
+
+test "a flag's route shows the tests that let the read be reached" with scenarios {
+  with_tool(() => {
+    source = """
+      def run(limit, mode):
+          if limit is not None:
+              left = limit
+          if mode == "fast":
+              step = 2
+          if mode in ("fast", "slow"):
+              print(step)
+          if limit is None:
+              return 0
+          return left
+      """
+    expect printed_for(source) == """
+      job.py:7:15: 'step' may be unset in run
+        4 | if mode == "fast":            <- `mode == "fast"` is false
+        6 | if mode in ("fast", "slow"):  <- `mode in ("fast", "slow")` is true
+        7 | print(step)                   <- 'step' is read, but has no value
+
+
+      """
+  })
+}
