@@ -7,23 +7,14 @@ import ./stack
 
 pub data Class {
   name: Text,
-  // Every dotted name in its heading, as Inputs gives them. Those of keywords such as `metaclass=`
-  // come first.
-  arguments: List<Text>,
-  keyword_count: Size,
+  arguments: List<Text>,  // Every dotted name in its heading, as Inputs gives them.
+  bases: List<Text>,      // Just those that its bases begin with, and so not a metaclass's.
 }
-
-// Returns just the names that its bases begin with. A metaclass's name says nothing of the class.
-pub fn Class.bases(self) -> List<Text> {
-  @arguments[@keyword_count..].filter(base => not base.starts_with("."))
-}
-
-// Both are places in Module.codes.
-data Statement { written_in: Size, body: Size }
 
 pub type Classes {
   by_body: Map<Size, Class> = Map(),
-  by_variable: Map<Name, List<Statement>> = Map(),
+  // The bodies for each variable's name, grouped by the scope that their statements are in.
+  by_variable: Map<Name, Map<Size, List<Size>>> = Map(),
   inherited: Set<Text> = Set(),  // The last word of each name in any heading.
 }
 
@@ -37,16 +28,18 @@ pub fn Classes.new(module: Module, scopes: Scopes, inputs: Inputs) -> Classes {
       // A class's body is made into a function, which is passed to a call along with the bases.
       (call, _) = stack.consumer(code, at + 1) else panic("a class's body is used")
       has_keywords = code.instructions[call - 1].opcode == :kw_names
+      keyword_count = if has_keywords { inputs.at(scope, call - 1).size } else { 0 }
+      arguments = inputs.at(scope, call)
       class = Class {
         name: last_part(module.codes[body].name),
-        arguments: inputs.at(scope, call),
-        keyword_count: if has_keywords { inputs.at(scope, call - 1).size } else { 0 },
+        bases: arguments[keyword_count..].filter(base => not base.starts_with(".")),
+        arguments,
       }
 
       for path in class.arguments { found.inherited.add(last_part(path)) }
       found.by_body[body] = class
       variable = scopes.look_up(scope, scopes.name_of(body).text)
-      found.by_variable.get_or_insert(variable, []).push(Statement { written_in: scope, body })
+      found.by_variable.get_or_insert(variable, Map()).get_or_insert(scope, []).push(body)
     }
   }
 
@@ -67,30 +60,28 @@ pub fn Classes.is_inherited(self, word: Str) -> Bool { @inherited.has(word) }
 // Returns the bodies of the classes that a plain name may mean in this scope. One that's written in
 // another class counts too, since a class's heading can see the members around it.
 pub fn Classes.named(self, scopes: Scopes, scope: Size, text: Str) -> List<Size> {
-  statements = @by_variable.get(scopes.look_up(scope, text)) else return []
-  statements.map(statement => statement.body)
+  by_scope = @by_variable.get(scopes.look_up(scope, text)) else return []
+  var found = List<Size>()
+  for _, bodies in by_scope { found.extend(bodies) }
+  found
 }
 
 // Returns just those whose statements are in the name's own scope.
 pub fn Classes.defining(self, scopes: Scopes, name: Name) -> List<Size> {
-  statements = @by_variable.get(scopes.look_up(name.scope, name.text)) else return []
-  statements.filter(each => each.written_in == name.scope).map(each => each.body)
+  @by_variable.get(scopes.look_up(name.scope, name.text))?.get(name.scope) else []
 }
 
-// Whether this class or one of its ancestors passes the test. `parents` gives the bodies of the
-// classes that one inherits from.
+// Whether this class or one of its ancestors passes a test. `visit` is given each class and its
+// body, and says whether that one passes. If not, it adds the bodies of the classes to go on to.
 pub fn Classes.any_in_lineage(
   self,
   start: Size,
-  parents: fn(Size, Class) -> List<Size>,
-  passes: fn(Size, Class) -> Bool,
+  visit: fn(Size, Class, edit List<Size>) -> Bool,
 ) -> Bool {
   var seen = Set<Size>(), waiting: List<Size> = [start]
   while waiting.pop() is some(body) {
     class = @by_body.get(body) else continue
-    if not seen.add(body) { continue }
-    if passes(body, class) { return true }
-    waiting.append(parents(body, class))
+    if seen.add(body) and visit(body, class, edit waiting) { return true }
   }
 
   false

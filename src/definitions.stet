@@ -1,7 +1,7 @@
 // Everything that a file binds to each of its names, so that we can tell what a call may run.
 import ./bytecode { Code, Module }
 import ./callees
-import ./classes { Class, Classes }
+import ./classes { Classes }
 import ./dotted_names { last_part }
 import ./inputs { Inputs }
 import ./scopes { Name, Scopes }
@@ -139,28 +139,27 @@ fn Definitions.candidates(self, scope: Size, path: Str) -> List<Name> {
 // Whether this class defines the member, or one of its bases in this file does. Any plain name in a
 // heading is followed, since the caller goes on to look at every class's member of that name.
 pub fn Definitions.has_member(self, start: Size, text: Str) -> Bool {
-  @classes.any_in_lineage(
-    start,
-    parents: (body, class) => class.arguments.flat_map(path => @classes.named(@scopes, body, path)),
-    passes: (body, _) => @variables.has(Name { scope: body, text }),
-  )
+  @classes.any_in_lineage(start, (body, class, edit parents) => {
+    if @variables.has(Name { scope: body, text }) { return true }
+    for path in class.arguments { parents.append(@classes.named(@scopes, body, path)) }
+    false
+  })
 }
 
 // Whether "Test" is in the name of this class or of a base, following the bases in this file.
 // That's enough to end a route, so only real bases count, and each is looked up as Python would.
 pub fn Definitions.is_test(self, start: Size) -> Bool {
-  @classes.any_in_lineage(
-    start,
-    parents: (body, class) => @base_variables(body, class)
-      .flat_map(name => @classes.defining(@scopes, name)),
-    passes: (body, class) => names_test(class.name)
-      or class.bases().any(base => names_test(base))
-      or @base_variables(body, class).any(name => @imports_test(name)),
-  )
-}
+  @classes.any_in_lineage(start, (body, class, edit parents) => {
+    if names_test(class.name) or class.bases.any(base => names_test(base)) { return true }
+    for base in class.bases {
+      for name in @resolve(@scopes.parent(body), base) {
+        if @imports_test(name) { return true }
+        parents.append(@classes.defining(@scopes, name))
+      }
+    }
 
-fn Definitions.base_variables(self, body: Size, class: Class) -> List<Name> {
-  class.bases().flat_map(base => @resolve(@scopes.parent(body), base))
+    false
+  })
 }
 
 // An import may have renamed a test's class.
